@@ -1,0 +1,78 @@
+// The cells of a square, and the steps between them.
+import ./gluing { Gluing, Side }
+
+pub type Width = Int where 2 <= it <= 8
+
+pub data Cell { row: Int, column: Int }
+
+// One side of one cell. A step leaves by one door and arrives by another.
+pub data Door { cell: Cell, side: Side }
+
+pub data Grid { width: Width, gluing: Gluing = Gluing {} }
+
+// The next cell on an endless flat sheet, which may be off the grid.
+pub fn Cell.beside(self, side: Side) -> Cell {
+  Cell { row: @row + side.down, column: @column + side.across }
+}
+
+pub fn Grid.has(self, cell: Cell) -> Bool { 0 <= cell.row < @width and 0 <= cell.column < @width }
+
+// Every cell, in reading order.
+pub fn Grid.cells(self) -> List<Cell> {
+  claim every cell: Cell { result.has(cell) == @has(cell) }
+
+  var cells = List<Cell>()
+  for row in 0..@width {
+    for column in 0..@width { cells.push(Cell { row, column }) }
+  }
+
+  cells
+}
+
+// The door that a step through `door` arrives by.
+pub fn Grid.cross(self, door: Door) -> Door? {
+  require @has(door.cell)
+
+  // Only an edge that hasn't been glued stops a step.
+  claim if result is none { @gluing.seam(door.side) == :open }
+  claim if result is some(arrival) { @has(arrival.cell) }
+
+  next = door.cell.beside(door.side)
+  if @has(next) { return Door { cell: next, side: door.side.opposite } }
+
+  // Two edges that meet with no twist run in opposite directions round the square.
+  place = @place_on_edge(door)
+  partner = @gluing.pairing.partner(door.side)
+  match @gluing.seam(door.side) {
+    :open => none
+    :plain => @edge_door(partner, @width - 1 - place)
+    :twisted => @edge_door(partner, place)
+  }
+}
+
+pub proof fn stepping_back_returns(grid: Grid, door: Door) {
+  require grid.has(door.cell)
+  claim if grid.cross(door) is some(arrival) { grid.cross(arrival) == door }
+}
+
+// Places along an edge are counted clockwise, from zero.
+fn Grid.edge_door(self, side: Side, place: Int) -> Door {
+  last = @width - 1
+  cell = match side {
+    :top => Cell { row: 0, column: place }
+    :right => Cell { row: place, column: last }
+    :bottom => Cell { row: last, column: last - place }
+    :left => Cell { row: last - place, column: 0 }
+  }
+
+  Door { cell, side }
+}
+
+fn Grid.place_on_edge(self, door: Door) -> Int {
+  match door.side {
+    :top => door.cell.column
+    :right => door.cell.row
+    :bottom => @width - 1 - door.cell.column
+    :left => @width - 1 - door.cell.row
+  }
+}
