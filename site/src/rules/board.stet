@@ -1,0 +1,88 @@
+// A grid with colors and borders drawn on it, and what it means for a region to fit there.
+import ./gluing { Gluing, Side }
+import ./grid { Cell, Door, Grid }
+
+// Each region has a color of its own. The letter is for people who can't tell two colors apart.
+pub table Color | letter: Str | title: Str {
+  red           | "R"         | "Red"
+  blue          | "B"         | "Blue"
+  yellow        | "Y"         | "Yellow"
+  green         | "G"         | "Green"
+  violet        | "V"         | "Violet"
+  orange        | "O"         | "Orange"
+  teal          | "T"         | "Teal"
+  pink          | "P"         | "Pink"
+  lime          | "L"         | "Lime"
+  slate         | "S"         | "Slate"
+}
+
+pub fn Color.from_letter(letter: Str) -> Color? {
+  Color.all.first_where(color => color.letter == letter.upper_ascii())
+}
+
+// `home` is one cell that the region is known to have.
+pub data Region { key color: Color, size: Size, home: Cell }
+
+pub data Board { grid: Grid, paint: Map<Cell, Color> = Map(), borders: Set<Door> = Set() }
+
+pub fn Board.glued(self, gluing: Gluing) -> Board {
+  Board { ..self, grid: Grid { width: @grid.width, gluing } }
+}
+
+// A border counts whichever side it was drawn from, even if that's across a seam.
+pub fn Board.has_border(self, door: Door) -> Bool {
+  require @grid.has(door.cell)
+
+  @borders.has(door) or (@grid.cross(door) is some(arrival) and @borders.has(arrival))
+}
+
+// The cell that's one step away, unless a border or an open edge is in between.
+pub fn Board.neighbor(self, cell: Cell, side: Side) -> Cell? {
+  if not @grid.has(cell) { return none }
+  door = Door { cell, side }
+  arrival = try @grid.cross(door)
+  if @borders.has(door) or @borders.has(arrival) { none } else { arrival.cell }
+}
+
+pub fn Board.is_free_for(self, cell: Cell, color: Color) -> Bool {
+  (@paint.get(cell) else color) == color
+}
+
+pub fn Board.cells_of(self, color: Color) -> List<Cell> {
+  claim result.all_distinct(cell => cell)
+  claim every cell: Cell { result.has(cell) == (@paint.get(cell) == color) }
+
+  var cells = List<Cell>()
+  for cell, painted in @paint {
+    if painted == color { cells.push(cell) }
+  }
+
+  cells
+}
+
+pub spec fn touches(board: Board, from: Cell, to: Cell) -> Bool {
+  any side: Side { board.neighbor(from, side) == to }
+}
+
+// Cells are in one piece if they can be listed so that each touches an earlier one.
+pub spec fn grows_from(board: Board, home: Cell, cells: [Cell]) -> Bool {
+  cells.first() == home and every later in 1..cells.size {
+    any earlier in 0..later { touches(board, cells[earlier], cells[later]) }
+  }
+}
+
+// A fit is a way to finish one region. It's in one piece, has exactly the region's size, has all
+// the cells of the region's color, and has none of any other color.
+pub spec fn is_fit(board: Board, region: Region, cells: [Cell]) -> Bool {
+  grows_from(board, region.home, cells)
+    and cells.size == region.size
+    and cells.all_distinct(cell => cell)
+    and (every cell: Cell {
+      if board.paint.get(cell) == region.color { cells.has(cell) }
+    })
+    and every cell in cells { board.is_free_for(cell, region.color) }
+}
+
+pub spec fn is_broken(board: Board, region: Region) -> Bool {
+  every cells: List<Cell> { not is_fit(board, region, cells) }
+}

@@ -1,0 +1,115 @@
+// The search for a way to finish a region. It's proved to miss none, so when it finds nothing,
+// the region really is broken.
+import ./board { Board, Color, Region, grows_from, is_broken, is_fit, touches }
+import ./gluing { Side }
+import ./grid { Cell }
+
+pub fn find_fit(board: Board, region: Region) -> List<Cell>? {
+  claim if result is some(cells) { is_fit(board, region, cells) } else { is_broken(board, region) }
+
+  if not board.is_free_for(region.home, region.color) { return none }
+  search(board, region, board.cells_of(region.color), [region.home], [])
+}
+
+// Looks for a fit that has all of `grown` and none of `barred`. It picks a cell beside those that
+// it has, and tries first with that cell and then without it.
+fn search(
+  board: Board,
+  region: Region,
+  painted: [Cell],
+  grown: [Cell],
+  barred: [Cell],
+) -> List<Cell>? {
+  proved require painted.all_distinct(cell => cell) and grown.all_distinct(cell => cell)
+  proved require every cell: Cell { painted.has(cell) == (board.paint.get(cell) == region.color) }
+  proved require grows_from(board, region.home, grown)
+  proved require every cell in grown { board.is_free_for(cell, region.color) }
+  claim if result is some(cells) { is_fit(board, region, cells) }
+  claim if result is none {
+    every cells: List<Cell> {
+      not (is_fit(board, region, cells) and agrees(cells, grown, barred))
+    }
+  }
+
+  stranded = painted.filter(cell => not grown.has(cell))
+  if grown.size + stranded.size > region.size {
+    prove every cells: List<Cell> {
+      not (is_fit(board, region, cells) and agrees(cells, grown, barred))
+    } by {
+      if is_fit(board, region, cells) and agrees(cells, grown, barred) {
+        pigeonhole(grown + stranded, cell => cell, cells)
+      }
+    }
+
+    return none
+  }
+
+  if grown.size == region.size { return copy grown }
+
+  next = next_cell(board, region.color, grown, barred) else {
+    prove every cells: List<Cell> {
+      not (is_fit(board, region, cells) and agrees(cells, grown, barred))
+    } by {
+      if is_fit(board, region, cells) and agrees(cells, grown, barred) {
+        stays_inside(board, region, grown, barred, cells, cells.size)
+        pigeonhole(cells, cell => cell, grown)
+      }
+    }
+
+    return none
+  }
+
+  if search(board, region, painted, grown + [next], barred) is some(cells) { return cells }
+  search(board, region, painted, grown, barred + [next])
+}
+
+fn next_cell(board: Board, color: Color, grown: [Cell], barred: [Cell]) -> Cell? {
+  claim if result is some(next) {
+    can_add(board, color, grown, barred, next) and any cell in grown { touches(board, cell, next) }
+  } else {
+    is_shut_in(board, color, grown, barred)
+  }
+
+  for cell in grown {
+    for side in Side.all {
+      if board.neighbor(cell, side) is some(next) and can_add(board, color, grown, barred, next) {
+        return next
+      }
+    }
+  }
+
+  none
+}
+
+fn can_add(board: Board, color: Color, grown: [Cell], barred: [Cell], cell: Cell) -> Bool {
+  not grown.has(cell) and not barred.has(cell) and board.is_free_for(cell, color)
+}
+
+spec fn agrees(cells: [Cell], grown: [Cell], barred: [Cell]) -> Bool {
+  (every cell in grown { cells.has(cell) }) and every cell in barred { not cells.has(cell) }
+}
+
+spec fn is_shut_in(board: Board, color: Color, grown: [Cell], barred: [Cell]) -> Bool {
+  every cell in grown {
+    every next: Cell {
+      not (touches(board, cell, next) and can_add(board, color, grown, barred, next))
+    }
+  }
+}
+
+// A fit starts at home and grows a cell at a time, so it can't get out of cells that are shut in.
+proof fn stays_inside(
+  board: Board,
+  region: Region,
+  grown: [Cell],
+  barred: [Cell],
+  cells: [Cell],
+  count: Int,
+) {
+  require is_fit(board, region, cells) and agrees(cells, grown, barred)
+  require grown.has(region.home) and is_shut_in(board, region.color, grown, barred)
+  require 0 <= count <= cells.size
+  claim every at in 0..count { grown.has(cells[at]) }
+
+  if count > 0 { stays_inside(board, region, grown, barred, cells, count - 1) }
+}
