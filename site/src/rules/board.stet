@@ -48,6 +48,8 @@ pub fn Board.is_free_for(self, cell: Cell, color: Color) -> Bool {
   (@paint.get(cell) else color) == color
 }
 
+pub fn Board.count(self, color: Color) -> Int { @paint.values().count(other => other == color) }
+
 pub fn Board.cells_of(self, color: Color) -> List<Cell> {
   claim result.all_distinct(cell => cell)
   claim every cell: Cell { result.has(cell) == (@paint.get(cell) == color) }

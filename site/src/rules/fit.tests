@@ -1,21 +1,8 @@
 import ./gluing { Gluing }
-import ./grid { Door, Grid }
-
-const corner = Cell { row: 0, column: 0 }
-const torus = Gluing { first: :plain, second: :plain }
-
-fn board_of(rows: [Str], gluing: Gluing) -> Board {
-  var board = Board { grid: Grid { width: rows.size, gluing } }
-  for cell in board.grid.cells() {
-    letter = "{Char(rows[cell.row][cell.column])}"
-    if Color.from_letter(letter) is some(color) { board.paint[cell] = color }
-  }
-
-  board
-}
+import ./samples { board_of, cell_at, door_at, torus }
 
 fn red_fits(board: Board, size: Size) -> Bool {
-  find_fit(board, Region { color: :red, size, home: corner }) is not none
+  find_fit(board, Region { color: :red, size, home: cell_at(0, 0) }) is not none
 }
 
 test "clues on opposite edges only fit by crossing the right seam" {
@@ -28,7 +15,7 @@ test "clues on opposite edges only fit by crossing the right seam" {
 
 test "a border on the far side of a seam blocks it" {
   var board = board_of(["R...", "....", "....", "R..."], torus)
-  board.borders.add(Door { cell: Cell { row: 3, column: 0 }, side: :bottom })
+  board.borders.add(door_at(3, 0, :bottom))
   expect not red_fits(board, 2)
 }
 
