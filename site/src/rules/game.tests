@@ -1,0 +1,49 @@
+import ./samples { cell_at, door_at, torus }
+
+const red = Region { color: :red, size: 3, home: cell_at(0, 0) }
+const blue = Region { color: :blue, size: 13, home: cell_at(1, 1) }
+const twisted = Gluing { ..torus, first: :twisted }
+
+fn new_game() -> Game {
+  Game(Puzzle.parse("top_bottom plain plain Rbbb/bBbb/bbbb/Rrbb") else panic("it should parse"))
+}
+
+test "painting stops at the region's size, and leaves the clues alone" {
+  var game = new_game()
+  game.paint(cell_at(1, 1), red)
+  game.erase(cell_at(0, 0))
+  expect game == new_game()
+  game.paint(cell_at(0, 1), red)
+  game.paint(cell_at(0, 2), red)
+  expect game.board.cells_of(:red) == [cell_at(0, 0), cell_at(3, 0), cell_at(0, 1)]
+}
+
+test "a challenge that fails gives the fit, and rules nothing out" {
+  var game = new_game()
+  expect game.challenge(twisted, red) == [cell_at(0, 0), cell_at(3, 3), cell_at(3, 0)]
+  expect game.worlds_left().size == 12
+}
+
+test "a ruling lapses when the drawing that it rests on is taken away" {
+  var game = new_game()
+  game.paint(cell_at(3, 3), blue)
+  game.set_border(door_at(0, 0, :left), true)
+  expect game.challenge(twisted, red) is none
+  expect game.reason_against(twisted) == red and game.worlds_left().size == 11
+
+  match each("erase", "repaint", "open") {
+    "erase" => game.erase(cell_at(3, 3))
+    "repaint" => game.paint(cell_at(3, 3), red)
+    else => game.set_border(door_at(0, 0, :left), false)
+  }
+
+  expect game.worlds_left().size == 12
+}
+
+test "a border on a seam can be removed from either side" {
+  var game = new_game()
+  game.glue(twisted)
+  game.set_border(door_at(0, 1, :top), true)
+  game.set_border(door_at(3, 2, :bottom), false)
+  expect game.board.borders.size == 0
+}
