@@ -11,6 +11,11 @@ pub fn find_fit(board: Board, region: Region) -> List<Cell>? {
   search(board, region, board.cells_of(region.color), [region.home], [])
 }
 
+pub fn fits_without(board: Board, region: Region, cell: Cell) -> Bool {
+  if cell == region.home or not board.is_free_for(region.home, region.color) { return false }
+  search(board, region, board.cells_of(region.color), [region.home], [cell]) is not none
+}
+
 // Looks for a fit that has all of `grown` and none of `barred`. It picks a cell beside those that
 // it has, and tries first with that cell and then without it.
 fn search(

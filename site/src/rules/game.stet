@@ -42,7 +42,7 @@ pub fn Game.worlds_left(self) -> List<Gluing> {
   worlds.filter(world => @reason_against(world) is none)
 }
 
-pub fn Game.glue(edit self, gluing: Gluing) { @board = @board.glued(gluing) }
+pub fn Game.glue(edit self, gluing: Gluing) { @board.grid.gluing = gluing }
 
 // Does nothing to a clue, or if the region already has all of its cells.
 pub fn Game.paint(edit self, cell: Cell, region: Region) {

@@ -1,0 +1,30 @@
+import ./samples { board_of, cell_at, torus }
+
+const red = Region { color: :red, size: 3, home: cell_at(0, 0) }
+
+test "a region reaches as far as its spare cells go, and through its own for free" {
+  board = board_of(["RRB.", "B...", "....", "...."], Gluing { first: :twisted })
+  expect Set.of(reach(board, red))
+    == Set.of([cell_at(0, 0), cell_at(0, 1), cell_at(1, 1), cell_at(3, 3), cell_at(3, 2)])
+}
+
+test "a cell is only forced if it's forced in every world that's left" {
+  board = board_of(["R.R.", "....", "....", "...."], Gluing {})
+  klein = Gluing { ..torus, second: :twisted }
+  expect forced_cell(board, [red], [klein])
+    == Forced { cell: cell_at(0, 1), region: red, reason: :needed }
+
+  // On a torus, the two clues can also meet round the back.
+  expect needed_cell([board.glued(klein), board.glued(torus)], [red]) is none
+}
+
+test "a cell that just one region can reach goes to it" {
+  blue = Region { color: :blue, size: 2, home: cell_at(0, 2) }
+  board = board_of(["R.B", "...", "..."], Gluing {})
+  expect lonely_cell([board], [Region { ..red, size: 2 }, blue])?.cell == cell_at(1, 0)
+}
+
+test "a puzzle whose answer fits two worlds isn't solved" {
+  puzzle = Puzzle.parse("top_bottom plain plain RBB/BBB/RBB") else panic("it should parse")
+  expect solve(puzzle, 12) is none
+}
