@@ -14,7 +14,7 @@ pub fn Puzzle.new(answer: Board, clue_cells: [Cell]) -> Puzzle? {
   var clues = answer.paint, regions = List<Region>()
   clues.retain((cell, _) => clue_cells.has(cell))
   for color in Color.all {
-    cells = answer.cells_of(color)
+    cells = answer.grid.cells().filter(cell => answer.paint.get(cell) == color)
     if cells.is_empty() { continue }
     home = try cells.first_where(cell => clues.has(cell))
     regions.push(Region { color, size: cells.size, home })

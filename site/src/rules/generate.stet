@@ -1,0 +1,69 @@
+// Making new puzzles. Chance proposes each one, and the solver decides whether it's fair.
+import random { Rng }
+import ./board { Board, Color }
+import ./deduce { solve }
+import ./gluing { Side, worlds }
+import ./grid { Cell, Grid, Width }
+import ./puzzle { Puzzle }
+
+// `max_worlds` is how many worlds may be left once the clues alone have ruled out all they can.
+pub table Difficulty | title: Str | width: Width | regions: Size | largest: Int | max_worlds: Int {
+  gentle             | "Gentle"   | 4            | 5             | 4            | 1
+  steady             | "Steady"   | 5            | 6             | 6            | 2
+  tricky             | "Tricky"   | 6            | 8             | 6            | 3
+  fiendish           | "Fiendish" | 7            | 10            | 7            | 4
+}
+
+// A puzzle that starts with every cell as a clue, and loses them one at a time. It's made in steps
+// so that a page can keep drawing meanwhile, and it can be solved after each one.
+pub type Draft { pub readonly puzzle: Puzzle, untried: List<Cell>, max_worlds: Int }
+
+pub fn Draft.new(difficulty: Difficulty, seed: Int) -> Draft {
+  var rng = random.new(seed)
+  grid = Grid { width: difficulty.width, gluing: worlds[rng.below(worlds.size)] }
+  var untried = grid.cells()
+  rng.shuffle(edit untried)
+  loop {
+    answer = random_answer(grid, difficulty, edit rng) else continue
+    puzzle = Puzzle(answer, untried) else continue
+    if solve(puzzle, 1) is not none {
+      return Draft { puzzle, untried, max_worlds: difficulty.max_worlds }
+    }
+  }
+}
+
+// Takes out one more clue, if the puzzle can do without it. Returns false once all have been tried.
+pub fn Draft.thin(edit self) -> Bool {
+  cell = @untried.pop() else return false
+  fewer = Puzzle(@puzzle.answer, @puzzle.clues.keys().filter(clue => clue != cell))
+  if fewer is some(puzzle) and solve(puzzle, @max_worlds) is not none { @puzzle = puzzle }
+  true
+}
+
+// Grows regions from random seeds. Returns none if they leave a gap, or one is a single cell.
+fn random_answer(grid: Grid, difficulty: Difficulty, edit rng: Rng) -> Board? {
+  var board = Board { grid }
+  cells = grid.cells()
+  for index, seed in rng.sample(cells, difficulty.regions) { board.paint[seed] = Color.all[index] }
+  while board.paint.size < cells.size {
+    (cell, color) = try rng.choice(growths(board, difficulty.largest))
+    board.paint[cell] = color
+  }
+
+  if Color.all.any(color => board.count(color) == 1) { none } else { board }
+}
+
+// Each way to add a blank cell to a region that's beside it.
+fn growths(board: Board, largest: Int) -> List<(Cell, Color)> {
+  var found = List<(Cell, Color)>()
+  growing = Color.all.filter(color => board.count(color) < largest)
+  for cell, color in board.paint {
+    if not growing.has(color) { continue }
+    for side in Side.all {
+      next = board.neighbor(cell, side) else continue
+      if not board.paint.has(next) { found.push((next, color)) }
+    }
+  }
+
+  found
+}

@@ -1,0 +1,24 @@
+import ./model { count_answers }
+
+fn generate(difficulty: Difficulty, seed: Int) -> Puzzle {
+  var draft = Draft(difficulty, seed)
+  while draft.thin() {}
+  draft.puzzle
+}
+
+test "a new puzzle has exactly one answer, and some cells to fill" (
+  difficulty: Difficulty,
+  seed: Int,
+) {
+  set_time_limit(120s)
+  puzzle = generate(difficulty, seed)
+  expect count_answers(puzzle) == 1
+  expect puzzle.width() == difficulty.width and puzzle.clues.size < puzzle.answer.paint.size
+  expect puzzle.regions.all(region => 2 <= region.size <= difficulty.largest)
+  expect Puzzle.parse(puzzle.to_text()) == puzzle
+}
+
+test "the model notices a second answer" {
+  puzzle = Puzzle.parse("top_bottom plain plain Rr/Bb") else panic("it should parse")
+  expect count_answers(puzzle) > 12
+}
