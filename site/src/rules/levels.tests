@@ -1,0 +1,11 @@
+import ./deduce { solve }
+import ./model { count_answers }
+import ./solution { solves }
+
+test "every level has one answer, which can be found without a guess" {
+  set_time_limit(120s)
+  puzzle = levels[each(0..levels.size)].puzzle
+  expect solves(puzzle.answer, puzzle.regions)
+  expect count_answers(puzzle) == 1
+  expect solve(puzzle, 4) is not none
+}
