@@ -1,0 +1,9 @@
+.paper { fill: var(--paper) }
+.land { fill: var(--hue) }
+.grid-lines { stroke: var(--ink); stroke-opacity: .2; stroke-width: 1.5 }
+.borders { stroke: var(--ink); stroke-width: 9; stroke-linecap: round }
+
+.clue circle { fill: color-mix(in srgb, var(--hue) 22%, white) }
+.clue text { fill: var(--ink); font-weight: 700; text-anchor: middle }
+.clue .size { font-size: 42px }
+.clue .letter { font-size: 18px; fill-opacity: .75 }

@@ -1,0 +1,31 @@
+import ../picture/paths { unit }
+import ../rules/board { Region }
+import ../rules/grid { Cell }
+import ../state/play
+
+// The board itself, with its middle at the origin.
+pub view Square() {
+  live board = play.drawing
+  live length = @board.grid.width * unit
+
+  <g id="square" transform="translate({-@length / 2} {-@length / 2})">
+    <rect class="paper" width={@length} height={@length}/>
+    for region in play.game.puzzle.regions {
+      <path class="land {region.color.name}" d={paths.squares(@board.cells_of(region.color))}/>
+    }
+    <path class="grid-lines" d={paths.lines(paths.grid_lines(@board.grid))}/>
+    <path class="borders" d={paths.lines(paths.borders(@board))}/>
+    for cell, color in play.game.puzzle.clues {
+      region = play.game.puzzle.region(color) else continue
+      <Clue cell={cell} region={region}/>
+    }
+  </g>
+}
+
+view Clue(cell: Cell, region: Region) {
+  <g class="clue {region.color.name}" transform="translate({cell.column * unit} {cell.row * unit})">
+    <circle cx="50" cy="50" r="29"/>
+    <text class="size" x="50" y="65">"{region.size}"</text>
+    <text class="letter" x="17" y="26">{region.color.letter}</text>
+  </g>
+}
