@@ -1,10 +1,13 @@
+import widgets/tooltips
 import ./views/stage { Stage }
+import ./views/toolbar { Toolbar }
 
 view Page() {
   <div class="page dark">
     <header class="masthead"><h1>"Where the Edges Meet"</h1></header>
     <main class="desk">
-      <div class="play-area"><Stage/></div>
+      <div class="play-area"><Stage/><Toolbar/></div>
     </main>
+    <tooltips.Tooltips/>
   </div>
 }

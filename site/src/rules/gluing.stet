@@ -70,6 +70,12 @@ pub fn Gluing.joining(self, one: Side, other: Side) -> Gluing {
   Gluing { pairing }.with_seam(one, :plain)
 }
 
+// The direction of the edge's arrow. Of each pair, one always runs clockwise round the square, and
+// the other does too if the seam is twisted.
+pub fn Gluing.runs_clockwise(self, side: Side) -> Bool {
+  side == @pairing.first.0 or side == @pairing.second.0 or @seam(side) == :twisted
+}
+
 pub fn Gluing.is_world(self) -> Bool { @first != :open and @second != :open }
 
 pub fn Gluing.is_unglued(self) -> Bool { @first == :open and @second == :open }

@@ -1,2 +1,24 @@
 .stage { position: relative; width: 100% }
 #sheet { display: block; width: 100%; user-select: none; -webkit-user-select: none }
+
+/* The ghosts fade into the night at the edge of the view. */
+.stage::before {
+  content: "";
+  position: absolute;
+  inset: -1px;
+  box-shadow: inset 0 0 3.5vmin 2.5vmin var(--night);
+  pointer-events: none;
+}
+
+.ghost-copy { opacity: .42 }
+
+@media (prefers-reduced-motion: no-preference) {
+  .camera { transition: transform .5s ease }
+
+  /* Each ghost slides out from under the board, so that its flip or its turn can be seen. */
+  .ghost-copy { animation: emerge .8s cubic-bezier(.3, 0, .2, 1) }
+}
+
+@keyframes emerge {
+  from { transform: translate(0, 0) rotate(0) scaleX(1) }
+}

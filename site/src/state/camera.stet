@@ -1,0 +1,10 @@
+// How much of the sheet is in view.
+import ./play
+
+pub var is_zoomed_out = false
+
+// How many rows of ghost cells show beyond each edge.
+pub live margin: Int = if @is_zoomed_out { play.grid.width } else { 2 }
+pub live cells_across = F64(play.grid.width + 2 * @margin) + 0.5
+
+pub fn toggle_zoom() { @is_zoomed_out = not @is_zoomed_out }

@@ -1,0 +1,28 @@
+.seam, .edge-controls { --thread: var(--ice) }
+.first { --thread: var(--gold) }
+
+.thread { stroke: var(--thread); stroke-width: var(--thread-width, 22); stroke-dasharray: var(--stitches, 0 8 4 8) }
+.arrow { fill: var(--thread); stroke: var(--ink); stroke-width: 7; stroke-linejoin: round; paint-order: stroke }
+.open .thread { stroke: var(--paper); stroke-opacity: .45 }
+
+.edge-controls { position: absolute; display: flex; gap: .3rem; translate: -50% -50%; outline: none; --inset: 1.2rem }
+.edge-controls:has(.unknown) { --inset: 13% }
+.edge-controls.top { left: 50%; top: var(--inset) }
+.edge-controls.bottom { left: 50%; top: calc(100% - var(--inset)) }
+.edge-controls.left { top: 50%; left: var(--inset); flex-direction: column }
+.edge-controls.right { top: 50%; left: calc(100% - var(--inset)); flex-direction: column }
+
+button {
+  width: 2.2rem;
+  height: 2.2rem;
+  min-height: 0;
+  padding: 0;
+  border: 1px solid color-mix(in srgb, var(--thread) 50%, var(--night));
+  border-radius: 50%;
+  background: var(--panel);
+  color: var(--thread);
+}
+button:hover { border-color: var(--thread) }
+button[aria-pressed=true] { background: var(--thread); color: var(--ink) }
+
+.unknown { --thread: var(--gold); width: 3.2rem; height: 3.2rem; border: 2px dashed; font: 1.7rem var(--font-heading) }
