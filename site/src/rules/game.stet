@@ -50,12 +50,13 @@ pub fn Game.paint(edit self, cell: Cell, region: Region) {
   claim @board.count(region.color) <= max(old @board.count(region.color), region.size)
 
   if @puzzle.clues.has(cell) or @board.count(region.color) >= region.size { return }
+  if @board.paint.get(cell) == region.color { return }
   @board.paint[cell] = region.color
   @rulings = still_standing(@rulings, @board)
 }
 
 pub fn Game.erase(edit self, cell: Cell) {
-  if @puzzle.clues.has(cell) { return }
+  if @puzzle.clues.has(cell) or not @board.paint.has(cell) { return }
   _ = @board.paint.swap_remove(cell)
   @rulings = still_standing(@rulings, @board)
 }

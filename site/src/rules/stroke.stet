@@ -1,0 +1,126 @@
+// What a drag across the sheet does to a game. It works the same on a ghost as on the board.
+import ./board { Region }
+import ./game { Game }
+import ./ghosts { shown_cell, shown_door }
+import ./gluing { Side }
+import ./grid { Cell, Door, Grid }
+
+pub table Tool | title: Str {
+  color        | "Color"
+  border       | "Border"
+  erase        | "Erase"
+}
+
+// A point on the sheet, measured in cells from the board's top left corner.
+pub data Spot { x: F64, y: F64 }
+
+// A drag takes in a line when it passes this close to the line's middle. That's under half a cell,
+// so a shaky drag along one line leaves alone those that cross it.
+const line_reach = 0.27
+
+// The eraser clears a cell from this close to its middle, which a drag along a line never is.
+const cell_reach = 0.45
+const samples_per_cell = 10.0
+
+pub type Stroke {
+  tool: Tool,
+  pub readonly brush: Region?,
+  at: Spot,
+  // A tap on a cell that already has the brush's color clears it.
+  tapped_cell: Cell? = none,
+  // The first line that a stroke meets decides whether it draws borders or removes them.
+  is_drawing: Bool? = none,
+}
+
+pub fn Stroke.begin(edit game: Game, tool: Tool, brush: Region?, at: Spot) -> Stroke {
+  var stroke = Stroke { tool, brush, at }
+  if tool == :color and region_at(game, at) is some(region) {
+    if brush == region { stroke.tapped_cell = at.cell() }
+    stroke.brush = region
+  }
+
+  stroke.touch(edit game, at)
+  stroke
+}
+
+// A quick drag is reported in jumps, so this visits the points in between.
+pub fn Stroke.move_to(edit self, edit game: Game, to: Spot) {
+  from = @at
+  steps = (from.distance(to) * samples_per_cell).ceil().to_int_clamped(1, 1000)
+  for step in 1..=steps {
+    share = F64(step) / F64(steps)
+    @touch(edit game, Spot {
+      x: from.x + (to.x - from.x) * share,
+      y: from.y + (to.y - from.y) * share,
+    })
+  }
+
+  @at = to
+}
+
+pub fn Stroke.finish(self, edit game: Game) {
+  grid = game.board.grid
+  if @tapped_cell is some(tapped) and shown_cell(grid, tapped) is some(cell) { game.erase(cell) }
+
+  // A tap that missed every line goes to the nearest one.
+  if @tool == :border and @is_drawing is none and on_board(grid, @at.nearest_line()) is some(door) {
+    game.set_border(door, not game.board.has_border(door))
+  }
+}
+
+fn Stroke.touch(edit self, edit game: Game, spot: Spot) {
+  grid = game.board.grid
+  if @tapped_cell != spot.cell() { @tapped_cell = none }
+  match @tool {
+    :color => {
+      cell = shown_cell(grid, spot.cell()) else return
+      if @brush is some(region) { game.paint(cell, region) }
+    }
+    :border => {
+      door = line_at(grid, spot) else return
+      is_drawing = @is_drawing else (not game.board.has_border(door))
+      @is_drawing = is_drawing
+      game.set_border(door, is_drawing)
+    }
+    :erase => if line_at(grid, spot) is some(door) {
+      game.set_border(door, false)
+    } else if spot.distance(middle(spot.cell())) < cell_reach
+        and shown_cell(grid, spot.cell()) is some(cell) {
+      game.erase(cell)
+    }
+  }
+}
+
+fn region_at(game: Game, spot: Spot) -> Region? {
+  cell = try shown_cell(game.board.grid, spot.cell())
+  game.puzzle.region(try game.drawing().paint.get(cell))
+}
+
+fn line_at(grid: Grid, spot: Spot) -> Door? {
+  line = spot.nearest_line()
+  if spot.distance(middle_of_line(line)) < line_reach { on_board(grid, line) } else { none }
+}
+
+// A line along an open edge has a cell on one side only, and the pointer may be on the other.
+fn on_board(grid: Grid, line: Door) -> Door? {
+  from_behind = Door { cell: line.cell.beside(line.side), side: line.side.opposite }
+  shown_door(grid, line) else shown_door(grid, from_behind)
+}
+
+pub fn middle(cell: Cell) -> Spot { Spot { x: F64(cell.column) + 0.5, y: F64(cell.row) + 0.5 } }
+
+pub fn middle_of_line(line: Door) -> Spot {
+  center = middle(line.cell)
+  Spot { x: center.x + F64(line.side.across) / 2.0, y: center.y + F64(line.side.down) / 2.0 }
+}
+
+pub fn Spot.cell(self) -> Cell {
+  Cell { row: @y.floor().to_int_clamped(-99, 99), column: @x.floor().to_int_clamped(-99, 99) }
+}
+
+fn Spot.nearest_line(self) -> Door {
+  lines = Side.all.map(side => Door { cell: @cell(), side })
+  lines.min_by(line => @distance(middle_of_line(line))) else panic("a cell has four sides")
+}
+
+fn Spot.distance(self, other: Spot) -> F64 { (@x - other.x).hypot(@y - other.y) }

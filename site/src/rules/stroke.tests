@@ -1,0 +1,65 @@
+import ./gluing { Gluing }
+import ./puzzle { Puzzle }
+import ./samples { cell_at, door_at }
+
+fn new_game() -> Game {
+  var game =
+    Game(Puzzle.parse("top_bottom plain plain Rrrr/bbbb/bbBb/bbbb") else panic("it should parse"))
+  game.glue(Gluing { first: :twisted })
+  game
+}
+
+fn drag(edit game: Game, tool: Tool, points: [(F64, F64)], brush: Region? = none) {
+  spots = points.map(((x, y)) => Spot { x, y })
+  var stroke = Stroke.begin(edit game, tool, brush, spots[0])
+  for spot in spots[1..] { stroke.move_to(edit game, spot) }
+  stroke.finish(edit game)
+}
+
+test "a quick drag from a clue colors every cell on its way" {
+  var game = new_game()
+  drag(edit game, :color, [(0.5, 0.5), (2.5, 0.5)])
+  expect game.board.cells_of(:red) == [cell_at(0, 0), cell_at(0, 1), cell_at(0, 2)]
+}
+
+test "a drag into a ghost colors the cells that it shows, and one off an open edge colors none" {
+  var game = new_game()
+  drag(edit game, :color, [(0.5, 0.5), (0.5, -1.5)])
+  drag(edit game, :color, [(0.5, 0.5), (-1.5, 0.5)])
+  expect game.board.cells_of(:red) == [cell_at(0, 0), cell_at(3, 3), cell_at(2, 3)]
+}
+
+test "a tap colors a blank cell, picks up another color, and clears the brush's own" {
+  var game = new_game()
+  (red, blue) = (game.puzzle.region(:red), game.puzzle.region(:blue))
+  drag(edit game, :color, [(1.5, 1.5)], brush: red)
+  drag(edit game, :color, [(1.5, 1.5)], brush: blue)
+  expect game.board.paint.get(cell_at(1, 1)) == :red
+  drag(edit game, :color, [(1.5, 1.5), (1.6, 1.4)], brush: red)
+  expect game == new_game()
+}
+
+test "a shaky drag along a line draws just that line, and a second one removes it" {
+  var game = new_game()
+  drag(edit game, :border, [(0.0, 1.0), (1.1, 1.2), (2.0, 1.1)])
+  expect game.board.borders.size == 2
+  expect game.board.has_border(door_at(1, 0, :top)) and game.board.has_border(door_at(1, 1, :top))
+  drag(edit game, each(Tool.border, :erase), [(0.0, 1.0), (3.0, 1.0)])
+  expect game == new_game()
+}
+
+test "a tap draws the nearest border, on a ghost or from beyond an open edge" {
+  var game = new_game()
+  drag(edit game, :border, [(0.65, -0.5)])
+  drag(edit game, :border, [(-0.1, 1.5)])
+  expect game.board.borders == Set.of([door_at(3, 3, :left), door_at(1, 0, :left)])
+}
+
+test "the eraser leaves the cells beside a line that it follows" {
+  var game = new_game()
+  drag(edit game, :color, [(0.5, 0.5), (2.5, 0.5)])
+  drag(edit game, :erase, [(0.0, 0.98), (4.0, 0.98)])
+  expect game.board.count(:red) == 3
+  drag(edit game, :erase, [(0.5, 0.5), (3.5, 0.5)])
+  expect game == new_game()
+}
