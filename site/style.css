@@ -1,16 +1,16 @@
 @import "stet/look";
 
-@palette { color: #f0c05a; gray: cool }
+@palette { color: #b3283f; gray: warm; buttons: ink }
 
 :root {
   --font-heading: "Iowan Old Style", "Palatino Linotype", Palatino, Georgia, "Liberation Serif", serif;
-  --night: #11172a;
-  --panel: #1b233b;
-  --rule: #343f60;
-  --paper: #f8f2e4;
-  --ink: #1a1e33;
-  --gold: #ffd166;
-  --ice: #7fe3ff;
+  --desk: #f0e8d6;
+  --panel: #faf5e9;
+  --rule: #ddd1b8;
+  --paper: #fffdf8;
+  --ink: #25243a;
+  --first-thread: #b3283f;
+  --second-thread: #14618f;
 }
 
 /* Anything that belongs to a region has its color's name as a class. */
@@ -25,7 +25,7 @@
 .lime { --hue: #bbdd62 }
 .slate { --hue: #97a3b6 }
 
-body { background: var(--night) }
+html, body, .page { background: var(--desk); color: var(--ink) }
 
 .page {
   --stage-size: clamp(22rem, 100dvh - 9rem, 56rem);
@@ -35,7 +35,7 @@ body { background: var(--night) }
 }
 
 .masthead { display: flex; align-items: center; gap: .5rem; min-height: 4rem }
-.masthead h1 { margin: 0 auto 0 0; font-size: 1.75rem; font-style: italic; font-weight: 400; color: var(--paper) }
+.masthead h1 { margin: 0 auto 0 0; font-size: 1.75rem; font-style: italic; font-weight: 400 }
 
 .desk { display: grid; grid-template-columns: minmax(0, 1fr) 25rem; gap: 3rem; align-items: start }
 .play-area { display: grid; gap: .75rem }

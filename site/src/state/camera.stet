@@ -1,4 +1,5 @@
 // How much of the sheet is in view.
+import ../rules/stroke { Spot }
 import ./play
 
 pub var is_zoomed_out = false
@@ -8,3 +9,9 @@ pub live margin: Int = if @is_zoomed_out { play.grid.width } else { 2 }
 pub live cells_across = F64(play.grid.width + 2 * @margin) + 0.5
 
 pub fn toggle_zoom() { @is_zoomed_out = not @is_zoomed_out }
+
+// `x` and `y` run from 0 to 1 across the view.
+pub fn spot_at(x: F64, y: F64) -> Spot {
+  center = F64(play.grid.width) / 2.0
+  Spot { x: center + (x - 0.5) * @cells_across, y: center + (y - 0.5) * @cells_across }
+}

@@ -1,20 +1,61 @@
-// The game that's on the table.
+// The game that's on the table, and the moves that change it.
+import extra/undo
+import ../rules/board { Region }
 import ../rules/game { Game }
 import ../rules/gluing { Gluing, Side }
 import ../rules/levels { levels }
+import ../rules/stroke { Spot, Stroke, Tool }
 
 pub var game = Game(levels[0].puzzle)
+pub var history = undo.History<Game>.new()
+pub var tool = Tool.color
+pub var brush: Region? = none
 
 // The first of two edges that are being glued.
 pub var picked_edge: Side? = none
 
+// The game as the last whole move left it. It's behind `game` only during a stroke.
+var settled = Game(levels[0].puzzle)
+var stroke: Stroke? = none
+
 pub live drawing = @game.drawing()
 pub live grid = @game.board.grid
 pub live gluing = @grid.gluing
+pub live is_solved = @game.is_solved()
+pub live is_stroking = @stroke is not none
+
+// Makes one step for Undo out of all that has changed since the last.
+fn end_move() {
+  if @game != @settled { @history.record(@settled) }
+  settle()
+}
+
+fn settle() {
+  @stroke = none
+  @picked_edge = none
+  @settled = @game
+}
+
+pub fn undo_move() {
+  end_move()
+  @history.undo(edit @game)
+  settle()
+}
+
+pub fn redo_move() {
+  end_move()
+  @history.redo(edit @game)
+  settle()
+}
+
+pub fn start_over() {
+  @game = Game(@game.puzzle)
+  end_move()
+}
 
 pub fn glue(chosen: Gluing) {
-  @picked_edge = none
   @game.glue(chosen)
+  end_move()
 }
 
 pub fn pick_edge(side: Side) {
@@ -26,4 +67,32 @@ pub fn pick_edge(side: Side) {
   } else {
     @picked_edge = side
   }
+}
+
+pub fn pick_tool(chosen: Tool) { @tool = chosen }
+
+pub fn begin_stroke(at: Spot) {
+  if @is_solved or @is_stroking { return }
+  begun = Stroke.begin(edit @game, @tool, @brush, at)
+  @brush = begun.brush
+  @stroke = begun
+  if @is_solved { end_move() }
+}
+
+pub fn continue_stroke(to: Spot) {
+  var moved = @stroke else return
+  moved.move_to(edit @game, to)
+  @stroke = moved
+  if @is_solved { end_move() }
+}
+
+pub fn finish_stroke() {
+  finished = @stroke else return
+  finished.finish(edit @game)
+  end_move()
+}
+
+pub fn cancel_stroke() {
+  @game = @settled
+  settle()
 }

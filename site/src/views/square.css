@@ -7,3 +7,5 @@
 .clue text { fill: var(--ink); font-weight: 700; text-anchor: middle }
 .clue .size { font-size: 42px }
 .clue .letter { font-size: 18px; fill-opacity: .75 }
+
+.cursor { fill: var(--ink); fill-opacity: .1; stroke: var(--ink); stroke-width: 3 }

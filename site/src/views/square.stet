@@ -1,6 +1,7 @@
 import ../picture/paths { unit }
 import ../rules/board { Region }
 import ../rules/grid { Cell }
+import ../state/cursor
 import ../state/play
 
 // The board itself, with its middle at the origin.
@@ -19,6 +20,7 @@ pub view Square() {
       region = play.game.puzzle.region(color) else continue
       <Clue cell={cell} region={region}/>
     }
+    if cursor.cell is some(cell) { <path class="cursor" d={paths.squares([cell])}/> }
   </g>
 }
 

@@ -1,16 +1,18 @@
 .stage { position: relative; width: 100% }
-#sheet { display: block; width: 100%; user-select: none; -webkit-user-select: none }
+#sheet { display: block; width: 100%; cursor: crosshair; touch-action: none; user-select: none; -webkit-user-select: none }
 
-/* The ghosts fade into the night at the edge of the view. */
+/* The ghosts fade away at the edge of the view. */
 .stage::before {
   content: "";
   position: absolute;
   inset: -1px;
-  box-shadow: inset 0 0 3.5vmin 2.5vmin var(--night);
+  box-shadow: inset 0 0 3.5vmin 2.5vmin var(--desk);
   pointer-events: none;
 }
 
-.ghost-copy { opacity: .42 }
+.shadow { fill: var(--paper); filter: drop-shadow(0 4px 18px #4a391c59) }
+.ghost-copy { opacity: .42; transition: opacity 1s }
+.solved .ghost-copy { opacity: .8 }
 
 @media (prefers-reduced-motion: no-preference) {
   .camera { transition: transform .5s ease }

@@ -1,28 +1,65 @@
 import ../picture/paths { unit }
 import ../rules/ghosts { Ghost, ghosts_of }
 import ../rules/gluing { Side }
+import ../rules/stroke { Spot }
 import ../state/camera
+import ../state/cursor
 import ../state/play
 import ./seams { EdgeControls, SeamMarks }
 import ./square { Square }
 
 // The board, with its ghosts and the controls for its edges round it.
 pub view Stage() {
+  <div class="stage">
+    <Sheet/>
+    if not play.is_solved {
+      for side in Side.all { <EdgeControls side={side}/> }
+    }
+  </div>
+}
+
+view Sheet() {
+  // Only the pointer that began a stroke can move it or end it.
+  var pointer_id = 0
+
   live length = play.grid.width * unit
   live scale = 1000.0 / (camera.cells_across * F64(unit))
 
-  <div class="stage">
-    <svg id="sheet" viewBox="-500 -500 1000 1000" role="img" aria-label="The board">
-      <g class="camera" style.transform="scale({@scale})">
-        for ghost in ghosts_of(play.gluing) key ghost {
-          <GhostCopy ghost={ghost} length={@length}/>
-        }
-        <Square/>
-        <SeamMarks gluing={play.gluing} length={@length}/>
-      </g>
-    </svg>
-    for side in Side.all { <EdgeControls side={side}/> }
-  </div>
+  fn press(event: PointerEvent) {
+    if event.button != 0 or play.is_stroking { return }
+    @pointer_id = event.id
+    play.begin_stroke(spot_under(event))
+  }
+
+  fn move(event: PointerEvent) {
+    cursor.point_at(spot_under(event).cell())
+    if event.id == @pointer_id { play.continue_stroke(spot_under(event)) }
+  }
+
+  <svg
+    id="sheet"
+    viewBox="-500 -500 1000 1000"
+    role="img"
+    aria-label="The board"
+    on.pointerdown={press(event)}
+    on.pointermove={move(event)}
+    on.pointerup={if event.id == @pointer_id { play.finish_stroke() }}
+    on.pointercancel={if event.id == @pointer_id { play.cancel_stroke() }}
+    on.pointerleave={cursor.point_at(none)}
+  >
+    <g class="camera" class.solved={play.is_solved} style.transform="scale({@scale})">
+      for ghost in ghosts_of(play.gluing) key ghost {
+        <GhostCopy ghost={ghost} length={@length}/>
+      }
+      <rect class="shadow" x={-@length / 2} y={-@length / 2} width={@length} height={@length}/>
+      <Square/>
+      <SeamMarks gluing={play.gluing} length={@length}/>
+    </g>
+  </svg>
+}
+
+fn spot_under(event: PointerEvent) -> Spot {
+  camera.spot_at(event.x / event.width, event.y / event.height)
 }
 
 view GhostCopy(ghost: Ghost, length: Int) {

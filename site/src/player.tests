@@ -1,0 +1,44 @@
+// What the page tests do to the first puzzle, and how they read it back.
+//
+//     . . V .     y y V b
+//     . Y B .     y Y B b
+//     R . G R     R g G R
+//     G . V .     G g V b
+import test_tabs { BrowserTab, css }
+
+// The middle of a row or a column, in the units of the view of a board that's four cells wide.
+pub fn at(line: F64) -> F64 { (line - 1.5) * 1000.0 / 8.5 }
+
+pub fn point(tab: BrowserTab, row: F64, column: F64) {
+  tab.point_at(css("#sheet"), at(column), at(row))
+}
+
+pub fn drag(tab: BrowserTab, points: [(F64, F64)]) {
+  for index, (row, column) in points {
+    point(tab, row, column)
+    if index == 0 { tab.pointer_down() }
+  }
+
+  tab.pointer_up()
+}
+
+pub fn glue_torus(tab: BrowserTab) {
+  for side in ["top", "bottom", "left"] { tab.click("Glue the {side} edge") }
+}
+
+pub fn color_everything(tab: BrowserTab) {
+  drag(tab, [(1.0, 1.0), (0.0, 1.0), (0.0, 0.0), (1.0, 0.0)])
+  drag(tab, [(2.0, 2.0), (2.0, 1.0), (3.0, 1.0)])
+  drag(tab, [(1.0, 2.0), (1.0, 3.0), (0.0, 3.0)])
+  drag(tab, [(3.0, 3.0)])
+}
+
+// The cells that a path fills, each as its row and its column, such as "02 32".
+pub fn cells(tab: BrowserTab, selector: Str) -> Text {
+  path = tab.attribute(css("#square {selector}"), "d") else ""
+  squares = path.split('M').list().filter(square => not square.is_empty())
+  squares
+    .map(square => "{(square.cut(' ').1 else "").first_bytes(1)}{square.first_bytes(1)}")
+    .sorted()
+    .join(" ")
+}
