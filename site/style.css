@@ -39,6 +39,20 @@ html, body, .page { background: var(--desk); color: var(--ink) }
 
 .desk { display: grid; grid-template-columns: minmax(0, 1fr) 25rem; gap: 3rem; align-items: start }
 .play-area { display: grid; gap: .75rem }
+.notebook { display: grid; gap: 1rem }
+
+/* It keeps one height, so that the atlas doesn't move under the pointer when the words change. */
+.remark {
+  display: flex;
+  align-items: center;
+  min-height: 5rem;
+  margin: 0;
+  padding: .4rem .8rem;
+  border-left: 3px solid var(--ink);
+  background: var(--panel);
+  font-size: .9rem;
+  line-height: 1.45;
+}
 
 @media (max-width: 56rem) {
   .page { max-width: 36rem; padding-inline: .6rem }

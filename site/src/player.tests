@@ -42,3 +42,5 @@ pub fn cells(tab: BrowserTab, selector: Str) -> Text {
     .sorted()
     .join(" ")
 }
+
+pub fn remark(tab: BrowserTab) -> Text { tab.texts(css(".remark")).join("") }

@@ -10,6 +10,11 @@ pub fn squares(cells: [Cell]) -> Text {
   cells.map(cell => "M{cell.column * unit} {cell.row * unit}h{unit}v{unit}h-{unit}z").join("")
 }
 
+pub fn dots(cells: [Cell]) -> Text {
+  circle = "m34 50a16 16 0 0 0 32 0a16 16 0 0 0-32 0"
+  cells.map(cell => "M{cell.column * unit} {cell.row * unit}{circle}").join("")
+}
+
 pub fn lines(doors: [Door]) -> Text { doors.map(line).join("") }
 
 fn line(door: Door) -> Text {

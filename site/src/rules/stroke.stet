@@ -68,6 +68,12 @@ pub fn Stroke.finish(self, edit game: Game) {
   }
 }
 
+// Whether the stroke ended on a cell that it meant to color, and couldn't.
+pub fn Stroke.has_run_dry(self, game: Game) -> Bool {
+  cell = shown_cell(game.board.grid, @at.cell()) else return false
+  @tool == :color and @tapped_cell is none and not game.board.paint.has(cell)
+}
+
 fn Stroke.touch(edit self, edit game: Game, spot: Spot) {
   grid = game.board.grid
   if @tapped_cell != spot.cell() { @tapped_cell = none }

@@ -3,8 +3,10 @@ import extra/undo
 import ../rules/board { Region }
 import ../rules/game { Game }
 import ../rules/gluing { Gluing, Side }
+import ../rules/grid { Cell }
 import ../rules/levels { levels }
 import ../rules/stroke { Spot, Stroke, Tool }
+import ../words/remarks { Remark }
 
 pub var game = Game(levels[0].puzzle)
 pub var history = undo.History<Game>.new()
@@ -18,11 +20,19 @@ pub var picked_edge: Side? = none
 var settled = Game(levels[0].puzzle)
 var stroke: Stroke? = none
 
+// The answer to the last thing that the player did, if that needed one.
+var reply: Remark? = none
+
 pub live drawing = @game.drawing()
 pub live grid = @game.board.grid
 pub live gluing = @grid.gluing
 pub live is_solved = @game.is_solved()
 pub live is_stroking = @stroke is not none
+pub live remark = @reply else remarks.guidance(@game, @tool)
+
+// The worlds that a challenge would be made against.
+pub live suspects =
+  @game.worlds_left().filter(world => not @gluing.is_unglued() and @gluing.can_become(world))
 
 // Makes one step for Undo out of all that has changed since the last.
 fn end_move() {
@@ -33,6 +43,7 @@ fn end_move() {
 fn settle() {
   @stroke = none
   @picked_edge = none
+  @reply = none
   @settled = @game
 }
 
@@ -63,9 +74,25 @@ pub fn pick_edge(side: Side) {
     // One seam is glued already, so this edge has only one partner left.
     glue(@gluing.with_seam(side, :plain))
   } else if @picked_edge is some(first) {
-    if first == side { @picked_edge = none } else { glue(@gluing.joining(first, side)) }
+    if first == side { end_move() } else { glue(@gluing.joining(first, side)) }
   } else {
     @picked_edge = side
+    @reply = Remark { text: "Now press the edge that the {side.name} one meets." }
+  }
+}
+
+pub fn challenge(region: Region) {
+  accused = copy @suspects
+  first = accused.first() else return
+  var survivor: (Gluing, List<Cell>)? = none
+  for world in accused {
+    if @game.challenge(world, region) is some(fit) { survivor = (world, fit) }
+  }
+
+  end_move()
+  @reply = match survivor {
+    some((world, fit)) => remarks.still_fits(@game.board, world, region, fit, @suspects != accused)
+    none => remarks.ruled_out(@game, first, region)
   }
 }
 
@@ -73,6 +100,7 @@ pub fn pick_tool(chosen: Tool) { @tool = chosen }
 
 pub fn begin_stroke(at: Spot) {
   if @is_solved or @is_stroking { return }
+  @reply = none
   begun = Stroke.begin(edit @game, @tool, @brush, at)
   @brush = begun.brush
   @stroke = begun
@@ -89,7 +117,13 @@ pub fn continue_stroke(to: Spot) {
 pub fn finish_stroke() {
   finished = @stroke else return
   finished.finish(edit @game)
+  lapsed = @settled.rulings.size - @game.rulings.size
   end_move()
+  if lapsed > 0 {
+    @reply = remarks.lapsed(lapsed)
+  } else if finished.has_run_dry(@game) {
+    @reply = remarks.dry_brush(@brush)
+  }
 }
 
 pub fn cancel_stroke() {

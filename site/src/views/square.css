@@ -9,3 +9,5 @@
 .clue .letter { font-size: 18px; fill-opacity: .75 }
 
 .cursor { fill: var(--ink); fill-opacity: .1; stroke: var(--ink); stroke-width: 3 }
+.veil { fill: var(--desk); fill-opacity: .62 }
+.dots { fill: var(--hue); stroke: var(--ink); stroke-width: 3 }

@@ -3,6 +3,7 @@ import ../rules/board { Region }
 import ../rules/grid { Cell }
 import ../state/cursor
 import ../state/play
+import ../words/remarks { Spotlight }
 
 // The board itself, with its middle at the origin.
 pub view Square() {
@@ -20,6 +21,7 @@ pub view Square() {
       region = play.game.puzzle.region(color) else continue
       <Clue cell={cell} region={region}/>
     }
+    if play.remark.spotlight is some(spotlight) { <Lit spotlight={spotlight}/> }
     if cursor.cell is some(cell) { <path class="cursor" d={paths.squares([cell])}/> }
   </g>
 }
@@ -30,4 +32,12 @@ view Clue(cell: Cell, region: Region) {
     <text class="size" x="50" y="65">"{region.size}"</text>
     <text class="letter" x="17" y="26">{region.color.letter}</text>
   </g>
+}
+
+view Lit(spotlight: Spotlight) {
+  others = play.grid.cells().filter(cell => not spotlight.cells.has(cell))
+  blanks = spotlight.cells.filter(cell => not play.drawing.paint.has(cell))
+
+  <path class="veil" d={paths.squares(others)}/>
+  <path class="dots {spotlight.color.name}" d={paths.dots(blanks)}/>
 }

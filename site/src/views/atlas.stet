@@ -1,0 +1,79 @@
+import ../rules/board { Region }
+import ../rules/gluing { Gluing, worlds }
+import ../state/play
+import ../words/remarks { describe }
+import ./seams { SeamMarks }
+
+// The twelve worlds, to try on.
+pub view Atlas() {
+  live left = play.game.worlds_left()
+
+  <section>
+    <header>
+      <h2>"Atlas of worlds"</h2>
+      <p class="tally">"{@left.size} of {worlds.size} left"</p>
+    </header>
+    <div class="worlds">
+      for world in worlds key world { <WorldCard world={world} is_last={@left == [world]}/> }
+    </div>
+  </section>
+}
+
+view WorldCard(world: Gluing, is_last: Bool) {
+  reason = play.game.reason_against(world)
+  is_on = play.gluing == world
+  verdict = if reason is some(region) { ", ruled out by {region.color.title}" } else { "" }
+
+  <button
+    class="plain world"
+    class.ruled-out={reason is not none}
+    class.suspect={play.suspects.has(world)}
+    class.last={is_last}
+    aria-label="{world.shape().title}: {describe(world)}{verdict}"
+    aria-pressed={is_on}
+    data-tip="Glue {describe(world)}"
+    on.click={play.glue(if play.gluing == world { Gluing {} } else { world })}
+  >
+    <svg viewBox="-105 -105 210 210" aria-hidden="true">
+      <rect x="-80" y="-80" width="160" height="160"/>
+      <SeamMarks gluing={world} length={160}/>
+    </svg>
+    <span class="shape">{world.shape().title}</span>
+    if reason is some(region) {
+      <span class="stamp {region.color.name}">{region.color.letter}</span>
+    }
+  </button>
+}
+
+// The regions, any of which can be named against the gluing that's on the board.
+pub view Witnesses() {
+  <section>
+    <header>
+      <h2>"Rule it out"</h2>
+      <p class="prompt">
+        if play.gluing.is_unglued() {
+          "Choose a gluing first."
+        } else if play.suspects.is_empty() {
+          "This gluing is already out."
+        } else {
+          "Which region does this gluing break?"
+        }
+      </p>
+    </header>
+    <div class="witnesses">
+      for region in play.game.puzzle.regions { <Witness region={region}/> }
+    </div>
+  </section>
+}
+
+view Witness(region: Region) {
+  <button
+    class="plain witness {region.color.name}"
+    aria-label="It breaks {region.color.title}"
+    disabled={play.suspects.is_empty()}
+    on.click={play.challenge(region)}
+  >
+    <b>{region.color.letter}</b>
+    <span class="count">"{play.drawing.count(region.color)}/{region.size}"</span>
+  </button>
+}

@@ -1,0 +1,80 @@
+import test_tabs { css, open_tab }
+import ../player { cells, color_everything, drag, glue_torus, remark }
+
+with test_tabs
+
+const sphere = "sphere: top to left, bottom to right"
+
+test "a world is ruled out by naming a region that it breaks" {
+  tab = open_tab("/")
+  expect tab.is_disabled("It breaks Violet") and tab.texts(css(".tally")) == ["12 of 12 left"]
+  tab.click(sphere)
+  tab.click("It breaks Violet")
+  expect remark(tab) == "Ruled out. Violet can't join up with only 2 cells."
+  expect tab.texts(css(".tally")) == ["11 of 12 left"] and tab.is_disabled("It breaks Red")
+
+  // The reason can be looked at again.
+  tab.click("torus: top to bottom, left to right")
+  tab.click("{sphere}, ruled out by Violet")
+  expect remark(tab) == "Ruled out. Violet can't join up with only 2 cells."
+}
+
+test "naming a region that fits shows the fit, and rules nothing out" {
+  tab = open_tab("/")
+  glue_torus(tab)
+  tab.click("It breaks Green")
+  expect remark(tab) == "Green still fits here, as shown. That world stays."
+  expect cells(tab, ".dots") == "21 31"
+  expect tab.texts(css(".tally")) == ["12 of 12 left"]
+}
+
+test "one seam rules out both of its worlds at once" {
+  tab = open_tab("/")
+  tab.click("Glue the top edge")
+  tab.click("Glue the left edge")
+  tab.click("It breaks Violet")
+  expect remark(tab)
+    == "Both worlds with this seam are ruled out. Violet can't join up with only 2 cells."
+  expect tab.texts(css(".stamp")) == ["V", "V"]
+}
+
+test "a region that breaks just one of a seam's worlds rules out just that one" {
+  tab = open_tab("/")
+  tab.click("Glue the top edge")
+  tab.click("Glue the bottom edge")
+  tab.click("It breaks Red")
+  expect remark(tab)
+    == "Red still fits if you glue top to bottom, left to right, as shown. That world stays, but the other is ruled out."
+  expect tab.is_visible("Klein bottle: top to bottom, left to right with a twist, ruled out by Red")
+  expect tab.texts(css(".tally")) == ["11 of 12 left"]
+}
+
+test "a world comes back when the drawing that ruled it out is erased" {
+  tab = open_tab("/")
+  glue_torus(tab)
+  tab.click("Border")
+  drag(tab, [(0.5, 1.5), (0.5, -0.5), (1.5, -0.5), (1.5, 1.5)])
+  tab.click("It breaks Yellow")
+  expect remark(tab)
+    == "Ruled out. Yellow is boxed in, with room for 2 of its 4 cells. The dots show how far it gets."
+  expect cells(tab, ".dots") == "10"
+  drag(tab, [(0.5, 1.0)])
+  expect remark(tab) == "That brings back 1 world, since the reason against it is gone."
+  expect tab.texts(css(".tally")) == ["12 of 12 left"]
+}
+
+test "each region's count follows the drawing, and stops at its size" {
+  tab = open_tab("/")
+  drag(tab, [(0.0, 0.0)])
+  expect remark(tab) == "Start on a number, to pick up its color."
+  drag(tab, [(1.0, 1.0), (0.0, 1.0), (0.0, 0.0), (1.0, 0.0), (1.0, 1.0), (2.0, 1.0)])
+  expect tab.texts(css(".count")) == ["2/2", "1/4", "4/4", "2/4", "2/2"]
+  expect remark(tab).starts_with("Yellow already has all 4 of its cells.")
+}
+
+test "the right colors in the wrong world aren't a solution" {
+  tab = open_tab("/")
+  tab.click(sphere)
+  color_everything(tab)
+  expect remark(tab) == "Every cell is colored, but Red is in pieces. Is this the right world?"
+}

@@ -1,0 +1,116 @@
+// What the page says about the game.
+import ../rules/board { Board, Color, Region }
+import ../rules/deduce { reach }
+import ../rules/game { Game }
+import ../rules/gluing { Gluing, Seam, Side }
+import ../rules/grid { Cell }
+import ../rules/solution { is_covered, is_whole }
+import ../rules/stroke { Tool }
+
+// The cells that a remark is about. The blank ones get a dot of the color.
+pub data Spotlight { color: Color, cells: List<Cell> }
+
+pub data Remark { text: Text, spotlight: Spotlight? = none }
+
+// Such as "top to left, bottom to right with a twist".
+pub fn describe(gluing: Gluing) -> Text {
+  seams = [(gluing.pairing.first, gluing.first), (gluing.pairing.second, gluing.second)]
+  seams.filter_map(((sides, seam)) => describe_seam(sides.0, sides.1, seam)).join(", ")
+}
+
+fn describe_seam(one: Side, other: Side, seam: Seam) -> Text? {
+  match seam {
+    :open => none
+    :plain => "{one.name} to {other.name}"
+    :twisted => "{one.name} to {other.name} with a twist"
+  }
+}
+
+// What to say when nothing has just happened.
+pub fn guidance(game: Game, tool: Tool) -> Remark {
+  gluing = game.board.grid.gluing
+  if game.reason_against(gluing) is some(region) { return ruled_out(game, gluing, region) }
+
+  drawing = game.drawing()
+  if gluing.is_world() and is_covered(drawing) {
+    if game.puzzle.regions.first_where(region => not is_whole(drawing, region)) is some(region) {
+      text =
+        "Every cell is colored, but {region.color.title} is in pieces. Is this the right world?"
+      return about(drawing, region, text)
+    }
+  }
+
+  Remark { text: instructions(gluing, tool) }
+}
+
+fn instructions(gluing: Gluing, tool: Tool) -> Text {
+  match tool {
+    :border => "Drag along the lines to draw borders, on the edges too. Fence off a region at just its size, and it colors itself in."
+    :erase => "Drag over colors and borders to rub them out."
+    :color if gluing.is_unglued() =>
+      "Press two question marks to glue their edges, or try on a whole world from the atlas."
+    :color if gluing.is_world() =>
+      "Drag from a number to spread its color. You can carry on over a seam, into the ghost."
+    :color => "The ghosts show what lies beyond that seam. The other two edges must meet each other, so press either one."
+  }
+}
+
+// A remark that lights up a region, and any other cells that it might take.
+pub fn about(board: Board, region: Region, text: Str, others: [Cell] = []) -> Remark {
+  cells = board.cells_of(region.color) + others
+  Remark { text, spotlight: Spotlight { color: region.color, cells } }
+}
+
+// Explains how the region breaks in a world that it has ruled out.
+pub fn ruled_out(game: Game, world: Gluing, region: Region) -> Remark {
+  verdict = if game.board.grid.gluing.is_world() {
+    "Ruled out."
+  } else {
+    "Both worlds with this seam are ruled out."
+  }
+
+  board = game.board.glued(world)
+  within_reach = reach(board, region)
+  is_together = board.cells_of(region.color).all(cell => within_reach.has(cell))
+  var text = if is_together and within_reach.size < region.size {
+    "{verdict} {region.color.title} is boxed in, with room for {within_reach.size} of its {region.size} cells."
+  } else {
+    "{verdict} {region.color.title} can't join up with only {region.size} cells."
+  }
+
+  if within_reach.any(cell => not board.paint.has(cell)) {
+    text.add(" The dots show how far it gets.")
+  }
+
+  if game.worlds_left().size == 1 { text.add(" One world is left!") }
+  if game.worlds_left().is_empty() { text.add(" No world is left, so the drawing has a mistake.") }
+  about(board, region, text, others: within_reach)
+}
+
+pub fn still_fits(
+  board: Board,
+  world: Gluing,
+  region: Region,
+  fit: [Cell],
+  is_other_out: Bool,
+) -> Remark {
+  place = if world == board.grid.gluing { "here" } else { "if you glue {describe(world)}" }
+  other = if is_other_out { ", but the other is ruled out" } else { "" }
+  text = "{region.color.title} still fits {place}, as shown. That world stays{other}."
+  about(board, region, text, others: fit)
+}
+
+pub fn lapsed(count: Int) -> Remark {
+  them = if count == 1 { "it" } else { "them" }
+  Remark {
+    text: "That brings back {count.with_noun("world", "worlds")}, since the reason against {them} is gone.",
+  }
+}
+
+// Why a stroke of color has left a cell blank.
+pub fn dry_brush(brush: Region?) -> Remark {
+  region = brush else return Remark { text: "Start on a number, to pick up its color." }
+  Remark {
+    text: "{region.color.title} already has all {region.size} of its cells. Tap one that you colored to clear it, or start on another color.",
+  }
+}
