@@ -4,8 +4,10 @@ import ../rules/board { Region }
 import ../rules/game { Game }
 import ../rules/gluing { Gluing, Side }
 import ../rules/grid { Cell }
+import ../rules/hint { next_hint }
 import ../rules/levels { levels }
 import ../rules/stroke { Spot, Stroke, Tool }
+import ../words/hints
 import ../words/remarks { Remark }
 
 pub var game = Game(levels[0].puzzle)
@@ -28,7 +30,12 @@ pub live grid = @game.board.grid
 pub live gluing = @grid.gluing
 pub live is_solved = @game.is_solved()
 pub live is_stroking = @stroke is not none
-pub live remark = @reply else remarks.guidance(@game, @tool)
+
+pub live remark = if @is_solved {
+  remarks.solved(@gluing)
+} else {
+  @reply else remarks.guidance(@game, @tool)
+}
 
 // The worlds that a challenge would be made against.
 pub live suspects =
@@ -94,6 +101,13 @@ pub fn challenge(region: Region) {
     some((world, fit)) => remarks.still_fits(@game.board, world, region, fit, @suspects != accused)
     none => remarks.ruled_out(@game, first, region)
   }
+}
+
+pub fn take_hint() {
+  step = next_hint(@game) else return
+  step.apply(edit @game)
+  end_move()
+  @reply = hints.explain(step, @game)
 }
 
 pub fn pick_tool(chosen: Tool) { @tool = chosen }

@@ -1,5 +1,5 @@
 header { display: flex; align-items: baseline; justify-content: space-between; gap: .5rem; margin-bottom: .5rem }
-h2 { margin: 0; font-size: 1.2rem; font-weight: 400; letter-spacing: 0; white-space: nowrap }
+h2 { margin: 0; font: 1.25rem var(--font-heading); letter-spacing: 0; white-space: nowrap }
 header p { margin: 0; color: var(--muted-foreground); font-size: .85rem }
 
 .worlds { display: grid; grid-template-columns: repeat(4, minmax(0, 1fr)); gap: .45rem }

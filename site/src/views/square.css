@@ -9,5 +9,15 @@
 .clue .letter { font-size: 18px; fill-opacity: .75 }
 
 .cursor { fill: var(--ink); fill-opacity: .1; stroke: var(--ink); stroke-width: 3 }
-.veil { fill: var(--desk); fill-opacity: .62 }
+.veil { fill: var(--desk); fill-opacity: .5 }
 .dots { fill: var(--hue); stroke: var(--ink); stroke-width: 3 }
+.ring {
+  fill: none;
+  stroke: var(--ink);
+  stroke-width: 8;
+  stroke-dasharray: 15 10;
+  stroke-dashoffset: 7.5;
+  transform-box: fill-box;
+  transform-origin: center;
+  scale: .7;
+}

@@ -22,6 +22,7 @@ pub view Square() {
       <Clue cell={cell} region={region}/>
     }
     if play.remark.spotlight is some(spotlight) { <Lit spotlight={spotlight}/> }
+    if play.remark.ringed is some(cell) { <path class="ring" d={paths.squares([cell])}/> }
     if cursor.cell is some(cell) { <path class="cursor" d={paths.squares([cell])}/> }
   </g>
 }

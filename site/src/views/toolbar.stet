@@ -37,6 +37,9 @@ pub view Toolbar() {
     >
       <Icon name={icons.zoom_out}/>
     </IconButton>
+    <button class="hint" disabled={play.is_solved} on.click={play.take_hint()}>
+      <Icon name={icons.lightbulb}/>"Hint"
+    </button>
   </div>
 }
 

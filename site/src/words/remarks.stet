@@ -10,7 +10,7 @@ import ../rules/stroke { Tool }
 // The cells that a remark is about. The blank ones get a dot of the color.
 pub data Spotlight { color: Color, cells: List<Cell> }
 
-pub data Remark { text: Text, spotlight: Spotlight? = none }
+pub data Remark { text: Text, spotlight: Spotlight? = none, ringed: Cell? = none }
 
 // Such as "top to left, bottom to right with a twist".
 pub fn describe(gluing: Gluing) -> Text {
@@ -113,4 +113,8 @@ pub fn dry_brush(brush: Region?) -> Remark {
   Remark {
     text: "{region.color.title} already has all {region.size} of its cells. Tap one that you colored to clear it, or start on another color.",
   }
+}
+
+pub fn solved(world: Gluing) -> Remark {
+  Remark { text: "Solved! The edges meet {describe(world)}." }
 }

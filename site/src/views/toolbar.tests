@@ -1,0 +1,26 @@
+import test_tabs { css, open_tab }
+import ../player { cells, drag, glue_torus, remark }
+
+with test_tabs
+
+test "a hint rules out the world that's on the board, and can be undone" {
+  tab = open_tab("/")
+  tab.click("sphere: top to right, bottom to left")
+  tab.click("Hint")
+  expect remark(tab) == "Ruled out. Red can't join up with only 2 cells."
+  expect tab.is_visible("sphere: top to right, bottom to left, ruled out by Red")
+  tab.click("Undo")
+  expect tab.texts(css(".tally")) == ["12 of 12 left"]
+}
+
+test "a hint clears a wrong cell, and the next colors a forced one" {
+  tab = open_tab("/")
+  glue_torus(tab)
+  drag(tab, [(1.0, 1.0), (2.0, 1.0)])
+  tab.click("Hint")
+  expect cells(tab, ".ring") == "21" and cells(tab, ".land.yellow") == "11"
+  tab.click("Hint")
+  expect remark(tab)
+    == "This is the right world. Here, Blue can't be finished without the ringed cell."
+  expect cells(tab, ".ring") == "13" and cells(tab, ".land.blue") == "12 13"
+}
