@@ -37,9 +37,14 @@ html, body, .page { background: var(--desk); color: var(--ink) }
 .masthead { display: flex; align-items: center; gap: .5rem; min-height: 4rem }
 .masthead h1 { margin: 0 auto 0 0; font-size: 1.75rem; font-style: italic; font-weight: 400 }
 
-.desk { display: grid; grid-template-columns: minmax(0, 1fr) 25rem; gap: 3rem; align-items: start }
-.play-area { display: grid; gap: .75rem }
-.notebook { display: grid; gap: 1rem }
+.desk {
+  display: grid;
+  grid-template: "play heading" auto "play notebook" 1fr / minmax(0, 1fr) 25rem;
+  gap: .75rem 3rem;
+  align-items: start;
+}
+.play-area { grid-area: play; display: grid; gap: .75rem }
+.notebook { grid-area: notebook; display: grid; gap: 1rem }
 
 /* It keeps one height, so that the atlas doesn't move under the pointer when the words change. */
 .remark {
@@ -54,9 +59,14 @@ html, body, .page { background: var(--desk); color: var(--ink) }
   line-height: 1.45;
 }
 
+dialog { width: min(46rem, 100vw - 1.5rem); max-width: none; background: var(--panel); color: var(--ink) }
+dialog header { display: flex; align-items: center; justify-content: space-between }
+dialog h2 { font: 1.6rem var(--font-heading) }
+dialog h3 { font: 1.25rem var(--font-heading) }
+
 @media (max-width: 56rem) {
   .page { max-width: 36rem; padding-inline: .6rem }
   .masthead { min-height: 3.25rem; gap: .25rem }
   .masthead h1 { font-size: 1.3rem }
-  .desk { grid-template-columns: minmax(0, 1fr); gap: .75rem }
+  .desk { grid-template: "heading" "play" "notebook" / minmax(0, 1fr) }
 }

@@ -1,13 +1,23 @@
+import icons { Icon }
 import widgets/tooltips
 import ./state/play
 import ./views/atlas { Atlas, Witnesses }
+import ./views/shelf { Heading, Shelf }
 import ./views/stage { Stage }
 import ./views/toolbar { Toolbar }
 
 view Page() {
+  var shows_shelf = false
+
   <div class="page light">
-    <header class="masthead"><h1>"Where the Edges Meet"</h1></header>
+    <header class="masthead">
+      <h1>"Where the Edges Meet"</h1>
+      <button class="ghost" on.click={@shows_shelf = true}>
+        <Icon name={icons.map}/>"Puzzles"
+      </button>
+    </header>
     <main class="desk">
+      <Heading/>
       <div class="play-area"><Stage/><Toolbar/></div>
       <div class="notebook">
         <p class="remark" role="status">{play.remark.text}</p>
@@ -15,6 +25,7 @@ view Page() {
         <Witnesses/>
       </div>
     </main>
+    if @shows_shelf { <Shelf on.close={@shows_shelf = false}/> }
     <tooltips.Tooltips/>
   </div>
 }

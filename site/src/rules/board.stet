@@ -1,4 +1,5 @@
 // A grid with colors and borders drawn on it, and what it means for a region to fit there.
+import json { Json }
 import ./gluing { Gluing, Side }
 import ./grid { Cell, Door, Grid }
 
@@ -15,6 +16,8 @@ pub table Color | letter: Str | title: Str {
   lime          | "L"         | "Lime"
   slate         | "S"         | "Slate"
 }
+
+Color is Json
 
 pub fn Color.from_letter(letter: Str) -> Color? {
   Color.all.first_where(color => color.letter == letter.upper_ascii())

@@ -1,4 +1,5 @@
 // The ways to join a square's four edges in two pairs.
+import json { Json }
 
 pub table Side | opposite: Side | down: Int | across: Int {
   top          | :bottom        | -1        | 0
@@ -19,6 +20,11 @@ pub type Seam = open | plain | twisted
 
 // A gluing with no open seam is called a world.
 pub data Gluing { pairing: Pairing = :top_bottom, first: Seam = :open, second: Seam = :open }
+
+Side is Json
+Pairing is Json
+Seam is Json
+Gluing is Json
 
 pub const worlds: List<Gluing> = Pairing.all.flat_map(pairing => [
   Gluing { pairing, first: :plain, second: :plain },

@@ -1,4 +1,5 @@
 // The cells of a square, and the steps between them.
+import json { Json }
 import ./gluing { Gluing, Side }
 
 pub type Width = Int where 2 <= it <= 8
@@ -9,6 +10,9 @@ pub data Cell { row: Int, column: Int }
 pub data Door { cell: Cell, side: Side }
 
 pub data Grid { width: Width, gluing: Gluing = Gluing {} }
+
+Cell is Json
+Door is Json
 
 // The next cell on an endless flat sheet, which may be off the grid.
 pub fn Cell.beside(self, side: Side) -> Cell {

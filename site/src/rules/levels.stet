@@ -57,3 +57,5 @@ pub const levels: List<Level> = [
     "top_right plain twisted PosSrRr/llLlrrG/lBBlLGG/vVbGggG/ypbBooo/YpBvToO/pppVtTP",
   ),
 ]
+
+pub fn level_of(puzzle: Puzzle) -> Int? { levels.find_where(it => it.puzzle == puzzle) }

@@ -5,12 +5,13 @@ import ../rules/game { Game }
 import ../rules/gluing { Gluing, Side }
 import ../rules/grid { Cell }
 import ../rules/hint { next_hint }
-import ../rules/levels { levels }
+import ../rules/puzzle { Puzzle }
 import ../rules/stroke { Spot, Stroke, Tool }
 import ../words/hints
 import ../words/remarks { Remark }
+import ./saves
 
-pub var game = Game(levels[0].puzzle)
+pub var game = saves.kept.resume(saves.kept.current_puzzle())
 pub var history = undo.History<Game>.new()
 pub var tool = Tool.color
 pub var brush: Region? = none
@@ -19,7 +20,7 @@ pub var brush: Region? = none
 pub var picked_edge: Side? = none
 
 // The game as the last whole move left it. It's behind `game` only during a stroke.
-var settled = Game(levels[0].puzzle)
+var settled = @game
 var stroke: Stroke? = none
 
 // The answer to the last thing that the player did, if that needed one.
@@ -45,6 +46,7 @@ pub live suspects =
 fn end_move() {
   if @game != @settled { @history.record(@settled) }
   settle()
+  saves.save(@game)
 }
 
 fn settle() {
@@ -54,16 +56,35 @@ fn settle() {
   @settled = @game
 }
 
+pub fn open(puzzle: Puzzle) {
+  load(saves.kept.resume(puzzle))
+  saves.save(@game)
+}
+
+pub fn follow_other_tab() {
+  theirs = saves.kept.resume(@game.puzzle)
+  if theirs != @settled { load(theirs) }
+}
+
+fn load(loaded: Game) {
+  @game = loaded
+  @brush = none
+  @history.clear()
+  settle()
+}
+
 pub fn undo_move() {
   end_move()
   @history.undo(edit @game)
   settle()
+  saves.save(@game)
 }
 
 pub fn redo_move() {
   end_move()
   @history.redo(edit @game)
   settle()
+  saves.save(@game)
 }
 
 pub fn start_over() {

@@ -1,0 +1,71 @@
+// What's kept between visits.
+import json { Json }
+import ./board { Color }
+import ./game { Game }
+import ./gluing { Gluing }
+import ./grid { Cell, Door }
+import ./levels { levels }
+import ./puzzle { Puzzle }
+
+data Painted { cell: Cell, color: Color }
+data Charge { world: Gluing, color: Color }
+
+data SavedGame {
+  gluing: Gluing,
+  paint: List<Painted>,
+  borders: List<Door>,
+  charges: List<Charge>,
+  has_been_solved: Bool,
+}
+
+// A puzzle is known by its text, so that a change to the levels can't mix up their games.
+pub type Progress { current: Text, games: Map<Text, SavedGame> }
+
+Painted is Json
+Charge is Json
+SavedGame is Json
+pub Progress is Json
+
+pub fn Progress.new() -> Progress { Progress { current: "", games: Map() } }
+
+pub fn Progress.current_puzzle(self) -> Puzzle { Puzzle.parse(@current) else levels[0].puzzle }
+
+// This stays true if the puzzle is started over.
+pub fn Progress.has_solved(self, puzzle: Puzzle) -> Bool {
+  @games.get(puzzle.to_text())?.has_been_solved else false
+}
+
+pub fn Progress.save(edit self, game: Game) {
+  @current = game.puzzle.to_text()
+  @games[@current] = SavedGame {
+    gluing: game.board.grid.gluing,
+    paint: game.board.paint.map((cell, color) => Painted { cell, color }),
+    borders: game.board.borders.keys(),
+    charges: game.rulings.map(ruling => Charge { world: ruling.world, color: ruling.region.color }),
+    has_been_solved: game.is_solved() or @has_solved(game.puzzle),
+  }
+}
+
+// The saved marks are played again as moves, so a damaged save can't break the game's rules.
+pub fn Progress.resume(self, puzzle: Puzzle) -> Game {
+  var game = Game(puzzle)
+  saved = @games.get(puzzle.to_text()) else return game
+  grid = puzzle.answer.grid
+  for painted in saved.paint {
+    region = puzzle.region(painted.color) else continue
+    if grid.has(painted.cell) { game.paint(painted.cell, region) }
+  }
+
+  for door in saved.borders {
+    if grid.has(door.cell) { game.set_border(door, true) }
+  }
+
+  for charge in saved.charges {
+    region = puzzle.region(charge.color) else continue
+    if charge.world.is_world() { _ = game.challenge(charge.world, region) }
+  }
+
+  // This comes last, or two borders that a seam brings together would become one.
+  game.glue(saved.gluing)
+  game
+}

@@ -1,0 +1,56 @@
+import test_tabs { css, open_tab }
+import ../player { cells, color_everything, drag, glue_torus }
+
+with test_tabs
+
+test "each puzzle keeps its own work, through a reload too" {
+  tab = open_tab("/")
+  tab.click("sphere: top to left, bottom to right")
+  tab.click("It breaks Violet")
+  drag(tab, [(1.0, 1.0), (1.0, 0.0)])
+  tab.click("Puzzles")
+  tab.click("5. Open Water")
+  expect tab.is_disabled("Undo")
+  tab.reload()
+  expect tab.texts(css(".heading h2")) == ["5. Open Water"]
+  expect tab.texts(css(".tally")) == ["12 of 12 left"]
+
+  tab.click("Puzzles")
+  tab.click("1. Round the Back")
+  expect tab.texts(css(".tally")) == ["11 of 12 left"] and cells(tab, ".land.yellow") == "10 11"
+}
+
+test "a puzzle's shape is only listed once it has been solved" {
+  tab = open_tab("/")
+  glue_torus(tab)
+  color_everything(tab)
+  tab.click("Start over")
+  tab.click("Puzzles")
+  expect tab.texts(css(".tile small"))[..5] == ["✓ torus", "4 × 4", "4 × 4", "4 × 4", "5 × 5"]
+}
+
+test "two tabs on one puzzle share it, and neither can undo the other's work" {
+  (one, other) = (open_tab("/"), open_tab("/"))
+  one.click("sphere: top to left, bottom to right")
+  other.click("It breaks Violet")
+  expect one.texts(css(".tally")) == ["11 of 12 left"] and one.is_disabled("Undo")
+}
+
+test "two tabs on different puzzles leave each other alone" {
+  (one, other) = (open_tab("/"), open_tab("/"))
+  one.click("Hint")
+  other.click("Puzzles")
+  other.click("2. Out of Line")
+  other.click("Hint")
+  expect one.texts(css(".heading h2")) == ["1. Round the Back"] and one.is_enabled("Undo")
+  one.click("Hint")
+  expect one.texts(css(".tally")) == ["10 of 12 left"]
+  expect other.texts(css(".tally")) == ["11 of 12 left"]
+}
+
+test "a save that can't be read gives the first puzzle" {
+  tab = open_tab("/")
+  tab.store(:local, "progress", each("nonsense", `{"current":"top_left","games":{}}`))
+  tab.reload()
+  expect tab.texts(css(".heading h2")) == ["1. Round the Back"]
+}
