@@ -2,9 +2,10 @@
 import json { Json }
 import ./board { Color }
 import ./game { Game }
+import ./generate { Difficulty }
 import ./gluing { Gluing }
 import ./grid { Cell, Door }
-import ./levels { levels }
+import ./levels { level_of, levels }
 import ./puzzle { Puzzle }
 
 data Painted { cell: Cell, color: Color }
@@ -28,7 +29,22 @@ pub Progress is Json
 
 pub fn Progress.new() -> Progress { Progress { current: "", games: Map() } }
 
-pub fn Progress.current_puzzle(self) -> Puzzle { Puzzle.parse(@current) else levels[0].puzzle }
+pub fn Progress.current_puzzle(self) -> Puzzle { read_puzzle(@current) else levels[0].puzzle }
+
+// The generated puzzle that was played last. Only that one is kept.
+pub fn Progress.uncharted(self) -> Puzzle? {
+  @games.keys().filter_map(text => read_puzzle(text)).first_where(it => level_of(it) is none)
+}
+
+// A much larger region than the generator makes would keep the search busy for ever.
+fn read_puzzle(text: Str) -> Puzzle? {
+  puzzle = try Puzzle.parse(text)
+  if puzzle.regions.all(region => region.size <= Difficulty.fiendish.largest) {
+    puzzle
+  } else {
+    none
+  }
+}
 
 // This stays true if the puzzle is started over.
 pub fn Progress.has_solved(self, puzzle: Puzzle) -> Bool {
@@ -36,6 +52,10 @@ pub fn Progress.has_solved(self, puzzle: Puzzle) -> Bool {
 }
 
 pub fn Progress.save(edit self, game: Game) {
+  if level_of(game.puzzle) is none and @uncharted() is some(earlier) and earlier != game.puzzle {
+    _ = @games.swap_remove(earlier.to_text())
+  }
+
   @current = game.puzzle.to_text()
   @games[@current] = SavedGame {
     gluing: game.board.grid.gluing,

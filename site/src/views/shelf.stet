@@ -1,5 +1,6 @@
 import icons { Icon }
 import widgets/dialog
+import ../rules/generate { Difficulty, Draft }
 import ../rules/levels { level_of, levels }
 import ../rules/puzzle { Puzzle }
 import ../state/play
@@ -39,7 +40,49 @@ pub view Shelf(on.close) {
         />
       }
     </div>
+    <Uncharted on.choose={choose(value)}/>
   </dialog.Dialog>
+}
+
+view Uncharted(on.choose: Puzzle) {
+  var making: Difficulty? = none
+
+  // This is a task so that closing the dialog stops it.
+  task make {
+    restart on @making
+
+    difficulty = @making else return
+    _ = await Window.next_frame()
+    var draft = Draft(difficulty, Random.below(1_000_000_000))
+    while draft.thin() { await sleep(1ms) }
+    on.choose(draft.puzzle)
+  }
+
+  <hgroup>
+    <h3>"Uncharted"</h3>
+    <p role="status">
+      if @making is none {
+        "Make a new puzzle. It will have one answer, and need no guessing."
+      } else {
+        "Making a world…"
+      }
+    </p>
+  </hgroup>
+  <div class="tiles">
+    for difficulty in Difficulty.all {
+      <button
+        class="plain tile"
+        aria-label="New {difficulty.name} puzzle"
+        on.click={@making = difficulty}
+      >
+        <b>{difficulty.title}</b>
+        <small>"{difficulty.width} × {difficulty.width}"</small>
+      </button>
+    }
+    if saves.kept.uncharted() is some(puzzle) {
+      <Tile title="Your last one" puzzle={puzzle} on.choose={on.choose(puzzle)}/>
+    }
+  </div>
 }
 
 view Tile(title: Str, puzzle: Puzzle, on.choose) {

@@ -1,4 +1,4 @@
-import test_tabs { css, open_tab }
+import test_tabs { becomes_true, css, open_tab, wait }
 import ../player { cells, color_everything, drag, glue_torus }
 
 with test_tabs
@@ -52,5 +52,34 @@ test "a save that can't be read gives the first puzzle" {
   tab = open_tab("/")
   tab.store(:local, "progress", each("nonsense", `{"current":"top_left","games":{}}`))
   tab.reload()
+  expect tab.texts(css(".heading h2")) == ["1. Round the Back"]
+}
+
+test "a new puzzle is kept until the next one is made" {
+  set_time_limit(120s)
+  tab = open_tab("/")
+  for name in ["gentle", "steady"] {
+    tab.click("Puzzles")
+    tab.click("New {name} puzzle")
+    expect becomes_true(10s, () => not tab.is_visible("Close"))
+  }
+
+  tab.click("Hint")
+  tab.click("Puzzles")
+  tab.click("1. Round the Back")
+  tab.reload()
+  tab.click("Puzzles")
+  tab.click("Your last one")
+  expect tab.texts(css(".heading h2")) == ["Uncharted"]
+  expect tab.count(css(".witness")) == 6 and tab.texts(css(".tally")) == ["11 of 12 left"]
+}
+
+test "closing the list stops the puzzle that's being made" {
+  tab = open_tab("/")
+  tab.click("Puzzles")
+  tab.click("New gentle puzzle")
+  expect tab.is_visible("Making a world…")
+  tab.click("Close")
+  wait(10s)
   expect tab.texts(css(".heading h2")) == ["1. Round the Back"]
 }
