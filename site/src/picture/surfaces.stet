@@ -1,0 +1,104 @@
+// Where each point of the square goes when its edges are really brought together.
+import ../rules/gluing { Gluing }
+import ./space { Point, full_turn }
+
+// `x` and `y` run from 0 to 1 across the board.
+pub fn point_on(world: Gluing, x: F64, y: F64) -> Point {
+  twists = (world.first == :twisted, world.second == :twisted)
+  match world.pairing {
+    :top_bottom => join_opposites(twists, x, y)
+    :top_left => join_neighbors(twists, x, y)
+    :top_right => join_neighbors(twists, 1.0 - x, y)
+  }
+}
+
+fn join_opposites(twists: (Bool, Bool), x: F64, y: F64) -> Point {
+  match twists {
+    (false, false) => torus(x, y)
+    (true, false) => klein_bottle(y, x)
+    (false, true) => klein_bottle(x, y)
+    (true, true) => {
+      (across, down) = (2.0 * x - 1.0, 2.0 * y - 1.0)
+      boys_surface(max(across.abs(), down.abs()), down.atan2(across))
+    }
+  }
+}
+
+// The top meets the left, and the bottom meets the right.
+fn join_neighbors(twists: (Bool, Bool), x: F64, y: F64) -> Point {
+  match twists {
+    // The two corners that the seams start from become the poles.
+    (false, false) => {
+      breadth = max(min(x + y, 2.0 - x - y), 1e-9)
+      sphere((x + y) / 2.0, (x - y) / breadth / 2.0)
+    }
+    (true, false) => closed_cone(1.0 - x, 1.0 - y)
+    (false, true) => closed_cone(x, y)
+
+    // Cut along its diagonal, the square's two halves go together as the usual Klein bottle.
+    (true, true) if x >= y => klein_bottle(x - y, (x + y - 0.5) / 2.0)
+    (true, true) => klein_bottle(x - y + 1.0, (0.5 - x - y) / 2.0)
+  }
+}
+
+// A plain seam rolls the square into a cone about the corner (0, 0), and a twisted one closes it.
+fn closed_cone(x: F64, y: F64) -> Point {
+  radius = max(max(x, y), 1e-9)
+  along_rim = if x >= y { y / radius } else { 2.0 - x / radius }
+  boys_surface(radius, along_rim / 2.0 * full_turn)
+}
+
+fn torus(along: F64, around: F64) -> Point {
+  (ring, tube) = ((along - 0.5) * full_turn, (around - 0.5) * full_turn)
+  distance = 1.0 + 0.5 * tube.cos()
+  Point { x: distance * ring.sin(), y: 0.5 * tube.sin(), z: distance * ring.cos() }
+}
+
+fn sphere(down: F64, around: F64) -> Point {
+  (polar, longitude) = (down * full_turn / 2.0, around * full_turn)
+  Point { x: polar.sin() * longitude.sin(), y: -polar.cos(), z: polar.sin() * longitude.cos() }
+}
+
+// Dickson's bottle. It's a tube whose end meets its start with `around` reversed.
+fn klein_bottle(along: F64, around: F64) -> Point {
+  (path, tube) = (along * full_turn, around * full_turn)
+  radius = 4.0 - 2.0 * path.cos()
+  (outward_x, outward_y) = if along < 0.5 { (path.cos(), path.sin()) } else { (-1.0, 0.0) }
+  Point {
+    x: 6.0 * path.cos() * (1.0 + path.sin()) + radius * outward_x * tube.sin(),
+    y: 13.0 * path.sin() + radius * outward_y * tube.sin(),
+    z: radius * tube.cos(),
+  }
+}
+
+// Bryant and Kusner's form of the projective plane. It takes a point of the unit disk, and sends
+// opposite points of the rim to the same place.
+fn boys_surface(radius: F64, angle: F64) -> Point {
+  powers = List.filled_by(7, n => Complex {
+    real: radius.powi(n) * (F64(n) * angle).cos(),
+    imaginary: radius.powi(n) * (F64(n) * angle).sin(),
+  })
+
+  divisor = powers[6].plus(5.0.sqrt(), powers[3]).plus(-1.0, powers[0])
+  inverse = Point {
+    x: -1.5 * powers[1].plus(-1.0, powers[5]).over(divisor).imaginary,
+    y: -1.5 * powers[1].plus(1.0, powers[5]).over(divisor).real,
+    z: powers[0].plus(1.0, powers[6]).over(divisor).imaginary - 0.5,
+  }
+
+  inverse.scaled(1.0 / inverse.dot(inverse))
+}
+
+data Complex { real: F64, imaginary: F64 }
+
+fn Complex.plus(self, times: F64, other: Complex) -> Complex {
+  Complex { real: @real + times * other.real, imaginary: @imaginary + times * other.imaginary }
+}
+
+fn Complex.over(self, divisor: Complex) -> Complex {
+  norm = divisor.real * divisor.real + divisor.imaginary * divisor.imaginary
+  Complex {
+    real: (@real * divisor.real + @imaginary * divisor.imaginary) / norm,
+    imaginary: (@imaginary * divisor.real - @real * divisor.imaginary) / norm,
+  }
+}
