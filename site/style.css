@@ -58,6 +58,7 @@ html, body, .page { background: var(--desk); color: var(--ink) }
   font-size: .9rem;
   line-height: 1.45;
 }
+.remark.solved { min-height: 0; border-color: #3c8a52; background: #e4f0d8 }
 
 dialog { width: min(46rem, 100vw - 1.5rem); max-width: none; background: var(--panel); color: var(--ink) }
 dialog header { display: flex; align-items: center; justify-content: space-between }

@@ -2,6 +2,7 @@ import icons { Icon }
 import widgets/tooltips
 import ./state/play
 import ./views/atlas { Atlas, Witnesses }
+import ./views/finale { Finale }
 import ./views/shelf { Heading, Shelf }
 import ./views/stage { Stage }
 import ./views/toolbar { Toolbar }
@@ -20,9 +21,13 @@ view Page() {
       <Heading/>
       <div class="play-area"><Stage/><Toolbar/></div>
       <div class="notebook">
-        <p class="remark" role="status">{play.remark.text}</p>
-        <Atlas/>
-        <Witnesses/>
+        <p class="remark" class.solved={play.is_solved} role="status">{play.remark.text}</p>
+        if play.is_solved {
+          <Finale on.browse={@shows_shelf = true}/>
+        } else {
+          <Atlas/>
+          <Witnesses/>
+        }
       </div>
     </main>
     if @shows_shelf { <Shelf on.close={@shows_shelf = false}/> }

@@ -19,7 +19,7 @@ fn join_opposites(twists: (Bool, Bool), x: F64, y: F64) -> Point {
     (false, true) => klein_bottle(x, y)
     (true, true) => {
       (across, down) = (2.0 * x - 1.0, 2.0 * y - 1.0)
-      boys_surface(max(across.abs(), down.abs()), down.atan2(across))
+      cross_cap(max(across.abs(), down.abs()), down.atan2(across))
     }
   }
 }
@@ -45,7 +45,9 @@ fn join_neighbors(twists: (Bool, Bool), x: F64, y: F64) -> Point {
 fn closed_cone(x: F64, y: F64) -> Point {
   radius = max(max(x, y), 1e-9)
   along_rim = if x >= y { y / radius } else { 2.0 - x / radius }
-  boys_surface(radius, along_rim / 2.0 * full_turn)
+
+  // The quarter turn keeps the plain seam out of the cross-cap's crease, where it would be hidden.
+  cross_cap(radius, (along_rim / 2.0 + 0.25) * full_turn)
 }
 
 fn torus(along: F64, around: F64) -> Point {
@@ -71,34 +73,8 @@ fn klein_bottle(along: F64, around: F64) -> Point {
   }
 }
 
-// Bryant and Kusner's form of the projective plane. It takes a point of the unit disk, and sends
-// opposite points of the rim to the same place.
-fn boys_surface(radius: F64, angle: F64) -> Point {
-  powers = List.filled_by(7, n => Complex {
-    real: radius.powi(n) * (F64(n) * angle).cos(),
-    imaginary: radius.powi(n) * (F64(n) * angle).sin(),
-  })
-
-  divisor = powers[6].plus(5.0.sqrt(), powers[3]).plus(-1.0, powers[0])
-  inverse = Point {
-    x: -1.5 * powers[1].plus(-1.0, powers[5]).over(divisor).imaginary,
-    y: -1.5 * powers[1].plus(1.0, powers[5]).over(divisor).real,
-    z: powers[0].plus(1.0, powers[6]).over(divisor).imaginary - 0.5,
-  }
-
-  inverse.scaled(1.0 / inverse.dot(inverse))
-}
-
-data Complex { real: F64, imaginary: F64 }
-
-fn Complex.plus(self, times: F64, other: Complex) -> Complex {
-  Complex { real: @real + times * other.real, imaginary: @imaginary + times * other.imaginary }
-}
-
-fn Complex.over(self, divisor: Complex) -> Complex {
-  norm = divisor.real * divisor.real + divisor.imaginary * divisor.imaginary
-  Complex {
-    real: (@real * divisor.real + @imaginary * divisor.imaginary) / norm,
-    imaginary: (@imaginary * divisor.real - @real * divisor.imaginary) / norm,
-  }
+// This takes a point of the unit disk, and sends opposite points of the rim to the same place.
+fn cross_cap(radius: F64, angle: F64) -> Point {
+  dome = sphere(radius / 2.0, angle / full_turn)
+  Point { x: 2.0 * dome.x * dome.z, y: dome.x * dome.x - dome.z * dome.z, z: 1.7 * dome.x * dome.y }
 }

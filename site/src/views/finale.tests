@@ -1,0 +1,40 @@
+import test_tabs { css, open_tab, wait }
+import ../player { cells, color_everything, drag, glue_torus, remark }
+
+with test_tabs
+
+test "solving a puzzle folds it up, and offers the next" {
+  set_time_limit(120s)
+  tab = open_tab("/")
+  tab.set_frame_rate(1)
+  glue_torus(tab)
+  color_everything(tab)
+  expect remark(tab) == "Solved! The edges meet top to bottom, left to right."
+  expect tab.texts(css(".finale h2")) == ["This world is a torus"] and tab.value("Fold") == "0"
+  wait(6s)
+  expect tab.value("Fold") == "1"
+
+  // The slider takes over from the show, and a stray tap doesn't spoil the answer.
+  tab.type("Fold", "0.5")
+  drag(tab, [(3.0, 3.0)])
+  wait(2s)
+  expect tab.value("Fold") == "0.5" and cells(tab, ".land.blue") == "03 12 13 33"
+
+  tab.click("Next puzzle")
+  expect tab.texts(css(".heading h2")) == ["2. Out of Line"]
+}
+
+test "a puzzle can be solved with borders alone, and the gluing can come last" {
+  set_time_limit(120s)
+  tab = open_tab("/")
+  tab.set_reduced_motion(true)
+  tab.click("Border")
+  drag(tab, [(-0.5, 1.5), (-0.5, -0.5), (1.5, -0.5), (1.5, 3.5)])
+  drag(tab, [(-0.5, 1.5), (0.5, 1.5), (0.5, 2.5), (-0.5, 2.5)])
+  drag(tab, [(1.5, 0.5), (2.5, 0.5), (2.5, -0.5), (3.5, -0.5)])
+  drag(tab, [(3.5, 1.5), (2.5, 1.5), (2.5, 3.5)])
+  drag(tab, [(3.0, 2.5)])
+  expect not tab.is_visible("Next puzzle")
+  glue_torus(tab)
+  expect tab.is_visible("Next puzzle") and tab.value("Fold") == "1"
+}
