@@ -35,7 +35,8 @@ html, body, .page { background: var(--desk); color: var(--ink) }
 }
 
 .masthead { display: flex; align-items: center; gap: .5rem; min-height: 4rem }
-.masthead h1 { margin: 0 auto 0 0; font-size: 1.75rem; font-style: italic; font-weight: 400 }
+.tagline { flex: 1; margin: .4rem 0 0 .6rem; color: var(--muted-foreground); font-size: .85rem }
+.masthead h1 { margin: 0; font-size: 1.75rem; font-style: italic; font-weight: 400 }
 
 .desk {
   display: grid;
@@ -68,6 +69,8 @@ dialog h3 { font: 1.25rem var(--font-heading) }
 @media (max-width: 56rem) {
   .page { max-width: 36rem; padding-inline: .6rem }
   .masthead { min-height: 3.25rem; gap: .25rem }
-  .masthead h1 { font-size: 1.3rem }
+  .masthead h1 { flex: 1; font-size: 1.3rem }
+  .masthead button { padding-inline: .5rem }
+  .tagline { display: none }
   .desk { grid-template: "heading" "play" "notebook" / minmax(0, 1fr) }
 }

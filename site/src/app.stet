@@ -1,20 +1,24 @@
 import icons { Icon }
 import widgets/tooltips
+import ./state/commands
 import ./state/play
 import ./views/atlas { Atlas, Witnesses }
 import ./views/finale { Finale }
+import ./views/help { Help }
 import ./views/shelf { Heading, Shelf }
 import ./views/stage { Stage }
 import ./views/toolbar { Toolbar }
 
 view Page() {
-  var shows_shelf = false
-
-  <div class="page light">
+  <div class="page light" on.keydown={commands.press(event)}>
     <header class="masthead">
       <h1>"Where the Edges Meet"</h1>
-      <button class="ghost" on.click={@shows_shelf = true}>
+      <p class="tagline">"Each color is one region. The edges are secretly glued."</p>
+      <button class="ghost" on.click={commands.show(:puzzles)}>
         <Icon name={icons.map}/>"Puzzles"
+      </button>
+      <button class="ghost" aria-label="How to play" on.click={commands.show(:help)}>
+        <Icon name={icons.book_open}/><span class="wide-only">"How to play"</span>
       </button>
     </header>
     <main class="desk">
@@ -23,14 +27,15 @@ view Page() {
       <div class="notebook">
         <p class="remark" class.solved={play.is_solved} role="status">{play.remark.text}</p>
         if play.is_solved {
-          <Finale on.browse={@shows_shelf = true}/>
+          <Finale on.browse={commands.show(:puzzles)}/>
         } else {
           <Atlas/>
           <Witnesses/>
         }
       </div>
     </main>
-    if @shows_shelf { <Shelf on.close={@shows_shelf = false}/> }
+    if commands.screen == :puzzles { <Shelf on.close={commands.show(none)}/> }
+    if commands.screen == :help { <Help on.close={commands.show(none)}/> }
     <tooltips.Tooltips/>
   </div>
 }

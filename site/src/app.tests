@@ -1,4 +1,5 @@
 import test_tabs { css, open_tab }
+import ./player { cells, point }
 
 with test_tabs
 
@@ -7,4 +8,65 @@ test "the first puzzle shows each clue's size and letter" {
   expect tab.texts(css(".clue .size")) == ["2", "4", "4", "2", "4", "2", "4", "2"]
   expect tab.texts(css(".clue .letter")) == ["V", "Y", "B", "R", "G", "R", "G", "V"]
   expect tab.attribute(css(".land.violet"), "d") == "M200 0h100v100h-100zM200 300h100v100h-100z"
+}
+
+test "the cursor crosses a turned seam, and the opposite arrow brings it back" {
+  tab = open_tab("/")
+  tab.click("Klein bottle: top to left with a twist, bottom to right with a twist")
+  tab.press_in(css("#sheet"), "down")
+  tab.press("up")
+  expect tab.texts(css(".whereabouts")) == ["Row 4, column 1: green 4"]
+  tab.press("down")
+  expect tab.texts(css(".whereabouts")) == ["Row 1, column 1: blank"]
+}
+
+test "the keyboard colors, clears and draws borders, and stops at an open edge" {
+  tab = open_tab("/")
+  tab.focus(css("#sheet"))
+  for key in ["down", "down", "right", "shift+left", "shift+left"] { tab.press(key) }
+  expect cells(tab, ".land.yellow") == "10 11" and cells(tab, ".cursor") == "10"
+  tab.press("space")
+  expect cells(tab, ".land.yellow") == "11"
+
+  expect not (tab.attribute(css(".borders"), "d") else "").contains("M0 100v100")
+  tab.press("b")
+  tab.press("shift+left")
+  expect (tab.attribute(css(".borders"), "d") else "").contains("M0 100v100")
+}
+
+test "undo in the middle of a drag takes that drag back, and ends it" {
+  tab = open_tab("/")
+  point(tab, 1.0, 1.0)
+  tab.pointer_down()
+  point(tab, 1.0, 0.0)
+  tab.press("ctrl+z")
+  point(tab, 0.0, 0.0)
+  tab.pointer_up()
+  expect cells(tab, ".land.yellow") == "11"
+  tab.press("ctrl+shift+z")
+  expect cells(tab, ".land.yellow") == "10 11"
+}
+
+test "the rules open and close" {
+  tab = open_tab("/")
+  tab.click("How to play")
+  expect tab.is_visible("Try a gluing on.")
+  tab.press("escape")
+  expect not tab.is_visible("Try a gluing on.")
+}
+
+test "the largest puzzle fits a phone" {
+  tab = open_tab("/")
+  tab.resize(360, 740)
+  tab.click("Puzzles")
+  tab.click("16. World's End")
+  tab.click("Hint")
+  expect not tab.overflows_horizontally(css("html"))
+}
+
+test "random presses never break the page" {
+  set_time_limit(120s)
+  tab = open_tab("/")
+  tab.run_random_steps(60)
+  expect tab.count(css(".world")) == 12
 }

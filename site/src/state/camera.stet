@@ -1,4 +1,5 @@
 // How much of the sheet is in view.
+import ../rules/grid { Cell }
 import ../rules/stroke { Spot }
 import ./play
 
@@ -14,4 +15,9 @@ pub fn toggle_zoom() { @is_zoomed_out = not @is_zoomed_out }
 pub fn spot_at(x: F64, y: F64) -> Spot {
   center = F64(play.grid.width) / 2.0
   Spot { x: center + (x - 0.5) * @cells_across, y: center + (y - 0.5) * @cells_across }
+}
+
+pub fn can_see(cell: Cell) -> Bool {
+  end = play.grid.width + @margin
+  -@margin <= cell.row < end and -@margin <= cell.column < end
 }

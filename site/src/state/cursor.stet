@@ -1,11 +1,48 @@
-// The cell that's being pointed at, which is ringed on the board and on every ghost.
+// The cell that the pointer or the keyboard is on, which is marked on the board and on every ghost.
 import ../rules/ghosts { shown_cell }
-import ../rules/grid { Cell }
+import ../rules/gluing { Side }
+import ../rules/grid { Cell, Door }
+import ../rules/stroke { Spot, middle, middle_of_line }
+import ./camera
 import ./play
 
-// This is a cell of the sheet, so it may be on a ghost.
+// This is a cell of the sheet, so the cursor walks on into a ghost. However that ghost is turned,
+// the opposite arrow then brings it back.
 var place: Cell? = none
 
 pub live cell = if @place is some(place) { shown_cell(play.grid, place) } else { none }
 
 pub fn point_at(pointed: Cell?) { @place = pointed }
+
+pub fn step(side: Side) {
+  next = if @cell is not none and @place is some(place) {
+    place.beside(side)
+  } else {
+    Cell { row: 0, column: 0 }
+  }
+
+  if camera.can_see(next) and shown_cell(play.grid, next) is not none { @place = next }
+}
+
+// Draws the border on that side, or else drags the tool to the next cell.
+pub fn drag(side: Side) {
+  from = copy @place else return
+  if play.tool == :border {
+    line = middle_of_line(Door { cell: from, side })
+    stroke(line, line)
+  } else {
+    step(side)
+    if @place != from { stroke(middle(from), middle(from.beside(side))) }
+  }
+}
+
+pub fn tap() {
+  if play.tool != :border and @place is some(place) { stroke(middle(place), middle(place)) }
+}
+
+fn stroke(from: Spot, to: Spot) {
+  if play.is_stroking { return }
+  play.begin_stroke(from)
+  play.continue_stroke(to)
+  play.finish_stroke()
+}

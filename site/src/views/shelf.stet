@@ -1,10 +1,9 @@
-import icons { Icon }
-import widgets/dialog
 import ../rules/generate { Difficulty, Draft }
 import ../rules/levels { level_of, levels }
 import ../rules/puzzle { Puzzle }
 import ../state/play
 import ../state/saves
+import ./popup { Popup }
 
 // The name of the puzzle that's open, and its lesson if it has one.
 pub view Heading() {
@@ -24,13 +23,7 @@ pub view Shelf(on.close) {
     on.close()
   }
 
-  <dialog.Dialog aria-label="Puzzles" on.close={on.close()}>
-    <header>
-      <h2>"Puzzles"</h2>
-      <button class="ghost icon" aria-label="Close" on.click={on.close()}>
-        <Icon name={icons.x}/>
-      </button>
-    </header>
+  <Popup title="Puzzles" on.close={on.close()}>
     <div class="tiles">
       for index, level in levels key index {
         <Tile
@@ -41,7 +34,7 @@ pub view Shelf(on.close) {
       }
     </div>
     <Uncharted on.choose={choose(value)}/>
-  </dialog.Dialog>
+  </Popup>
 }
 
 view Uncharted(on.choose: Puzzle) {

@@ -1,5 +1,7 @@
 .stage { position: relative; width: 100% }
 #sheet { display: block; width: 100%; cursor: crosshair; touch-action: none; user-select: none; -webkit-user-select: none }
+#sheet:focus { outline: none }
+.stage:has(#sheet:focus-visible) { outline: 2px solid var(--rule); border-radius: 1rem }
 
 /* The ghosts fade away at the edge of the view. */
 .stage::before {

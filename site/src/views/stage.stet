@@ -5,6 +5,7 @@ import ../rules/stroke { Spot }
 import ../state/camera
 import ../state/cursor
 import ../state/play
+import ../words/remarks
 import ./seams { EdgeControls, SeamMarks }
 import ./square { Square }
 
@@ -12,6 +13,9 @@ import ./square { Square }
 pub view Stage() {
   <div class="stage">
     <Sheet/>
+    <p class="sr-only whereabouts" aria-live="polite">
+      if cursor.cell is some(cell) { {remarks.whereabouts(play.game, cell)} }
+    </p>
     if not play.is_solved {
       for side in Side.all { <EdgeControls side={side}/> }
     }
@@ -39,12 +43,14 @@ view Sheet() {
   <svg
     id="sheet"
     viewBox="-500 -500 1000 1000"
-    role="img"
+    role="application"
+    tabindex="0"
     aria-label="The board"
     on.pointerdown={press(event)}
     on.pointermove={move(event)}
     on.pointerup={if event.id == @pointer_id { play.finish_stroke() }}
     on.pointercancel={if event.id == @pointer_id { play.cancel_stroke() }}
+    on.keydown={press_key(event)}
     on.pointerleave={cursor.point_at(none)}
   >
     <g class="camera" class.solved={play.is_solved} style.transform="scale({@scale})">
@@ -56,6 +62,25 @@ view Sheet() {
       <SeamMarks gluing={play.gluing} length={@length}/>
     </g>
   </svg>
+}
+
+table arrow_side(key: Str) -> Side? {
+  "ArrowUp"    => :top
+  "ArrowRight" => :right
+  "ArrowDown"  => :bottom
+  "ArrowLeft"  => :left
+  else         => none
+}
+
+fn press_key(event: KeyEvent) {
+  if event.alt or event.ctrl or event.meta { return }
+  match arrow_side(event.key) {
+    some(side) => if event.shift { cursor.drag(side) } else { cursor.step(side) }
+    none if event.key is " " | "Enter" => cursor.tap()
+    none => return
+  }
+
+  event.prevent_default()
 }
 
 fn spot_under(event: PointerEvent) -> Spot {

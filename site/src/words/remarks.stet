@@ -118,3 +118,14 @@ pub fn dry_brush(brush: Region?) -> Remark {
 pub fn solved(world: Gluing) -> Remark {
   Remark { text: "Solved! The edges meet {describe(world)}." }
 }
+
+// What a screen reader says of the cell that the cursor is on.
+pub fn whereabouts(game: Game, cell: Cell) -> Text {
+  place = "Row {cell.row + 1}, column {cell.column + 1}"
+  color = game.drawing().paint.get(cell) else return "{place}: blank"
+  if game.puzzle.clues.has(cell) and game.puzzle.region(color) is some(region) {
+    return "{place}: {color.name} {region.size}"
+  }
+
+  "{place}: {color.name}"
+}

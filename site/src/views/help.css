@@ -1,0 +1,1 @@
+.rules { display: grid; gap: .7rem; padding-left: 1.4rem; line-height: 1.5 }

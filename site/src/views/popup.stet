@@ -1,0 +1,14 @@
+import icons { Icon }
+import widgets/dialog
+
+pub view Popup(title: Str, on.close, children: view()) {
+  <dialog.Dialog aria-label={title} on.close={on.close()}>
+    <header>
+      <h2>{title}</h2>
+      <button class="ghost icon" aria-label="Close" on.click={on.close()}>
+        <Icon name={icons.x}/>
+      </button>
+    </header>
+    children()
+  </dialog.Dialog>
+}
