@@ -107,9 +107,11 @@ fn line_at(grid: Grid, spot: Spot) -> Door? {
   if spot.distance(middle_of_line(line)) < line_reach { on_board(grid, line) } else { none }
 }
 
-// A line along an open edge has a cell on one side only, and the pointer may be on the other.
+// A line along the board's edge belongs to the board, even if the pointer is just outside it. So a
+// border that's drawn there stays put when the gluing changes.
 fn on_board(grid: Grid, line: Door) -> Door? {
   from_behind = Door { cell: line.cell.beside(line.side), side: line.side.opposite }
+  if grid.has(from_behind.cell) { return from_behind }
   shown_door(grid, line) else shown_door(grid, from_behind)
 }
 

@@ -63,3 +63,10 @@ test "the eraser leaves the cells beside a line that it follows" {
   drag(edit game, :erase, [(0.5, 0.5), (3.5, 0.5)])
   expect game == new_game()
 }
+
+test "a border that's drawn from the ghost's side of a seam stays put when the seam is cut" {
+  var game = new_game()
+  drag(edit game, :border, [(1.5, -0.1)])
+  game.glue(Gluing {})
+  expect game.board.has_border(door_at(0, 1, :top))
+}
