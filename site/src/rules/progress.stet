@@ -46,6 +46,8 @@ fn read_puzzle(text: Str) -> Puzzle? {
   }
 }
 
+pub fn Progress.has_game(self, puzzle: Puzzle) -> Bool { @games.has(puzzle.to_text()) }
+
 // This stays true if the puzzle is started over.
 pub fn Progress.has_solved(self, puzzle: Puzzle) -> Bool {
   @games.get(puzzle.to_text())?.has_been_solved else false

@@ -62,6 +62,8 @@ pub fn open(puzzle: Puzzle) {
 }
 
 pub fn follow_other_tab() {
+  // A new puzzle in another tab takes this one's place in the save, but it shouldn't wipe this board.
+  if not saves.kept.has_game(@game.puzzle) { return }
   theirs = saves.kept.resume(@game.puzzle)
   if theirs != @settled { load(theirs) }
 }

@@ -83,3 +83,16 @@ test "closing the list stops the puzzle that's being made" {
   wait(10s)
   expect tab.texts(css(".heading h2")) == ["1. Round the Back"]
 }
+
+test "a new puzzle in another tab doesn't wipe this tab's" {
+  set_time_limit(120s)
+  tabs = [open_tab("/"), open_tab("/")]
+  for index, tab in tabs {
+    tab.click("Puzzles")
+    tab.click("New {Difficulty.all[index].name} puzzle")
+    expect becomes_true(10s, () => not tab.is_visible("Close"))
+    tab.click("Hint")
+  }
+
+  expect tabs[0].texts(css(".tally")) == ["11 of 12 left"]
+}
