@@ -62,7 +62,8 @@ pub fn open(puzzle: Puzzle) {
 }
 
 pub fn follow_other_tab() {
-  // A new puzzle in another tab takes this one's place in the save, but it shouldn't wipe this board.
+  // A new puzzle in another tab takes this one's place in the save, but it shouldn't wipe this
+  // board.
   if not saves.kept.has_game(@game.puzzle) { return }
   theirs = saves.kept.resume(@game.puzzle)
   if theirs != @settled { load(theirs) }
@@ -113,7 +114,7 @@ pub fn pick_edge(side: Side) {
 
 pub fn challenge(region: Region) {
   accused = copy @suspects
-  first = accused.first() else return
+  if accused.is_empty() { return }
   var survivor: (Gluing, List<Cell>)? = none
   for world in accused {
     if @game.challenge(world, region) is some(fit) { survivor = (world, fit) }
@@ -122,7 +123,8 @@ pub fn challenge(region: Region) {
   end_move()
   @reply = match survivor {
     some((world, fit)) => remarks.still_fits(@game.board, world, region, fit, @suspects != accused)
-    none => remarks.ruled_out(@game, first, region)
+    none if @gluing.is_world() => remarks.ruled_out(@game, region)
+    none => remarks.seam_ruled_out(@game, region, accused.size)
   }
 }
 

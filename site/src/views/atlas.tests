@@ -33,8 +33,7 @@ test "one seam rules out both of its worlds at once" {
   tab.click("Glue the top edge")
   tab.click("Glue the left edge")
   tab.click("It breaks Violet")
-  expect remark(tab)
-    == "Both worlds with this seam are ruled out. Violet can't join up with only 2 cells."
+  expect remark(tab) == "Ruled out. Violet breaks in both worlds with this seam."
   expect tab.texts(css(".stamp")) == ["V", "V"]
 }
 
@@ -77,4 +76,13 @@ test "the right colors in the wrong world aren't a solution" {
   tab.click(sphere)
   color_everything(tab)
   expect remark(tab) == "Every cell is colored, but Red is in pieces. Is this the right world?"
+}
+
+test "the last world left is pointed out" {
+  tab = open_tab("/")
+  for _ in 0..11 { tab.click("Hint") }
+  expect remark(tab).ends_with("One world is left!")
+  expect tab.texts(css(".world.last")) == ["torus"]
+  tab.click("Hint")
+  expect remark(tab) == "Only this torus is left, so it must be the world."
 }

@@ -29,7 +29,7 @@ fn describe_seam(one: Side, other: Side, seam: Seam) -> Text? {
 // What to say when nothing has just happened.
 pub fn guidance(game: Game, tool: Tool) -> Remark {
   gluing = game.board.grid.gluing
-  if game.reason_against(gluing) is some(region) { return ruled_out(game, gluing, region) }
+  if game.reason_against(gluing) is some(region) { return ruled_out(game, region) }
 
   drawing = game.drawing()
   if gluing.is_world() and is_covered(drawing) {
@@ -61,30 +61,37 @@ pub fn about(board: Board, region: Region, text: Str, others: [Cell] = []) -> Re
   Remark { text, spotlight: Spotlight { color: region.color, cells } }
 }
 
-// Explains how the region breaks in a world that it has ruled out.
-pub fn ruled_out(game: Game, world: Gluing, region: Region) -> Remark {
-  verdict = if game.board.grid.gluing.is_world() {
-    "Ruled out."
+// Explains how the region breaks in the world that's on the board.
+pub fn ruled_out(game: Game, region: Region) -> Remark {
+  (name, size) = (region.color.title, region.size)
+  within_reach = reach(game.board, region)
+  is_together = game.board.cells_of(region.color).all(cell => within_reach.has(cell))
+  var text = if is_together and within_reach.size < size {
+    "Ruled out. {name} is boxed in, with room for {within_reach.size} of its {size} cells."
   } else {
-    "Both worlds with this seam are ruled out."
+    "Ruled out. {name} can't join up with only {size} cells."
   }
 
-  board = game.board.glued(world)
-  within_reach = reach(board, region)
-  is_together = board.cells_of(region.color).all(cell => within_reach.has(cell))
-  var text = if is_together and within_reach.size < region.size {
-    "{verdict} {region.color.title} is boxed in, with room for {within_reach.size} of its {region.size} cells."
-  } else {
-    "{verdict} {region.color.title} can't join up with only {region.size} cells."
-  }
-
-  if within_reach.any(cell => not board.paint.has(cell)) {
+  if within_reach.any(cell => not game.board.paint.has(cell)) {
     text.add(" The dots show how far it gets.")
   }
 
-  if game.worlds_left().size == 1 { text.add(" One world is left!") }
-  if game.worlds_left().is_empty() { text.add(" No world is left, so the drawing has a mistake.") }
-  about(board, region, text, others: within_reach)
+  about(game.board, region, text + standing(game), others: within_reach)
+}
+
+// This has no dots, since the region may get a different distance in each of the seam's two worlds.
+pub fn seam_ruled_out(game: Game, region: Region, count: Int) -> Remark {
+  which = if count == 1 { "the last world" } else { "both worlds" }
+  text = "Ruled out. {region.color.title} breaks in {which} with this seam."
+  about(game.board, region, text + standing(game))
+}
+
+fn standing(game: Game) -> Text {
+  match game.worlds_left().size {
+    0 => " No world is left, so the drawing has a mistake."
+    1 => " One world is left!"
+    else => ""
+  }
 }
 
 pub fn still_fits(
