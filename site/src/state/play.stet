@@ -135,7 +135,10 @@ pub fn take_hint() {
   @reply = hints.explain(step, @game)
 }
 
-pub fn pick_tool(chosen: Tool) { @tool = chosen }
+pub fn pick_tool(chosen: Tool) {
+  @tool = chosen
+  @reply = none
+}
 
 pub fn begin_stroke(at: Spot) {
   if @is_solved or @is_stroking { return }

@@ -2,7 +2,7 @@
 h2 { margin: 0; font: 1.6rem var(--font-heading); letter-spacing: 0 }
 p { margin: 0; font-size: .9rem; line-height: 1.45 }
 
-.globe { width: clamp(15rem, 100dvh - 27rem, 100%); cursor: grab; touch-action: none }
+.globe { width: clamp(15rem, 100dvh - 27rem, 100%); cursor: grab; touch-action: pan-y }
 .globe:active { cursor: grabbing }
 
 /* A facet is outlined in its own color, which hides the hairline gaps between facets. */

@@ -24,7 +24,7 @@ pub view Finale(on.browse) {
 
   <section class="finale">
     <h2>"This world is a " <em>{@shape.title}</em></h2>
-    <p>{portrait(@shape)}</p>
+    <p>"{portrait(@shape)} Drag to turn it."</p>
     <FoldedBoard key={play.game.puzzle.to_text()}/>
     <button
       class="primary"

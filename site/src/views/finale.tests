@@ -38,3 +38,20 @@ test "a puzzle can be solved with borders alone, and the gluing can come last" {
   glue_torus(tab)
   expect tab.is_visible("Next puzzle") and tab.value("Fold") == "1"
 }
+
+test "the folded board turns while it's dragged, and not after" {
+  set_time_limit(120s)
+  tab = open_tab("/")
+  tab.set_reduced_motion(true)
+  glue_torus(tab)
+  color_everything(tab)
+  farthest = css(".globe path:first-child")
+  at_rest = tab.attribute(farthest, "d")
+  tab.point_at(css(".globe"), 0.0, 0.0)
+  tab.pointer_down()
+  tab.point_at(css(".globe"), 300.0, 300.0)
+  tab.pointer_up()
+  turned = tab.attribute(farthest, "d")
+  tab.point_at(css(".globe"), 600.0, 0.0)
+  expect turned != at_rest and tab.attribute(farthest, "d") == turned
+}

@@ -1,11 +1,12 @@
 .toolbar { display: flex; flex-wrap: wrap; align-items: center; justify-content: center; gap: .25rem }
 .segmented { margin-right: .75rem; background: var(--rule) }
-.hint { margin-left: .75rem }
+.swatch { width: .9rem; height: .9rem; border: 1.5px solid; border-radius: 50%; background: var(--hue, none) }
+.hint { margin-left: .75rem; border: 1px solid var(--rule); background: var(--paper) }
 .icon[aria-pressed=true] { background: var(--rule) }
 
 @media (max-width: 30rem) {
   .toolbar { gap: 0 }
   .segmented { margin-right: auto }
   :is(.segmented, .hint) :global(svg) { display: none }
-  .segmented button, .hint { margin: 0; padding-inline: .5rem }
+  .segmented button, .hint { margin: 0; padding-inline: .4rem }
 }

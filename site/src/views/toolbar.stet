@@ -13,7 +13,7 @@ pub view Toolbar() {
           on.click={play.pick_tool(tool)}
         >
           match tool {
-            :color => <Icon name={icons.paintbrush}/>
+            :color => <Swatch/>
             :border => <Icon name={icons.pen_line}/>
             :erase => <Icon name={icons.eraser}/>
           }
@@ -43,6 +43,11 @@ pub view Toolbar() {
   </div>
 }
 
-pub view IconButton(label: Str, children: view(), ...button) {
+// The color that a tap on a blank cell would give it.
+view Swatch() {
+  <span class="swatch {play.brush?.color.name else "dry"}"></span>
+}
+
+view IconButton(label: Str, children: view(), ...button) {
   <button class="ghost icon" aria-label={label} data-tip={label} ...>children()</button>
 }

@@ -24,3 +24,24 @@ test "a hint clears a wrong cell, and the next colors a forced one" {
     == "This is the right world. Here, Blue can't be finished without the ringed cell."
   expect cells(tab, ".ring") == "13" and cells(tab, ".land.blue") == "12 13"
 }
+
+test "the toolbar shows the color that was picked up, and each tool explains itself" {
+  tab = open_tab("/")
+  drag(tab, [(1.0, 2.0)])
+  expect tab.count(css(".swatch.blue")) == 1
+  tab.click("Erase")
+  expect remark(tab) == "Drag over colors and borders to rub them out."
+}
+
+test "the far side of a ghost can be drawn on when it's all in view" {
+  tab = open_tab("/")
+  glue_torus(tab)
+  drag(tab, [(1.0, 1.0)])
+  tab.click("Show whole ghosts")
+
+  // A cell is now 80 units wide, so this is the first cell of the top left ghost.
+  tab.point_at(css("#sheet"), -440.0, -440.0)
+  tab.pointer_down()
+  tab.pointer_up()
+  expect cells(tab, ".land.yellow") == "00 11"
+}
