@@ -41,6 +41,15 @@ pub fn Board.has_border(self, door: Door) -> Bool {
 
 // The cell that's one step away, unless a border or an open edge is in between.
 pub fn Board.neighbor(self, cell: Cell, side: Side) -> Cell? {
+  claim if @grid.has(cell) {
+    result
+      == if @has_border(Door { cell, side }) {
+        none
+      } else {
+        @grid.cross(Door { cell, side })?.cell
+      }
+  }
+
   if not @grid.has(cell) { return none }
   door = Door { cell, side }
   arrival = try @grid.cross(door)

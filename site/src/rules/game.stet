@@ -39,6 +39,10 @@ pub fn Game.reason_against(self, world: Gluing) -> Region? {
 }
 
 pub fn Game.worlds_left(self) -> List<Gluing> {
+  claim every world in worlds {
+    result.has(world) or any region in @puzzle.regions { is_broken(@board.glued(world), region) }
+  }
+
   worlds.filter(world => @reason_against(world) is none)
 }
 
@@ -95,6 +99,10 @@ pub fn Game.challenge(edit self, world: Gluing, region: Region) -> List<Cell>? {
 fn still_standing(rulings: [Ruling], board: Board) -> List<Ruling> {
   claim every ruling in result {
     rulings.has(ruling) and is_broken(board.glued(ruling.world), ruling.region)
+  }
+
+  claim every ruling in rulings {
+    result.has(ruling) or not is_broken(board.glued(ruling.world), ruling.region)
   }
 
   var standing = List<Ruling>()
