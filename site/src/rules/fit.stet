@@ -30,37 +30,18 @@ fn search(
   proved require grows_from(board, region.home, grown)
   proved require every cell in grown { board.is_free_for(cell, region.color) }
   claim if result is some(cells) { is_fit(board, region, cells) }
-  claim if result is none {
-    every cells: List<Cell> {
-      not (is_fit(board, region, cells) and agrees(cells, grown, barred))
-    }
-  }
+  claim if result is none { is_dead_end(board, region, grown, barred) }
 
   stranded = painted.filter(cell => not grown.has(cell))
   if grown.size + stranded.size > region.size {
-    prove every cells: List<Cell> {
-      not (is_fit(board, region, cells) and agrees(cells, grown, barred))
-    } by {
-      if is_fit(board, region, cells) and agrees(cells, grown, barred) {
-        pigeonhole(grown + stranded, cell => cell, cells)
-      }
-    }
-
+    proof too_many_cells(board, region, grown, barred, stranded)
     return none
   }
 
   if grown.size == region.size { return copy grown }
 
   next = next_cell(board, region.color, grown, barred) else {
-    prove every cells: List<Cell> {
-      not (is_fit(board, region, cells) and agrees(cells, grown, barred))
-    } by {
-      if is_fit(board, region, cells) and agrees(cells, grown, barred) {
-        stays_inside(board, region, grown, barred, cells, cells.size)
-        pigeonhole(cells, cell => cell, grown)
-      }
-    }
-
+    proof too_little_room(board, region, grown, barred)
     return none
   }
 
@@ -94,11 +75,50 @@ spec fn agrees(cells: [Cell], grown: [Cell], barred: [Cell]) -> Bool {
   (every cell in grown { cells.has(cell) }) and every cell in barred { not cells.has(cell) }
 }
 
+spec fn is_dead_end(board: Board, region: Region, grown: [Cell], barred: [Cell]) -> Bool {
+  every cells: List<Cell> {
+    not (is_fit(board, region, cells) and agrees(cells, grown, barred))
+  }
+}
+
 spec fn is_shut_in(board: Board, color: Color, grown: [Cell], barred: [Cell]) -> Bool {
   every cell in grown {
     every next: Cell {
       not (touches(board, cell, next) and can_add(board, color, grown, barred, next))
     }
+  }
+}
+
+// A fit would need all the grown cells and all the stranded ones, which is more than its size.
+proof fn too_many_cells(
+  board: Board,
+  region: Region,
+  grown: [Cell],
+  barred: [Cell],
+  stranded: [Cell],
+) {
+  require (grown + stranded).all_distinct(cell => cell) and grown.size + stranded.size > region.size
+  require every cell in stranded { board.paint.get(cell) == region.color }
+  claim is_dead_end(board, region, grown, barred)
+
+  prove every cells: List<Cell> {
+    if is_fit(board, region, cells) and agrees(cells, grown, barred) { cells.size > region.size }
+  } by {
+    pigeonhole(grown + stranded, cell => cell, cells)
+  }
+}
+
+// A fit would have to lie within the grown cells, and there are too few of those.
+proof fn too_little_room(board: Board, region: Region, grown: [Cell], barred: [Cell]) {
+  require grown.has(region.home) and grown.size < region.size
+  require is_shut_in(board, region.color, grown, barred)
+  claim is_dead_end(board, region, grown, barred)
+
+  prove every cells: List<Cell> {
+    if is_fit(board, region, cells) and agrees(cells, grown, barred) { cells.size <= grown.size }
+  } by {
+    stays_inside(board, region, grown, barred, cells, cells.size)
+    pigeonhole(cells, cell => cell, grown)
   }
 }
 
