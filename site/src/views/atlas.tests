@@ -86,3 +86,23 @@ test "the last world left is pointed out" {
   tab.click("Hint")
   expect remark(tab) == "Only this torus is left, so it must be the world."
 }
+
+test "each card's arrows show its own world" {
+  tab = open_tab("/")
+
+  // A card is read clockwise from the top, with a capital for an arrow that points backward.
+  var words = List<Text>()
+  for number in 1..=12 {
+    var word = ""
+    for side in ["top", "right", "bottom", "left"] {
+      seam = ".world:nth-child({number}) .seam.{side}"
+      letter = if tab.count(css("{seam}.first")) == 1 { "a" } else { "b" }
+      is_forward = tab.attribute(css("{seam} .arrow"), "transform") == "scale(1 1)"
+      word.add(if is_forward { letter } else { letter.upper_ascii() })
+    }
+
+    words.push(word)
+  }
+
+  expect words.join(" ") == "aBAb abAb aBab abab aBbA abbA aBba abba aAbB aAbb aabB aabb"
+}

@@ -34,6 +34,10 @@ test "neighboring edges give a turned ghost" {
   tab.click("Glue the right edge")
   tab.click("Glue the top edge")
   expect ghost_style(tab, 1).contains("translate(0px, -400px) rotate(90deg) scaleX(1)")
+  expect ghost_style(tab, 2).contains("translate(400px, -400px) rotate(180deg) scaleX(1)")
+  expect ghost_style(tab, 3).contains("translate(400px, 0px) rotate(-90deg) scaleX(1)")
+  tab.click("Twist the top edge")
+  expect ghost_style(tab, 1).contains("translate(0px, -400px) rotate(-90deg) scaleX(-1)")
 }
 
 test "an edge that's picked twice is let go" {

@@ -10,7 +10,7 @@ test "each puzzle keeps its own work, through a reload too" {
   drag(tab, [(1.0, 1.0), (1.0, 0.0)])
   tab.click("Puzzles")
   tab.click("5. Open Water")
-  expect tab.is_disabled("Undo")
+  expect tab.is_disabled("Undo") and tab.count(css(".swatch.dry")) == 1
   tab.reload()
   expect tab.texts(css(".heading h2")) == ["5. Open Water"]
   expect tab.texts(css(".tally")) == ["12 of 12 left"]

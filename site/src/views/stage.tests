@@ -22,6 +22,7 @@ test "a border all the way round a region colors it in" {
   expect cells(tab, ".land.yellow") == "11"
   drag(tab, [(1.5, 1.0)])
   expect cells(tab, ".land.yellow") == "00 01 10 11"
+  expect tab.texts(css(".yellow .count")) == ["4/4"]
   tab.click("Erase")
   drag(tab, [(1.5, 1.0)])
   expect cells(tab, ".land.yellow") == "11"
