@@ -46,6 +46,9 @@ fn search(
   }
 
   if search(board, region, painted, grown + [next], barred) is some(cells) { return cells }
+
+  // No fit leaves out a cell of its own color. Trying to would take ages on a large region.
+  if board.paint.has(next) { return none }
   search(board, region, painted, grown, barred + [next])
 }
 

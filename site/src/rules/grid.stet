@@ -24,6 +24,7 @@ pub fn Grid.has(self, cell: Cell) -> Bool { 0 <= cell.row < @width and 0 <= cell
 // Every cell, in reading order.
 pub fn Grid.cells(self) -> List<Cell> {
   claim every cell: Cell { result.has(cell) == @has(cell) }
+  claim result.all_distinct(cell => cell) and result.size == @width * @width
 
   var cells = List<Cell>()
   for row in 0..@width {

@@ -2,25 +2,82 @@
 import ./board { Board, Color, Region }
 import ./gluing { Gluing, Pairing, Seam }
 import ./grid { Cell, Grid, Width }
+import ./solution { has_no_stray_paint, is_solution, solves }
 
 pub type Puzzle {
   pub readonly answer: Board,
   pub readonly clues: Map<Cell, Color>,
   pub readonly regions: List<Region>,
 }
+  // The answer solves the puzzle, by its colors alone, and agrees with every clue.
+  claim is_solution(@answer, @regions) and has_no_stray_paint(@answer, @regions)
+  claim @answer.borders.size == 0
+  claim every cell, color in @clues { @answer.paint.get(cell) == color }
+  // Each region has a color of its own, and its home is a clue of that color.
+  claim @regions.all_distinct(region => region.color)
+  claim every region in @regions { @clues.get(region.home) == region.color }
+  // The sizes add up to the board.
+  claim @regions.sum(region => region.size) == @answer.grid.width * @answer.grid.width
 
-// Returns none unless every region of the answer has a clue.
+// Returns none unless the answer fills its grid with regions that are each in one piece and have a
+// clue.
 pub fn Puzzle.new(answer: Board, clue_cells: [Cell]) -> Puzzle? {
-  var clues = answer.paint, regions = List<Region>()
-  clues.retain((cell, _) => clue_cells.has(cell))
-  for color in Color.all {
-    cells = answer.grid.cells().filter(cell => answer.paint.get(cell) == color)
-    if cells.is_empty() { continue }
-    home = try cells.first_where(cell => clues.has(cell))
-    regions.push(Region { color, size: cells.size, home })
+  claim if result is some(puzzle) {
+    identical(puzzle.answer, answer) and every cell: Cell {
+      puzzle.clues.has(cell) == (answer.grid.has(cell) and clue_cells.has(cell))
+    }
   }
 
+  if answer.borders.size > 0 or answer.paint.any((cell, _) => not answer.grid.has(cell)) {
+    return none
+  }
+
+  var clues = answer.paint
+  clues.retain((cell, _) => clue_cells.has(cell))
+  regions = try regions_of(answer, clues)
+  if not solves(answer, regions) { return none }
+  proof pigeonhole(answer.paint.keys(), cell => cell, answer.grid.cells())
+  proof pigeonhole(answer.grid.cells(), cell => cell, answer.paint.keys())
   Puzzle { answer, clues, regions }
+}
+
+// A region for each of the answer's colors, with its first clue as its home.
+fn regions_of(answer: Board, clues: Map<Cell, Color>) -> List<Region>? {
+  claim if result is some(regions) {
+    regions.all_distinct(region => region.color)
+      and regions.sum(region => region.size) == answer.paint.size
+      and (every region in regions {
+        clues.has(region.home) and answer.paint.get(region.home) == region.color
+      })
+      and every _, color in answer.paint {
+        any region in regions { region.color == color }
+      }
+  }
+
+  cells = answer.grid.cells()
+  var regions = List<Region>()
+  for at, color in Color.all {
+    invariant regions.sum(region => region.size) == answer.paint.values().count(it => Int(it) < at)
+    invariant every _, it in answer.paint {
+      Int(it) >= at or any region in regions { region.color == it }
+    }
+
+    invariant every region in regions {
+      Int(region.color) < at
+        and clues.has(region.home)
+        and answer.paint.get(region.home) == region.color
+    }
+
+    prove Int(color) == at
+    size = answer.count(color)
+    prove answer.paint.values().count(it => Int(it) < at + 1)
+      == answer.paint.values().count(it => Int(it) < at) + size
+    if size == 0 { continue }
+    home = try cells.first_where(cell => clues.has(cell) and answer.paint.get(cell) == color)
+    regions.push(Region { color, size, home })
+  }
+
+  regions
 }
 
 pub fn Puzzle.width(self) -> Width { @answer.grid.width }

@@ -18,6 +18,14 @@ test "text that isn't a puzzle is refused" {
     "top_left plain plain R",
     "top_left plain plain Rr/rb",
     "top_left plain plain Rr/é",
+    "top_bottom plain plain Rb/Br",
+    "top_bottom twisted plain Rbb/bBb/rbb",
   )
   expect Puzzle.parse(text) is none
+}
+
+test "a huge region in pieces is refused without a long search" {
+  rows = "Rrrrrrrr/rrrrrrrr/rrrrrrrr/rrrrrrrr/rrrrrrrr/Bbbbbbbb/bbbrbbbb/bbbbbbbb"
+  expect Puzzle.parse("top_bottom plain plain {rows}") is none
+  expect Puzzle.parse("top_bottom plain plain {rows.replace("brb", "bbb")}") is not none
 }

@@ -17,6 +17,13 @@ pub spec fn has_its_size(board: Board, region: Region) -> Bool {
   board.paint.values().count(color => color == region.color) == region.size
 }
 
+// All the paint is on the grid, and in the colors of these regions.
+pub spec fn has_no_stray_paint(board: Board, regions: [Region]) -> Bool {
+  every cell, color in board.paint {
+    board.grid.has(cell) and any region in regions { region.color == color }
+  }
+}
+
 pub fn solves(board: Board, regions: [Region]) -> Bool {
   claim result == is_solution(board, regions)
 

@@ -50,7 +50,15 @@ test "two tabs on different puzzles leave each other alone" {
 
 test "a save that can't be read gives the first puzzle" {
   tab = open_tab("/")
-  tab.store(:local, "progress", each("nonsense", `{"current":"top_left","games":{}}`))
+  tab.store(
+    :local,
+    "progress",
+    each(
+      "nonsense",
+      `{"current":"top_left","games":{}}`,
+      `{"current":"top_bottom plain plain Rb/Br","games":{}}`,
+    ),
+  )
   tab.reload()
   expect tab.texts(css(".heading h2")) == ["1. Round the Back"]
 }
