@@ -62,6 +62,31 @@ pub fn Board.is_free_for(self, cell: Cell, color: Color) -> Bool {
 
 pub fn Board.count(self, color: Color) -> Int { @paint.values().count(other => other == color) }
 
+pub spec fn painted_count(board: Board, color: Color) -> Int {
+  board.paint.values().count(other => other == color)
+}
+
+// Whether `later` has all of the board's paint, and perhaps more.
+pub spec fn keeps_paint(board: Board, later: Board) -> Bool {
+  every cell, color in board.paint { later.paint.get(cell) == color }
+}
+
+pub proof fn every_count_grows(board: Board, later: Board) {
+  require keeps_paint(board, later)
+  claim every color: Color { painted_count(board, color) <= painted_count(later, color) }
+
+  prove every color: Color { painted_count(board, color) <= painted_count(later, color) } by {
+    pigeonhole(painted_cells(board, color), cell => cell, painted_cells(later, color))
+  }
+}
+
+pub spec fn painted_cells(board: Board, color: Color) -> [Cell] {
+  claim result.all_distinct(cell => cell) and result.size == painted_count(board, color)
+  claim every cell: Cell { result.has(cell) == (board.paint.get(cell) == color) }
+
+  board.paint.entry_list().filter(entry => entry.value == color).map(entry => entry.key)
+}
+
 pub fn Board.cells_of(self, color: Color) -> List<Cell> {
   claim result.all_distinct(cell => cell)
   claim every cell: Cell { result.has(cell) == (@paint.get(cell) == color) }

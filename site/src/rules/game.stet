@@ -1,10 +1,10 @@
 // A puzzle in play: what's been drawn, and which worlds have been ruled out.
-import ./board { Board, Region, is_broken, is_fit, touches }
+import ./board { Board, Region, every_count_grows, is_broken, is_fit, painted_count, touches }
 import ./fit { find_fit }
 import ./gluing { Gluing, worlds }
 import ./grid { Cell, Door }
 import ./puzzle { Puzzle }
-import ./solution { is_solution, solves, with_rooms_filled }
+import ./solution { has_no_stray_paint, is_solution, solves, with_rooms_filled }
 
 pub data Ruling { world: Gluing, region: Region }
 
@@ -19,8 +19,15 @@ pub type Game {
   }
   // A clue is never painted over or erased.
   claim every cell, color in @puzzle.clues { @board.paint.get(cell) == color }
+  // The board has only the puzzle's cells and colors, and no region is past its size.
+  claim @board.grid.width == @puzzle.width() and has_no_stray_paint(@board, @puzzle.regions)
+  claim every door in @board.borders { @board.grid.has(door.cell) }
+  claim every region in @puzzle.regions { painted_count(@board, region.color) <= region.size }
 
-pub fn Game.new(puzzle: Puzzle) -> Game { Game { puzzle, board: puzzle.start(), rulings: [] } }
+pub fn Game.new(puzzle: Puzzle) -> Game {
+  proof every_count_grows(puzzle.start(), puzzle.answer)
+  Game { puzzle, board: puzzle.start(), rulings: [] }
+}
 
 // The board as the player sees it.
 pub fn Game.drawing(self) -> Board { with_rooms_filled(@board, @puzzle.regions) }
@@ -33,12 +40,21 @@ pub fn Game.is_solved(self) -> Bool {
 
 // The region that this world was ruled out by.
 pub fn Game.reason_against(self, world: Gluing) -> Region? {
-  claim if result is some(region) { is_broken(@board.glued(world), region) }
+  claim if result is some(region) {
+    @rulings.has(Ruling { world, region }) and is_broken(@board.glued(world), region)
+  } else {
+    every ruling in @rulings { ruling.world != world }
+  }
 
   @rulings.first_where(ruling => ruling.world == world)?.region
 }
 
 pub fn Game.worlds_left(self) -> List<Gluing> {
+  claim result.all_distinct(world => world)
+  claim every world: Gluing {
+    result.has(world) == (world.is_world() and every ruling in @rulings { ruling.world != world })
+  }
+
   claim every world in worlds {
     result.has(world) or any region in @puzzle.regions { is_broken(@board.glued(world), region) }
   }
@@ -46,12 +62,37 @@ pub fn Game.worlds_left(self) -> List<Gluing> {
   worlds.filter(world => @reason_against(world) is none)
 }
 
-pub fn Game.glue(edit self, gluing: Gluing) { @board.grid.gluing = gluing }
+pub fn Game.glue(edit self, gluing: Gluing) {
+  claim identical(self, Game { ..old self, board: @board })
+  claim identical(@board, (old @board).glued(gluing))
+
+  @board.grid.gluing = gluing
+}
+
+// A move keeps each ruling that still holds, and makes no new one.
+spec fn keeps_true_rulings(before: Game, after: Game) -> Bool {
+  identical(after.puzzle, before.puzzle) and every ruling: Ruling {
+    after.rulings.has(ruling)
+      == (before.rulings.has(ruling) and is_broken(after.board.glued(ruling.world), ruling.region))
+  }
+}
+
+spec fn differs_only_at(before: Board, after: Board, cell: Cell) -> Bool {
+  after.grid == before.grid and identical(after.borders, before.borders) and every other: Cell {
+    other == cell or after.paint.get(other) == before.paint.get(other)
+  }
+}
 
 // Does nothing to a clue, or if the region already has all of its cells.
 pub fn Game.paint(edit self, cell: Cell, region: Region) {
-  require @board.grid.has(cell)
-  claim @board.count(region.color) <= max(old @board.count(region.color), region.size)
+  require @board.grid.has(cell) and @puzzle.regions.has(region)
+  claim if @puzzle.clues.has(cell) or painted_count(old @board, region.color) == region.size {
+    identical(self, old self)
+  } else {
+    @board.paint.get(cell) == region.color
+  }
+
+  claim differs_only_at(old @board, @board, cell) and keeps_true_rulings(old self, self)
 
   if @puzzle.clues.has(cell) or @board.count(region.color) >= region.size { return }
   if @board.paint.get(cell) == region.color { return }
@@ -60,6 +101,9 @@ pub fn Game.paint(edit self, cell: Cell, region: Region) {
 }
 
 pub fn Game.erase(edit self, cell: Cell) {
+  claim @board.paint.get(cell) == @puzzle.clues.get(cell)
+  claim differs_only_at(old @board, @board, cell) and keeps_true_rulings(old self, self)
+
   if @puzzle.clues.has(cell) or not @board.paint.has(cell) { return }
   _ = @board.paint.swap_remove(cell)
   @rulings = still_standing(@rulings, @board)
@@ -68,6 +112,14 @@ pub fn Game.erase(edit self, cell: Cell) {
 pub fn Game.set_border(edit self, door: Door, is_drawn: Bool) {
   require @board.grid.has(door.cell)
   claim @board.has_border(door) == is_drawn
+  claim @board.grid == old @board.grid and identical(@board.paint, old @board.paint)
+  claim every other: Door {
+    other == door
+      or other == @board.grid.cross(door)
+      or @board.borders.has(other) == (old @board.borders).has(other)
+  }
+
+  claim keeps_true_rulings(old self, self)
 
   if @board.has_border(door) == is_drawn { return }
   if is_drawn {
@@ -83,7 +135,11 @@ pub fn Game.set_border(edit self, door: Door, is_drawn: Bool) {
 // Rules the world out if the region can't be finished there. Otherwise returns a way to finish it.
 pub fn Game.challenge(edit self, world: Gluing, region: Region) -> List<Cell>? {
   require @puzzle.regions.has(region)
-  claim identical(@board, old @board)
+  claim identical(@board, old @board) and identical(@puzzle, old @puzzle)
+  claim every other: Ruling {
+    other == Ruling { world, region } or @rulings.has(other) == (old @rulings).has(other)
+  }
+
   claim if result is some(cells) {
     is_fit(@board.glued(world), region, cells) and @rulings == old @rulings
   } else {

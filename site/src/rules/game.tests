@@ -47,3 +47,17 @@ test "a border on a seam can be removed from either side" {
   game.set_border(door_at(3, 2, :bottom), false)
   expect game.board.borders.size == 0
 }
+
+test "a ruling outlasts the moves that leave its reason alone" {
+  var game = new_game()
+  game.paint(cell_at(3, 3), blue)
+  game.set_border(door_at(0, 0, :left), true)
+  expect game.challenge(twisted, red) is none
+
+  game.paint(cell_at(1, 2), blue)
+  game.erase(cell_at(1, 2))
+  game.set_border(door_at(1, 2, :top), true)
+  game.glue(torus)
+  expect game.challenge(torus, red) is not none
+  expect game.worlds_left() == worlds.filter(world => world != twisted)
+}
