@@ -1,7 +1,7 @@
 // A grid with colors and borders drawn on it, and what it means for a region to fit there.
 import json { Json }
 import ./gluing { Gluing, Side }
-import ./grid { Cell, Door, Grid }
+import ./grid { Cell, Door, Grid, stepping_back_returns }
 
 // Each region has a color of its own. The letter is for people who can't tell two colors apart.
 pub table Color | letter: Str | title: Str {
@@ -101,6 +101,21 @@ pub fn Board.cells_of(self, color: Color) -> List<Cell> {
 
 pub spec fn touches(board: Board, from: Cell, to: Cell) -> Bool {
   any side: Side { board.neighbor(from, side) == to }
+}
+
+// A border blocks a step both ways or neither, so any step can be taken back.
+pub proof fn touching_is_mutual(board: Board, from: Cell, to: Cell) {
+  require touches(board, from, to)
+  claim touches(board, to, from)
+
+  prove every side: Side {
+    if board.neighbor(from, side) == to {
+      board.grid.cross(Door { cell: from, side }) is some(arrival)
+        and board.neighbor(to, arrival.side) == from
+    }
+  } by {
+    stepping_back_returns(board.grid, Door { cell: from, side })
+  }
 }
 
 // Cells are in one piece if they can be listed so that each touches an earlier one.

@@ -84,7 +84,8 @@ spec fn is_dead_end(board: Board, region: Region, grown: [Cell], barred: [Cell])
   }
 }
 
-spec fn is_shut_in(board: Board, color: Color, grown: [Cell], barred: [Cell]) -> Bool {
+// No step leads from the grown cells to another that the color could take.
+pub spec fn is_shut_in(board: Board, color: Color, grown: [Cell], barred: [Cell]) -> Bool {
   every cell in grown {
     every next: Cell {
       not (touches(board, cell, next) and can_add(board, color, grown, barred, next))
@@ -125,6 +126,15 @@ proof fn too_little_room(board: Board, region: Region, grown: [Cell], barred: [C
   }
 }
 
+pub proof fn fit_lies_within(board: Board, region: Region, pen: [Cell], cells: [Cell]) {
+  require is_fit(board, region, cells)
+  require pen.has(region.home) and is_shut_in(board, region.color, pen, [])
+  claim cells.size <= pen.size and every cell in cells { pen.has(cell) }
+
+  stays_inside(board, region, pen, [], cells, cells.size)
+  pigeonhole(cells, cell => cell, pen)
+}
+
 // A fit starts at home and grows a cell at a time, so it can't get out of cells that are shut in.
 proof fn stays_inside(
   board: Board,
@@ -134,7 +144,7 @@ proof fn stays_inside(
   cells: [Cell],
   count: Int,
 ) {
-  require is_fit(board, region, cells) and agrees(cells, grown, barred)
+  require is_fit(board, region, cells) and every cell in barred { not cells.has(cell) }
   require grown.has(region.home) and is_shut_in(board, region.color, grown, barred)
   require 0 <= count <= cells.size
   claim every at in 0..count { grown.has(cells[at]) }

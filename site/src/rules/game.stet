@@ -4,7 +4,10 @@ import ./fit { find_fit }
 import ./gluing { Gluing, worlds }
 import ./grid { Cell, Door }
 import ./puzzle { Puzzle }
-import ./solution { has_no_stray_paint, is_solution, solves, with_rooms_filled }
+import ./solution {
+  filling_stops_at_the_size, fills_rooms, has_no_stray_paint, is_solution, solves,
+  with_rooms_filled,
+}
 
 pub data Ruling { world: Gluing, region: Region }
 
@@ -30,7 +33,17 @@ pub fn Game.new(puzzle: Puzzle) -> Game {
 }
 
 // The board as the player sees it.
-pub fn Game.drawing(self) -> Board { with_rooms_filled(@board, @puzzle.regions) }
+pub fn Game.drawing(self) -> Board {
+  claim fills_rooms(@board, @puzzle.regions, result)
+  claim every region in @puzzle.regions { painted_count(result, region.color) <= region.size }
+
+  drawing = with_rooms_filled(@board, @puzzle.regions)
+  prove every region in @puzzle.regions { painted_count(drawing, region.color) <= region.size } by {
+    filling_stops_at_the_size(@board, @puzzle.regions, drawing, region)
+  }
+
+  drawing
+}
 
 pub fn Game.is_solved(self) -> Bool {
   claim result == is_solution(@drawing(), @puzzle.regions)
