@@ -50,6 +50,10 @@ fn Ghost.beyond(self, gluing: Gluing, facing: Side) -> Ghost? {
 }
 
 fn ghost_at(gluing: Gluing, place: Cell) -> Ghost? {
+  claim if -1 <= place.row <= 1 and -1 <= place.column <= 1 and result is some(ghost) {
+    ghost.place == place
+  }
+
   vertical = if place.row < 0 { Side.top } else { :bottom }
   horizontal = if place.column < 0 { Side.left } else { :right }
   if place == original.place { return original }
@@ -64,11 +68,32 @@ fn ghost_at(gluing: Gluing, place: Cell) -> Ghost? {
 }
 
 pub fn ghosts_of(gluing: Gluing) -> List<Ghost> {
+  claim every ghost: Ghost {
+    result.has(ghost)
+      == (-1 <= ghost.place.row <= 1
+        and -1 <= ghost.place.column <= 1
+        and ghost != original
+        and ghost_at(gluing, ghost.place) == ghost)
+  }
+
   places = [-1, 0, 1].flat_map(row => [-1, 0, 1].map(column => Cell { row, column }))
-  places.filter_map(place => ghost_at(gluing, place)).filter(ghost => ghost != original)
+  prove every place: Cell {
+    places.has(place) == (-1 <= place.row <= 1 and -1 <= place.column <= 1)
+  }
+
+  all = places.filter_map(place => ghost_at(gluing, place))
+  prove every place in places {
+    if ghost_at(gluing, place) is some(ghost) { all.has(ghost) }
+  }
+
+  prove every ghost: Ghost {
+    if places.has(ghost.place) and ghost_at(gluing, ghost.place) == ghost { all.has(ghost) }
+  }
+
+  all.filter(ghost => ghost != original)
 }
 
-fn ghost_under(grid: Grid, cell: Cell) -> Ghost? {
+pub fn ghost_under(grid: Grid, cell: Cell) -> Ghost? {
   place = Cell { row: try boards_away(grid, cell.row), column: try boards_away(grid, cell.column) }
   ghost_at(grid.gluing, place)
 }
@@ -87,6 +112,9 @@ pub fn shown_cell(grid: Grid, cell: Cell) -> Cell? {
 }
 
 pub fn shown_door(grid: Grid, door: Door) -> Door? {
+  claim result?.cell == shown_cell(grid, door.cell)
+  claim if grid.has(door.cell) { result == door }
+
   ghost = try ghost_under(grid, door.cell)
   Door { cell: ghost.source_cell(grid, door.cell), side: ghost.source_side(door.side) }
 }
@@ -96,4 +124,15 @@ pub proof fn ghosts_match_the_seams(grid: Grid, door: Door) {
   require grid.has(door.cell)
   claim shown_door(grid, Door { cell: door.cell.beside(door.side), side: door.side.opposite })
     == grid.cross(door)
+}
+
+// However deep in the ghosts, and on the corner ones too, a step on the sheet is a step in the
+// world.
+pub proof fn the_sheet_matches_the_world(grid: Grid, from: Door, to: Door) {
+  require to.cell.row == from.cell.row + from.side.down
+  require to.cell.column == from.cell.column + from.side.across
+  require to.side == from.side.opposite
+  claim if shown_door(grid, from) is some(here) and shown_door(grid, to) is some(there) {
+    grid.cross(here) == there
+  }
 }

@@ -1,5 +1,6 @@
 import ../picture/paths { unit }
-import ../rules/ghosts { Ghost, ghosts_of }
+import ../picture/placement { Placement, placement_of }
+import ../rules/ghosts { ghosts_of }
 import ../rules/gluing { Side }
 import ../rules/stroke { Spot }
 import ../state/camera
@@ -55,7 +56,7 @@ view Sheet() {
   >
     <g class="camera" class.solved={play.is_solved} style.transform="scale({@scale})">
       for ghost in ghosts_of(play.gluing) key ghost {
-        <GhostCopy ghost={ghost} length={@length}/>
+        <GhostCopy placement={placement_of(ghost, play.grid.width)}/>
       }
       <rect class="shadow" x={-@length / 2} y={-@length / 2} width={@length} height={@length}/>
       <Square/>
@@ -87,10 +88,8 @@ fn spot_under(event: PointerEvent) -> Spot {
   camera.spot_at(event.x / event.width, event.y / event.height)
 }
 
-view GhostCopy(ghost: Ghost, length: Int) {
-  (x, y) = (ghost.place.column * length, ghost.place.row * length)
-  degrees = if ghost.turns == 3 { -90 } else { 90 * ghost.turns }
-  flip = if ghost.is_mirrored { -1 } else { 1 }
+view GhostCopy(placement: Placement) {
+  Placement { x, y, degrees, flip } = placement
 
   <use
     class="ghost-copy"

@@ -1,4 +1,4 @@
-import test_tabs { css, open_tab }
+import test_tabs { BoundingBox, css, open_tab }
 import ../player { at, cells, drag, glue_torus }
 
 with test_tabs
@@ -56,4 +56,44 @@ test "starting over can be undone" {
   tab.click("Start over")
   tab.click("Undo")
   expect cells(tab, ".land.yellow") == "10 11"
+}
+
+fn argument_of(style: Str, function: Str, ending: Str) -> F64 {
+  rest = style.cut_text("{function}(").1 else panic("the style has no {function}")
+  rest.cut_text(ending).0.to_float() else panic("it should be a number")
+}
+
+fn center(box: BoundingBox) -> (F64, F64) { (box.x + box.width / 2.0, box.y + box.height / 2.0) }
+
+test "in every world, pointing at a cell of any ghost finds the cell that's drawn there" {
+  set_time_limit(120s)
+  tab = open_tab("/")
+  tab.set_reduced_motion(true)
+  tab.click("Show whole ghosts")
+  var ghosts_tried = 0
+  for number in 1..=12 {
+    tab.click(css(".world:nth-child({number})"))
+    sheet = tab.bounding_box(css("#sheet"))
+    for index, box in tab.bounding_boxes(css(".ghost-copy")) {
+      // The middle of the ghost, where the browser has put it, in the units of the view.
+      x = (center(box).0 - center(sheet).0) * 1000.0 / sheet.width
+      y = (center(box).1 - center(sheet).1) * 1000.0 / sheet.height
+
+      // A cell is 80 units wide, so this is the top row's second cell, which every turn or flip
+      // moves.
+      style = tab.attribute(css(".ghost-copy:nth-of-type({index + 1})"), "style") else ""
+      (across, down) = (-40.0 * argument_of(style, "scaleX", ")"), -120.0)
+      angle = argument_of(style, "rotate", "deg").to_radians()
+      tab.point_at(
+        css("#sheet"),
+        x + across * angle.cos() - down * angle.sin(),
+        y + across * angle.sin() + down * angle.cos(),
+      )
+      expect cells(tab, ".cursor") == "01"
+      ghosts_tried += 1
+    }
+  }
+
+  // Four of the worlds leave three corners empty.
+  expect ghosts_tried == 8 * 8 + 4 * 5
 }
