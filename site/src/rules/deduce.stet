@@ -1,9 +1,10 @@
 // Solving without a guess, by steps that a person could take.
 import ./board { Board, Region }
 import ./fit { find_fit, fits_without }
-import ./gluing { Gluing, Side, worlds }
+import ./gluing { Gluing, worlds }
 import ./grid { Cell }
 import ./puzzle { Puzzle }
+import ./reach { reach }
 import ./solution { solves }
 
 // Either the region can't be finished without the cell, or no other region can get to it.
@@ -14,37 +15,6 @@ pub data Forced { cell: Cell, region: Region, reason: Reason }
 pub fn broken_region(board: Board, regions: [Region]) -> Region? {
   // The smallest region is the easiest for a person to check.
   regions.sorted_by(region => region.size).first_where(region => find_fit(board, region) is none)
-}
-
-// The cells that a region can get to from its home, with the cells that it has left to spend.
-pub fn reach(board: Board, region: Region) -> List<Cell> {
-  var cells: List<Cell> = [region.home]
-  add_own_neighbors(edit cells, board, region)
-  for _ in 0..max(0, region.size - board.count(region.color)) {
-    for next in cells.flat_map(cell => neighbors(board, cell)) {
-      if not board.paint.has(next) and not cells.has(next) { cells.push(next) }
-    }
-
-    add_own_neighbors(edit cells, board, region)
-  }
-
-  cells
-}
-
-// Cells that already have the region's color cost it nothing to pass through.
-fn add_own_neighbors(edit cells: List<Cell>, board: Board, region: Region) {
-  var visited = 0
-  while visited < cells.size {
-    for next in neighbors(board, cells[visited]) {
-      if board.paint.get(next) == region.color and not cells.has(next) { cells.push(next) }
-    }
-
-    visited += 1
-  }
-}
-
-fn neighbors(board: Board, cell: Cell) -> List<Cell> {
-  Side.all.filter_map(side => board.neighbor(cell, side))
 }
 
 // A blank cell that has the same color whichever of these worlds is the real one.

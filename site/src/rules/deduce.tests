@@ -2,12 +2,6 @@ import ./samples { board_of, cell_at, torus }
 
 const red = Region { color: :red, size: 3, home: cell_at(0, 0) }
 
-test "a region reaches as far as its spare cells go, and through its own for free" {
-  board = board_of(["RRB.", "B...", "....", "...."], Gluing { first: :twisted })
-  expect Set.of(reach(board, red))
-    == Set.of([cell_at(0, 0), cell_at(0, 1), cell_at(1, 1), cell_at(3, 3), cell_at(3, 2)])
-}
-
 test "a cell is only forced if it's forced in every world that's left" {
   board = board_of(["R.R.", "....", "....", "...."], Gluing {})
   klein = Gluing { ..torus, second: :twisted }

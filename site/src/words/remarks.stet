@@ -1,9 +1,9 @@
 // What the page says about the game.
 import ../rules/board { Board, Color, Region }
-import ../rules/deduce { reach }
 import ../rules/game { Game }
 import ../rules/gluing { Gluing, Seam, Side }
 import ../rules/grid { Cell }
+import ../rules/reach { reach }
 import ../rules/solution { is_covered, is_whole }
 import ../rules/stroke { Tool }
 
