@@ -1,6 +1,9 @@
 // How far a region can get. The dots show this, and some of the reasons that the page gives rest on
 // it.
-import ./board { Board, Color, Region, grows_from, painted_cells, painted_count, touches }
+import ./board {
+  Board, Color, Region, grows_from, is_broken, is_fit, painted_cells, painted_count, touches,
+}
+import ./fit { is_shut_in }
 import ./gluing { Side }
 import ./grid { Cell }
 
@@ -37,6 +40,8 @@ pub spec fn can_reach(board: Board, region: Region, cell: Cell) -> Bool {
 pub fn reach(board: Board, region: Region) -> List<Cell> {
   claim result.all_distinct(cell => cell)
   claim every cell: Cell { result.has(cell) == can_reach(board, region, cell) }
+  claim is_shut_in(board, region.color, result, [])
+    or blank_count(board, result) >= spare_cells(board, region)
 
   var cells: List<Cell> = [region.home]
   proof walk_is_within(board, region, region.home, Walk { steps: 0 }, 0)
@@ -45,16 +50,60 @@ pub fn reach(board: Board, region: Region) -> List<Cell> {
   for spent in 0..max(0, region.size - board.count(region.color)) {
     invariant cells.has(region.home) and cells.all_distinct(cell => cell)
     invariant every cell: Cell { cells.has(cell) == is_within(board, region, cell, spent) }
+    invariant every cell in cells { has_own_neighbors(board, region.color, cells, cell) }
+    invariant is_shut_in(board, region.color, cells, []) or blank_count(board, cells) >= spent
 
+    spec before = cells
     proof walks_go_on(board, region, spent)
     add_blank_neighbors(edit cells, board)
     prove are_within(board, region, cells, spent + 1)
     add_own_neighbors(edit cells, board, region)
     prove are_within(board, region, cells, spent + 1)
     proof has_all_within(board, region, cells, spent + 1)
+    proof grows_unless_shut_in(board, region, before, cells, spent)
   }
 
   cells
+}
+
+// The cells that a region is boxed in to, if they're too few for it. A broken region that isn't
+// boxed in can't join up, and those are the two reasons that the page gives.
+pub fn too_small_box(board: Board, region: Region) -> List<Cell>? {
+  claim if result is some(box) {
+    box.size < region.size
+      and box.all_distinct(cell => cell)
+      and is_shut_in(board, region.color, box, [])
+      and every cell: Cell {
+        box.has(cell) == can_reach(board, region, cell)
+          and (box.has(cell) or board.paint.get(cell) != region.color)
+      }
+  }
+
+  claim if result is none and is_broken(board, region) {
+    every cells: List<Cell> { not joins_up(board, region, cells) }
+  }
+
+  box = reach(board, region)
+  if not board.cells_of(region.color).all(cell => box.has(cell)) {
+    prove every cells: List<Cell> { not joins_up(board, region, cells) } by {
+      if joins_up(board, region, cells) { no_fit_is_out_of_reach(board, region, cells) }
+    }
+
+    return none
+  }
+
+  if box.size >= region.size {
+    prove every cells: List<Cell> {
+      if joins_up(board, region, cells) { not is_broken(board, region) }
+    } by {
+      grows_into_a_fit(board, region, cells, box)
+    }
+
+    return none
+  }
+
+  proof blanks_and_own_cells(board, region.color, box)
+  box
 }
 
 fn add_blank_neighbors(edit cells: List<Cell>, board: Board) {
@@ -149,7 +198,6 @@ pub proof fn no_fit_is_out_of_reach(board: Board, region: Region, cells: [Cell])
   require joins_up(board, region, cells)
   claim every cell in cells { can_reach(board, region, cell) }
 
-  spec blank = cells.filter(cell => not board.paint.has(cell))
-  pigeonhole(blank + painted_cells(board, region.color), cell => cell, cells)
+  blanks_and_own_cells(board, region.color, cells)
   grows_within(board, region, cells, cells.size, spare_cells(board, region))
 }

@@ -3,7 +3,7 @@ import ../rules/board { Board, Color, Region }
 import ../rules/game { Game }
 import ../rules/gluing { Gluing, Seam, Side }
 import ../rules/grid { Cell }
-import ../rules/reach { reach }
+import ../rules/reach { reach, too_small_box }
 import ../rules/solution { is_covered, is_whole }
 import ../rules/stroke { Tool }
 
@@ -65,9 +65,8 @@ pub fn about(board: Board, region: Region, text: Str, others: [Cell] = []) -> Re
 pub fn ruled_out(game: Game, region: Region) -> Remark {
   (name, size) = (region.color.title, region.size)
   within_reach = reach(game.board, region)
-  is_together = game.board.cells_of(region.color).all(cell => within_reach.has(cell))
-  var text = if is_together and within_reach.size < size {
-    "Ruled out. {name} is boxed in, with room for {within_reach.size} of its {size} cells."
+  var text = if too_small_box(game.board, region) is some(box) {
+    "Ruled out. {name} is boxed in, with room for {box.size} of its {size} cells."
   } else {
     "Ruled out. {name} can't join up with only {size} cells."
   }

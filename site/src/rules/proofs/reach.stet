@@ -171,3 +171,98 @@ proof fn has_all_walks(board: Board, region: Region, cells: [Cell], steps: Int, 
     walk_is_within(board, region, from, Walk { steps: steps - 1 }, blanks - 1)
   }
 }
+
+proof fn blanks_and_own_cells(board: Board, color: Color, cells: [Cell]) {
+  require cells.all_distinct(cell => cell)
+  require every cell: Cell {
+    if board.paint.get(cell) == color { cells.has(cell) }
+  }
+
+  claim blank_count(board, cells) + painted_count(board, color) <= cells.size
+
+  spec blank = cells.filter(cell => not board.paint.has(cell))
+  pigeonhole(blank + painted_cells(board, color), cell => cell, cells)
+}
+
+// No walk leads out of cells that are shut in.
+proof fn no_way_out(board: Board, region: Region, box: [Cell], blanks: Int) {
+  require box.has(region.home) and is_shut_in(board, region.color, box, [])
+  claim every cell: Cell {
+    if is_within(board, region, cell, blanks) { box.has(cell) }
+  }
+
+  decreases max(0, blanks + 1)
+
+  if blanks < 0 { return }
+  no_way_out(board, region, box, blanks - 1)
+  has_all_within(board, region, box, blanks)
+}
+
+// Each cell that a region spends brings another blank within its reach, until it's shut in.
+proof fn grows_unless_shut_in(
+  board: Board,
+  region: Region,
+  before: List<Cell>,
+  after: List<Cell>,
+  spent: Int,
+) {
+  require before.has(region.home) and before.all_distinct(cell => cell)
+  require every cell: Cell { before.has(cell) == is_within(board, region, cell, spent) }
+  require every cell: Cell { after.has(cell) == is_within(board, region, cell, spent + 1) }
+  claim if is_shut_in(board, region.color, before, []) {
+    is_shut_in(board, region.color, after, [])
+  } else {
+    blank_count(board, after) > blank_count(board, before)
+  }
+
+  walks_go_on(board, region, spent)
+  if is_shut_in(board, region.color, before, []) {
+    no_way_out(board, region, before, spent + 1)
+    prove every cell: Cell { after.has(cell) == before.has(cell) }
+    return
+  }
+
+  prove any next in after { not before.has(next) and not board.paint.has(next) }
+  prove every next in after {
+    if not before.has(next) and not board.paint.has(next) {
+      blank_count(board, after) > blank_count(board, before)
+    }
+  } by {
+    pigeonhole(
+      before.filter(cell => not board.paint.has(cell)) + [next],
+      cell => cell,
+      after.filter(cell => not board.paint.has(cell)),
+    )
+  }
+}
+
+// With enough cells in reach, a piece that's too small can always take one more.
+proof fn grows_into_a_fit(board: Board, region: Region, cells: [Cell], in_reach: List<Cell>) {
+  require joins_up(board, region, cells) and in_reach.size >= region.size
+  require in_reach.all_distinct(cell => cell)
+    and every cell in in_reach { can_reach(board, region, cell) }
+  claim not is_broken(board, region)
+  decreases region.size - cells.size
+
+  if cells.size == region.size {
+    prove is_fit(board, region, cells)
+    return
+  }
+
+  if is_shut_in(board, region.color, cells, []) {
+    no_way_out(board, region, cells, spare_cells(board, region))
+    pigeonhole(in_reach, cell => cell, cells)
+  }
+
+  prove every cell in cells {
+    every next: Cell {
+      if touches(board, cell, next)
+          and not cells.has(next)
+          and board.is_free_for(next, region.color) {
+        not is_broken(board, region)
+      }
+    }
+  } by {
+    grows_into_a_fit(board, region, cells + [next], in_reach)
+  }
+}
