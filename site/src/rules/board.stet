@@ -140,3 +140,10 @@ pub spec fn is_fit(board: Board, region: Region, cells: [Cell]) -> Bool {
 pub spec fn is_broken(board: Board, region: Region) -> Bool {
   every cells: List<Cell> { not is_fit(board, region, cells) }
 }
+
+// The region can't be finished without the cell.
+pub spec fn needs(board: Board, region: Region, cell: Cell) -> Bool {
+  every cells: List<Cell> {
+    if is_fit(board, region, cells) { cells.has(cell) }
+  }
+}

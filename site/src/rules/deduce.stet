@@ -1,34 +1,73 @@
 // Solving without a guess, by steps that a person could take.
-import ./board { Board, Region }
+import ./board { Board, Region, is_broken, needs }
 import ./fit { find_fit, fits_without }
 import ./gluing { Gluing, worlds }
 import ./grid { Cell }
 import ./puzzle { Puzzle }
-import ./reach { reach }
-import ./solution { solves }
+import ./reach { can_reach, no_fit_is_out_of_reach, reach }
+import ./solution { has_homes, solves }
 
 // Either the region can't be finished without the cell, or no other region can get to it.
 pub type Reason = needed | only_reach
 
 pub data Forced { cell: Cell, region: Region, reason: Reason }
 
+pub spec fn has_true_reason(board: Board, regions: [Region], forced: Forced) -> Bool {
+  match forced.reason {
+    :needed => needs(board, forced.region, forced.cell)
+    :only_reach => every other in regions {
+      other == forced.region or not can_reach(board, other, forced.cell)
+    }
+  }
+}
+
+// The cell is blank, and the reason for its color is true in each of these worlds.
+pub spec fn is_forced(board: Board, regions: [Region], possible: [Gluing], forced: Forced) -> Bool {
+  regions.has(forced.region)
+    and board.grid.has(forced.cell)
+    and not board.paint.has(forced.cell)
+    and (any world in possible { can_reach(board.glued(world), forced.region, forced.cell) })
+    and every world in possible { has_true_reason(board.glued(world), regions, forced) }
+}
+
 pub fn broken_region(board: Board, regions: [Region]) -> Region? {
+  claim if result is some(region) {
+    regions.has(region) and is_broken(board, region)
+  } else {
+    every region in regions { not is_broken(board, region) }
+  }
+
   // The smallest region is the easiest for a person to check.
   regions.sorted_by(region => region.size).first_where(region => find_fit(board, region) is none)
 }
 
 // A blank cell that has the same color whichever of these worlds is the real one.
 pub fn forced_cell(board: Board, regions: [Region], possible: [Gluing]) -> Forced? {
+  claim if has_homes(board, regions) and result is some(forced) {
+    is_forced(board, regions, possible, forced)
+  }
+
   boards = possible.map(world => board.glued(world))
   unfinished = regions.filter(region => board.count(region.color) < region.size)
   needed_cell(boards, unfinished) else lonely_cell(boards, unfinished)
 }
 
+spec fn is_forced_on(boards: [Board], regions: [Region], forced: Forced) -> Bool {
+  regions.has(forced.region)
+    and boards.first() is some(first)
+    and not first.paint.has(forced.cell)
+    and (any board in boards { can_reach(board, forced.region, forced.cell) })
+    and every board in boards { has_true_reason(board, regions, forced) }
+}
+
 fn needed_cell(boards: [Board], regions: [Region]) -> Forced? {
+  claim if result is some(forced) { is_forced_on(boards, regions, forced) }
+
   first = try boards.first()
   for region in regions {
     // A cell that's in every fit is in this one.
     fit = find_fit(first, region) else continue
+    proof no_fit_is_out_of_reach(first, region, fit)
     for cell in fit {
       if not first.paint.has(cell) and not boards.any(board => fits_without(board, region, cell)) {
         return Forced { cell, region, reason: :needed }
@@ -40,10 +79,26 @@ fn needed_cell(boards: [Board], regions: [Region]) -> Forced? {
 }
 
 fn lonely_cell(boards: [Board], regions: [Region]) -> Forced? {
+  claim if result is some(forced) { is_forced_on(boards, regions, forced) }
+
   first = try boards.first()
   var takers = Map<Cell, List<Region>>()
-  for region in regions {
-    for cell in Set.of(boards.flat_map(board => reach(board, region))) {
+  for at, region in regions {
+    invariant every cell, candidates in takers {
+      not first.paint.has(cell) and every taker in candidates {
+        regions.has(taker) and can_reach_on_any(boards, taker, cell)
+      }
+    }
+
+    invariant every taker in regions[..at] {
+      every cell: Cell {
+        if can_reach_on_any(boards, taker, cell) and not first.paint.has(cell) {
+          takers.get(cell) is some(candidates) and candidates.has(taker)
+        }
+      }
+    }
+
+    for cell in reach_on_any(boards, region) {
       if not first.paint.has(cell) { takers.get_or_insert(cell, []).push(region) }
     }
   }
@@ -53,6 +108,16 @@ fn lonely_cell(boards: [Board], regions: [Region]) -> Forced? {
   }
 
   none
+}
+
+spec fn can_reach_on_any(boards: [Board], region: Region, cell: Cell) -> Bool {
+  any board in boards { can_reach(board, region, cell) }
+}
+
+fn reach_on_any(boards: [Board], region: Region) -> Set<Cell> {
+  claim every cell: Cell { result.has(cell) == can_reach_on_any(boards, region, cell) }
+
+  Set.of(boards.flat_map(board => reach(board, region)))
 }
 
 // How a puzzle goes for someone who rules out all the worlds that they can before each cell.

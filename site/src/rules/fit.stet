@@ -1,6 +1,6 @@
 // The search for a way to finish a region. It's proved to miss none, so when it finds nothing,
 // the region really is broken.
-import ./board { Board, Color, Region, grows_from, is_broken, is_fit, touches }
+import ./board { Board, Color, Region, grows_from, is_broken, is_fit, needs, touches }
 import ./gluing { Side }
 import ./grid { Cell }
 
@@ -12,6 +12,8 @@ pub fn find_fit(board: Board, region: Region) -> List<Cell>? {
 }
 
 pub fn fits_without(board: Board, region: Region, cell: Cell) -> Bool {
+  claim result == not needs(board, region, cell)
+
   if cell == region.home or not board.is_free_for(region.home, region.color) { return false }
   search(board, region, board.cells_of(region.color), [region.home], [cell]) is not none
 }
@@ -28,8 +30,14 @@ fn search(
   proved require painted.all_distinct(cell => cell) and grown.all_distinct(cell => cell)
   proved require every cell: Cell { painted.has(cell) == (board.paint.get(cell) == region.color) }
   proved require grows_from(board, region.home, grown)
-  proved require every cell in grown { board.is_free_for(cell, region.color) }
-  claim if result is some(cells) { is_fit(board, region, cells) }
+  proved require every cell in grown {
+    board.is_free_for(cell, region.color) and not barred.has(cell)
+  }
+
+  claim if result is some(cells) {
+    is_fit(board, region, cells) and agrees(cells, grown, barred)
+  }
+
   claim if result is none { is_dead_end(board, region, grown, barred) }
 
   stranded = painted.filter(cell => not grown.has(cell))

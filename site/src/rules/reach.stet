@@ -33,6 +33,11 @@ spec fn spare_cells(board: Board, region: Region) -> Int {
 }
 
 pub spec fn can_reach(board: Board, region: Region, cell: Cell) -> Bool {
+  claim if result and cell != region.home {
+    board.grid.has(cell)
+      and (board.paint.has(cell) or painted_count(board, region.color) < region.size)
+  }
+
   is_within(board, region, cell, spare_cells(board, region))
 }
 

@@ -45,3 +45,17 @@ test "the far side of a ghost can be drawn on when it's all in view" {
   tab.pointer_up()
   expect cells(tab, ".land.yellow") == "00 11"
 }
+
+test "a hint for several worlds gives each of its two reasons in the right words" {
+  tab = open_tab("/")
+  tab.click("Puzzles")
+  tab.click("8. False Coast")
+  for _ in 0..13 { tab.click("Hint") }
+  expect remark(tab)
+    == "In each of the 2 worlds that are left, Violet can't be finished without the ringed cell."
+  expect cells(tab, ".ring") == "14" and tab.texts(css(".tally")) == ["2 of 12 left"]
+  tab.click("Hint")
+  expect remark(tab)
+    == "In each of the 2 worlds that are left, only Yellow can reach the ringed cell."
+  expect cells(tab, ".ring") == "20" and cells(tab, ".land.yellow") == "20 42"
+}
