@@ -1,11 +1,14 @@
 // Solving without a guess, by steps that a person could take.
-import ./board { Board, Region, is_broken, needs }
+import ./answers { has_one_answer, is_answer, leads_to, the_answer_fits }
+import ./board { Board, Region, is_broken, keeps_paint, needs }
 import ./fit { find_fit, fits_without }
 import ./gluing { Gluing, worlds }
 import ./grid { Cell }
 import ./puzzle { Puzzle }
 import ./reach { can_reach, no_fit_is_out_of_reach, reach }
 import ./solution { has_homes, solves }
+
+part proofs/deduce
 
 // Either the region can't be finished without the cell, or no other region can get to it.
 pub type Reason = needed | only_reach
@@ -30,11 +33,30 @@ pub spec fn is_forced(board: Board, regions: [Region], possible: [Gluing], force
     and every world in possible { has_true_reason(board.glued(world), regions, forced) }
 }
 
+// The harm that a reason could do is to talk the player into a wrong color.
+pub proof fn a_forced_color_is_right(puzzle: Puzzle, board: Board, answer: Board, forced: Forced) {
+  require is_answer(puzzle, answer) and leads_to(board, answer)
+  require puzzle.regions.has(forced.region) and board.grid.has(forced.cell)
+  require has_true_reason(board, puzzle.regions, forced)
+  claim answer.paint.get(forced.cell) == forced.region.color
+
+  the_answer_fits(puzzle, board, answer, forced.region)
+  prove every owner in puzzle.regions {
+    if answer.paint.get(forced.cell) == owner.color { can_reach(board, owner, forced.cell) }
+  } by {
+    the_answer_fits(puzzle, board, answer, owner)
+  }
+}
+
+spec fn breaks_none(board: Board, regions: [Region]) -> Bool {
+  every region in regions { not is_broken(board, region) }
+}
+
 pub fn broken_region(board: Board, regions: [Region]) -> Region? {
   claim if result is some(region) {
     regions.has(region) and is_broken(board, region)
   } else {
-    every region in regions { not is_broken(board, region) }
+    breaks_none(board, regions)
   }
 
   // The smallest region is the easiest for a person to check.
@@ -127,23 +149,36 @@ pub data Course { worlds_at_first_cell: Int, cells_in_doubt: Int }
 // a puzzle that they solve has no second answer. Nobody can think about many worlds at once, so
 // this also gives up if there are more than `max_worlds` when it's time to color a cell.
 pub fn solve(puzzle: Puzzle, max_worlds: Int) -> Course? {
+  claim if result is not none { has_one_answer(puzzle) }
+
   var board = puzzle.start()
+  proof ruling_out_loses_none(puzzle, board, worlds)
   var possible = unbroken_worlds(board, puzzle.regions, worlds)
   if possible.size > max_worlds { return none }
 
   var course = Course { worlds_at_first_cell: possible.size, cells_in_doubt: 0 }
   while forced_cell(board, puzzle.regions, possible) is some(forced) {
+    invariant loses_no_answer(puzzle, board, possible)
+
+    proof coloring_loses_none(puzzle, board, possible, forced)
     board.paint[forced.cell] = forced.region.color
     if possible.size > 1 {
       course.cells_in_doubt += 1
+      proof ruling_out_loses_none(puzzle, board, possible)
       possible = unbroken_worlds(board, puzzle.regions, possible)
     }
   }
 
   [world] = possible else return none
-  if solves(board.glued(world), puzzle.regions) { course } else { none }
+  if not solves(board.glued(world), puzzle.regions) { return none }
+  proof a_full_board_leaves_one(puzzle, board, world)
+  course
 }
 
 fn unbroken_worlds(board: Board, regions: [Region], possible: [Gluing]) -> List<Gluing> {
+  claim every world: Gluing {
+    result.has(world) == (possible.has(world) and breaks_none(board.glued(world), regions))
+  }
+
   possible.filter(world => broken_region(board.glued(world), regions) is none)
 }
