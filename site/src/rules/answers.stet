@@ -23,6 +23,13 @@ pub spec fn has_one_answer(puzzle: Puzzle) -> Bool {
   }
 }
 
+// Some region can only fit by continuing across an edge.
+pub spec fn needs_a_seam(puzzle: Puzzle) -> Bool {
+  any region in puzzle.regions { is_broken(puzzle.start(), region) }
+}
+
+pub spec fn is_fair(puzzle: Puzzle) -> Bool { has_one_answer(puzzle) and needs_a_seam(puzzle) }
+
 // The board is in the answer's world, has no wrong color, and has no border inside a region.
 pub spec fn leads_to(board: Board, answer: Board) -> Bool {
   board.grid == answer.grid and keeps_paint(board, answer) and every from: Cell {

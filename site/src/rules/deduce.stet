@@ -1,6 +1,6 @@
 // Solving without a guess, by steps that a person could take.
-import ./answers { has_one_answer, is_answer, leads_to, the_answer_fits }
-import ./board { Board, Region, is_broken, keeps_paint, needs }
+import ./answers { has_one_answer, is_answer, leads_to, needs_a_seam, the_answer_fits }
+import ./board { Board, Region, is_broken, is_fit, keeps_paint, needs, touches }
 import ./fit { find_fit, fits_without }
 import ./gluing { Gluing, worlds }
 import ./grid { Cell }
@@ -150,11 +150,13 @@ pub data Course { worlds_at_first_cell: Int, cells_in_doubt: Int }
 // this also gives up if there are more than `max_worlds` when it's time to color a cell.
 pub fn solve(puzzle: Puzzle, max_worlds: Int) -> Course? {
   claim if result is not none { has_one_answer(puzzle) }
+  claim if result is not none and max_worlds < 12 { needs_a_seam(puzzle) }
 
   var board = puzzle.start()
   proof ruling_out_loses_none(puzzle, board, worlds)
   var possible = unbroken_worlds(board, puzzle.regions, worlds)
   if possible.size > max_worlds { return none }
+  proof a_flat_puzzle_breaks_no_world(puzzle, possible)
 
   var course = Course { worlds_at_first_cell: possible.size, cells_in_doubt: 0 }
   while forced_cell(board, puzzle.regions, possible) is some(forced) {

@@ -1,6 +1,6 @@
 // Making new puzzles. Chance proposes each one, and the solver decides whether it's fair.
 import random { Rng }
-import ./answers { has_one_answer }
+import ./answers { is_fair }
 import ./board { Board, Color }
 import ./deduce { solve }
 import ./gluing { Side, worlds }
@@ -18,7 +18,7 @@ pub table Difficulty | title: Str | width: Width | regions: Size | largest: Int 
 // A puzzle that starts with every cell as a clue, and loses them one at a time. It's made in steps
 // so that a page can keep drawing meanwhile, and it can be solved after each one.
 pub type Draft { pub readonly puzzle: Puzzle, untried: List<Cell>, max_worlds: Int }
-  claim has_one_answer(@puzzle)
+  claim is_fair(@puzzle) and @max_worlds < worlds.size
 
 pub fn Draft.new(difficulty: Difficulty, seed: Int) -> Draft {
   var rng = random.new(seed)

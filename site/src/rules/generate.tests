@@ -1,4 +1,4 @@
-import ./model { count_answers }
+import ./model { count_answers, has_to_cross_an_edge }
 
 fn generate(difficulty: Difficulty, seed: Int) -> Puzzle {
   var draft = Draft(difficulty, seed)
@@ -13,12 +13,14 @@ test "a new puzzle has exactly one answer, and some cells to fill" (
   set_time_limit(120s)
   puzzle = generate(difficulty, seed)
   expect count_answers(puzzle) == 1
+  expect has_to_cross_an_edge(puzzle)
   expect puzzle.width() == difficulty.width and puzzle.clues.size < puzzle.answer.paint.size
   expect puzzle.regions.all(region => 2 <= region.size <= difficulty.largest)
   expect Puzzle.parse(puzzle.to_text()) == puzzle
 }
 
-test "the model notices a second answer" {
+test "the model notices a second answer, and a puzzle that needs no seam" {
   puzzle = Puzzle.parse("top_bottom plain plain Rr/Bb") else panic("it should parse")
   expect count_answers(puzzle) > 12
+  expect not has_to_cross_an_edge(puzzle)
 }

@@ -1,5 +1,5 @@
 import ./deduce { solve }
-import ./model { count_answers }
+import ./model { count_answers, has_to_cross_an_edge }
 import ./solution { solves }
 
 test "every level has one answer, which can be found without a guess" {
@@ -7,5 +7,6 @@ test "every level has one answer, which can be found without a guess" {
   puzzle = levels[each(0..levels.size)].puzzle
   expect solves(puzzle.answer, puzzle.regions)
   expect count_answers(puzzle) == 1
+  expect has_to_cross_an_edge(puzzle)
   expect solve(puzzle, 4) is not none
 }

@@ -13,6 +13,13 @@ pub fn count_answers(puzzle: Puzzle) -> Int {
   })
 }
 
+// Whether some region has nowhere to go on a board with no seams.
+pub fn has_to_cross_an_edge(puzzle: Puzzle) -> Bool {
+  puzzle.regions.any(
+    region => placements(puzzle, Grid { width: puzzle.width() }, region).is_empty()
+  )
+}
+
 // Every connected set of the region's size that has its clues and no others.
 fn placements(puzzle: Puzzle, grid: Grid, region: Region) -> List<List<Cell>> {
   var shapes: List<List<Cell>> = [[region.home]]

@@ -89,7 +89,12 @@ pub fn Puzzle.region(self, color: Color) -> Region? {
 }
 
 // What the player is given: the clues, and four open edges.
-pub fn Puzzle.start(self) -> Board { Board { grid: Grid { width: @width() }, paint: @clues } }
+pub fn Puzzle.start(self) -> Board {
+  claim result.grid.width == @answer.grid.width and result.grid.gluing.is_unglued()
+  claim identical(result.paint, @clues) and result.borders.size == 0
+
+  Board { grid: Grid { width: @width() }, paint: @clues }
+}
 
 // Reads a gluing and the answer's rows, as in "top_left plain twisted Rrb/rBb/rrB". Each letter is
 // a cell's color, and the capitals are the clues.

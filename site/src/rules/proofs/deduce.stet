@@ -59,3 +59,36 @@ proof fn a_full_board_leaves_one(puzzle: Puzzle, board: Board, world: Gluing) {
 
   prove is_answer(puzzle, puzzle.answer)
 }
+
+// Gluing only adds steps, so what fits between four open edges fits in all twelve worlds.
+proof fn a_flat_puzzle_breaks_no_world(puzzle: Puzzle, possible: [Gluing]) {
+  require every world in worlds {
+    if breaks_none(puzzle.start().glued(world), puzzle.regions) { possible.has(world) }
+  }
+
+  claim needs_a_seam(puzzle) or possible.size >= 12
+
+  if needs_a_seam(puzzle) { return }
+  prove every world in worlds {
+    every region in puzzle.regions { not is_broken(puzzle.start().glued(world), region) }
+  } by {
+    gluing_breaks_nothing(puzzle.start(), world, region)
+  }
+
+  pigeonhole(worlds, world => world, possible)
+}
+
+proof fn gluing_breaks_nothing(flat: Board, world: Gluing, region: Region) {
+  require flat.grid.gluing.is_unglued() and not is_broken(flat, region)
+  claim not is_broken(flat.glued(world), region)
+
+  prove every from: Cell {
+    every to: Cell {
+      if touches(flat, from, to) { touches(flat.glued(world), from, to) }
+    }
+  }
+
+  prove every cells: List<Cell> {
+    if is_fit(flat, region, cells) { is_fit(flat.glued(world), region, cells) }
+  }
+}
