@@ -1,4 +1,6 @@
+import ./game { Game }
 import ./model { count_answers, has_to_cross_an_edge }
+import ./progress { Progress }
 
 fn generate(difficulty: Difficulty, seed: Int) -> Puzzle {
   var draft = Draft(difficulty, seed)
@@ -17,6 +19,10 @@ test "a new puzzle has exactly one answer, and some cells to fill" (
   expect puzzle.width() == difficulty.width and puzzle.clues.size < puzzle.answer.paint.size
   expect puzzle.regions.all(region => 2 <= region.size <= difficulty.largest)
   expect Puzzle.parse(puzzle.to_text()) == puzzle
+
+  var progress = Progress()
+  progress.save(Game(puzzle))
+  expect progress.current_puzzle() == puzzle
 }
 
 test "the model notices a second answer, and a puzzle that needs no seam" {

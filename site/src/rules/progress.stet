@@ -1,11 +1,13 @@
 // What's kept between visits.
 import json { Json }
+import ./answers { is_fair }
 import ./board { Color }
+import ./deduce { solve }
 import ./game { Game }
 import ./generate { Difficulty }
 import ./gluing { Gluing }
 import ./grid { Cell, Door }
-import ./levels { level_of, levels }
+import ./levels { levels }
 import ./puzzle { Puzzle }
 
 data Painted { cell: Cell, color: Color }
@@ -29,21 +31,36 @@ pub Progress is Json
 
 pub fn Progress.new() -> Progress { Progress { current: "", games: Map() } }
 
-pub fn Progress.current_puzzle(self) -> Puzzle { read_puzzle(@current) else levels[0].puzzle }
+// Reading a puzzle means solving it, which the levels are spared.
+const level_texts: List<Text> = levels.map(level => level.puzzle.to_text())
+
+pub fn Progress.current_puzzle(self) -> Puzzle {
+  claim is_fair(result) or any level in levels { identical(result, level.puzzle) }
+
+  if level_texts.find(@current) is some(index) { return levels[index].puzzle }
+  read_puzzle(@current) else levels[0].puzzle
+}
 
 // The generated puzzle that was played last. Only that one is kept.
 pub fn Progress.uncharted(self) -> Puzzle? {
-  @games.keys().filter_map(text => read_puzzle(text)).first_where(it => level_of(it) is none)
+  claim if result is some(puzzle) { is_fair(puzzle) }
+
+  for text, _ in @games {
+    if not level_texts.has(text) and read_puzzle(text) is some(puzzle) { return puzzle }
+  }
+
+  none
 }
 
-// A much larger region than the generator makes would keep the search busy for ever.
+// A saved puzzle has to pass the same check as the hardest new one.
 fn read_puzzle(text: Str) -> Puzzle? {
+  claim if result is some(puzzle) { is_fair(puzzle) }
+
   puzzle = try Puzzle.parse(text)
-  if puzzle.regions.all(region => region.size <= Difficulty.fiendish.largest) {
-    puzzle
-  } else {
-    none
-  }
+
+  // A much larger region than the generator makes would keep the search busy for ever.
+  if puzzle.regions.any(region => region.size > Difficulty.fiendish.largest) { return none }
+  if solve(puzzle, Difficulty.fiendish.max_worlds) is none { none } else { puzzle }
 }
 
 pub fn Progress.has_game(self, puzzle: Puzzle) -> Bool { @games.has(puzzle.to_text()) }
@@ -54,11 +71,12 @@ pub fn Progress.has_solved(self, puzzle: Puzzle) -> Bool {
 }
 
 pub fn Progress.save(edit self, game: Game) {
-  if level_of(game.puzzle) is none and @uncharted() is some(earlier) and earlier != game.puzzle {
-    _ = @games.swap_remove(earlier.to_text())
+  current = game.puzzle.to_text()
+  if not level_texts.has(current) {
+    @games.retain((text, _) => text == current or level_texts.has(text))
   }
 
-  @current = game.puzzle.to_text()
+  @current = current
   @games[@current] = SavedGame {
     gluing: game.board.grid.gluing,
     paint: game.board.paint.map((cell, color) => Painted { cell, color }),

@@ -48,7 +48,7 @@ test "two tabs on different puzzles leave each other alone" {
   expect other.texts(css(".tally")) == ["11 of 12 left"]
 }
 
-test "a save that can't be read gives the first puzzle" {
+test "a save that can't be read, or whose puzzle isn't fair, gives the first puzzle" {
   tab = open_tab("/")
   tab.store(
     :local,
@@ -57,6 +57,7 @@ test "a save that can't be read gives the first puzzle" {
       "nonsense",
       `{"current":"top_left","games":{}}`,
       `{"current":"top_bottom plain plain Rb/Br","games":{}}`,
+      `{"current":"top_bottom plain plain Rr/Bb","games":{}}`,
     ),
   )
   tab.reload()
