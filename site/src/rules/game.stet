@@ -62,11 +62,13 @@ pub fn Game.reason_against(self, world: Gluing) -> Region? {
   @rulings.first_where(ruling => ruling.world == world)?.region
 }
 
+pub spec fn Game.is_left(self, world: Gluing) -> Bool {
+  world.is_world() and every ruling in @rulings { ruling.world != world }
+}
+
 pub fn Game.worlds_left(self) -> List<Gluing> {
   claim result.all_distinct(world => world)
-  claim every world: Gluing {
-    result.has(world) == (world.is_world() and every ruling in @rulings { ruling.world != world })
-  }
+  claim every world: Gluing { result.has(world) == @is_left(world) }
 
   claim every world in worlds {
     result.has(world) or any region in @puzzle.regions { is_broken(@board.glued(world), region) }

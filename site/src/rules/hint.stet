@@ -1,9 +1,10 @@
 // The next step from wherever the player has got to.
-import ./board { Region }
-import ./deduce { Forced, broken_region, forced_cell }
+import ./answers { is_answer, leads_to, the_answer_fits }
+import ./board { Board, Region, is_broken, keeps_paint }
+import ./deduce { Forced, a_forced_color_is_right, broken_region, forced_cell, is_forced }
 import ./game { Game, Ruling }
 import ./gluing { Gluing }
-import ./grid { Cell, Door }
+import ./grid { Cell, Door, stepping_back_returns }
 
 pub type Hint =
   | wrong_color(Cell)
@@ -12,10 +13,48 @@ pub type Hint =
   | last_world(Gluing)
   | color(forced: Forced, worlds: Int)
 
+// Whether all that the page says of a hint is so.
+spec fn is_true(hint: Hint, game: Game) -> Bool {
+  (answer, regions) = (game.puzzle.answer, game.puzzle.regions)
+  match hint {
+    :wrong_color(cell) =>
+      game.board.paint.has(cell) and game.board.paint.get(cell) != answer.paint.get(cell)
+    :wrong_border(door) => game.board.borders.has(door) and is_inside_a_region(answer, door)
+    :rule_out(ruling) => ruling.world != answer.grid.gluing
+      and game.is_left(ruling.world)
+      and regions.has(ruling.region)
+      and is_broken(game.board.glued(ruling.world), ruling.region)
+    :last_world(last) => last == answer.grid.gluing
+      and every world: Gluing { game.is_left(world) == (world == last) }
+    :color(forced, count) => answer.paint.get(forced.cell) == forced.region.color
+      and any possible: List<Gluing> {
+        possible.size == count
+          and are_in_question(game, possible)
+          and is_forced(game.board, regions, possible, forced)
+      }
+  }
+}
+
+// A hint speaks either of the right world alone, or of all those that are left.
+spec fn are_in_question(game: Game, possible: [Gluing]) -> Bool {
+  possible.has(game.puzzle.world())
+    and possible.all_distinct(world => world)
+    and (possible.size == 1 or every world: Gluing { possible.has(world) == game.is_left(world) })
+}
+
+spec fn is_inside_a_region(answer: Board, door: Door) -> Bool {
+  answer.grid.has(door.cell)
+    and answer.grid.cross(door) is some(arrival)
+    and answer.paint.get(door.cell) == answer.paint.get(arrival.cell)
+}
+
 // Mistakes come first, since nothing that's deduced from one can be trusted.
 pub fn next_hint(game: Game) -> Hint? {
+  claim if result is some(hint) { is_true(hint, game) }
+
   if game.is_solved() { return none }
   if find_mistake(game) is some(mistake) { return mistake }
+  proof no_mistake_leads_to_the_answer(game)
 
   // A player who has found the right world isn't made to rule out all the others.
   gluing = game.board.grid.gluing
@@ -29,10 +68,24 @@ pub fn next_hint(game: Game) -> Hint? {
     }
   }
 
-  :color(try forced_cell(game.board, game.puzzle.regions, possible), possible.size)
+  forced = try forced_cell(game.board, game.puzzle.regions, possible)
+  proof a_forced_color_is_right(
+    game.puzzle,
+    game.board.glued(game.puzzle.world()),
+    game.puzzle.answer,
+    forced,
+  )
+  :color(forced, possible.size)
+}
+
+spec fn has_no_mistake(game: Game) -> Bool {
+  keeps_paint(game.board, game.puzzle.answer)
+    and every door in game.board.borders { not is_inside_a_region(game.puzzle.answer, door) }
 }
 
 fn find_mistake(game: Game) -> Hint? {
+  claim if result is some(hint) { is_true(hint, game) } else { has_no_mistake(game) }
+
   answer = game.puzzle.answer
   for cell, color in game.board.paint {
     if answer.paint.get(cell) != color { return :wrong_color(cell) }
@@ -60,5 +113,26 @@ pub fn Hint.apply(self, edit game: Game) {
       if game.reason_against(game.board.grid.gluing) is not none { game.glue(Gluing {}) }
       game.paint(forced.cell, forced.region)
     }
+  }
+}
+
+// So only a wrong color, or a border inside a region, can rule out the right world.
+proof fn no_mistake_leads_to_the_answer(game: Game) {
+  require has_no_mistake(game)
+
+  spec board = game.board.glued(game.puzzle.world())
+  claim leads_to(board, game.puzzle.answer) and is_answer(game.puzzle, game.puzzle.answer)
+  claim every region in game.puzzle.regions { not is_broken(board, region) }
+  claim game.is_left(game.puzzle.world())
+
+  prove every door: Door {
+    if is_inside_a_region(game.puzzle.answer, door) { not board.has_border(door) }
+  } by {
+    stepping_back_returns(board.grid, door)
+  }
+
+  prove leads_to(board, game.puzzle.answer)
+  prove every region in game.puzzle.regions { not is_broken(board, region) } by {
+    the_answer_fits(game.puzzle, board, game.puzzle.answer, region)
   }
 }

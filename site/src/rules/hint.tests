@@ -1,5 +1,7 @@
+import ./generate { Draft }
 import ./gluing { Side }
 import ./levels { levels }
+import ./puzzle { Puzzle }
 import ./samples { cell_at, door_at, torus }
 
 type Move = paint(u8, u8) | erase(u8) | border(u8, Side) | glue(Gluing) | challenge(u8)
@@ -19,9 +21,8 @@ fn make_move(edit game: Game, move: Move) {
   }
 }
 
-test "hints lead to the answer from any position" (level: u8, moves: List<Move>) {
-  set_time_limit(120s)
-  var game = Game(levels[level % levels.size].puzzle)
+fn expect_hints_to_finish(puzzle: Puzzle, moves: [Move]) {
+  var game = Game(puzzle)
   for move in moves { make_move(edit game, move) }
 
   // There's at most one hint for each mistake, each world and each cell.
@@ -32,6 +33,18 @@ test "hints lead to the answer from any position" (level: u8, moves: List<Move>)
 
   expect game.is_solved() and game.board.grid == game.puzzle.answer.grid
   expect game.drawing().paint == game.puzzle.answer.paint
+}
+
+test "hints lead to the answer from any position" (level: u8, moves: List<Move>) {
+  set_time_limit(120s)
+  expect_hints_to_finish(levels[level % levels.size].puzzle, moves)
+}
+
+test "hints lead to the answer of a new puzzle too" (seed: Int, moves: List<Move>) {
+  set_time_limit(120s)
+  var draft = Draft(:steady, seed)
+  while draft.thin() {}
+  expect_hints_to_finish(draft.puzzle, moves)
 }
 
 test "a mistake is put right before anything else" {
