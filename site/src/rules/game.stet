@@ -1,4 +1,5 @@
 // A puzzle in play: what's been drawn, and which worlds have been ruled out.
+import ./answers { has_one_answer, has_same_world_and_colors, is_answer }
 import ./board { Board, Region, every_count_grows, is_broken, is_fit, painted_count, touches }
 import ./fit { find_fit }
 import ./gluing { Gluing, worlds }
@@ -28,6 +29,9 @@ pub type Game {
   claim every region in @puzzle.regions { painted_count(@board, region.color) <= region.size }
 
 pub fn Game.new(puzzle: Puzzle) -> Game {
+  claim identical(result.puzzle, puzzle) and identical(result.board, puzzle.start())
+  claim result.rulings.is_empty()
+
   proof every_count_grows(puzzle.start(), puzzle.answer)
   Game { puzzle, board: puzzle.start(), rulings: [] }
 }
@@ -48,7 +52,14 @@ pub fn Game.drawing(self) -> Board {
 pub fn Game.is_solved(self) -> Bool {
   claim result == is_solution(@drawing(), @puzzle.regions)
 
-  solves(@drawing(), @puzzle.regions)
+  // What's folded up after a win is the puzzle's answer, so that has to be what the player drew.
+  claim if result and has_one_answer(@puzzle) {
+    has_same_world_and_colors(@drawing(), @puzzle.answer)
+  }
+
+  drawing = @drawing()
+  prove is_answer(@puzzle, drawing) == is_solution(drawing, @puzzle.regions)
+  solves(drawing, @puzzle.regions)
 }
 
 // The region that this world was ruled out by.
