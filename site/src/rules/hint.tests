@@ -1,25 +1,7 @@
 import ./generate { Draft }
-import ./gluing { Side }
 import ./levels { levels }
 import ./puzzle { Puzzle }
-import ./samples { cell_at, door_at, torus }
-
-type Move = paint(u8, u8) | erase(u8) | border(u8, Side) | glue(Gluing) | challenge(u8)
-
-fn make_move(edit game: Game, move: Move) {
-  cells = game.board.grid.cells()
-  regions = copy game.puzzle.regions
-  gluing = game.board.grid.gluing
-  match move {
-    :paint(cell, region) => game.paint(cells[cell % cells.size], regions[region % regions.size])
-    :erase(cell) => game.erase(cells[cell % cells.size])
-    :border(cell, side) => game.set_border(Door { cell: cells[cell % cells.size], side }, true)
-    :glue(chosen) => game.glue(chosen)
-    :challenge(region) => if gluing.is_world() {
-      _ = game.challenge(gluing, regions[region % regions.size])
-    }
-  }
-}
+import ./samples { Move, door_at, make_move, torus }
 
 fn expect_hints_to_finish(puzzle: Puzzle, moves: [Move]) {
   var game = Game(puzzle)

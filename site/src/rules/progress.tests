@@ -1,5 +1,5 @@
 import ./generate { Draft }
-import ./samples { cell_at, door_at, torus }
+import ./samples { Move, cell_at, door_at, make_move, torus }
 
 test "a game comes back as it was saved" {
   puzzle = levels[1].puzzle
@@ -9,6 +9,15 @@ test "a game comes back as it was saved" {
   game.set_border(door_at(3, 0, :bottom), true)
   game.glue(torus)
   expect game.challenge(torus, puzzle.regions[2]) is none
+  progress.save(game)
+
+  loaded = json.decode<Progress>(json.encode(progress))
+  expect loaded.resume(loaded.current_puzzle()) == game
+}
+
+test "any position comes back as it was saved" (level: u8, moves: List<Move>) {
+  var game = Game(levels[level % levels.size].puzzle), progress = Progress()
+  for move in moves { make_move(edit game, move) }
   progress.save(game)
 
   loaded = json.decode<Progress>(json.encode(progress))

@@ -1,5 +1,6 @@
-// Boards and puzzles that the tests share.
+// Boards and moves that the tests share.
 import ./board { Board, Color }
+import ./game { Game }
 import ./gluing { Gluing, Side }
 import ./grid { Cell, Door, Grid }
 
@@ -19,4 +20,21 @@ pub fn board_of(rows: [Str], gluing: Gluing) -> Board {
   }
 
   board
+}
+
+pub type Move = paint(u8, u8) | erase(u8) | border(u8, Side) | glue(Gluing) | challenge(u8)
+
+pub fn make_move(edit game: Game, move: Move) {
+  cells = game.board.grid.cells()
+  regions = copy game.puzzle.regions
+  gluing = game.board.grid.gluing
+  match move {
+    :paint(cell, region) => game.paint(cells[cell % cells.size], regions[region % regions.size])
+    :erase(cell) => game.erase(cells[cell % cells.size])
+    :border(cell, side) => game.set_border(Door { cell: cells[cell % cells.size], side }, true)
+    :glue(chosen) => game.glue(chosen)
+    :challenge(region) => if gluing.is_world() {
+      _ = game.challenge(gluing, regions[region % regions.size])
+    }
+  }
 }

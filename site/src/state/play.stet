@@ -159,7 +159,7 @@ pub fn continue_stroke(to: Spot) {
 pub fn finish_stroke() {
   finished = @stroke else return
   finished.finish(edit @game)
-  lapsed = @settled.rulings.size - @game.rulings.size
+  lapsed = @game.worlds_left().size - @settled.worlds_left().size
   end_move()
   if lapsed > 0 {
     @reply = remarks.lapsed(lapsed)

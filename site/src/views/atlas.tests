@@ -106,3 +106,24 @@ test "each card's arrows show its own world" {
 
   expect words.join(" ") == "aBAb abAb aBab abab aBbA abbA aBba abba aAbB aAbb aabB aabb"
 }
+
+test "a world with two reasons against it only comes back when both are gone" {
+  tab = open_tab("/")
+  glue_torus(tab)
+  tab.click("Border")
+  cuts_violet = (-0.5, 2.0)
+  cuts_red = (2.0, 3.5)
+  for line in [cuts_violet, cuts_red] { drag(tab, [line]) }
+  tab.click("It breaks Violet")
+
+  // The page takes no second reason, but a save may have one.
+  charge = `{"world":{"pairing":"top_bottom","first":"plain","second":"plain"},"color":"red"}`
+  save = tab.stored(:local, "progress") else ""
+  tab.store(:local, "progress", save.replace(`"charges":[`, `"charges":[` + charge + ","))
+  tab.reload()
+  tab.click("Border")
+  drag(tab, [cuts_violet])
+  expect remark(tab) == "Ruled out. Red can't join up with only 2 cells."
+  drag(tab, [cuts_red])
+  expect remark(tab) == "That brings back 1 world, since the reason against it is gone."
+}
