@@ -49,13 +49,10 @@ pub fn reach(board: Board, region: Region) -> List<Cell> {
     or blank_count(board, result) >= spare_cells(board, region)
 
   var cells: List<Cell> = [region.home]
-  proof walk_is_within(board, region, region.home, Walk { steps: 0 }, 0)
   add_own_neighbors(edit cells, board, region)
   proof has_all_within(board, region, cells, 0)
   for spent in 0..max(0, region.size - board.count(region.color)) {
-    invariant cells.has(region.home) and cells.all_distinct(cell => cell)
     invariant every cell: Cell { cells.has(cell) == is_within(board, region, cell, spent) }
-    invariant every cell in cells { has_own_neighbors(board, region.color, cells, cell) }
     invariant is_shut_in(board, region.color, cells, []) or blank_count(board, cells) >= spent
 
     spec before = cells
@@ -63,7 +60,6 @@ pub fn reach(board: Board, region: Region) -> List<Cell> {
     add_blank_neighbors(edit cells, board)
     prove are_within(board, region, cells, spent + 1)
     add_own_neighbors(edit cells, board, region)
-    prove are_within(board, region, cells, spent + 1)
     proof has_all_within(board, region, cells, spent + 1)
     proof grows_unless_shut_in(board, region, before, cells, spent)
   }
@@ -125,16 +121,6 @@ fn add_blank_neighbors(edit cells: List<Cell>, board: Board) {
     every next in neighbors(board, cell) { beside.has(next) }
   }
 
-  prove every cell in cells {
-    every next: Cell {
-      if touches(board, cell, next) { neighbors(board, cell).has(next) and beside.has(next) }
-    }
-  }
-
-  prove every next in beside {
-    any cell in cells { touches(board, cell, next) }
-  }
-
   for at, next in beside {
     invariant every cell: Cell {
       cells.has(cell)
@@ -153,13 +139,9 @@ fn add_own_neighbors(edit cells: List<Cell>, board: Board, region: Region) {
 
   var visited = 0
   while visited < cells.size {
-    invariant 0 <= visited <= cells.size and adds_for_free(board, region, old cells, cells)
-    invariant every at in 0..visited { has_own_neighbors(board, region.color, cells, cells[at]) }
-
     cell = cells[visited]
     around = neighbors(board, cell)
     for done, next in around {
-      invariant visited < cells.size and cells[visited] == cell
       invariant adds_for_free(board, region, old cells, cells)
       invariant every at in 0..visited { has_own_neighbors(board, region.color, cells, cells[at]) }
       invariant every seen in around[..done] {

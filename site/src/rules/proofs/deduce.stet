@@ -29,7 +29,6 @@ proof fn ruling_out_loses_none(puzzle: Puzzle, board: Board, possible: [Gluing])
       if is_answer(puzzle, answer) { not is_broken(board.glued(answer.grid.gluing), region) }
     }
   } by {
-    leads_to_each_answer(puzzle, board, possible, answer)
     the_answer_fits(puzzle, board.glued(answer.grid.gluing), answer, region)
   }
 }
@@ -57,6 +56,7 @@ proof fn a_full_board_leaves_one(puzzle: Puzzle, board: Board, world: Gluing) {
 
   claim has_one_answer(puzzle)
 
+  // Every answer matches the board, and the puzzle's own is one of them.
   prove is_answer(puzzle, puzzle.answer)
 }
 
@@ -81,14 +81,4 @@ proof fn a_flat_puzzle_breaks_no_world(puzzle: Puzzle, possible: [Gluing]) {
 proof fn gluing_breaks_nothing(flat: Board, world: Gluing, region: Region) {
   require flat.grid.gluing.is_unglued() and not is_broken(flat, region)
   claim not is_broken(flat.glued(world), region)
-
-  prove every from: Cell {
-    every to: Cell {
-      if touches(flat, from, to) { touches(flat.glued(world), from, to) }
-    }
-  }
-
-  prove every cells: List<Cell> {
-    if is_fit(flat, region, cells) { is_fit(flat.glued(world), region, cells) }
-  }
 }

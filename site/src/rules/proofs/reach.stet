@@ -34,7 +34,6 @@ proof fn grows_within(board: Board, region: Region, cells: [Cell], count: Int, b
   spec fewer = if board.paint.has(cells[count - 1]) { blanks } else { blanks - 1 }
   grows_within(board, region, cells, count - 1, fewer)
   walks_go_on(board, region, fewer)
-  walk_is_within(board, region, region.home, Walk { steps: 0 }, blanks)
 }
 
 proof fn walk_is_within(board: Board, region: Region, cell: Cell, walk: Walk, blanks: Int) {
@@ -167,8 +166,6 @@ proof fn has_all_walks(board: Board, region: Region, cells: [Cell], steps: Int, 
     if walks_to(board, region, from, steps - 1, blanks - 1) {
       is_within(board, region, from, blanks - 1)
     }
-  } by {
-    walk_is_within(board, region, from, Walk { steps: steps - 1 }, blanks - 1)
   }
 }
 
@@ -218,11 +215,9 @@ proof fn grows_unless_shut_in(
   walks_go_on(board, region, spent)
   if is_shut_in(board, region.color, before, []) {
     no_way_out(board, region, before, spent + 1)
-    prove every cell: Cell { after.has(cell) == before.has(cell) }
     return
   }
 
-  prove any next in after { not before.has(next) and not board.paint.has(next) }
   prove every next in after {
     if not before.has(next) and not board.paint.has(next) {
       blank_count(board, after) > blank_count(board, before)
@@ -244,10 +239,7 @@ proof fn grows_into_a_fit(board: Board, region: Region, cells: [Cell], in_reach:
   claim not is_broken(board, region)
   decreases region.size - cells.size
 
-  if cells.size == region.size {
-    prove is_fit(board, region, cells)
-    return
-  }
+  if cells.size == region.size { return }
 
   if is_shut_in(board, region.color, cells, []) {
     no_way_out(board, region, cells, spare_cells(board, region))
