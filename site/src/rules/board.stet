@@ -29,6 +29,9 @@ pub data Region { key color: Color, size: Size, home: Cell }
 pub data Board { grid: Grid, paint: Map<Cell, Color> = Map(), borders: Set<Door> = Set() }
 
 pub fn Board.glued(self, gluing: Gluing) -> Board {
+  claim result.grid.gluing == gluing and result.grid.width == @grid.width
+  claim identical(result.paint, @paint) and identical(result.borders, @borders)
+
   Board { ..self, grid: Grid { width: @grid.width, gluing } }
 }
 

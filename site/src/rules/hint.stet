@@ -35,11 +35,13 @@ spec fn is_true(hint: Hint, game: Game) -> Bool {
   }
 }
 
-// A hint speaks either of the right world alone, or of all those that are left.
+// A hint speaks of the right world alone if that's on the board, and otherwise of all that are
+// left.
 spec fn are_in_question(game: Game, possible: [Gluing]) -> Bool {
-  possible.has(game.puzzle.world())
+  if game.board.grid.gluing == game.puzzle.world() { return possible == [game.puzzle.world()] }
+  possible.size > 1
     and possible.all_distinct(world => world)
-    and (possible.size == 1 or every world: Gluing { possible.has(world) == game.is_left(world) })
+    and every world: Gluing { possible.has(world) == game.is_left(world) }
 }
 
 spec fn is_inside_a_region(answer: Board, door: Door) -> Bool {

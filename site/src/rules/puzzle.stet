@@ -85,6 +85,10 @@ pub fn Puzzle.width(self) -> Width { @answer.grid.width }
 pub fn Puzzle.world(self) -> Gluing { @answer.grid.gluing }
 
 pub fn Puzzle.region(self, color: Color) -> Region? {
+  claim every region: Region {
+    (result == region) == (@regions.has(region) and region.color == color)
+  }
+
   @regions.first_where(region => region.color == color)
 }
 
