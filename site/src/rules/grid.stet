@@ -60,6 +60,23 @@ pub proof fn stepping_back_returns(grid: Grid, door: Door) {
   claim if grid.cross(door) is some(arrival) { grid.cross(arrival) == door }
 }
 
+// A seam joins the two edges that it names, so that their arrows lie together.
+pub proof fn a_seam_follows_its_arrows(grid: Grid, door: Door) {
+  require grid.has(door.cell) and not grid.has(door.cell.beside(door.side))
+  claim (grid.cross(door) is none) == (grid.gluing.seam(door.side) == :open)
+  claim if grid.cross(door) is some(arrival) {
+    arrival.side == grid.gluing.pairing.partner(door.side)
+      and not grid.has(arrival.cell.beside(arrival.side))
+      and way_along_arrow(grid, arrival) == way_along_arrow(grid, door)
+  }
+}
+
+spec fn way_along_arrow(grid: Grid, door: Door) -> Int {
+  from_top_or_left = if door.side is :top | :bottom { door.cell.column } else { door.cell.row }
+  points_right_or_down = grid.gluing.runs_clockwise(door.side) == (door.side is :top | :right)
+  if points_right_or_down { from_top_or_left } else { grid.width - 1 - from_top_or_left }
+}
+
 // Places along an edge are counted clockwise, from zero.
 fn Grid.edge_door(self, side: Side, place: Int) -> Door {
   last = @width - 1
