@@ -26,6 +26,11 @@ pub fn glue_torus(tab: BrowserTab) {
   for side in ["top", "bottom", "left"] { tab.click("Glue the {side} edge") }
 }
 
+pub fn fence_yellow(tab: BrowserTab) {
+  tab.click("Border")
+  drag(tab, [(0.5, 1.5), (-0.5, 1.5), (-0.5, -0.5), (1.5, -0.5), (1.5, 1.5), (0.5, 1.5)])
+}
+
 pub fn color_everything(tab: BrowserTab) {
   drag(tab, [(1.0, 1.0), (0.0, 1.0), (0.0, 0.0), (1.0, 0.0)])
   drag(tab, [(2.0, 2.0), (2.0, 1.0), (3.0, 1.0)])

@@ -1,5 +1,5 @@
 import test_tabs { css, open_tab }
-import ../player { cells, drag, glue_torus, remark }
+import ../player { cells, drag, fence_yellow, glue_torus, remark }
 
 with test_tabs
 
@@ -58,4 +58,14 @@ test "a hint for several worlds gives each of its two reasons in the right words
   expect remark(tab)
     == "In each of the 2 worlds that are left, only Yellow can reach the ringed cell."
   expect cells(tab, ".ring") == "20" and cells(tab, ".land.yellow") == "20 42"
+}
+
+test "hints pass over the cells that a fence has colored in" {
+  tab = open_tab("/")
+  glue_torus(tab)
+  fence_yellow(tab)
+
+  // Blue has three cells to find, and Green has two.
+  for _ in 0..4 { tab.click("Hint") }
+  expect tab.texts(css(".count")) == ["2/2", "4/4", "4/4", "3/4", "2/2"]
 }
