@@ -5,6 +5,7 @@ import ./deduce { Forced, a_forced_color_is_right, broken_region, forced_cell, i
 import ./game { Game, Ruling }
 import ./gluing { Gluing }
 import ./grid { Cell, Door, stepping_back_returns }
+import ./solution { is_fenced_in }
 
 pub type Hint =
   | wrong_color(Cell)
@@ -13,7 +14,7 @@ pub type Hint =
   | last_world(Gluing)
   | color(forced: Forced, worlds: Int)
 
-// Whether all that the page says of a hint is so.
+// Whether all that the page says of a hint is so, and is worth saying.
 spec fn is_true(hint: Hint, game: Game) -> Bool {
   (answer, regions) = (game.puzzle.answer, game.puzzle.regions)
   match hint {
@@ -31,6 +32,7 @@ spec fn is_true(hint: Hint, game: Game) -> Bool {
         possible.size == count
           and are_in_question(game, possible)
           and is_forced(game.board, regions, possible, forced)
+          and is_news(game, possible, forced)
       }
   }
 }
@@ -42,6 +44,13 @@ spec fn are_in_question(game: Game, possible: [Gluing]) -> Bool {
   possible.size > 1
     and possible.all_distinct(world => world)
     and every world: Gluing { possible.has(world) == game.is_left(world) }
+}
+
+// A hint is no help if the player's own fence gives that color in every world that it speaks of.
+spec fn is_news(game: Game, possible: [Gluing], forced: Forced) -> Bool {
+  any world in possible {
+    not is_fenced_in(game.board.glued(world), forced.region, forced.cell)
+  }
 }
 
 spec fn is_inside_a_region(answer: Board, door: Door) -> Bool {

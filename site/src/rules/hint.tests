@@ -10,6 +10,7 @@ fn expect_hints_to_finish(puzzle: Puzzle, moves: [Move]) {
   // There's at most one hint for each mistake, each world and each cell.
   for _ in 0..moves.size + 12 + 49 {
     hint = next_hint(game) else break
+    if hint is :color(forced, 1) { expect not game.drawing().paint.has(forced.cell) }
     hint.apply(edit game)
   }
 

@@ -22,7 +22,13 @@ pub fn board_of(rows: [Str], gluing: Gluing) -> Board {
   board
 }
 
-pub type Move = paint(u8, u8) | erase(u8) | border(u8, Side) | glue(Gluing) | challenge(u8)
+pub type Move =
+  | paint(u8, u8)
+  | erase(u8)
+  | border(u8, Side)
+  | fence(u8)
+  | glue(Gluing)
+  | challenge(u8)
 
 pub fn make_move(edit game: Game, move: Move) {
   cells = game.board.grid.cells()
@@ -32,9 +38,21 @@ pub fn make_move(edit game: Game, move: Move) {
     :paint(cell, region) => game.paint(cells[cell % cells.size], regions[region % regions.size])
     :erase(cell) => game.erase(cells[cell % cells.size])
     :border(cell, side) => game.set_border(Door { cell: cells[cell % cells.size], side }, true)
+    :fence(region) => fence_off(edit game, regions[region % regions.size].color)
     :glue(chosen) => game.glue(chosen)
     :challenge(region) => if gluing.is_world() {
       _ = game.challenge(gluing, regions[region % regions.size])
+    }
+  }
+}
+
+// Draws the borders that a region has in the answer.
+pub fn fence_off(edit game: Game, color: Color) {
+  answer = copy game.puzzle.answer
+  for cell in answer.cells_of(color) {
+    for side in Side.all {
+      beyond = answer.neighbor(cell, side) else panic("an answer has no border or open edge")
+      if answer.paint.get(beyond) != color { game.set_border(Door { cell, side }, true) }
     }
   }
 }
