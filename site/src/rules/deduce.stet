@@ -64,14 +64,19 @@ pub fn broken_region(board: Board, regions: [Region]) -> Region? {
 }
 
 // A blank cell that has the same color whichever of these worlds is the real one.
-pub fn forced_cell(board: Board, regions: [Region], possible: [Gluing]) -> Forced? {
+pub fn forced_cell(
+  board: Board,
+  regions: [Region],
+  possible: [Gluing],
+  skipped: [Cell] = [],
+) -> Forced? {
   claim if has_homes(board, regions) and result is some(forced) {
-    is_forced(board, regions, possible, forced)
+    is_forced(board, regions, possible, forced) and not skipped.has(forced.cell)
   }
 
   boards = possible.map(world => board.glued(world))
   unfinished = regions.filter(region => board.count(region.color) < region.size)
-  needed_cell(boards, unfinished) else lonely_cell(boards, unfinished)
+  needed_cell(boards, unfinished, skipped) else lonely_cell(boards, unfinished, skipped)
 }
 
 spec fn is_forced_on(boards: [Board], regions: [Region], forced: Forced) -> Bool {
@@ -82,8 +87,10 @@ spec fn is_forced_on(boards: [Board], regions: [Region], forced: Forced) -> Bool
     and every board in boards { has_true_reason(board, regions, forced) }
 }
 
-fn needed_cell(boards: [Board], regions: [Region]) -> Forced? {
-  claim if result is some(forced) { is_forced_on(boards, regions, forced) }
+fn needed_cell(boards: [Board], regions: [Region], skipped: [Cell]) -> Forced? {
+  claim if result is some(forced) {
+    is_forced_on(boards, regions, forced) and not skipped.has(forced.cell)
+  }
 
   first = try boards.first()
   for region in regions {
@@ -91,7 +98,8 @@ fn needed_cell(boards: [Board], regions: [Region]) -> Forced? {
     fit = find_fit(first, region) else continue
     proof no_fit_is_out_of_reach(first, region, fit)
     for cell in fit {
-      if not first.paint.has(cell) and not boards.any(board => fits_without(board, region, cell)) {
+      if first.paint.has(cell) or skipped.has(cell) { continue }
+      if not boards.any(board => fits_without(board, region, cell)) {
         return Forced { cell, region, reason: :needed }
       }
     }
@@ -100,8 +108,10 @@ fn needed_cell(boards: [Board], regions: [Region]) -> Forced? {
   none
 }
 
-fn lonely_cell(boards: [Board], regions: [Region]) -> Forced? {
-  claim if result is some(forced) { is_forced_on(boards, regions, forced) }
+fn lonely_cell(boards: [Board], regions: [Region], skipped: [Cell]) -> Forced? {
+  claim if result is some(forced) {
+    is_forced_on(boards, regions, forced) and not skipped.has(forced.cell)
+  }
 
   first = try boards.first()
   var takers = Map<Cell, List<Region>>()
@@ -126,6 +136,7 @@ fn lonely_cell(boards: [Board], regions: [Region]) -> Forced? {
   }
 
   for cell, candidates in takers {
+    if skipped.has(cell) { continue }
     if candidates is [region] { return Forced { cell, region, reason: :only_reach } }
   }
 

@@ -9,13 +9,13 @@ test "a cell is only forced if it's forced in every world that's left" {
     == Forced { cell: cell_at(0, 1), region: red, reason: :needed }
 
   // On a torus, the two clues can also meet round the back.
-  expect needed_cell([board.glued(klein), board.glued(torus)], [red]) is none
+  expect needed_cell([board.glued(klein), board.glued(torus)], [red], []) is none
 }
 
 test "a cell that just one region can reach goes to it" {
   blue = Region { color: :blue, size: 2, home: cell_at(0, 2) }
   board = board_of(["R.B", "...", "..."], Gluing {})
-  expect lonely_cell([board], [Region { ..red, size: 2 }, blue])?.cell == cell_at(1, 0)
+  expect lonely_cell([board], [Region { ..red, size: 2 }, blue], [])?.cell == cell_at(1, 0)
 }
 
 test "a puzzle whose answer fits two worlds isn't solved" {

@@ -5,7 +5,7 @@ import ./deduce { Forced, a_forced_color_is_right, broken_region, forced_cell, i
 import ./game { Game, Ruling }
 import ./gluing { Gluing }
 import ./grid { Cell, Door, stepping_back_returns }
-import ./solution { is_fenced_in }
+import ./solution { is_fenced_in, with_rooms_filled }
 
 pub type Hint =
   | wrong_color(Cell)
@@ -79,7 +79,8 @@ pub fn next_hint(game: Game) -> Hint? {
     }
   }
 
-  forced = try forced_cell(game.board, game.puzzle.regions, possible)
+  skipped = colored_in_all(game, possible)
+  forced = try forced_cell(game.board, game.puzzle.regions, possible, skipped)
   proof a_forced_color_is_right(
     game.puzzle,
     game.board.glued(game.puzzle.world()),
@@ -87,6 +88,23 @@ pub fn next_hint(game: Game) -> Hint? {
     forced,
   )
   :color(forced, possible.size)
+}
+
+// The cells that the player would see a color on, whichever of these worlds they tried.
+fn colored_in_all(game: Game, possible: [Gluing]) -> List<Cell> {
+  claim every forced: Forced {
+    if game.puzzle.regions.has(forced.region) and game.board.grid.has(forced.cell) {
+      result.has(forced.cell) or is_news(game, possible, forced)
+    }
+  }
+
+  var cells = game.board.grid.cells()
+  for world in possible {
+    drawing = with_rooms_filled(game.board.glued(world), game.puzzle.regions)
+    cells.retain(cell => drawing.paint.has(cell))
+  }
+
+  cells
 }
 
 spec fn has_no_mistake(game: Game) -> Bool {
