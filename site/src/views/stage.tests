@@ -1,5 +1,5 @@
 import test_tabs { BoundingBox, css, open_tab }
-import ../player { at, cells, drag, glue_torus }
+import ../player { at, cells, drag, fence_yellow, glue_torus }
 
 with test_tabs
 
@@ -26,6 +26,18 @@ test "a border all the way round a region colors it in" {
   tab.click("Erase")
   drag(tab, [(1.5, 1.0)])
   expect cells(tab, ".land.yellow") == "11"
+}
+
+test "a fence along an edge stays whole when the seam is cut" {
+  tab = open_tab("/")
+  glue_torus(tab)
+  tab.click("Border")
+
+  // This border shows through the seam, on a part of the top edge that Yellow's fence runs along.
+  drag(tab, [(3.5, 0.0)])
+  fence_yellow(tab)
+  tab.click("Cut the top edge")
+  expect cells(tab, ".land.yellow") == "00 01 10 11"
 }
 
 test "a touch that's interrupted leaves nothing behind" {
