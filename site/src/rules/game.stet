@@ -138,6 +138,9 @@ pub fn Game.erase(edit self, cell: Cell) {
 pub fn Game.set_border(edit self, door: Door, is_drawn: Bool) {
   require @board.grid.has(door.cell)
   claim @board.has_border(door) == is_drawn
+
+  // A border stays where it's drawn, however the edges are glued later.
+  claim every gluing: Gluing { not is_drawn or @board.glued(gluing).has_border(door) }
   claim @board.grid == old @board.grid and identical(@board.paint, old @board.paint)
   claim every other: Door {
     other == door
