@@ -150,10 +150,12 @@ pub fn Game.set_border(edit self, door: Door, is_drawn: Bool) {
 
   claim keeps_true_rulings(old self, self)
 
-  if @board.has_border(door) == is_drawn { return }
   if is_drawn {
+    // A border that only shows through a seam doesn't count, since it would go with the seam.
+    if @board.glued(Gluing {}).has_border(door) { return }
     @board.borders.add(door)
   } else {
+    if not @board.has_border(door) { return }
     _ = @board.borders.swap_remove(door)
     if @board.grid.cross(door) is some(arrival) { _ = @board.borders.swap_remove(arrival) }
   }
