@@ -43,3 +43,13 @@ test "in the right world, hints go straight to the cells" {
   game.glue(torus)
   expect next_hint(game) is some(:color(_, 1))
 }
+
+test "a wrong border is rubbed out alone, even if a wrong seam lays it on a right one" {
+  var game = Game(levels[0].puzzle)
+  (wrong, right) = (door_at(0, 2, :top), door_at(3, 1, :bottom))
+  for door in [wrong, right] { game.set_border(door, true) }
+  game.glue(Gluing { first: :twisted, second: :plain })
+  expect next_hint(game) == :wrong_border(wrong)
+  Hint.wrong_border(wrong).apply(edit game)
+  expect game.board.has_border(right) and not game.board.has_border(wrong)
+}
