@@ -128,7 +128,32 @@ fn find_mistake(game: Game) -> Hint? {
   none
 }
 
+// The harm that a hint could do is to take away work that was right.
+spec fn keeps_right_work(before: Game, after: Game) -> Bool {
+  answer = before.puzzle.answer
+  (every cell, color in before.board.paint {
+    after.board.paint.get(cell) == color or answer.paint.get(cell) != color
+  })
+    and every door in before.board.borders {
+      after.board.borders.has(door) or is_inside_a_region(answer, door)
+    }
+}
+
+// Whether the game now shows what the page says of the hint.
+spec fn is_carried_out(hint: Hint, game: Game) -> Bool {
+  match hint {
+    :wrong_color(cell) => not game.board.paint.has(cell)
+    :wrong_border(door) => game.board.grid.has(door.cell) and not game.board.has_border(door)
+    :last_world(world) => game.board.grid.gluing == world
+    :rule_out(ruling) => game.board.grid.gluing == ruling.world and game.rulings.has(ruling)
+    :color(forced, _) => game.board.paint.get(forced.cell) == forced.region.color
+  }
+}
+
 pub fn Hint.apply(self, edit game: Game) {
+  claim if is_true(self, old game) { is_carried_out(self, game) }
+  claim if is_true(self, old game) { keeps_right_work(old game, game) }
+
   match self {
     :wrong_color(cell) => game.erase(cell)
     :wrong_border(door) => game.set_border(door, false)
