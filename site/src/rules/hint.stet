@@ -121,11 +121,15 @@ fn find_mistake(game: Game) -> Hint? {
   }
 
   for door in game.board.borders {
-    beyond = answer.neighbor(door.cell, door.side) else continue
-    if answer.paint.get(door.cell) == answer.paint.get(beyond) { return :wrong_border(door) }
+    if is_wrong_border(answer, door) { return :wrong_border(door) }
   }
 
   none
+}
+
+fn is_wrong_border(answer: Board, door: Door) -> Bool {
+  beyond = answer.neighbor(door.cell, door.side) else return false
+  answer.paint.get(door.cell) == answer.paint.get(beyond)
 }
 
 // The harm that a hint could do is to take away work that was right.
@@ -156,7 +160,16 @@ pub fn Hint.apply(self, edit game: Game) {
 
   match self {
     :wrong_color(cell) => game.erase(cell)
-    :wrong_border(door) => game.set_border(door, false)
+    :wrong_border(door) => {
+      // A wrong seam can lay this border on a right one, which would be rubbed out with it.
+      if game.board.grid.cross(door) is some(behind)
+          and game.board.borders.has(behind)
+          and not is_wrong_border(game.puzzle.answer, behind) {
+        game.glue(game.board.grid.gluing.with_seam(door.side, :open))
+      }
+
+      game.set_border(door, false)
+    }
     :last_world(world) => game.glue(world)
     :rule_out(ruling) => {
       game.glue(ruling.world)
