@@ -1,5 +1,5 @@
 import test_tabs { BoundingBox, css, open_tab }
-import ../player { at, cells, drag, fence_yellow, glue_torus }
+import ../player { at, cells, drag, fence_yellow, glue_torus, remark }
 
 with test_tabs
 
@@ -26,6 +26,15 @@ test "a border all the way round a region colors it in" {
   tab.click("Erase")
   drag(tab, [(1.5, 1.0)])
   expect cells(tab, ".land.yellow") == "11"
+}
+
+test "a region that its fence has filled takes no more cells" {
+  tab = open_tab("/")
+  fence_yellow(tab)
+  tab.click("Color")
+  drag(tab, [(1.0, 1.0), (2.0, 1.0)])
+  expect cells(tab, ".land.yellow") == "00 01 10 11"
+  expect remark(tab).starts_with("Yellow already has all 4 of its cells.")
 }
 
 test "a fence along an edge stays whole when the seam is cut" {
