@@ -1,5 +1,5 @@
 // What a drag across the sheet does to a game. It works the same on a ghost as on the board.
-import ./board { Region }
+import ./board { Region, painted_count }
 import ./game { Game }
 import ./ghosts { shown_cell, shown_door }
 import ./gluing { Side }
@@ -75,6 +75,14 @@ pub fn Stroke.has_run_dry(self, game: Game) -> Bool {
 }
 
 fn Stroke.touch(edit self, edit game: Game, spot: Spot) {
+  // A region that the player sees as full gains no cell, even if it's a fence that fills it.
+  claim every region in old game.puzzle.regions {
+    painted_count((old game).drawing(), region.color) < region.size
+      or every cell, color in game.board.paint {
+        color != region.color or (old game).drawing().paint.get(cell) == color
+      }
+  }
+
   grid = game.board.grid
   if @tapped_cell != spot.cell() { @tapped_cell = none }
   match @tool {
