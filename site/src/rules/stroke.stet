@@ -88,7 +88,7 @@ fn Stroke.touch(edit self, edit game: Game, spot: Spot) {
   match @tool {
     :color => {
       cell = shown_cell(grid, spot.cell()) else return
-      if @brush is some(region) { game.paint(cell, region) }
+      if @brush is some(region) and can_spread(game, region, cell) { game.paint(cell, region) }
     }
     :border => {
       door = line_at(grid, spot) else return
@@ -103,6 +103,12 @@ fn Stroke.touch(edit self, edit game: Game, spot: Spot) {
       game.erase(cell)
     }
   }
+}
+
+// A fenced cell can still be painted over, so that it keeps its color when the fence goes.
+fn can_spread(game: Game, region: Region, cell: Cell) -> Bool {
+  drawing = game.drawing()
+  drawing.count(region.color) < region.size or drawing.paint.get(cell) == region.color
 }
 
 fn region_at(game: Game, spot: Spot) -> Region? {

@@ -164,7 +164,7 @@ pub fn finish_stroke() {
   if lapsed > 0 {
     @reply = remarks.lapsed(lapsed)
   } else if finished.has_run_dry(@game) {
-    @reply = remarks.dry_brush(@brush)
+    @reply = remarks.dry_brush(@game.board, @brush)
   }
 }
 

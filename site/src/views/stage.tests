@@ -34,7 +34,14 @@ test "a region that its fence has filled takes no more cells" {
   tab.click("Color")
   drag(tab, [(1.0, 1.0), (2.0, 1.0)])
   expect cells(tab, ".land.yellow") == "00 01 10 11"
-  expect remark(tab).starts_with("Yellow already has all 4 of its cells.")
+  expect remark(tab)
+    == "Yellow already has all 4 of its cells. Open its fence, or start on another color."
+
+  // A fenced cell that's painted over keeps its color when the fence is opened.
+  drag(tab, [(1.0, 0.0), (0.0, 0.0)])
+  tab.click("Border")
+  drag(tab, [(1.5, 1.0)])
+  expect cells(tab, ".land.yellow") == "00 10 11"
 }
 
 test "a fence along an edge stays whole when the seam is cut" {

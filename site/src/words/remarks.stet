@@ -114,10 +114,12 @@ pub fn lapsed(count: Int) -> Remark {
 }
 
 // Why a stroke of color has left a cell blank.
-pub fn dry_brush(brush: Region?) -> Remark {
+pub fn dry_brush(board: Board, brush: Region?) -> Remark {
   region = brush else return Remark { text: "Start on a number, to pick up its color." }
+  is_fenced = board.count(region.color) < region.size
+  remedy = if is_fenced { "Open its fence" } else { "Tap one that you colored to clear it" }
   Remark {
-    text: "{region.color.title} already has all {region.size} of its cells. Tap one that you colored to clear it, or start on another color.",
+    text: "{region.color.title} already has all {region.size} of its cells. {remedy}, or start on another color.",
   }
 }
 
