@@ -1,7 +1,13 @@
-import test_tabs { becomes_true, css, open_tab, wait }
+import test_tabs { BrowserTab, becomes_true, css, open_tab, wait }
 import ../player { cells, color_everything, drag, glue_torus }
 
 with test_tabs
+
+fn make_puzzle(tab: BrowserTab, difficulty: Str) {
+  tab.click("Puzzles")
+  tab.click("New {difficulty} puzzle")
+  expect becomes_true(10s, () => not tab.is_visible("Close"))
+}
 
 test "each puzzle keeps its own work, through a reload too" {
   tab = open_tab("/")
@@ -67,12 +73,7 @@ test "a save that can't be read, or whose puzzle isn't fair, gives the first puz
 test "a new puzzle is kept until the next one is made" {
   set_time_limit(120s)
   tab = open_tab("/")
-  for name in ["gentle", "steady"] {
-    tab.click("Puzzles")
-    tab.click("New {name} puzzle")
-    expect becomes_true(10s, () => not tab.is_visible("Close"))
-  }
-
+  for name in ["gentle", "steady"] { make_puzzle(tab, name) }
   tab.click("Hint")
   tab.click("Puzzles")
   tab.click("1. Round the Back")
@@ -97,11 +98,23 @@ test "a new puzzle in another tab doesn't wipe this tab's" {
   set_time_limit(120s)
   tabs = [open_tab("/"), open_tab("/")]
   for index, tab in tabs {
-    tab.click("Puzzles")
-    tab.click("New {Difficulty.all[index].name} puzzle")
-    expect becomes_true(10s, () => not tab.is_visible("Close"))
+    make_puzzle(tab, Difficulty.all[index].name)
     tab.click("Hint")
   }
 
   expect tabs[0].texts(css(".tally")) == ["11 of 12 left"]
+}
+
+test "a move in a tab with an older new puzzle doesn't wipe the last one" {
+  set_time_limit(120s)
+  (older, newer) = (open_tab("/"), open_tab("/"))
+  make_puzzle(older, "gentle")
+  make_puzzle(newer, "steady")
+  newer.click("Hint")
+  newer.close()
+
+  older.click("Hint")
+  older.click("Puzzles")
+  older.click("Your last one")
+  expect older.count(css(".witness")) == 6 and older.texts(css(".tally")) == ["11 of 12 left"]
 }
