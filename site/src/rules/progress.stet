@@ -71,6 +71,11 @@ pub fn Progress.has_solved(self, puzzle: Puzzle) -> Bool {
 }
 
 pub fn Progress.save(edit self, game: Game) {
+  // A move in one puzzle never costs the player their work on another.
+  claim every text, saved in old @games {
+    text == @current or identical(@games.get(text), some(saved))
+  }
+
   current = game.puzzle.to_text()
   if not level_texts.has(current) {
     @games.retain((text, _) => text == current or level_texts.has(text))
