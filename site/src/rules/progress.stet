@@ -41,15 +41,26 @@ pub fn Progress.current_puzzle(self) -> Puzzle {
   read_puzzle(@current) else levels[0].puzzle
 }
 
-// The generated puzzle that was played last. Only that one is kept.
-pub fn Progress.uncharted(self) -> Puzzle? {
-  claim if result is some(puzzle) { is_fair(puzzle) }
+// The puzzle that was generated last, and then any older ones that other tabs have played since.
+pub fn Progress.uncharted(self) -> List<Puzzle> {
+  claim every puzzle in result { is_fair(puzzle) }
 
+  var puzzles = List<Puzzle>()
   for text, _ in @games {
-    if not level_texts.has(text) and read_puzzle(text) is some(puzzle) { return puzzle }
+    if not level_texts.has(text) and read_puzzle(text) is some(puzzle) { puzzles.push(puzzle) }
   }
 
-  none
+  puzzles
+}
+
+// A puzzle that has just been generated takes the place of those that were before it.
+pub fn Progress.add_uncharted(edit self, puzzle: Puzzle) {
+  claim every text, saved in old @games {
+    text == @current or not level_texts.has(text) or identical(@games.get(text), some(saved))
+  }
+
+  @games.retain((text, _) => level_texts.has(text))
+  @save(Game(puzzle))
 }
 
 // A saved puzzle has to pass the same check as the hardest new one.
@@ -76,12 +87,7 @@ pub fn Progress.save(edit self, game: Game) {
     text == @current or identical(@games.get(text), some(saved))
   }
 
-  current = game.puzzle.to_text()
-  if not level_texts.has(current) {
-    @games.retain((text, _) => text == current or level_texts.has(text))
-  }
-
-  @current = current
+  @current = game.puzzle.to_text()
   @games[@current] = SavedGame {
     gluing: game.board.grid.gluing,
     paint: game.board.paint.map((cell, color) => Painted { cell, color }),

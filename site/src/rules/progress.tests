@@ -44,15 +44,16 @@ test "a damaged save can't rule out a world, or mark a cell that isn't there" {
 test "only the last new puzzle is kept, beside the levels, and it opens again" {
   var progress = Progress()
   (first, second) = (Draft(:gentle, 1).puzzle, Draft(:gentle, 2).puzzle)
-  for puzzle in [levels[3].puzzle, first, second] { progress.save(Game(puzzle)) }
+  progress.save(Game(levels[3].puzzle))
+  for puzzle in [first, second] { progress.add_uncharted(puzzle) }
   expect progress.current_puzzle() == second
   progress.save(Game(levels[4].puzzle))
-  expect progress.uncharted() == second and progress.games.size == 3
+  expect progress.uncharted() == [second] and progress.games.size == 3
   expect progress.has_game(levels[3].puzzle) and not progress.has_game(first)
 }
 
 test "a saved puzzle with many answers isn't offered" {
   var progress = Progress()
   progress.save(Game(Puzzle.parse("top_bottom plain plain Rr/Bb") else panic("it should parse")))
-  expect progress.uncharted() is none and progress.current_puzzle() == levels[0].puzzle
+  expect progress.uncharted().is_empty() and progress.current_puzzle() == levels[0].puzzle
 }

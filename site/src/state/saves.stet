@@ -2,6 +2,7 @@
 import storage
 import ../rules/game { Game }
 import ../rules/progress { Progress }
+import ../rules/puzzle { Puzzle }
 import ./play
 
 live slot = storage.slot("progress", Progress(), on.outside_change: play.follow_other_tab())
@@ -9,3 +10,5 @@ live slot = storage.slot("progress", Progress(), on.outside_change: play.follow_
 pub live kept = @slot.value
 
 pub fn save(game: Game) { @slot.change(it => it.save(game)) }
+
+pub fn add_uncharted(puzzle: Puzzle) { @slot.change(it => it.add_uncharted(puzzle)) }

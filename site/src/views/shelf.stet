@@ -48,6 +48,7 @@ view Uncharted(on.choose: Puzzle) {
     _ = await Window.next_frame()
     var draft = Draft(difficulty, Random.below(1_000_000_000))
     while draft.thin() { await sleep(1ms) }
+    saves.add_uncharted(draft.puzzle)
     on.choose(draft.puzzle)
   }
 
@@ -72,8 +73,12 @@ view Uncharted(on.choose: Puzzle) {
         <small>"{difficulty.width} × {difficulty.width}"</small>
       </button>
     }
-    if saves.kept.uncharted() is some(puzzle) {
-      <Tile title="Your last one" puzzle={puzzle} on.choose={on.choose(puzzle)}/>
+    for index, puzzle in saves.kept.uncharted() key index {
+      <Tile
+        title={if index == 0 { "Your last one" } else { "An earlier one" }}
+        puzzle={puzzle}
+        on.choose={on.choose(puzzle)}
+      />
     }
   </div>
 }

@@ -79,6 +79,7 @@ test "a new puzzle is kept until the next one is made" {
   tab.click("1. Round the Back")
   tab.reload()
   tab.click("Puzzles")
+  expect not tab.is_visible("An earlier one")
   tab.click("Your last one")
   expect tab.texts(css(".heading h2")) == ["Uncharted"]
   expect tab.count(css(".witness")) == 6 and tab.texts(css(".tally")) == ["11 of 12 left"]
@@ -117,4 +118,9 @@ test "a move in a tab with an older new puzzle doesn't wipe the last one" {
   older.click("Puzzles")
   older.click("Your last one")
   expect older.count(css(".witness")) == 6 and older.texts(css(".tally")) == ["11 of 12 left"]
+
+  // The move in the older one is kept too.
+  older.click("Puzzles")
+  older.click("An earlier one")
+  expect older.count(css(".witness")) == 5 and older.texts(css(".tally")) == ["11 of 12 left"]
 }
