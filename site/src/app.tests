@@ -1,5 +1,5 @@
 import test_tabs { css, open_tab }
-import ./player { cells, point }
+import ./player { cells, glue_torus, point }
 
 with test_tabs
 
@@ -32,6 +32,25 @@ test "the keyboard colors, clears and draws borders, and stops at an open edge" 
   tab.press("b")
   tab.press("shift+left")
   expect (tab.attribute(css(".borders"), "d") else "").contains("M0 100v100")
+}
+
+test "the cursor can still move after the view closes in on it" {
+  tab = open_tab("/")
+  glue_torus(tab)
+  tab.focus(css("#sheet"))
+  for key in ["g", "down", "up", "up", "up", "up", "g", "down"] { tab.press(key) }
+  expect cells(tab, ".cursor") == "10"
+}
+
+test "the keyboard doesn't color from a ghost that has gone" {
+  tab = open_tab("/")
+  glue_torus(tab)
+  tab.focus(css("#sheet"))
+  for key in ["down", "down", "right", "space", "up", "up", "ctrl+z", "ctrl+z", "shift+down"] {
+    tab.press(key)
+  }
+
+  expect cells(tab, ".land.yellow") == "11"
 }
 
 test "undo in the middle of a drag takes that drag back, and ends it" {
