@@ -1,0 +1,52 @@
+import test_tabs { BrowserTab, css, open_tab }
+import ../player { cells, glue_torus }
+
+with test_tabs
+
+type Arrow = up | right | down | left
+
+// How far the cursor walks from Yellow's clue, which can be to any cell of any ghost.
+type Offset = Int where -5 <= it <= 6
+type WorldNumber = Int where 1 <= it <= 12
+
+// The ways to change the sheet under the cursor.
+type Change = zoom_in | unglue | try_on(WorldNumber)
+
+fn walk(tab: BrowserTab, offset: Int, back: Arrow, forward: Arrow) {
+  for _ in 0..offset.abs() {
+    tab.press(if offset < 0 { back.name } else { forward.name })
+  }
+}
+
+test "however the sheet changes, the keys only draw at the cursor, and can still move it" (
+  down: Offset,
+  across: Offset,
+  change: Change,
+  dragged: Arrow,
+) {
+  set_time_limit(120s)
+  tab = open_tab("/")
+  glue_torus(tab)
+  tab.focus(css("#sheet"))
+  for key in ["g", "down", "down", "right", "space"] { tab.press(key) }
+  walk(tab, down, :up, :down)
+  walk(tab, across, :left, :right)
+  match change {
+    :zoom_in => tab.press("g")
+    :unglue => tab.click(css(".world:nth-child(1)"))
+    :try_on(number) => tab.click(css(".world:nth-child({number})"))
+  }
+
+  var marked = Set.of([cells(tab, ".cursor")])
+  tab.press_in(css("#sheet"), "shift+{dragged.name}")
+  marked.add(cells(tab, ".cursor"))
+  for cell in cells(tab, ".land.yellow").split(' ') { expect cell == "11" or marked.has(cell) }
+
+  var reached = Set<Text>()
+  for arrow in Arrow.all + Arrow.all.reversed() {
+    tab.press(arrow.name)
+    reached.add(cells(tab, ".cursor"))
+  }
+
+  expect reached.size > 1
+}
