@@ -8,20 +8,29 @@ import ./play
 
 // This is a cell of the sheet, so the cursor walks on into a ghost. However that ghost is turned,
 // the opposite arrow then brings it back.
-var place: Cell? = none
+var last_place: Cell? = none
 
-pub live cell = if @place is some(place) { shown_cell(play.grid, place) } else { none }
+pub live cell = if @last_place is some(last_place) {
+  shown_cell(play.grid, last_place)
+} else {
+  none
+}
 
-pub fn point_at(pointed: Cell?) { @place = pointed }
+// Where the keys go on from. If the cursor's ghost has gone, that's nowhere, and if it's only out
+// of view, it's the same cell on the board.
+live place = if @cell is not none
+    and @last_place is some(last_place)
+    and camera.can_see(last_place) {
+  @last_place
+} else {
+  @cell
+}
+
+pub fn point_at(pointed: Cell?) { @last_place = pointed }
 
 pub fn step(side: Side) {
-  next = if @cell is not none and @place is some(place) {
-    place.beside(side)
-  } else {
-    Cell { row: 0, column: 0 }
-  }
-
-  if camera.can_see(next) and shown_cell(play.grid, next) is not none { @place = next }
+  next = @place?.beside(side) else Cell { row: 0, column: 0 }
+  if camera.can_see(next) and shown_cell(play.grid, next) is not none { @last_place = next }
 }
 
 // Draws the border on that side, or else drags the tool to the next cell.

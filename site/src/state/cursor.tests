@@ -18,6 +18,11 @@ fn walk(tab: BrowserTab, offset: Int, back: Arrow, forward: Arrow) {
   }
 }
 
+// The cursor goes when its ghost does.
+fn cursor_cell(tab: BrowserTab) -> Text {
+  if tab.count(css(".cursor")) == 0 { "" } else { cells(tab, ".cursor") }
+}
+
 test "however the sheet changes, the keys only draw at the cursor, and can still move it" (
   down: Offset,
   across: Offset,
@@ -37,9 +42,9 @@ test "however the sheet changes, the keys only draw at the cursor, and can still
     :try_on(number) => tab.click(css(".world:nth-child({number})"))
   }
 
-  var marked = Set.of([cells(tab, ".cursor")])
+  var marked = Set.of([cursor_cell(tab)])
   tab.press_in(css("#sheet"), "shift+{dragged.name}")
-  marked.add(cells(tab, ".cursor"))
+  marked.add(cursor_cell(tab))
   for cell in cells(tab, ".land.yellow").split(' ') { expect cell == "11" or marked.has(cell) }
 
   var reached = Set<Text>()
