@@ -55,3 +55,26 @@ test "the folded board turns while it's dragged, and not after" {
   tab.point_at(css(".globe"), 600.0, 0.0)
   expect turned != at_rest and tab.attribute(farthest, "d") == turned
 }
+
+test "the arrow keys turn the folded board" {
+  set_time_limit(120s)
+  tab = open_tab("/")
+  tab.set_reduced_motion(true)
+  glue_torus(tab)
+  color_everything(tab)
+  tab.press_in("Fold", "shift+tab")
+  expect tab.is_focused(css(".globe"))
+
+  // The surface is drawn more finely once it's at rest.
+  wait(1s)
+  farthest = css(".globe path:first-child")
+  at_rest = tab.attribute(farthest, "d")
+  for (there, back) in [("left", "right"), ("up", "down")] {
+    tab.press(there)
+    wait(1s)
+    expect tab.attribute(farthest, "d") != at_rest
+    tab.press(back)
+    wait(1s)
+    expect tab.attribute(farthest, "d") == at_rest
+  }
+}
