@@ -1,5 +1,5 @@
 import test_tabs { css, open_tab }
-import ./player { cells, glue_torus, point }
+import ./player { cells, color_everything, glue_torus, point }
 
 with test_tabs
 
@@ -51,6 +51,23 @@ test "the keyboard doesn't color from a ghost that has gone" {
   }
 
   expect cells(tab, ".land.yellow") == "11"
+}
+
+// The markup check asks this of what can be clicked, but not of what can be dragged.
+test "every picture that isn't a decoration takes the keyboard's focus, on every screen" {
+  set_time_limit(120s)
+  tab = open_tab("/")
+  tab.set_reduced_motion(true)
+  glue_torus(tab)
+  match each("playing", "solved", "Puzzles", "How to play") {
+    "playing" => {}
+    "solved" => color_everything(tab)
+    dialog => tab.click(dialog)
+  }
+
+  pictures = `:is(svg, canvas):not([aria-hidden="true"])`
+  expect tab.count(css(pictures)) > 0
+  expect tab.count(css(pictures + `[tabindex="0"]`)) == tab.count(css(pictures))
 }
 
 test "undo in the middle of a drag takes that drag back, and ends it" {
