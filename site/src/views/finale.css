@@ -4,6 +4,7 @@ p { margin: 0; font-size: .9rem; line-height: 1.45 }
 
 .globe { width: clamp(15rem, 100dvh - 27rem, 100%); cursor: grab; touch-action: pan-y }
 .globe:active { cursor: grabbing }
+.globe:focus:not(:focus-visible) { outline: none }
 
 /* A facet is outlined in its own color, which hides the hairline gaps between facets. */
 path {

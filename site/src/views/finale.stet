@@ -3,8 +3,10 @@ import ../picture/globe { Globe, Ink, Pose }
 import ../rules/gluing { Shape }
 import ../rules/levels { level_of, levels }
 import ../state/play
+import ./keys { arrow_side, is_chord }
 
 const show_seconds = 9.0
+const radians_per_key = 0.25
 
 table portrait(shape: Shape) -> Str {
   :torus            => "Walk off any edge, and you come back by the opposite one, just as you were."
@@ -70,10 +72,20 @@ view FoldedBoard() {
     @pose.tilt += event.dy / 90.0
   }
 
+  fn turn_by_key(event: KeyEvent) {
+    if is_chord(event) { return }
+    side = arrow_side(event.key) else return
+    @is_playing = false
+    @pose.spin += F64(side.across) * radians_per_key
+    @pose.tilt += F64(side.down) * radians_per_key
+    event.prevent_default()
+  }
+
   <svg
     class="globe"
     viewBox="-1030 -1030 2060 2060"
-    role="img"
+    role="application"
+    tabindex="0"
     aria-label="The board, folded up so that its edges meet"
     on.pointerdown={
       @is_held = true
@@ -82,6 +94,7 @@ view FoldedBoard() {
     on.pointermove={turn(event)}
     on.pointerup={@is_held = false}
     on.pointercancel={@is_held = false}
+    on.keydown={turn_by_key(event)}
   >
     for index, patch in @globe.patches(@pose) key index {
       <path

@@ -30,7 +30,7 @@ pub view Help(on.close) {
       <p>
         "On the board, the arrows move and "
         <KeyCaps keys="space"/>
-        " taps. Hold Shift with an arrow to drag the tool, or to draw the border on that side."
+        " taps. Hold Shift with an arrow to drag the tool, or to draw the border on that side. On a board that has folded up, the arrows turn it."
       </p>
       <shortcuts.Sheet commands={commands.all}/>
     </details>

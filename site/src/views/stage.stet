@@ -7,6 +7,7 @@ import ../state/camera
 import ../state/cursor
 import ../state/play
 import ../words/remarks
+import ./keys { arrow_side, is_chord }
 import ./seams { EdgeControls, SeamMarks }
 import ./square { Square }
 
@@ -65,16 +66,8 @@ view Sheet() {
   </svg>
 }
 
-table arrow_side(key: Str) -> Side? {
-  "ArrowUp"    => :top
-  "ArrowRight" => :right
-  "ArrowDown"  => :bottom
-  "ArrowLeft"  => :left
-  else         => none
-}
-
 fn press_key(event: KeyEvent) {
-  if event.alt or event.ctrl or event.meta { return }
+  if is_chord(event) { return }
   match arrow_side(event.key) {
     some(side) => if event.shift { cursor.drag(side) } else { cursor.step(side) }
     none if event.key is " " | "Enter" => cursor.tap()
