@@ -21,6 +21,8 @@ pub type Game {
   claim every ruling in @rulings {
     @puzzle.regions.has(ruling.region) and is_broken(@board.glued(ruling.world), ruling.region)
   }
+  // Only a whole world is ruled out. A region that an open edge stops may fit once that's glued.
+  claim every ruling in @rulings { ruling.world.is_world() }
   // A clue is never painted over or erased.
   claim every cell, color in @puzzle.clues { @board.paint.get(cell) == color }
   // The board has only the puzzle's cells and colors, and no region is past its size.
@@ -165,7 +167,7 @@ pub fn Game.set_border(edit self, door: Door, is_drawn: Bool) {
 
 // Rules the world out if the region can't be finished there. Otherwise returns a way to finish it.
 pub fn Game.challenge(edit self, world: Gluing, region: Region) -> List<Cell>? {
-  require @puzzle.regions.has(region)
+  require world.is_world() and @puzzle.regions.has(region)
   claim identical(@board, old @board) and identical(@puzzle, old @puzzle)
   claim every other: Ruling {
     other == Ruling { world, region } or @rulings.has(other) == (old @rulings).has(other)
