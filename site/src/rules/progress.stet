@@ -56,7 +56,9 @@ pub fn Progress.uncharted(self) -> List<Puzzle> {
 // A puzzle that has just been generated takes the place of those that were before it.
 pub fn Progress.add_uncharted(edit self, puzzle: Puzzle) {
   claim every text, saved in old @games {
-    text == @current or not level_texts.has(text) or identical(@games.get(text), some(saved))
+    text == puzzle.to_text()
+      or not level_texts.has(text)
+      or identical(@games.get(text), some(saved))
   }
 
   @games.retain((text, _) => level_texts.has(text))
@@ -84,7 +86,7 @@ pub fn Progress.has_solved(self, puzzle: Puzzle) -> Bool {
 pub fn Progress.save(edit self, game: Game) {
   // A move in one puzzle never costs the player their work on another.
   claim every text, saved in old @games {
-    text == @current or identical(@games.get(text), some(saved))
+    text == game.puzzle.to_text() or identical(@games.get(text), some(saved))
   }
 
   @current = game.puzzle.to_text()
