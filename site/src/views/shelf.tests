@@ -124,3 +124,15 @@ test "a move in a tab with an older new puzzle doesn't wipe the last one" {
   older.click("An earlier one")
   expect older.count(css(".witness")) == 5 and older.texts(css(".tally")) == ["11 of 12 left"]
 }
+
+test "a new puzzle doesn't take an unfinished one's place unasked" {
+  set_time_limit(120s)
+  tab = open_tab("/")
+  make_puzzle(tab, "steady")
+  tab.click("Hint")
+  tab.click("Puzzles")
+  tab.click("New gentle puzzle")
+  wait(10s)
+  tab.reload()
+  expect tab.count(css(".witness")) == 6 and tab.texts(css(".tally")) == ["11 of 12 left"]
+}
