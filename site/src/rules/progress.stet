@@ -53,12 +53,24 @@ pub fn Progress.uncharted(self) -> List<Puzzle> {
   puzzles
 }
 
+// Whether the game was never solved, and has a color, a border or a ruling beyond the clues.
+fn is_unfinished(text: Str, saved: SavedGame) -> Bool {
+  puzzle = Puzzle.parse(text) else return false
+  has_color = saved.paint.any(painted => not puzzle.clues.has(painted.cell))
+  not saved.has_been_solved and (has_color or saved.borders.size > 0 or saved.charges.size > 0)
+}
+
 // A puzzle that has just been generated takes the place of those that were before it.
 pub fn Progress.add_uncharted(edit self, puzzle: Puzzle) {
   claim every text, saved in old @games {
     text == puzzle.to_text()
       or not level_texts.has(text)
       or identical(@games.get(text), some(saved))
+  }
+
+  // The player never loses unfinished work that they haven't given up.
+  claim every text, saved in old @games {
+    not is_unfinished(text, saved) or identical(@games.get(text), some(saved))
   }
 
   @games.retain((text, _) => level_texts.has(text))
