@@ -62,6 +62,7 @@ html, body, .page { background: var(--desk); color: var(--ink) }
 .remark.solved { min-height: 0; border-color: #3c8a52; background: #e4f0d8 }
 
 dialog { width: min(46rem, 100vw - 1.5rem); max-width: none; background: var(--panel); color: var(--ink) }
+dialog[role=alertdialog] { width: min(32rem, 100vw - 3rem) }
 dialog header { display: flex; align-items: center; justify-content: space-between }
 dialog h2 { font: 1.6rem var(--font-heading) }
 dialog h3 { font: 1.25rem var(--font-heading) }

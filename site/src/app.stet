@@ -1,13 +1,20 @@
 import icons { Icon }
+import widgets/dialog
 import widgets/tooltips
 import ./state/commands
 import ./state/play
+import ./state/saves
 import ./views/atlas { Atlas, Witnesses }
 import ./views/finale { Finale }
 import ./views/help { Help }
 import ./views/shelf { Heading, Shelf }
 import ./views/stage { Stage }
 import ./views/toolbar { Toolbar }
+
+// Nothing on the page gives up a puzzle for the player, unless they've said yes.
+claim before saves.add_uncharted(_, given_up) {
+  given_up.is_empty() or dialog.confirm returned true
+}
 
 view Page() {
   <div class="page light" on.keydown={commands.press(event)}>
@@ -36,6 +43,7 @@ view Page() {
     </main>
     if commands.screen == :puzzles { <Shelf on.close={commands.show(none)}/> }
     if commands.screen == :help { <Help on.close={commands.show(none)}/> }
+    <dialog.ConfirmDialog/>
     <tooltips.Tooltips/>
   </div>
 }

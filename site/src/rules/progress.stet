@@ -60,21 +60,43 @@ fn is_unfinished(text: Str, saved: SavedGame) -> Bool {
   not saved.has_been_solved and (has_color or saved.borders.size > 0 or saved.charges.size > 0)
 }
 
-// A puzzle that has just been generated takes the place of those that were before it.
-pub fn Progress.add_uncharted(edit self, puzzle: Puzzle) {
+// The texts of the unfinished puzzles that a new one would drop.
+pub fn Progress.at_stake(self) -> List<Text> {
+  claim every text: Text {
+    result.has(text)
+      == (not level_texts.has(text)
+        and @games.get(text) is some(saved)
+        and is_unfinished(text, saved))
+  }
+
+  var texts = List<Text>()
+  for text, saved in @games {
+    if not level_texts.has(text) and is_unfinished(text, saved) { texts.push(text) }
+  }
+
+  texts
+}
+
+// A puzzle that has just been generated takes the place of those that were before it. Returns false
+// if one that's at stake hasn't been given up, as when another tab has just played it.
+pub fn Progress.add_uncharted(edit self, puzzle: Puzzle, given_up: [Text]) -> Bool {
+  claim result == every text in (old self).at_stake() { given_up.has(text) }
+  claim result or identical(self, old self)
   claim every text, saved in old @games {
-    text == puzzle.to_text()
-      or not level_texts.has(text)
-      or identical(@games.get(text), some(saved))
+    not level_texts.has(text) or identical(@games.get(text), some(saved))
   }
 
   // The player never loses unfinished work that they haven't given up.
   claim every text, saved in old @games {
-    not is_unfinished(text, saved) or identical(@games.get(text), some(saved))
+    not is_unfinished(text, saved) or given_up.has(text) or identical(@games.get(text), some(saved))
   }
 
+  if not @at_stake().all(text => given_up.has(text)) { return false }
   @games.retain((text, _) => level_texts.has(text))
-  @save(Game(puzzle))
+
+  // The levels came from the generator too, so it might make one again.
+  if @has_game(puzzle) { @current = puzzle.to_text() } else { @save(Game(puzzle)) }
+  true
 }
 
 // A saved puzzle has to pass the same check as the hardest new one.

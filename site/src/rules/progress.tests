@@ -45,7 +45,7 @@ test "only the last new puzzle is kept, beside the levels, and it opens again" {
   var progress = Progress()
   (first, second) = (Draft(:gentle, 1).puzzle, Draft(:gentle, 2).puzzle)
   progress.save(Game(levels[3].puzzle))
-  for puzzle in [first, second] { progress.add_uncharted(puzzle) }
+  for puzzle in [first, second] { expect progress.add_uncharted(puzzle, []) }
   expect progress.current_puzzle() == second
   progress.save(Game(levels[4].puzzle))
   expect progress.uncharted() == [second] and progress.games.size == 3
@@ -56,4 +56,45 @@ test "a saved puzzle with many answers isn't offered" {
   var progress = Progress()
   progress.save(Game(Puzzle.parse("top_bottom plain plain Rr/Bb") else panic("it should parse")))
   expect progress.uncharted().is_empty() and progress.current_puzzle() == levels[0].puzzle
+}
+
+test "a puzzle is at stake if it's new and unsolved, and has more than clues and seams" (
+  moves: List<Move>,
+) {
+  puzzle = Draft(:gentle, 1).puzzle
+  var game = Game(puzzle), level = Game(levels[0].puzzle), progress = Progress()
+  var was_solved = false
+  for move in moves {
+    make_move(edit game, move)
+    make_move(edit level, move)
+    progress.save(game)
+    progress.save(level)
+    was_solved = was_solved or game.is_solved()
+
+    var untouched = Game(puzzle)
+    untouched.glue(game.board.grid.gluing)
+    expect progress.at_stake().size == if was_solved or game == untouched { 0 } else { 1 }
+  }
+}
+
+test "a new puzzle is refused until each one at stake has been given up" {
+  var progress = Progress()
+  for seed in [1, 2] {
+    var game = Game(Draft(:gentle, seed).puzzle)
+    game.set_border(door_at(0, 0, :top), true)
+    progress.save(game)
+  }
+
+  (at_stake, next) = (progress.at_stake(), Draft(:gentle, 3).puzzle)
+  expect not progress.add_uncharted(next, at_stake[1..]) and progress.uncharted().size == 2
+  expect progress.add_uncharted(next, at_stake) and progress.uncharted() == [next]
+}
+
+test "a new puzzle that happens to be a level leaves that level's work alone" {
+  var game = Game(levels[1].puzzle), progress = Progress()
+  game.set_border(door_at(0, 0, :top), true)
+  progress.save(game)
+  progress.save(Game(levels[0].puzzle))
+  expect progress.add_uncharted(game.puzzle, [])
+  expect progress.resume(progress.current_puzzle()) == game
 }

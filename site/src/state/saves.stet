@@ -11,4 +11,6 @@ pub live kept = @slot.value
 
 pub fn save(game: Game) { @slot.change(it => it.save(game)) }
 
-pub fn add_uncharted(puzzle: Puzzle) { @slot.change(it => it.add_uncharted(puzzle)) }
+pub fn add_uncharted(puzzle: Puzzle, given_up: [Text]) -> Bool {
+  @slot.change(it => it.add_uncharted(puzzle, given_up))
+}

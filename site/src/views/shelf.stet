@@ -1,3 +1,4 @@
+import widgets/dialog
 import ../rules/generate { Difficulty, Draft }
 import ../rules/levels { level_of, levels }
 import ../rules/puzzle { Puzzle }
@@ -38,27 +39,42 @@ pub view Shelf(on.close) {
 }
 
 view Uncharted(on.choose: Puzzle) {
-  var making: Difficulty? = none
+  var wanted: Difficulty? = none
+  var is_making = false
 
   // This is a task so that closing the dialog stops it.
   task make {
-    restart on @making
+    restart on @wanted
 
-    difficulty = @making else return
-    _ = await Window.next_frame()
-    var draft = Draft(difficulty, Random.below(1_000_000_000))
-    while draft.thin() { await sleep(1ms) }
-    saves.add_uncharted(draft.puzzle)
-    on.choose(draft.puzzle)
+    difficulty = @wanted else return
+
+    // It goes round again if another tab puts more at stake meanwhile.
+    loop {
+      @is_making = false
+      at_stake = saves.kept.at_stake()
+      if not at_stake.is_empty() and not await agrees_to_lose(at_stake.size) {
+        @wanted = none
+        return
+      }
+
+      @is_making = true
+      _ = await Window.next_frame()
+      var draft = Draft(difficulty, Random.below(1_000_000_000))
+      while draft.thin() { await sleep(1ms) }
+      if saves.add_uncharted(draft.puzzle, at_stake) {
+        on.choose(draft.puzzle)
+        return
+      }
+    }
   }
 
   <hgroup>
     <h3>"Uncharted"</h3>
     <p role="status">
-      if @making is none {
-        "Make a new puzzle. It will have one answer, and need no guessing."
-      } else {
+      if @is_making {
         "Making a world…"
+      } else {
+        "Make a new puzzle. It will have one answer, and need no guessing."
       }
     </p>
   </hgroup>
@@ -67,7 +83,7 @@ view Uncharted(on.choose: Puzzle) {
       <button
         class="plain tile"
         aria-label="New {difficulty.name} puzzle"
-        on.click={@making = difficulty}
+        on.click={@wanted = difficulty}
       >
         <b>{difficulty.title}</b>
         <small>"{difficulty.width} × {difficulty.width}"</small>
@@ -81,6 +97,18 @@ view Uncharted(on.choose: Puzzle) {
       />
     }
   </div>
+}
+
+fn agrees_to_lose(count: Int) -> Bool {
+  (puzzles, them) = if count == 1 { ("puzzle", "it") } else { ("puzzles", "them") }
+  which = if count == 1 { "an uncharted one" } else { "{count} uncharted ones" }
+  await dialog.confirm(
+    "Give up your unfinished {puzzles}?",
+    detail: "A new puzzle takes the place of {which} that you haven't solved. Your work on {them} will be lost.",
+    accept: "Give {them} up",
+    decline: "Keep {them}",
+    is_destructive: true,
+  )
 }
 
 view Tile(title: Str, puzzle: Puzzle, on.choose) {

@@ -3,10 +3,34 @@ import ../player { cells, color_everything, drag, glue_torus }
 
 with test_tabs
 
-fn make_puzzle(tab: BrowserTab, difficulty: Str) {
+const question = "Give up your unfinished puzzle?"
+
+fn ask_for(tab: BrowserTab, difficulty: Str) {
   tab.click("Puzzles")
   tab.click("New {difficulty} puzzle")
-  expect becomes_true(10s, () => not tab.is_visible("Close"))
+}
+
+fn expect_new_puzzle(tab: BrowserTab) {
+  expect becomes_true(10s, () => tab.count(css("dialog")) == 0)
+}
+
+// This fails if the page asks first.
+fn make_puzzle(tab: BrowserTab, difficulty: Str) {
+  ask_for(tab, difficulty)
+  expect_new_puzzle(tab)
+}
+
+// Drags the tool along each row of a 5 × 5 board, until a cell takes a color.
+fn color_one_cell(tab: BrowserTab) {
+  tab.press_in(css("#sheet"), "down")
+  for _ in 0..5 {
+    for key in List.filled(4, "shift+right") + List.filled(4, "left") + ["down"] {
+      if tab.is_enabled("Undo") { return }
+      tab.press(key)
+    }
+  }
+
+  panic("some clue should have a blank cell after it")
 }
 
 test "each puzzle keeps its own work, through a reload too" {
@@ -97,13 +121,14 @@ test "closing the list stops the puzzle that's being made" {
 
 test "a new puzzle in another tab doesn't wipe this tab's" {
   set_time_limit(120s)
-  tabs = [open_tab("/"), open_tab("/")]
-  for index, tab in tabs {
-    make_puzzle(tab, Difficulty.all[index].name)
-    tab.click("Hint")
-  }
-
-  expect tabs[0].texts(css(".tally")) == ["11 of 12 left"]
+  (one, other) = (open_tab("/"), open_tab("/"))
+  make_puzzle(one, "gentle")
+  one.click("Hint")
+  ask_for(other, "steady")
+  other.click("Give it up")
+  expect_new_puzzle(other)
+  other.click("Hint")
+  expect one.texts(css(".tally")) == ["11 of 12 left"]
 }
 
 test "a move in a tab with an older new puzzle doesn't wipe the last one" {
@@ -135,4 +160,103 @@ test "a new puzzle doesn't take an unfinished one's place unasked" {
   wait(10s)
   tab.reload()
   expect tab.count(css(".witness")) == 6 and tab.texts(css(".tally")) == ["11 of 12 left"]
+}
+
+test "an unfinished puzzle is kept unless the player gives it up, even when it isn't open" {
+  set_time_limit(120s)
+  tab = open_tab("/")
+  make_puzzle(tab, "steady")
+  clues_only = tab.texts(css(".count"))
+  color_one_cell(tab)
+  counts = tab.texts(css(".count"))
+  ask_for(tab, "gentle")
+  expect tab.is_visible(question) and not tab.is_visible("Making a world…")
+  expect tab.screen().contains("Your work on it will be lost.")
+  tab.click("Keep it")
+  wait(10s)
+  tab.reload()
+  expect counts != clues_only and tab.texts(css(".count")) == counts
+
+  tab.click("Puzzles")
+  tab.click("1. Round the Back")
+  ask_for(tab, "gentle")
+  tab.click("Give it up")
+  expect_new_puzzle(tab)
+  expect tab.texts(css(".heading h2")) == ["Uncharted"]
+  expect tab.attribute(css("#square .paper"), "width") == "400"
+  tab.click("Puzzles")
+  expect tab.texts(css(".tile small"))[20..] == ["4 × 4"]
+}
+
+test "keeping is the default, and neither that nor closing the question changes anything" {
+  set_time_limit(120s)
+  tab = open_tab("/")
+  make_puzzle(tab, "gentle")
+  tab.click("Hint")
+  saved = tab.stored(:local, "progress")
+  ask_for(tab, "gentle")
+  expect tab.is_focused("Keep it")
+  tab.press(each("enter", "escape"))
+  wait(10s)
+  expect not tab.is_visible(question) and not tab.is_visible("Making a world…")
+  expect tab.stored(:local, "progress") == saved and tab.is_enabled("Undo")
+
+  // The same size can be asked for again.
+  tab.click("New gentle puzzle")
+  expect tab.is_visible(question)
+}
+
+test "seams alone, a solved puzzle and work on a level are nothing to ask about" {
+  set_time_limit(120s)
+  tab = open_tab("/")
+  tab.set_frame_rate(1)
+  tab.click("Hint")
+  make_puzzle(tab, "gentle")
+  tab.click("sphere: top to left, bottom to right")
+  make_puzzle(tab, "gentle")
+  while tab.is_enabled("Hint") { tab.click("Hint") }
+  if each(false, true) {
+    tab.click("Start over")
+    tab.click("Hint")
+  }
+
+  make_puzzle(tab, "gentle")
+}
+
+test "an earlier one is asked about too, and so is work that another tab does meanwhile" {
+  set_time_limit(120s)
+  (older, newer) = (open_tab("/"), open_tab("/"))
+  make_puzzle(older, "gentle")
+  make_puzzle(newer, "steady")
+  older.click("Hint")
+  ask_for(older, "tricky")
+  expect older.is_visible(question)
+
+  // The player only agreed to lose one puzzle.
+  newer.click("Hint")
+  older.click("Give it up")
+  expect becomes_true(10s, () => older.is_visible("Give up your unfinished puzzles?"))
+  older.click("Keep them")
+  older.click("Your last one")
+  expect older.count(css(".witness")) == 6 and older.texts(css(".tally")) == ["11 of 12 left"]
+}
+
+test "work that this tab never heard of is asked about" {
+  set_time_limit(120s)
+  (tab, elsewhere) = (open_tab("/"), open_tab("/", browser: "other"))
+  make_puzzle(elsewhere, "steady")
+  elsewhere.click("Hint")
+  tab.store(:local, "progress", elsewhere.stored(:local, "progress"), is_heard: false)
+  ask_for(tab, "gentle")
+  expect becomes_true(10s, () => tab.is_visible(question))
+}
+
+test "work that a full storage couldn't take is asked about" {
+  set_time_limit(120s)
+  tab = open_tab("/")
+  make_puzzle(tab, "gentle")
+  tab.set_storage_full(true)
+  tab.click("Hint")
+  ask_for(tab, "gentle")
+  expect becomes_true(10s, () => tab.is_visible(question))
 }
