@@ -22,6 +22,18 @@ pub fn drag(tab: BrowserTab, points: [(F64, F64)]) {
   tab.pointer_up()
 }
 
+pub fn open_level(tab: BrowserTab, title: Str) {
+  tab.click("Puzzles")
+  tab.click(title)
+}
+
+// Taps a cell of a board that's five cells wide.
+pub fn tap_of_five(tab: BrowserTab, row: F64, column: F64) {
+  tab.point_at(css("#sheet"), (column - 2.0) * 1000.0 / 9.5, (row - 2.0) * 1000.0 / 9.5)
+  tab.pointer_down()
+  tab.pointer_up()
+}
+
 pub fn glue_torus(tab: BrowserTab) {
   for side in ["top", "bottom", "left"] { tab.click("Glue the {side} edge") }
 }

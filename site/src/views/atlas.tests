@@ -1,5 +1,5 @@
-import test_tabs { css, open_tab }
-import ../player { cells, color_everything, drag, glue_torus, remark }
+import test_tabs { BrowserTab, css, open_tab }
+import ../player { cells, color_everything, drag, glue_torus, open_level, remark, tap_of_five }
 
 with test_tabs
 
@@ -126,4 +126,35 @@ test "a world with two reasons against it only comes back when both are gone" {
   expect remark(tab) == "Ruled out. Red can't join up with only 2 cells."
   drag(tab, [cuts_red])
   expect remark(tab) == "That brings back 1 world, since the reason against it is gone."
+}
+
+// These two worlds are all that Yellow leaves in puzzle 6, and the second is the right one.
+const one_twist = "Klein bottle: top to bottom, left to right with a twist"
+const two_twists = "projective plane: top to bottom with a twist, left to right with a twist"
+
+fn name_against_all_but(tab: BrowserTab, color: Str, spared: [Int]) {
+  for number in 1..=12 {
+    if spared.has(number) { continue }
+    tab.click(css(".world:nth-child({number})"))
+    tab.click("It breaks {color}")
+  }
+}
+
+fn down_to_two_worlds() -> BrowserTab {
+  tab = open_tab("/")
+  open_level(tab, "6. Two Minds")
+  name_against_all_but(tab, "Yellow", [2, 4])
+  expect tab.texts(css(".tally")) == ["2 of 12 left"]
+  tab
+}
+
+test "a wrong cell can rule out the right world, but the other isn't announced as a fact" {
+  set_time_limit(120s)
+  tab = down_to_two_worlds()
+  tab.click(two_twists)
+  tap_of_five(tab, 0.0, 1.0)
+  tap_of_five(tab, 0.0, 2.0)
+  tab.click("It breaks Blue")
+  expect tab.is_visible(one_twist) and tab.texts(css(".tally")) == ["1 of 12 left"]
+  expect remark(tab).ends_with("One world is left, if your drawing is right.")
 }
