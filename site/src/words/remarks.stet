@@ -86,6 +86,11 @@ pub fn seam_ruled_out(game: Game, region: Region, count: Int) -> Remark {
 }
 
 fn standing(game: Game) -> Text {
+  // Whatever has been drawn, a world that's announced as a fact is the right one.
+  claim if result == " One world is left!" {
+    every world: Gluing { game.is_left(world) == (world == game.puzzle.world()) }
+  }
+
   match game.worlds_left().size {
     0 => " No world is left, so the drawing has a mistake."
     1 => " One world is left!"
