@@ -121,10 +121,11 @@ pub fn challenge(region: Region) {
   }
 
   end_move()
+  out = accused.filter(world => not @suspects.has(world))
   @reply = match survivor {
-    some((world, fit)) => remarks.still_fits(@game.board, world, region, fit, @suspects != accused)
+    some((world, fit)) => remarks.still_fits(@game, world, region, fit, out)
     none if @gluing.is_world() => remarks.ruled_out(@game, region)
-    none => remarks.seam_ruled_out(@game, region, accused.size)
+    none => remarks.seam_ruled_out(@game, region, out)
   }
 }
 

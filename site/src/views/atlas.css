@@ -42,6 +42,11 @@ header p { margin: 0; color: var(--muted-foreground); font-size: .85rem }
 }
 .stamp { position: absolute; inset: 0; margin: auto; border: 2px solid var(--ink); rotate: -12deg }
 
+/* A ruling that rests on the drawing is only penciled in. */
+.world.doubtful { border: 1px dashed var(--ink); background: none }
+.doubtful svg { opacity: .5 }
+.doubtful .stamp { width: 2rem; height: 2rem; border-style: dashed; background: color-mix(in srgb, var(--hue) 45%, white) }
+
 .witnesses { display: grid; grid-template-columns: repeat(5, minmax(0, 1fr)); gap: .35rem }
 .witness {
   display: flex;

@@ -1,4 +1,5 @@
 import ../rules/board { Region }
+import ../rules/certainty { verdict_on }
 import ../rules/gluing { Gluing, worlds }
 import ../state/play
 import ../words/remarks { describe }
@@ -20,16 +21,19 @@ pub view Atlas() {
 }
 
 view WorldCard(world: Gluing, is_last: Bool) {
-  reason = play.game.reason_against(world)
+  verdict = verdict_on(play.game, world)
   is_on = play.gluing == world
-  verdict = if reason is some(region) { ", ruled out by {region.color.title}" } else { "" }
+  is_doubtful = verdict?.is_certain == false
+  reason = if verdict is some(it) { ", ruled out by {it.region.color.title}" } else { "" }
+  doubt = if is_doubtful { ", which rests on your drawing" } else { "" }
 
   <button
     class="plain world"
-    class.ruled-out={reason is not none}
+    class.ruled-out={verdict is not none}
+    class.doubtful={is_doubtful}
     class.suspect={play.suspects.has(world)}
     class.last={is_last}
-    aria-label="{world.shape().title}: {describe(world)}{verdict}"
+    aria-label="{world.shape().title}: {describe(world)}{reason}{doubt}"
     aria-pressed={is_on}
     data-tip="Glue {describe(world)}"
     on.click={play.glue(if play.gluing == world { Gluing {} } else { world })}
@@ -39,8 +43,10 @@ view WorldCard(world: Gluing, is_last: Bool) {
       <SeamMarks gluing={world} length={160}/>
     </svg>
     <span class="shape">{world.shape().title}</span>
-    if reason is some(region) {
-      <span class="stamp {region.color.name}">{region.color.letter}</span>
+    if verdict?.region.color is some(color) {
+      <span class="stamp {color.name}">
+        {color.letter} if is_doubtful { "?" }
+      </span>
     }
   </button>
 }

@@ -55,7 +55,7 @@ test "a world comes back when the drawing that ruled it out is erased" {
   drag(tab, [(0.5, 1.5), (0.5, -0.5), (1.5, -0.5), (1.5, 1.5)])
   tab.click("It breaks Yellow")
   expect remark(tab)
-    == "Ruled out. Yellow is boxed in, with room for 2 of its 4 cells. The dots show how far it gets."
+    == "Ruled out. Yellow is boxed in, with room for 2 of its 4 cells. The dots show how far it gets. This ruling rests on your drawing."
   expect cells(tab, ".dots") == "10"
   drag(tab, [(0.5, 1.0)])
   expect remark(tab) == "That brings back 1 world, since the reason against it is gone."
@@ -123,7 +123,8 @@ test "a world with two reasons against it only comes back when both are gone" {
   tab.reload()
   tab.click("Border")
   drag(tab, [cuts_violet])
-  expect remark(tab) == "Ruled out. Red can't join up with only 2 cells."
+  expect remark(tab)
+    == "Ruled out. Red can't join up with only 2 cells. This ruling rests on your drawing."
   drag(tab, [cuts_red])
   expect remark(tab) == "That brings back 1 world, since the reason against it is gone."
 }
@@ -145,7 +146,17 @@ fn down_to_two_worlds() -> BrowserTab {
   open_level(tab, "6. Two Minds")
   name_against_all_but(tab, "Yellow", [2, 4])
   expect tab.texts(css(".tally")) == ["2 of 12 left"]
+  expect tab.texts(css(".stamp")) == List.filled(10, "Y") and tab.count(css(".doubtful")) == 0
+  expect not remark(tab).contains("drawing")
   tab
+}
+
+fn expect_doubt(tab: BrowserTab, world: Str, color: Str) {
+  expect remark(tab)
+    .ends_with("This ruling rests on your drawing. One world is left, if your drawing is right.")
+  expect tab.name_of(css(".doubtful"))
+    == "{world}, ruled out by {color}, which rests on your drawing"
+  expect tab.texts(css(".doubtful .stamp")) == ["{color.first_bytes(1)}?"]
 }
 
 test "a wrong cell can rule out the right world, but the other isn't announced as a fact" {
@@ -156,5 +167,58 @@ test "a wrong cell can rule out the right world, but the other isn't announced a
   tap_of_five(tab, 0.0, 2.0)
   tab.click("It breaks Blue")
   expect tab.is_visible(one_twist) and tab.texts(css(".tally")) == ["1 of 12 left"]
-  expect remark(tab).ends_with("One world is left, if your drawing is right.")
+  expect_doubt(tab, two_twists, "Blue")
+  tab.reload()
+  expect_doubt(tab, two_twists, "Blue")
+  tab.click("Erase")
+  tap_of_five(tab, 0.0, 2.0)
+  expect tab.is_visible(two_twists) and tab.texts(css(".tally")) == ["2 of 12 left"]
+}
+
+test "a ruling that rests on a right drawing looks just the same, and so does a hint's" {
+  set_time_limit(120s)
+  tab = down_to_two_worlds()
+  tap_of_five(tab, 1.0, 0.0)
+  tap_of_five(tab, 0.0, 0.0)
+  tab.click(one_twist)
+  tab.click(each("It breaks Red", "Hint"))
+  expect_doubt(tab, one_twist, "Red")
+}
+
+test "rulings that don't need the drawing are certain, though there is one" {
+  set_time_limit(120s)
+  tab = open_tab("/")
+  drag(tab, [(1.0, 1.0)])
+  drag(tab, [(0.0, 0.0)])
+  expect cells(tab, ".land.yellow") == "00 11"
+  tab.click(one_twist)
+  tab.click("It breaks Red")
+  name_against_all_but(tab, "Violet", [1, 2])
+  expect tab.count(css(".stamp")) == 11 and tab.count(css(".doubtful")) == 0
+  expect remark(tab) == "Ruled out. Violet can't join up with only 2 cells. One world is left!"
+}
+
+test "a ruling against a seam says which of its worlds rest on the drawing" {
+  (line, color, ending) = each(
+    ((-0.5, 2.0), "Violet", "with this seam. These rulings rest on your drawing."),
+    ((2.0, 3.5), "Red", "with this seam. One of these rulings rests on your drawing."),
+  )
+  tab = open_tab("/")
+  tab.click("Glue the top edge")
+  tab.click("Glue the bottom edge")
+  tab.click("Border")
+  drag(tab, [line])
+  tab.click("It breaks {color}")
+  expect remark(tab).ends_with(ending)
+}
+
+test "a region that fits one of a seam's worlds says what its ruling against the other rests on" {
+  tab = open_tab("/")
+  open_level(tab, "6. Two Minds")
+  tap_of_five(tab, 1.0, 0.0)
+  tap_of_five(tab, 0.0, 0.0)
+  tab.click(one_twist)
+  tab.click("Cut the top edge")
+  tab.click("It breaks Red")
+  expect remark(tab).ends_with("but the other is ruled out. This ruling rests on your drawing.")
 }

@@ -19,7 +19,7 @@ pub view Help(on.close) {
       </li>
       <li>
         <b>"To rule a world out, name a region that it breaks:"</b>
-        " one that can't be finished there, given the colors and borders on the board. If you rub out the reason, the world comes back."
+        " one that can't be finished there, given the colors and borders on the board. If you rub out the reason, the world comes back. A ruling is certain if the clues alone break the region. Any other rests on your drawing, and has a question mark in the atlas."
       </li>
     </ol>
     <p>

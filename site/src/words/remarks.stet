@@ -1,7 +1,8 @@
 // What the page says about the game.
 import ../rules/board { Board, Color, Region }
+import ../rules/certainty { rests_on_drawing, verdict_on }
 import ../rules/game { Game }
-import ../rules/gluing { Gluing, Seam, Side }
+import ../rules/gluing { Gluing, Seam, Side, worlds }
 import ../rules/grid { Cell }
 import ../rules/reach { reach, too_small_box }
 import ../rules/solution { is_covered, is_whole }
@@ -29,7 +30,7 @@ fn describe_seam(one: Side, other: Side, seam: Seam) -> Text? {
 // What to say when nothing has just happened.
 pub fn guidance(game: Game, tool: Tool) -> Remark {
   gluing = game.board.grid.gluing
-  if game.reason_against(gluing) is some(region) { return ruled_out(game, region) }
+  if verdict_on(game, gluing) is some(verdict) { return ruled_out(game, verdict.region) }
 
   drawing = game.drawing()
   if gluing.is_world() and is_covered(drawing) {
@@ -75,14 +76,25 @@ pub fn ruled_out(game: Game, region: Region) -> Remark {
     text.add(" The dots show how far it gets.")
   }
 
-  about(game.board, region, text + standing(game), others: within_reach)
+  text.add(footing(game, [game.board.grid.gluing]) + standing(game))
+  about(game.board, region, text, others: within_reach)
 }
 
 // This has no dots, since the region may get a different distance in each of the seam's two worlds.
-pub fn seam_ruled_out(game: Game, region: Region, count: Int) -> Remark {
-  which = if count == 1 { "the last world" } else { "both worlds" }
+pub fn seam_ruled_out(game: Game, region: Region, out: [Gluing]) -> Remark {
+  which = if out.size == 1 { "the last world" } else { "both worlds" }
   text = "Ruled out. {region.color.title} breaks in {which} with this seam."
-  about(game.board, region, text + standing(game))
+  about(game.board, region, text + footing(game, out) + standing(game))
+}
+
+// What the rulings against one or both of a seam's worlds rest on, if it's more than the clues.
+fn footing(game: Game, out: [Gluing]) -> Text {
+  match (out.count(world => rests_on_drawing(game, world)), out.size) {
+    (0, _) => ""
+    (1, 1) => " This ruling rests on your drawing."
+    (1, _) => " One of these rulings rests on your drawing."
+    else => " These rulings rest on your drawing."
+  }
 }
 
 fn standing(game: Game) -> Text {
@@ -93,22 +105,19 @@ fn standing(game: Game) -> Text {
 
   match game.worlds_left().size {
     0 => " No world is left, so the drawing has a mistake."
+    1 if worlds.any(world => rests_on_drawing(game, world)) =>
+      " One world is left, if your drawing is right."
     1 => " One world is left!"
     else => ""
   }
 }
 
-pub fn still_fits(
-  board: Board,
-  world: Gluing,
-  region: Region,
-  fit: [Cell],
-  is_other_out: Bool,
-) -> Remark {
-  place = if world == board.grid.gluing { "here" } else { "if you glue {describe(world)}" }
-  other = if is_other_out { ", but the other is ruled out" } else { "" }
+// `out` has the seam's other world, if the region has just ruled that out.
+pub fn still_fits(game: Game, world: Gluing, region: Region, fit: [Cell], out: [Gluing]) -> Remark {
+  place = if world == game.board.grid.gluing { "here" } else { "if you glue {describe(world)}" }
+  other = if out.is_empty() { "" } else { ", but the other is ruled out" }
   text = "{region.color.title} still fits {place}, as shown. That world stays{other}."
-  about(board, region, text, others: fit)
+  about(game.board, region, text + footing(game, out), others: fit)
 }
 
 pub fn lapsed(count: Int) -> Remark {
