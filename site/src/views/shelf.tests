@@ -1,5 +1,5 @@
 import test_tabs { BrowserTab, becomes_true, css, open_tab, wait }
-import ../player { cells, color_everything, drag, glue_torus }
+import ../player { cells, color_everything, drag, glue_torus, open_level, tap_of_five }
 
 with test_tabs
 
@@ -259,4 +259,16 @@ test "work that a full storage couldn't take is asked about" {
   tab.click("Hint")
   ask_for(tab, "gentle")
   expect becomes_true(10s, () => tab.is_visible(question))
+}
+
+test "choosing the open puzzle just closes the list, so Start over can still be undone" {
+  tab = open_tab("/")
+  open_level(tab, "6. Two Minds")
+  tap_of_five(tab, 1.0, 0.0)
+  tap_of_five(tab, 0.0, 0.0)
+  tab.click("Start over")
+  open_level(tab, "6. Two Minds")
+  expect tab.count(css("dialog")) == 0 and cells(tab, ".land.green") == "10"
+  tab.click("Undo")
+  expect cells(tab, ".land.green") == "00 10"
 }
