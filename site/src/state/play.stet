@@ -57,7 +57,7 @@ fn settle() {
 }
 
 pub fn open(puzzle: Puzzle) {
-  load(saves.kept.resume(puzzle))
+  if puzzle != @game.puzzle { load(saves.kept.resume(puzzle)) }
   saves.save(@game)
 }
 

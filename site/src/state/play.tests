@@ -1,4 +1,4 @@
-import test_tabs { BrowserTab, becomes_true, css, open_tab }
+import test_tabs { BrowserTab, becomes_true, css, open_tab, role }
 
 with test_tabs
 
@@ -10,7 +10,7 @@ type Detour = choose_it_again | close_the_list | read_the_rules | change_tool | 
 fn make(tab: BrowserTab, move: Move) {
   match move {
     :hint => tab.press("h")
-    :start_over => tab.click("Start over")
+    :start_over => tab.click(role(:button, "Start over"))
     :undo => tab.press("ctrl+z")
     :redo => tab.press("ctrl+shift+z")
   }
@@ -29,15 +29,27 @@ fn go_on(tab: BrowserTab, detour: Detour) {
   }
 }
 
-fn position(tab: BrowserTab) -> (List<Text>, Bool, Bool) {
-  (tab.texts(css(".tally, .count")), tab.is_enabled("Undo"), tab.is_enabled("Redo"))
+// Each position that Undo and Redo can get to. The game is left where it was.
+fn timeline(tab: BrowserTab) -> List<List<Text>> {
+  var positions = List<List<Text>>(), ahead = 0
+  while tab.is_enabled(role(:button, "Redo")) {
+    make(tab, :redo)
+    ahead += 1
+  }
+
+  loop {
+    positions.push(tab.texts(css(".tally, .count")))
+    if tab.is_disabled(role(:button, "Undo")) { break }
+    make(tab, :undo)
+  }
+
+  for _ in 0..positions.size - 1 - ahead { make(tab, :redo) }
+  positions
 }
 
-test "Undo and Redo work the same after anything that isn't a move or a change of puzzle" (
-  is_uncharted: Bool,
-  steps: [(Move, Detour); 5],
-) {
+test "Undo and Redo work the same after anything that isn't a move or a change of puzzle" {
   set_time_limit(120s)
+  (is_uncharted, detour) = (each(false, true), Detour.all[each(0..Detour.all.size)])
   tab = open_tab("/")
   if is_uncharted {
     tab.click("Puzzles")
@@ -45,13 +57,11 @@ test "Undo and Redo work the same after anything that isn't a move or a change o
     expect becomes_true(10s, () => tab.count(css("dialog")) == 0)
   }
 
-  direct = open_tab("/", browser: "other")
-  direct.store(:local, "progress", tab.stored(:local, "progress"))
-  direct.reload()
-  for (move, detour) in steps {
-    make(direct, move)
+  for move in [Move.hint, :hint, :start_over, :undo, :undo, :redo, :hint] {
     make(tab, move)
+    (before, position) = (timeline(tab), tab.texts(css(".tally, .count")))
     go_on(tab, detour)
-    expect position(tab) == position(direct)
+    expect tab.texts(css(".tally, .count")) == position and timeline(tab) == before
+    expect before.size > 1
   }
 }
