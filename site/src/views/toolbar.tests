@@ -1,5 +1,5 @@
-import test_tabs { css, open_tab }
-import ../player { cells, drag, fence_yellow, glue_torus, remark }
+import test_tabs { css, open_tab, role }
+import ../player { cells, drag, fence_yellow, glue_torus, open_level, remark }
 
 with test_tabs
 
@@ -20,8 +20,7 @@ test "a hint clears a wrong cell, and the next colors a forced one" {
   tab.click("Hint")
   expect cells(tab, ".ring") == "21" and cells(tab, ".land.yellow") == "11"
   tab.click("Hint")
-  expect remark(tab)
-    == "This is the right world. Here, Blue can't be finished without the ringed cell."
+  expect remark(tab) == "If this is the world, Blue can't be finished without the ringed cell."
   expect cells(tab, ".ring") == "13" and cells(tab, ".land.blue") == "12 13"
 }
 
@@ -68,4 +67,27 @@ test "hints pass over the cells that a fence has colored in" {
   // Blue has three cells to find, and Green has two.
   for _ in 0..4 { tab.click("Hint") }
   expect tab.texts(css(".count")) == ["2/2", "4/4", "4/4", "3/4", "2/2"]
+}
+
+test "a hint doesn't give away that the world on the board is right" {
+  tab = open_tab("/")
+  open_level(tab, "16. World's End")
+  tab.click("projective plane: top to right, bottom to left with a twist")
+  tab.click("Hint")
+  expect remark(tab) == "If this is the world, Red can't be finished without the ringed cell."
+}
+
+test "a hint only calls the world right once no other is left" {
+  tab = open_tab("/")
+  for _ in 0..10 { tab.click("Hint") }
+  torus = "torus: top to bottom, left to right"
+  tab.click(torus)
+  tab.click("Hint")
+  expect tab.texts(css(".tally")) == ["2 of 12 left"]
+  expect remark(tab).starts_with("If this is the world, ")
+
+  // These hints rule out the last wrong world, try on the right one, and color a cell.
+  tab.click(role(:button, torus))
+  for _ in 0..3 { tab.click("Hint") }
+  expect remark(tab).starts_with("This is the right world. Here, ")
 }

@@ -19,10 +19,12 @@ pub fn explain(hint: Hint, game: Game) -> Remark {
       text: "Only this {world.shape().title} is left, so it must be the world.",
     }
     :color(forced, worlds) => {
-      place = if worlds == 1 {
-        "This is the right world. Here"
-      } else {
+      place = if worlds > 1 {
         "In each of the {worlds} worlds that are left"
+      } else if game.worlds_left().size > 1 {
+        "If this is the world"
+      } else {
+        "This is the right world. Here"
       }
 
       Remark {
