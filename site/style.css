@@ -51,7 +51,7 @@ html, body, .page { background: var(--desk); color: var(--ink) }
 .remark {
   display: flex;
   align-items: center;
-  min-height: 5rem;
+  min-height: 6.1rem;
   margin: 0;
   padding: .4rem .8rem;
   border-left: 3px solid var(--ink);

@@ -11,6 +11,7 @@ test "a world is ruled out by naming a region that it breaks" {
   tab.click(sphere)
   tab.click("It breaks Violet")
   expect remark(tab) == "Ruled out. Violet can't join up with only 2 cells."
+  expect tab.count(css(".ring")) == 0
   expect tab.texts(css(".tally")) == ["11 of 12 left"] and tab.is_disabled("It breaks Red")
 
   // The reason can be looked at again.
@@ -56,7 +57,7 @@ test "a world comes back when the drawing that ruled it out is erased" {
   tab.click("It breaks Yellow")
   expect remark(tab)
     == "Ruled out. Yellow is boxed in, with room for 2 of its 4 cells. The dots show how far it gets. This ruling rests on your drawing."
-  expect cells(tab, ".dots") == "10"
+  expect cells(tab, ".dots") == "10" and tab.count(css(".ring")) == 0
   drag(tab, [(0.5, 1.0)])
   expect remark(tab) == "That brings back 1 world, since the reason against it is gone."
   expect tab.texts(css(".tally")) == ["12 of 12 left"]
@@ -221,4 +222,28 @@ test "a region that fits one of a seam's worlds says what its ruling against the
   tab.click("Cut the top edge")
   tab.click("It breaks Red")
   expect remark(tab).ends_with("but the other is ruled out. This ruling rests on your drawing.")
+}
+
+test "the clue that the dots start at is ringed" {
+  tab = open_tab("/")
+  open_level(tab, "15. Here Be Dragons")
+  tab.click("projective plane: top to right, bottom to left with a twist")
+  tab.click("It breaks Blue")
+  expect remark(tab)
+    == "Ruled out. Blue can't join up with only 7 cells. The dots start at the ringed clue, and show how far it gets."
+  expect cells(tab, ".land.blue") == "05 53" and cells(tab, ".ring") == "05"
+}
+
+test "the atlas stays still under the longest message" {
+  set_time_limit(120s)
+  tab = down_to_two_worlds()
+  (width, height) = each((1366, 860), (390, 800))
+  tab.resize(width, height)
+  tab.click(two_twists)
+  before = tab.bounding_box(css(".remark")).height
+  tap_of_five(tab, 0.0, 1.0)
+  tap_of_five(tab, 0.0, 2.0)
+  tab.click("It breaks Blue")
+  expect remark(tab).contains("ringed clue") and remark(tab).ends_with("your drawing is right.")
+  expect tab.bounding_box(css(".remark")).height == before
 }

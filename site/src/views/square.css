@@ -21,3 +21,4 @@
   transform-origin: center;
   scale: .7;
 }
+.ring.round { stroke-width: 3.6; stroke-dasharray: 7 3.05; scale: 2.05 }

@@ -22,7 +22,7 @@ pub view Square() {
       <Clue cell={cell} region={region}/>
     }
     if play.remark.spotlight is some(spotlight) { <Lit spotlight={spotlight}/> }
-    if play.remark.ringed is some(cell) { <path class="ring" d={paths.squares([cell])}/> }
+    if play.remark.ringed is some(cell) { <Ring cell={cell}/> }
     if cursor.cell is some(cell) { <path class="cursor" d={paths.squares([cell])}/> }
   </g>
 }
@@ -41,4 +41,13 @@ view Lit(spotlight: Spotlight) {
 
   <path class="veil" d={paths.squares(others)}/>
   <path class="dots {spotlight.color.name}" d={paths.dots(blanks)}/>
+}
+
+// A clue's ring is round, so that it doesn't hide the letter in the corner.
+view Ring(cell: Cell) {
+  if play.game.puzzle.clues.has(cell) {
+    <path class="ring round" d={paths.dots([cell])}/>
+  } else {
+    <path class="ring" d={paths.squares([cell])}/>
+  }
 }

@@ -66,18 +66,21 @@ pub fn about(board: Board, region: Region, text: Str, others: [Cell] = []) -> Re
 pub fn ruled_out(game: Game, region: Region) -> Remark {
   (name, size) = (region.color.title, region.size)
   within_reach = reach(game.board, region)
-  var text = if too_small_box(game.board, region) is some(box) {
-    "Ruled out. {name} is boxed in, with room for {box.size} of its {size} cells."
+  has_dots = within_reach.any(cell => not game.board.paint.has(cell))
+  var text = "Ruled out. ", ringed: Cell? = none
+  if too_small_box(game.board, region) is some(box) {
+    text.add("{name} is boxed in, with room for {box.size} of its {size} cells.")
+    if has_dots { text.add(" The dots show how far it gets.") }
   } else {
-    "Ruled out. {name} can't join up with only {size} cells."
-  }
-
-  if within_reach.any(cell => not game.board.paint.has(cell)) {
-    text.add(" The dots show how far it gets.")
+    text.add("{name} can't join up with only {size} cells.")
+    if has_dots {
+      text.add(" The dots start at the ringed clue, and show how far it gets.")
+      ringed = region.home
+    }
   }
 
   text.add(footing(game, [game.board.grid.gluing]) + standing(game))
-  about(game.board, region, text, others: within_reach)
+  Remark { ..about(game.board, region, text, others: within_reach), ringed }
 }
 
 // This has no dots, since the region may get a different distance in each of the seam's two worlds.
