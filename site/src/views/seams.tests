@@ -1,4 +1,5 @@
 import test_tabs { BrowserTab, css, open_tab }
+import ../player { open_level }
 
 with test_tabs
 
@@ -47,4 +48,22 @@ test "an edge that's picked twice is let go" {
   tab.click("Glue the left edge")
   expect tab.count(css(".ghost-copy")) == 0
   expect tab.attribute("Glue the left edge", "aria-pressed") == "true"
+}
+
+test "no twist or cut button lies over the board or a ghost, and the board keeps its size" {
+  set_time_limit(120s)
+  tab = open_tab("/")
+  open_level(tab, "15. Here Be Dragons")
+  tab.click("projective plane: top to right, bottom to left with a twist")
+  for (width, height, least_size) in [
+    (390, 800, 370.0), (1366, 860, 716.0), (360, 740, 340.0), (900, 600, 420.0),
+  ] {
+    tab.resize(width, height)
+
+    // Every cell is drawn inside the sheet, at any zoom.
+    sheet = tab.bounding_box(css("#sheet"))
+    buttons = tab.bounding_boxes(css(`[aria-label^="Twist"], [aria-label^="Cut"]`))
+    expect buttons.size >= 4 and not buttons.any(button => button.overlaps(sheet))
+    expect sheet.width >= least_size and not tab.overflows_horizontally(css("html"))
+  }
 }
