@@ -31,10 +31,10 @@ html, body, .page { background: var(--desk); color: var(--ink) }
   --stage-size: clamp(22rem, 100dvh - 9rem, 56rem);
   max-width: calc(var(--stage-size) + 30rem);
   margin-inline: auto;
-  padding: 0 1rem 1rem;
+  padding: 0 1rem .5rem;
 }
 
-.masthead { display: flex; align-items: center; gap: .5rem; min-height: 4rem }
+.masthead { display: flex; align-items: center; gap: .5rem; min-height: 3.25rem }
 .tagline { flex: 1; margin: .4rem 0 0 .6rem; color: var(--muted-foreground); font-size: .85rem }
 .masthead h1 { margin: 0; font-size: 1.75rem; font-style: italic; font-weight: 400 }
 
@@ -44,7 +44,7 @@ html, body, .page { background: var(--desk); color: var(--ink) }
   gap: .75rem 3rem;
   align-items: start;
 }
-.play-area { grid-area: play; display: grid; gap: .75rem }
+.play-area { grid-area: play; display: grid; gap: .35rem }
 .notebook { grid-area: notebook; display: grid; gap: 1rem }
 
 /* It keeps one height, so that the atlas doesn't move under the pointer when the words change. */
@@ -69,7 +69,7 @@ dialog h3 { font: 1.25rem var(--font-heading) }
 
 @media (max-width: 56rem) {
   .page { max-width: 36rem; padding-inline: .6rem }
-  .masthead { min-height: 3.25rem; gap: .25rem }
+  .masthead { gap: .25rem }
   .masthead h1 { flex: 1; font-size: 1.3rem }
   .masthead button { padding-inline: .5rem }
   .tagline { display: none }

@@ -7,6 +7,7 @@ import ./state/saves
 import ./views/atlas { Atlas, Witnesses }
 import ./views/finale { Finale }
 import ./views/help { Help }
+import ./views/seams { SeamBar }
 import ./views/shelf { Heading, Shelf }
 import ./views/stage { Stage }
 import ./views/toolbar { Toolbar }
@@ -30,7 +31,7 @@ view Page() {
     </header>
     <main class="desk">
       <Heading/>
-      <div class="play-area"><Stage/><Toolbar/></div>
+      <div class="play-area"><Stage/><SeamBar/><Toolbar/></div>
       <div class="notebook">
         <p class="remark" class.solved={play.is_solved} role="status">{play.remark.text}</p>
         if play.is_solved {

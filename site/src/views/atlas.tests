@@ -219,7 +219,7 @@ test "a region that fits one of a seam's worlds says what its ruling against the
   tap_of_five(tab, 1.0, 0.0)
   tap_of_five(tab, 0.0, 0.0)
   tab.click(one_twist)
-  tab.click("Cut the top edge")
+  tab.click("Cut top to bottom")
   tab.click("It breaks Red")
   expect remark(tab).ends_with("but the other is ruled out. This ruling rests on your drawing.")
 }

@@ -24,16 +24,10 @@ pub view SeamMarks(gluing: Gluing, length: Int) {
   }
 }
 
-pub view EdgeControls(side: Side) {
-  live seam = play.gluing.seam(side)
-  live retwisted = play.gluing.with_seam(side, if @seam == :plain { :twisted } else { :plain })
-
-  <div
-    class="edge-controls {side.name}"
-    class.first={play.gluing.pairing.is_first(side)}
-    tabindex="-1"
-  >
-    if @seam == :open {
+// The question mark that stands where an open edge's ghost would be.
+pub view EdgeControl(side: Side) {
+  <div class="edge-control {side.name}" tabindex="-1">
+    if play.gluing.seam(side) == :open {
       <button
         class="unknown"
         aria-label="Glue the {side.name} edge"
@@ -42,22 +36,50 @@ pub view EdgeControls(side: Side) {
       >
         "?"
       </button>
-    } else {
-      <button
-        aria-label="Twist the {side.name} edge"
-        aria-pressed={@seam == :twisted}
-        data-tip={if @seam == :twisted { "Untwist this seam" } else { "Twist this seam" }}
-        on.click={play.glue(@retwisted)}
-      >
-        <Icon name={icons.shuffle}/>
-      </button>
-      <button
-        aria-label="Cut the {side.name} edge"
-        data-tip="Cut this seam open"
-        on.click={play.glue(play.gluing.with_seam(side, :open))}
-      >
-        <Icon name={icons.scissors}/>
-      </button>
     }
+  </div>
+}
+
+// The buttons for the seams that are glued. Ghosts can fill the whole stage, so these go below it.
+pub view SeamBar() {
+  pairing = play.gluing.pairing
+
+  <div class="seam-bar" tabindex="-1">
+    if not play.is_solved {
+      <SeamControls side={pairing.first.0} other_seam={pairing.second.0}/>
+      <SeamControls side={pairing.second.0} other_seam={pairing.first.0}/>
+    }
+  </div>
+}
+
+view SeamControls(side: Side, other_seam: Side) {
+  seam = play.gluing.seam(side)
+
+  if seam == :open { return }
+
+  name = "{side.name} to {play.gluing.pairing.partner(side).name}"
+
+  <div class="seam-controls" class.first={play.gluing.pairing.is_first(side)}>
+    <svg class="key" viewBox="-72 -72 144 144" aria-hidden="true">
+      <SeamMarks gluing={play.gluing.with_seam(other_seam, :open)} length={100}/>
+    </svg>
+    <span class="seam-name">{name}</span>
+    <button
+      aria-label="Twist {name}"
+      aria-pressed={seam == :twisted}
+      data-tip={if seam == :twisted { "Untwist this seam" } else { "Twist this seam" }}
+      on.click={play.glue(
+        play.gluing.with_seam(side, if seam == :plain { :twisted } else { :plain })
+      )}
+    >
+      <Icon name={icons.shuffle}/>
+    </button>
+    <button
+      aria-label="Cut {name}"
+      data-tip="Cut this seam open"
+      on.click={play.glue(play.gluing.with_seam(side, :open))}
+    >
+      <Icon name={icons.scissors}/>
+    </button>
   </div>
 }

@@ -20,13 +20,13 @@ test "gluing two edges brings their ghosts, a twist flips them, and a cut takes 
   expect ghost_style(tab, 1).contains("translate(0px, -400px) rotate(0deg) scaleX(1)")
   expect arrow(tab, :top) == "scale(1 1)" and arrow(tab, :bottom) == "scale(-1 1)"
 
-  tab.click("Twist the top edge")
+  tab.click("Twist top to bottom")
   expect ghost_style(tab, 2).contains("translate(0px, 400px) rotate(0deg) scaleX(-1)")
   expect arrow(tab, :bottom) == "scale(1 1)"
 
   tab.click("Glue the left edge")
   expect tab.count(css(".ghost-copy")) == 8
-  tab.click("Cut the bottom edge")
+  tab.click("Cut top to bottom")
   expect tab.count(css(".ghost-copy")) == 2 and tab.is_visible("Glue the top edge")
 }
 
@@ -37,7 +37,7 @@ test "neighboring edges give a turned ghost" {
   expect ghost_style(tab, 1).contains("translate(0px, -400px) rotate(90deg) scaleX(1)")
   expect ghost_style(tab, 2).contains("translate(400px, -400px) rotate(180deg) scaleX(1)")
   expect ghost_style(tab, 3).contains("translate(400px, 0px) rotate(-90deg) scaleX(1)")
-  tab.click("Twist the top edge")
+  tab.click("Twist top to right")
   expect ghost_style(tab, 1).contains("translate(0px, -400px) rotate(-90deg) scaleX(-1)")
 }
 
@@ -63,7 +63,24 @@ test "no twist or cut button lies over the board or a ghost, and the board keeps
     // Every cell is drawn inside the sheet, at any zoom.
     sheet = tab.bounding_box(css("#sheet"))
     buttons = tab.bounding_boxes(css(`[aria-label^="Twist"], [aria-label^="Cut"]`))
-    expect buttons.size >= 4 and not buttons.any(button => button.overlaps(sheet))
+    expect buttons.size == 4 and not buttons.any(button => button.overlaps(sheet))
     expect sheet.width >= least_size and not tab.overflows_horizontally(css("html"))
   }
+}
+
+test "each seam's buttons are beside its name and its edges, and change that seam alone" {
+  tab = open_tab("/")
+  tab.click("sphere: top to right, bottom to left")
+  expect tab.texts(css(".seam-name")) == ["top to right", "bottom to left"]
+  expect tab.count(css(".seam-controls.first :is(.top, .right) .arrow")) == 2
+  expect tab.count(css(".seam-controls:not(.first) :is(.bottom, .left) .arrow")) == 2
+  expect tab.count(css(".seam-controls .arrow")) == 4
+
+  tab.click("Twist bottom to left")
+  expect tab.name_of(css(`.world[aria-pressed="true"]`))
+    == "projective plane: top to right, bottom to left with a twist"
+  tab.click("Cut top to right")
+  expect tab.texts(css(".seam-name")) == ["bottom to left"] and tab.is_focused(css(".seam-bar"))
+  expect tab.attribute("Twist bottom to left", "aria-pressed") == "true"
+  expect tab.is_visible("Glue the top edge") and tab.is_visible("Glue the right edge")
 }

@@ -8,10 +8,10 @@ import ../state/cursor
 import ../state/play
 import ../words/remarks
 import ./keys { arrow_side, is_chord }
-import ./seams { EdgeControls, SeamMarks }
+import ./seams { EdgeControl, SeamMarks }
 import ./square { Square }
 
-// The board, with its ghosts and the controls for its edges round it.
+// The board, with its ghosts and the controls for its open edges round it.
 pub view Stage() {
   <div class="stage">
     <Sheet/>
@@ -19,7 +19,7 @@ pub view Stage() {
       if cursor.cell is some(cell) { {remarks.whereabouts(play.game, cell)} }
     </p>
     if not play.is_solved {
-      for side in Side.all { <EdgeControls side={side}/> }
+      for side in Side.all { <EdgeControl side={side}/> }
     }
   </div>
 }

@@ -52,7 +52,7 @@ test "a fence along an edge stays whole when the seam is cut" {
   // This border shows through the seam, on a part of the top edge that Yellow's fence runs along.
   drag(tab, [(3.5, 0.0)])
   fence_yellow(tab)
-  tab.click("Cut the top edge")
+  tab.click("Cut top to bottom")
   expect cells(tab, ".land.yellow") == "00 01 10 11"
 }
 
