@@ -4,17 +4,24 @@ import ../rules/gluing { Side }
 import ../rules/grid { Cell, Door }
 import ./paths
 import ./space { Point }
-import ./surfaces { point_on }
+import ./surfaces { point_on, side_of_crossing }
 
 const light = Point { x: -0.36, y: -0.48, z: 0.8 }
 
 // Lines are drawn as if they were this much nearer, so that their own facets don't cover them.
 const line_lift = 0.05
 
+// A frame's time goes by its number of paths, so the borders in a layer this deep share one.
+const border_layer = 0.025
+
+// However few the facets, their sides pass through about this many points along each edge.
+const points_across = 56
+
 pub type Ink = land(Color) | border | first_seam | second_seam
 
-// `corners` are indexes into a globe's points.
-data Piece { ink: Ink, corners: List<Int> }
+// These hold indexes into a globe's points. A facet is made of triangles, and a line has none.
+data Triangle { a: Int, b: Int, c: Int }
+data Piece { ink: Ink, corners: List<Int>, triangles: List<Triangle> = [], is_cut: Bool = false }
 
 pub type Globe { flat: List<Point>, folded: List<Point>, pieces: List<Piece> }
 
@@ -26,11 +33,52 @@ pub data Patch { ink: Ink, path: Text, brightness: Int, depth: F64 }
 
 // About `facets_across` facets run along each edge.
 pub fn Globe.new(board: Board, facets_across: Int) -> Globe {
-  mesh = Mesh { width: board.grid.width, per_cell: facets_across / board.grid.width }
+  require board.grid.width <= facets_across <= points_across
+
+  (width, world) = (board.grid.width, board.grid.gluing)
+  mesh = Mesh { width, per_cell: facets_across / width, steps: points_across / facets_across }
   shares = List.filled_by(mesh.across() + 1, at => F64(at) / F64(mesh.across()))
   flat = shares.flat_map(y => shares.map(x => Point { x, y, z: 0.0 }))
-  folded = flat.map(point => point_on(board.grid.gluing, point.x, point.y))
-  Globe { flat: fitted(flat), folded: fitted(folded), pieces: pieces_of(board, mesh) }
+  folded = flat.map(point => point_on(world, point.x, point.y))
+  sides = folded.map(point => side_of_crossing(world, point))
+  var globe = Globe { flat: fitted(flat), folded: fitted(folded), pieces: [] }
+  for piece in pieces_of(board, mesh, folded) { globe.add(piece, sides) }
+  globe
+}
+
+// A piece is drawn wholly over or under another, so two that cross would show as saw teeth. This
+// cuts a piece in two where the surface passes through itself.
+fn Globe.add(edit self, piece: Piece, sides: [F64]) {
+  Piece { ink, corners, .. } = piece
+  if corners.all(at => sides[at] >= 0.0) or corners.all(at => sides[at] <= 0.0) {
+    @pieces.push(piece)
+    return
+  }
+
+  var above = List<Int>(), below = List<Int>()
+  for index, from in corners {
+    if sides[from] >= 0.0 { above.push(from) }
+    if sides[from] <= 0.0 { below.push(from) }
+
+    // A facet closes up, and a line doesn't.
+    to = corners.get(index + 1) else if ink is :land(_) { corners[0] } else { from }
+    if sides[from] * sides[to] >= 0.0 { continue }
+    share = sides[from] / (sides[from] - sides[to])
+    above.push(@flat.size)
+    below.push(@flat.size)
+    @flat.push(@flat[from].toward(@flat[to], share))
+    @folded.push(@folded[from].toward(@folded[to], share))
+  }
+
+  for half in [above, below] {
+    fan = List.filled_by(if ink is :land(_) { half.size - 2 } else { 0 }, at => Triangle {
+      a: half[0],
+      b: half[at + 1],
+      c: half[at + 2],
+    })
+
+    @pieces.push(Piece { ink, corners: half, triangles: fan, is_cut: true })
+  }
 }
 
 pub fn Globe.patches(self, pose: Pose) -> List<Patch> {
@@ -38,21 +86,72 @@ pub fn Globe.patches(self, pose: Pose) -> List<Patch> {
     @flat.size,
     at => @flat[at].toward(@folded[at], pose.fold).turned(pose.spin, pose.tilt),
   )
-  var patches = @pieces.map(piece => patch(piece.ink, piece.corners.map(at => points[at])))
+  frame = Frame { texts: points.map(it => "{to_units(it.x)} {to_units(it.y)}"), points }
+  var patches = List<Patch>(), borders = Map<Int, Text>()
+  for piece in @pieces {
+    patch = frame.patch(piece, pose.fold)
+    if patch.ink == :border {
+      layer = (patch.depth / border_layer).round().to_int_clamped()
+      borders.get_or_insert(layer, "").add(patch.path)
+    } else {
+      patches.push(patch)
+    }
+  }
+
+  for layer, path in borders {
+    patches.push(Patch { ink: :border, path, brightness: 100, depth: F64(layer) * border_layer })
+  }
+
   patches.sort_by(it => it.depth)
   patches
 }
 
-fn patch(ink: Ink, corners: [Point]) -> Patch {
-  path = "M" + corners.map(point => "{to_units(point.x)} {to_units(point.y)}").join(" ")
-  depth = corners.sum(point => point.z) / F64(corners.size)
-  [a, b, c, d] = corners else return Patch { ink, path, brightness: 100, depth: depth + line_lift }
+// A globe's points in one pose, and how each is written in a path.
+data Frame { points: List<Point>, texts: List<Text> }
+
+fn Frame.patch(self, piece: Piece, fold: F64) -> Patch {
+  Piece { ink, corners, triangles, is_cut } = piece
+  depth = corners.sum(at => @points[at].z) / F64(corners.size)
+  if ink is not :land(_) {
+    // Where a line passes through the surface, a lift would show its hidden half.
+    lift = if is_cut { line_lift * (1.0 - fold) } else { line_lift }
+    return Patch { ink, path: @path(corners), brightness: 100, depth: depth + lift }
+  }
+
+  var normal = Point { x: 0.0, y: 0.0, z: 0.0 }, clockwise = 0
+  for triangle in triangles {
+    part = @normal(triangle)
+    normal = normal.minus(part)
+    if part.z > 0.0 { clockwise += 1 }
+  }
+
+  // A facet that bends away over the surface's rim covers more than its sides enclose, and the
+  // notches would show as saw teeth.
+  is_bent = 0 < clockwise < triangles.size
+  path = if is_bent {
+    triangles.map(it => @clockwise_path(it)).join("")
+  } else {
+    @path(corners) + "z"
+  }
 
   // Some of these surfaces have no outside, so both faces are lit alike.
-  normal = c.minus(a).cross(d.minus(b))
   facing = normal.dot(light).abs() / max(normal.length(), 1e-12)
-  Patch { ink, path: path + "z", brightness: (62.0 + 38.0 * facing).to_int_clamped(0, 100), depth }
+  Patch { ink, path, brightness: (62.0 + 38.0 * facing).to_int_clamped(0, 100), depth }
 }
+
+// Its z is positive if the triangle runs clockwise on the screen.
+fn Frame.normal(self, triangle: Triangle) -> Point {
+  Triangle { a, b, c } = triangle
+  @points[b].minus(@points[a]).cross(@points[c].minus(@points[a]))
+}
+
+// In one path, triangles that ran opposite ways would cancel out.
+fn Frame.clockwise_path(self, triangle: Triangle) -> Text {
+  Triangle { a, b, c } = triangle
+  @path(if @normal(triangle).z > 0.0 { [a, b, c] } else { [a, c, b] }) + "z"
+}
+
+fn Frame.path(self, corners: [Int]) -> Text { "M" + corners.map(at => @texts[at]).join(" ") }
 
 fn to_units(length: F64) -> Int { (length * 1000.0).round().to_int_clamped() }
 
@@ -70,9 +169,9 @@ fn fitted(points: [Point]) -> List<Point> {
 
 fn midrange(values: [F64]) -> F64 { ((values.min() else 0.0) + (values.max() else 0.0)) / 2.0 }
 
-fn pieces_of(board: Board, mesh: Mesh) -> List<Piece> {
+fn pieces_of(board: Board, mesh: Mesh, folded: [Point]) -> List<Piece> {
   var pieces = List<Piece>()
-  for cell, color in board.paint { pieces.append(mesh.facets(cell, color)) }
+  for cell, color in board.paint { pieces.append(mesh.facets(cell, color, folded)) }
   for door in paths.borders(board) { pieces.append(mesh.line(door, :border)) }
   for door in paths.grid_lines(board.grid) {
     if board.grid.has(door.cell.beside(door.side)) { continue }
@@ -83,33 +182,58 @@ fn pieces_of(board: Board, mesh: Mesh) -> List<Piece> {
   pieces
 }
 
-// A finer grid that's laid over the board's.
-data Mesh { width: Int, per_cell: Int }
+// A finer grid that's laid over the board's. A facet's side goes from point to point in `steps`.
+data Mesh { width: Int, per_cell: Int, steps: Int }
 
-fn Mesh.across(self) -> Int { @width * @per_cell }
+fn Mesh.cell_length(self) -> Int { @per_cell * @steps }
 
-// The index of the point that's so many facets down and right from a cell's top left corner.
+fn Mesh.across(self) -> Int { @width * @cell_length() }
+
+// The index of the point that's so many steps down and right from a cell's top left corner.
 fn Mesh.point(self, cell: Cell, down: Int, right: Int) -> Int {
-  (cell.row * @per_cell + down) * (@across() + 1) + cell.column * @per_cell + right
+  (cell.row * @cell_length() + down) * (@across() + 1) + cell.column * @cell_length() + right
 }
 
-fn Mesh.facets(self, cell: Cell, color: Color) -> List<Piece> {
+fn Mesh.facets(self, cell: Cell, color: Color, folded: [Point]) -> List<Piece> {
+  row = @across() + 1
   List.filled_by(@per_cell * @per_cell, at => {
-    corner = @point(cell, at / @per_cell, at % @per_cell)
-    below = corner + @across() + 1
-    Piece { ink: :land(color), corners: [corner, corner + 1, below + 1, below] }
+    var corner = @point(cell, at / @per_cell * @steps, at % @per_cell * @steps)
+    var corners = List<Int>()
+    for stride in [1, row, -1, -row] {
+      for _ in 0..@steps {
+        corners.push(corner)
+        corner += stride
+      }
+    }
+
+    squares = List.filled_by(@steps * @steps, it => corner + it / @steps * row + it % @steps)
+    triangles = squares.flat_map(it => halves([it, it + 1, it + row + 1, it + row], folded))
+    Piece { ink: :land(color), corners, triangles }
   })
 }
 
+// Splits a square along its shorter diagonal, which keeps closer to the surface.
+fn halves(square: [Int; 4], folded: [Point]) -> List<Triangle> {
+  [a, b, c, d] = square
+  if folded[a].minus(folded[c]).length() <= folded[b].minus(folded[d]).length() {
+    [Triangle { a, b, c }, Triangle { a, b: c, c: d }]
+  } else {
+    [Triangle { a, b, c: d }, Triangle { a: b, b: c, c: d }]
+  }
+}
+
 fn Mesh.line(self, door: Door, ink: Ink) -> List<Piece> {
-  List.filled_by(@per_cell, at => Piece { ink, corners: [@along(door, at), @along(door, at + 1)] })
+  List.filled_by(@per_cell, at => Piece {
+    ink,
+    corners: List.filled_by(@steps + 1, step => @along(door, at * @steps + step)),
+  })
 }
 
 fn Mesh.along(self, door: Door, distance: Int) -> Int {
   match door.side {
     :top => @point(door.cell, 0, distance)
-    :bottom => @point(door.cell, @per_cell, distance)
+    :bottom => @point(door.cell, @cell_length(), distance)
     :left => @point(door.cell, distance, 0)
-    :right => @point(door.cell, distance, @per_cell)
+    :right => @point(door.cell, distance, @cell_length())
   }
 }

@@ -9,7 +9,8 @@ test "before it's folded, the globe is the board" {
   expect blue.size == 18 * 18 and blue[0].path == "M0 -707 39 -707 39 -668 0 -668z"
 
   // Blue has four sides, and the two that are on seams show at both ends.
-  expect patches.count(it => it.ink == :border) == 6 * 18
+  expect patches.filter(it => it.ink == :border).sum(it => it.path.bytes.count(c => c == 'M'))
+    == 6 * 18
   expect patches.first_where(it => it.ink == :second_seam)?.path == "M-707 -707 -707 -668"
 }
 
@@ -62,8 +63,27 @@ test "no world's outline has saw teeth at either end, whether it's at rest or be
   globe = Globe(levels[14].puzzle.answer.glued(worlds[each(0..12)]), each(25, 56))
   for (spin, tilt) in [(0.4, 0.15), (0.4, 0.6), (2.0, 0.0), (4.0, -0.5)] {
     patches = globe.patches(Pose { fold: 1.0, spin, tilt })
-
-    // There's a real notch where a bottle's neck meets its body, or a cross-cap's two lobes meet.
-    for way in [1, -1] { expect count_notches(skyline(patches, way)) <= 1 }
+    for way in [1, -1] { expect count_notches(skyline(patches, way)) == 0 }
   }
+}
+
+test "no piece passes through the surface, and cutting loses none of the board" {
+  world = worlds[each(0..12)]
+  globe = Globe(levels[14].puzzle.answer.glued(world), 25)
+  var area = 0.0
+  for piece in globe.pieces {
+    for Triangle { a, b, c } in piece.triangles {
+      area += globe.flat[b].minus(globe.flat[a]).cross(globe.flat[c].minus(globe.flat[a])).z / 2.0
+    }
+
+    // The mesh has 43 points each way, and any later ones are where pieces were cut.
+    sides = piece.corners
+      .filter(at => at < 43 * 43)
+      .map(at => side_of_crossing(world, point_on(world, F64(at % 43) / 42.0, F64(at / 43) / 42.0)))
+    expect sides.all(side => side >= 0.0) or sides.all(side => side <= 0.0)
+  }
+
+  // A facet that the crossing grazes, or cuts twice, has halves that overlap. That doesn't show,
+  // and it adds up to one facet at most.
+  expect 2.0 - 1e-9 < area < 2.0 + 2.0 / (21.0 * 21.0) + 1e-9
 }

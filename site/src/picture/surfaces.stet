@@ -1,5 +1,6 @@
 // Where each point of the square goes when its edges are really brought together.
 import ../rules/gluing { Gluing }
+import ./bottle { klein_bottle, side_of_neck }
 import ./space { Point, full_turn }
 
 // `x` and `y` run from 0 to 1 across the board.
@@ -10,6 +11,19 @@ pub fn point_on(world: Gluing, x: F64, y: F64) -> Point {
     :top_left => join_neighbors(twists, x, y)
     :top_right => join_neighbors(twists, 1.0 - x, y)
   }
+}
+
+// A number that changes its sign wherever the world's surface passes through itself.
+pub fn side_of_crossing(world: Gluing, point: Point) -> F64 {
+  side = match world.shape() {
+    :klein_bottle => side_of_neck(point)
+    // A cross-cap's crease lies in the plane z = 0.
+    :projective_plane => point.z
+    :torus | :sphere => 0.0
+  }
+
+  // A point that's right on the crossing mustn't be put to one side by rounding.
+  if side.abs() < 1e-9 { 0.0 } else { side }
 }
 
 fn join_opposites(twists: (Bool, Bool), x: F64, y: F64) -> Point {
@@ -59,18 +73,6 @@ fn torus(along: F64, around: F64) -> Point {
 fn sphere(down: F64, around: F64) -> Point {
   (polar, longitude) = (down * full_turn / 2.0, around * full_turn)
   Point { x: polar.sin() * longitude.sin(), y: -polar.cos(), z: polar.sin() * longitude.cos() }
-}
-
-// Dickson's bottle. It's a tube whose end meets its start with `around` reversed.
-fn klein_bottle(along: F64, around: F64) -> Point {
-  (path, tube) = (along * full_turn, around * full_turn)
-  radius = 4.0 - 2.0 * path.cos()
-  (outward_x, outward_y) = if along < 0.5 { (path.cos(), path.sin()) } else { (-1.0, 0.0) }
-  Point {
-    x: 6.0 * path.cos() * (1.0 + path.sin()) + radius * outward_x * tube.sin(),
-    y: 13.0 * path.sin() + radius * outward_y * tube.sin(),
-    z: radius * tube.cos(),
-  }
 }
 
 // This takes a point of the unit disk, and sends opposite points of the rim to the same place.

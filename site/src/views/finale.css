@@ -15,6 +15,7 @@ path {
   stroke-linejoin: bevel;
   pointer-events: none;
 }
+.frontier, .first-seam, .second-seam { fill: none }
 .frontier { color: var(--ink); stroke-width: 12; stroke-linecap: round }
 .first-seam { color: var(--first-thread) }
 .second-seam { color: var(--second-thread) }

@@ -27,7 +27,7 @@ pub view Finale(on.browse) {
   <section class="finale">
     <h2>"This world is a " <em>{@shape.title}</em></h2>
     <p>"{portrait(@shape)} Drag to turn it."</p>
-    <FoldedBoard key={play.game.puzzle.to_text()}/>
+    <FoldedBoard shape={@shape} key={play.game.puzzle.to_text()}/>
     <button
       class="primary"
       on.click={if @next is some(puzzle) { play.open(puzzle) } else { on.browse() }}
@@ -38,14 +38,16 @@ pub view Finale(on.browse) {
   </section>
 }
 
-view FoldedBoard() {
+view FoldedBoard(shape: Shape) {
   var is_playing = not Window.matches_media("(prefers-reduced-motion: reduce)")
   var is_held = false
   var is_moving = true
-  var pose = pose_at(if @is_playing { 0.0 } else { show_seconds })
+  var pose = pose_at(shape, if @is_playing { 0.0 } else { show_seconds })
 
   // A smooth surface has too many facets to draw in every frame.
-  live globe = Globe(play.game.puzzle.answer, if @is_moving { 25 } else { 56 })
+  var rough = Globe(play.game.puzzle.answer, 25)
+  var smooth = Globe(play.game.puzzle.answer, 56)
+  live patches = if @is_moving { @rough.patches(@pose) } else { @smooth.patches(@pose) }
 
   task notice_rest {
     restart on @pose, @is_playing
@@ -61,7 +63,7 @@ view FoldedBoard() {
     start = await Window.next_frame()
     while @is_playing {
       seconds = ((await Window.next_frame()) - start) / 1000.0
-      @pose = pose_at(seconds)
+      @pose = pose_at(shape, seconds)
       @is_playing = seconds < show_seconds
     }
   }
@@ -96,7 +98,7 @@ view FoldedBoard() {
     on.pointercancel={@is_held = false}
     on.keydown={turn_by_key(event)}
   >
-    for index, patch in @globe.patches(@pose) key index {
+    for index, patch in @patches key index {
       <path
         class={ink_class(patch.ink)}
         d={patch.path}
@@ -132,12 +134,14 @@ fn ink_class(ink: Ink) -> Literal {
   }
 }
 
-// The board folds up, turns about once, and comes to rest.
-fn pose_at(seconds: F64) -> Pose {
+// The board folds up, turns about once, and comes to rest. A bottle is then seen from the side,
+// with its neck turned a little toward the player.
+fn pose_at(shape: Shape, seconds: F64) -> Pose {
+  tilt = if shape == :klein_bottle { 0.15 } else { 0.6 }
   Pose {
     fold: ease((seconds - 0.4) / 3.0),
     spin: 6.7 * ease(seconds / show_seconds),
-    tilt: 0.6 * ease(seconds / 3.0),
+    tilt: tilt * ease(seconds / 3.0),
   }
 }
 

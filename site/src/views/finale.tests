@@ -1,4 +1,5 @@
 import test_tabs { css, open_tab, wait }
+import ../picture/bottle { klein_bottle, side_of_neck }
 import ../player { cells, color_everything, drag, glue_torus, remark }
 
 with test_tabs
@@ -77,4 +78,24 @@ test "the arrow keys turn the folded board" {
     wait(1s)
     expect tab.attribute(farthest, "d") == at_rest
   }
+}
+
+test "the first view of a bottle shows the near side of the place where its neck goes in" {
+  pose = pose_at(:klein_bottle, show_seconds)
+  lines = List.filled_by(
+    60,
+    around => List.filled_by(120, along => klein_bottle(F64(along) / 120.0, F64(around) / 60.0)),
+  )
+  surface = lines.flat_map(line => line.map(point => point.turned(pose.spin, pose.tilt)))
+
+  // Each line down the neck is followed to its last point outside the body.
+  rim = lines.filter_map(line => line[61..90].last_where(point => side_of_neck(point) > 0.0))
+  seen = rim
+    .map(point => point.turned(pose.spin, pose.tilt))
+    .count(
+      point => surface.all(
+        other => other.z < point.z + 0.8 or (other.x - point.x).hypot(other.y - point.y) > 0.15
+      )
+    )
+  expect rim.size == 60 and seen >= 25
 }
