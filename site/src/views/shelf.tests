@@ -272,3 +272,26 @@ test "choosing the open puzzle just closes the list, so Start over can still be 
   tab.click("Undo")
   expect cells(tab, ".land.green") == "00 10"
 }
+
+test "a save from before rulings were marked opens with all its work, and gets the marks" {
+  world = `{"pairing":"top_bottom","first":"twisted","second":"twisted"}`
+  torus = `{"pairing":"top_bottom","first":"plain","second":"plain"}`
+  puzzle = `"top_bottom twisted twisted gRbbv/GBbbY/ggOOg/yYrrR/vVBrg"`
+  game = [
+    `"gluing":` + world,
+    `"paint":[{"cell":{"row":0,"column":2},"color":"red"}]`,
+    `"borders":[{"cell":{"row":4,"column":4},"side":"left"}]`,
+    `"charges":[{"world":` + torus + `,"color":"yellow"},{"world":` + world + `,"color":"blue"}]`,
+    `"has_been_solved":false`,
+  ]
+
+  tab = open_tab("/")
+  tab.store(
+    :local,
+    "progress",
+    `{"current":` + puzzle + `,"games":{` + puzzle + `:{` + game.join(",") + `}}}`,
+  )
+  tab.reload()
+  expect cells(tab, ".land.red") == "01 02 34" and tab.texts(css(".stamp")) == ["Y", "B?"]
+  expect (tab.attribute(css(".borders"), "d") else "").contains("M400 400v100")
+}
