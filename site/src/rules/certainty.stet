@@ -42,8 +42,15 @@ pub fn verdict_on(game: Game, world: Gluing) -> Verdict? {
   Verdict { region: first, is_certain: false }
 }
 
-// Whether the world is out, but has no certain ruling against it.
+pub spec fn is_certainly_out(game: Game, world: Gluing) -> Bool {
+  any ruling in game.rulings { ruling.world == world and is_certain(game.puzzle, ruling) }
+}
+
 pub fn rests_on_drawing(game: Game, world: Gluing) -> Bool {
+  claim result
+    == ((any ruling in game.rulings { ruling.world == world })
+      and not is_certainly_out(game, world))
+
   verdict_on(game, world) is some(verdict) and not verdict.is_certain
 }
 

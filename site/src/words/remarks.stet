@@ -1,6 +1,6 @@
 // What the page says about the game.
 import ../rules/board { Board, Color, Region }
-import ../rules/certainty { rests_on_drawing, verdict_on }
+import ../rules/certainty { is_certainly_out, rests_on_drawing, verdict_on }
 import ../rules/game { Game }
 import ../rules/gluing { Gluing, Seam, Side, worlds }
 import ../rules/grid { Cell }
@@ -101,6 +101,10 @@ fn footing(game: Game, out: [Gluing]) -> Text {
 }
 
 fn standing(game: Game) -> Text {
+  claim (result == " One world is left!")
+    == (game.worlds_left().size == 1
+      and every world in worlds { game.is_left(world) or is_certainly_out(game, world) })
+
   // Whatever has been drawn, a world that's announced as a fact is the right one.
   claim if result == " One world is left!" {
     every world: Gluing { game.is_left(world) == (world == game.puzzle.world()) }
