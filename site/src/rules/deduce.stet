@@ -48,7 +48,7 @@ pub proof fn a_forced_color_is_right(puzzle: Puzzle, board: Board, answer: Board
   }
 }
 
-spec fn breaks_none(board: Board, regions: [Region]) -> Bool {
+pub spec fn breaks_none(board: Board, regions: [Region]) -> Bool {
   every region in regions { not is_broken(board, region) }
 }
 
@@ -188,7 +188,7 @@ pub fn solve(puzzle: Puzzle, max_worlds: Int) -> Course? {
   course
 }
 
-fn unbroken_worlds(board: Board, regions: [Region], possible: [Gluing]) -> List<Gluing> {
+pub fn unbroken_worlds(board: Board, regions: [Region], possible: [Gluing]) -> List<Gluing> {
   claim every world: Gluing {
     result.has(world) == (possible.has(world) and breaks_none(board.glued(world), regions))
   }

@@ -2,25 +2,34 @@
 import random { Rng }
 import ./answers { is_fair }
 import ./board { Board, Color }
-import ./deduce { solve }
+import ./deduce { breaks_none, solve, unbroken_worlds }
 import ./gluing { Side, worlds }
 import ./grid { Cell, Grid, Width }
 import ./puzzle { Puzzle }
 
-// `max_worlds` is how many worlds may be left once the clues alone have ruled out all they can.
-pub table Difficulty | title: Str | width: Width | regions: Size | largest: Int | max_worlds: Int {
-  gentle             | "Gentle"   | 4            | 5             | 4            | 1
-  steady             | "Steady"   | 5            | 6             | 6            | 2
-  tricky             | "Tricky"   | 6            | 8             | 6            | 3
-  fiendish           | "Fiendish" | 7            | 10            | 7            | 4
+// `standing` is the fewest and the most worlds that may be left once the clues alone have ruled out
+// all they can.
+pub table Difficulty | title: Str | width: Width | regions: Size | largest: Int
+    | standing: (Int, Int) {
+  gentle   | "Gentle"   | 4 | 5  | 4 | (1, 1)
+  steady   | "Steady"   | 5 | 6  | 6 | (1, 2)
+  tricky   | "Tricky"   | 6 | 8  | 6 | (2, 3)
+  fiendish | "Fiendish" | 7 | 10 | 7 | (2, 4)
 }
 
 // A puzzle that starts with every cell as a clue, and loses them one at a time. It's made in steps
 // so that a page can keep drawing meanwhile, and it can be solved after each one.
-pub type Draft { pub readonly puzzle: Puzzle, untried: List<Cell>, max_worlds: Int }
-  claim is_fair(@puzzle) and @max_worlds < worlds.size
+pub type Draft {
+  pub readonly puzzle: Puzzle,
+  untried: List<Cell>,
+  difficulty: Difficulty,
+  next_seed: Int,
+}
+  claim is_fair(@puzzle)
 
 pub fn Draft.new(difficulty: Difficulty, seed: Int) -> Draft {
+  claim result.difficulty == difficulty
+
   var rng = random.new(seed)
   grid = Grid { width: difficulty.width, gluing: worlds[rng.below(worlds.size)] }
   var untried = grid.cells()
@@ -29,16 +38,28 @@ pub fn Draft.new(difficulty: Difficulty, seed: Int) -> Draft {
     answer = random_answer(grid, difficulty, edit rng) else continue
     puzzle = Puzzle(answer, untried) else continue
     if solve(puzzle, 1) is not none {
-      return Draft { puzzle, untried, max_worlds: difficulty.max_worlds }
+      return Draft { puzzle, untried, difficulty, next_seed: rng.below(Int.max_value()) }
     }
   }
 }
 
-// Takes out one more clue, if the puzzle can do without it. Returns false once all have been tried.
+// Takes out one more clue, if the puzzle can do without it. Once all have been tried, it starts
+// again if the rest leave too few worlds standing, and otherwise returns false.
 pub fn Draft.thin(edit self) -> Bool {
-  cell = @untried.pop() else return false
+  claim @difficulty == old @difficulty
+  claim result
+    or @difficulty is :gentle | :steady
+    or worlds.count(world => breaks_none(@puzzle.start().glued(world), @puzzle.regions)) >= 2
+
+  (fewest, most) = @difficulty.standing
+  cell = @untried.pop() else {
+    if unbroken_worlds(@puzzle.start(), @puzzle.regions, worlds).size >= fewest { return false }
+    self = Draft(@difficulty, @next_seed)
+    return true
+  }
+
   fewer = Puzzle(@puzzle.answer, @puzzle.clues.keys().filter(clue => clue != cell))
-  if fewer is some(puzzle) and solve(puzzle, @max_worlds) is not none { @puzzle = puzzle }
+  if fewer is some(puzzle) and solve(puzzle, most) is not none { @puzzle = puzzle }
   true
 }
 

@@ -1,5 +1,5 @@
 import ./game { Game }
-import ./model { count_answers, has_to_cross_an_edge }
+import ./model { count_answers, count_standing_worlds, has_to_cross_an_edge }
 import ./progress { Progress }
 
 fn generate(difficulty: Difficulty, seed: Int) -> Puzzle {
@@ -16,6 +16,7 @@ test "a new puzzle has exactly one answer, and some cells to fill" (
   puzzle = generate(difficulty, seed)
   expect count_answers(puzzle) == 1
   expect has_to_cross_an_edge(puzzle)
+  expect difficulty is :gentle | :steady or count_standing_worlds(puzzle) >= 2
   expect puzzle.width() == difficulty.width and puzzle.clues.size < puzzle.answer.paint.size
   expect puzzle.regions.all(region => 2 <= region.size <= difficulty.largest)
   expect Puzzle.parse(puzzle.to_text()) == puzzle

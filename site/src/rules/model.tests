@@ -20,6 +20,14 @@ pub fn has_to_cross_an_edge(puzzle: Puzzle) -> Bool {
   )
 }
 
+// How many worlds have a place for each region, given the clues alone.
+pub fn count_standing_worlds(puzzle: Puzzle) -> Int {
+  worlds.count(world => {
+    grid = Grid { width: puzzle.width(), gluing: world }
+    puzzle.regions.all(region => not placements(puzzle, grid, region).is_empty())
+  })
+}
+
 // Every connected set of the region's size that has its clues and no others.
 fn placements(puzzle: Puzzle, grid: Grid, region: Region) -> List<List<Cell>> {
   var shapes: List<List<Cell>> = [[region.home]]

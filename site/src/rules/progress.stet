@@ -107,7 +107,7 @@ fn read_puzzle(text: Str) -> Puzzle? {
 
   // A much larger region than the generator makes would keep the search busy for ever.
   if puzzle.regions.any(region => region.size > Difficulty.fiendish.largest) { return none }
-  if solve(puzzle, Difficulty.fiendish.max_worlds) is none { none } else { puzzle }
+  if solve(puzzle, Difficulty.fiendish.standing.1) is none { none } else { puzzle }
 }
 
 pub fn Progress.has_game(self, puzzle: Puzzle) -> Bool { @games.has(puzzle.to_text()) }
