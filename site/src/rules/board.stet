@@ -23,6 +23,10 @@ pub fn Color.from_letter(letter: Str) -> Color? {
   Color.all.first_where(color => color.letter == letter.upper_ascii())
 }
 
+pub data Painted { cell: Cell, color: Color }
+
+Painted is Json
+
 // `home` is one cell that the region is known to have.
 pub data Region { key color: Color, size: Size, home: Cell }
 
@@ -61,6 +65,22 @@ pub fn Board.neighbor(self, cell: Cell, side: Side) -> Cell? {
 
 pub fn Board.is_free_for(self, cell: Cell, color: Color) -> Bool {
   (@paint.get(cell) else color) == color
+}
+
+// The board with these colors too, on those of the cells that are blank.
+pub fn Board.with_paint(self, added: [Painted]) -> Board {
+  claim result.grid == @grid and identical(result.borders, @borders) and keeps_paint(self, result)
+  claim every painted in added { result.paint.has(painted.cell) }
+  claim every cell, color in result.paint {
+    @paint.get(cell) == color or added.has(Painted { cell, color })
+  }
+
+  var paint = @paint
+  for painted in added {
+    if not paint.has(painted.cell) { paint[painted.cell] = painted.color }
+  }
+
+  Board { ..self, paint }
 }
 
 pub fn Board.count(self, color: Color) -> Int { @paint.values().count(other => other == color) }
@@ -148,5 +168,12 @@ pub spec fn is_broken(board: Board, region: Region) -> Bool {
 pub spec fn needs(board: Board, region: Region, cell: Cell) -> Bool {
   every cells: List<Cell> {
     if is_fit(board, region, cells) { cells.has(cell) }
+  }
+}
+
+// The region can't be finished with the cell.
+pub spec fn shuns(board: Board, region: Region, cell: Cell) -> Bool {
+  every cells: List<Cell> {
+    if is_fit(board, region, cells) { not cells.has(cell) }
   }
 }

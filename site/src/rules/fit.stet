@@ -1,6 +1,6 @@
 // The search for a way to finish a region. It's proved to miss none, so when it finds nothing,
 // the region really is broken.
-import ./board { Board, Color, Region, grows_from, is_broken, is_fit, needs, touches }
+import ./board { Board, Color, Region, grows_from, is_broken, is_fit, needs, shuns, touches }
 import ./gluing { Side }
 import ./grid { Cell }
 
@@ -16,6 +16,15 @@ pub fn fits_without(board: Board, region: Region, cell: Cell) -> Bool {
 
   if cell == region.home or not board.is_free_for(region.home, region.color) { return false }
   search(board, region, board.cells_of(region.color), [region.home], [cell]) is not none
+}
+
+pub fn fits_with(board: Board, region: Region, cell: Cell) -> Bool {
+  claim result == not shuns(board, region, cell)
+
+  if not board.is_free_for(cell, region.color) { return false }
+  var given = board
+  given.paint[cell] = region.color
+  find_fit(given, region) is not none
 }
 
 // Looks for a fit that has all of `grown` and none of `barred`. It picks a cell beside those that

@@ -1,6 +1,6 @@
 // A slow, plain solver to check the real ones against. It shares only `Grid.cross` with them.
-import ./board { Region }
-import ./gluing { Side, worlds }
+import ./board { Color, Region }
+import ./gluing { Gluing, Side, worlds }
 import ./grid { Cell, Door, Grid }
 import ./puzzle { Puzzle }
 
@@ -26,6 +26,34 @@ pub fn count_standing_worlds(puzzle: Puzzle) -> Int {
     grid = Grid { width: puzzle.width(), gluing: world }
     puzzle.regions.all(region => not placements(puzzle, grid, region).is_empty())
   })
+}
+
+// The colored cells that follow. Each round takes all that follow from the rounds before it.
+pub fn cells_that_follow(
+  puzzle: Puzzle,
+  world: Gluing,
+  colored: Map<Cell, Color>,
+) -> Map<Cell, Color> {
+  var found = Map<Cell, Color>()
+  loop {
+    ways = Map.of(puzzle.regions, it => (it.color, ways_to_finish(puzzle, world, it, found)))
+    next = colored.filter((cell, color) => not puzzle.clues.has(cell)
+      and (ways[color].all(shape => shape.has(cell))
+        or ways.all((other, shapes) => other == color or not shapes.any(shape => shape.has(cell)))))
+    if next == found { return found }
+    found = next
+  }
+}
+
+// The ways to finish a region that keep to the clues and these colors.
+pub fn ways_to_finish(
+  puzzle: Puzzle,
+  world: Gluing,
+  region: Region,
+  colored: Map<Cell, Color>,
+) -> List<List<Cell>> {
+  placements(puzzle, Grid { width: puzzle.width(), gluing: world }, region)
+    .filter(shape => colored.all((cell, color) => shape.has(cell) == (color == region.color)))
 }
 
 // Every connected set of the region's size that has its clues and no others.

@@ -1,16 +1,15 @@
 // What's kept between visits.
 import json { Json }
 import ./answers { is_fair }
-import ./board { Color }
+import ./board { Color, Painted }
 import ./deduce { solve }
 import ./game { Game }
 import ./generate { Difficulty }
 import ./gluing { Gluing }
-import ./grid { Cell, Door }
+import ./grid { Door }
 import ./levels { levels }
 import ./puzzle { Puzzle }
 
-data Painted { cell: Cell, color: Color }
 data Charge { world: Gluing, color: Color }
 
 data SavedGame {
@@ -24,7 +23,6 @@ data SavedGame {
 // A puzzle is known by its text, so that a change to the levels can't mix up their games.
 pub type Progress { current: Text, games: Map<Text, SavedGame> }
 
-Painted is Json
 Charge is Json
 SavedGame is Json
 pub Progress is Json

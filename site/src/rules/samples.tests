@@ -5,6 +5,8 @@ import ./gluing { Gluing, Side }
 import ./grid { Cell, Door, Grid }
 
 pub const torus = Gluing { first: :plain, second: :plain }
+pub const one_twist = Gluing { first: :plain, second: :twisted }
+pub const two_twists = Gluing { first: :twisted, second: :twisted }
 
 pub fn cell_at(row: Int, column: Int) -> Cell { Cell { row, column } }
 
