@@ -61,3 +61,13 @@ pub fn cells(tab: BrowserTab, selector: Str) -> Text {
 }
 
 pub fn remark(tab: BrowserTab) -> Text { tab.texts(css(".remark")).join("") }
+
+// The cells that have diamonds, each with its letter, such as "00R 30Y".
+pub fn diamonds(tab: BrowserTab) -> Text {
+  var found = List<Text>()
+  for index, letter in tab.texts(css("#square .ground")) {
+    found.push(cells(tab, ":nth-child({index + 1} of .ground) path") + letter)
+  }
+
+  found.sorted().join(" ")
+}

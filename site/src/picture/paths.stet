@@ -15,6 +15,10 @@ pub fn dots(cells: [Cell]) -> Text {
   cells.map(cell => "M{cell.column * unit} {cell.row * unit}{circle}").join("")
 }
 
+pub fn diamond(cell: Cell) -> Text {
+  "M{cell.column * unit} {cell.row * unit}m50 12l38 38-38 38-38-38z"
+}
+
 pub fn lines(doors: [Door]) -> Text { doors.map(line).join("") }
 
 fn line(door: Door) -> Text {

@@ -1,7 +1,10 @@
 // A puzzle in play: what's been drawn, and which worlds have been ruled out.
 import ./answers { has_one_answer, has_same_world_and_colors, is_answer }
-import ./board { Board, Region, every_count_grows, is_broken, is_fit, painted_count, touches }
+import ./board {
+  Board, Painted, Region, every_count_grows, is_broken, is_fit, painted_count, touches,
+}
 import ./fit { find_fit }
+import ./follow { are_grounds, clues_with, following, grounds_in }
 import ./gluing { Gluing, worlds }
 import ./grid { Cell, Door }
 import ./puzzle { Puzzle }
@@ -10,17 +13,32 @@ import ./solution {
   with_rooms_filled,
 }
 
-pub data Ruling { world: Gluing, region: Region }
+// A certain ruling has grounds: the cells beyond the clues that it rests on, if any. One with none
+// rests on the drawing.
+pub data Ruling { world: Gluing, region: Region, grounds: List<Painted>? = none }
+
+pub fn Ruling.is_certain(self) -> Bool { @grounds is not none }
+
+// What comes of naming a region against a world.
+pub type Outcome = certain | by_drawing | fits(List<Cell>)
+
+spec fn holds(ruling: Ruling, puzzle: Puzzle, board: Board) -> Bool {
+  puzzle.regions.has(ruling.region) and match ruling.grounds {
+    some(grounds) => are_grounds(puzzle, ruling.world, ruling.region, grounds)
+    none => is_broken(board.glued(ruling.world), ruling.region)
+  }
+}
 
 pub type Game {
   pub readonly puzzle: Puzzle,
   pub readonly board: Board,
   pub readonly rulings: List<Ruling>,
 }
-  // A world stays ruled out only while one of the puzzle's regions can't be finished there.
-  claim every ruling in @rulings {
-    @puzzle.regions.has(ruling.region) and is_broken(@board.glued(ruling.world), ruling.region)
-  }
+  // A world stays ruled out only while one of the puzzle's regions can't be finished there, either
+  // with cells that follow from the clues or with what's on the board.
+  claim every ruling in @rulings { holds(ruling, @puzzle, @board) }
+  // The harm that a certain ruling could do is to put the player off the right world for good.
+  claim every ruling in @rulings { not ruling.is_certain() or ruling.world != @puzzle.world() }
   // Only a whole world is ruled out. A region that an open edge stops may fit once that's glued.
   claim every ruling in @rulings { ruling.world.is_world() }
   // A clue is never painted over or erased.
@@ -51,6 +69,12 @@ pub fn Game.drawing(self) -> Board {
   drawing
 }
 
+// The cells that would show a color in that world, in reading order.
+fn Game.colored_in(self, world: Gluing) -> List<Painted> {
+  board = with_rooms_filled(@board.glued(world), @puzzle.regions)
+  board.grid.cells().filter_map(cell => Painted { cell, color: try board.paint.get(cell) })
+}
+
 pub fn Game.is_solved(self) -> Bool {
   claim result == is_solution(@drawing(), @puzzle.regions)
 
@@ -67,7 +91,9 @@ pub fn Game.is_solved(self) -> Bool {
 // The region that this world was ruled out by.
 pub fn Game.reason_against(self, world: Gluing) -> Region? {
   claim if result is some(region) {
-    @rulings.has(Ruling { world, region }) and is_broken(@board.glued(world), region)
+    any ruling in @rulings {
+      ruling.world == world and ruling.region == region and holds(ruling, @puzzle, @board)
+    }
   } else {
     every ruling in @rulings { ruling.world != world }
   }
@@ -84,7 +110,8 @@ pub fn Game.worlds_left(self) -> List<Gluing> {
   claim every world: Gluing { result.has(world) == @is_left(world) }
 
   claim every world in worlds {
-    result.has(world) or any region in @puzzle.regions { is_broken(@board.glued(world), region) }
+    result.has(world)
+      or any ruling in @rulings { ruling.world == world and holds(ruling, @puzzle, @board) }
   }
 
   worlds.filter(world => @reason_against(world) is none)
@@ -97,12 +124,15 @@ pub fn Game.glue(edit self, gluing: Gluing) {
   @board.grid.gluing = gluing
 }
 
-// A move keeps each ruling that still holds, and makes no new one.
+// A move keeps each ruling that's certain or still holds, and makes no new one.
 spec fn keeps_true_rulings(before: Game, after: Game) -> Bool {
   identical(after.puzzle, before.puzzle) and every ruling: Ruling {
-    after.rulings.has(ruling)
-      == (before.rulings.has(ruling) and is_broken(after.board.glued(ruling.world), ruling.region))
+    after.rulings.has(ruling) == (before.rulings.has(ruling) and stands(ruling, after.board))
   }
+}
+
+spec fn stands(ruling: Ruling, board: Board) -> Bool {
+  ruling.is_certain() or is_broken(board.glued(ruling.world), ruling.region)
 }
 
 spec fn differs_only_at(before: Board, after: Board, cell: Cell) -> Bool {
@@ -165,38 +195,59 @@ pub fn Game.set_border(edit self, door: Door, is_drawn: Bool) {
   @rulings = still_standing(@rulings, @board)
 }
 
-// Rules the world out if the region can't be finished there. Otherwise returns a way to finish it.
-pub fn Game.challenge(edit self, world: Gluing, region: Region) -> List<Cell>? {
+// Rules the world out if the region can't be finished there. A world that's out already only takes
+// a certain ruling, in place of those that rest on the drawing.
+pub fn Game.challenge(edit self, world: Gluing, region: Region) -> Outcome {
   require world.is_world() and @puzzle.regions.has(region)
-  claim identical(@board, old @board) and identical(@puzzle, old @puzzle)
-  claim every other: Ruling {
-    other == Ruling { world, region } or @rulings.has(other) == (old @rulings).has(other)
+  claim identical(self, Game { ..old self, rulings: @rulings })
+  claim every ruling in old @rulings {
+    @rulings.has(ruling)
+      or (result == :certain and ruling.world == world and not ruling.is_certain())
   }
 
-  claim if result is some(cells) {
-    is_fit(@board.glued(world), region, cells) and @rulings == old @rulings
-  } else {
-    @rulings.has(Ruling { world, region })
+  if find_fit(@board.glued(world), region) is some(fit) { return :fits(fit) }
+  chain = following(@puzzle, world, @colored_in(world))
+  if grounds_in(@puzzle, world, region, chain) is some(grounds) {
+    @make_certain(Ruling { world, region, grounds })
+    return :certain
   }
 
-  fit = find_fit(@board.glued(world), region)
+  if @reason_against(world) is none { @rulings.push(Ruling { world, region }) }
+  :by_drawing
+}
+
+// Brings back a saved ruling, if it holds. Whether it's certain depends on its own grounds, and not
+// on what has been drawn since.
+pub fn Game.reinstate(edit self, world: Gluing, region: Region, saved_grounds: [Painted]) {
+  require world.is_world() and @puzzle.regions.has(region)
+  claim identical(self, Game { ..old self, rulings: @rulings })
+
+  grounds = following(@puzzle, world, saved_grounds)
   ruling = Ruling { world, region }
-  if fit is none and not @rulings.has(ruling) { @rulings.push(ruling) }
-  fit
+  if find_fit(clues_with(@puzzle, world, grounds), region) is none {
+    @make_certain(Ruling { ..ruling, grounds })
+  } else if find_fit(@board.glued(world), region) is none and not @rulings.has(ruling) {
+    @rulings.push(ruling)
+  }
+}
+
+fn Game.make_certain(edit self, ruling: Ruling) {
+  proved require ruling.is_certain() and ruling.world.is_world() and holds(ruling, @puzzle, @board)
+
+  if @rulings.any(other => other.world == ruling.world and other.is_certain()) { return }
+  @rulings.retain(other => other.world != ruling.world)
+  @rulings.push(ruling)
 }
 
 fn still_standing(rulings: [Ruling], board: Board) -> List<Ruling> {
-  claim every ruling in result {
-    rulings.has(ruling) and is_broken(board.glued(ruling.world), ruling.region)
-  }
-
-  claim every ruling in rulings {
-    result.has(ruling) or not is_broken(board.glued(ruling.world), ruling.region)
-  }
+  claim every ruling in result { rulings.has(ruling) and stands(ruling, board) }
+  claim every ruling in rulings { result.has(ruling) or not stands(ruling, board) }
 
   var standing = List<Ruling>()
   for ruling in rulings {
-    if find_fit(board.glued(ruling.world), ruling.region) is none { standing.push(ruling) }
+    if ruling.is_certain() or find_fit(board.glued(ruling.world), ruling.region) is none {
+      standing.push(ruling)
+    }
   }
 
   standing

@@ -20,7 +20,7 @@ test "painting stops at the region's size, and leaves the clues alone" {
 
 test "a challenge that fails gives the fit, and rules nothing out" {
   var game = new_game()
-  expect game.challenge(twisted, red) == [cell_at(0, 0), cell_at(3, 3), cell_at(3, 0)]
+  expect game.challenge(twisted, red) == :fits([cell_at(0, 0), cell_at(3, 3), cell_at(3, 0)])
   expect game.worlds_left().size == 12
 }
 
@@ -28,7 +28,7 @@ test "a ruling lapses when the drawing that it rests on is taken away" {
   var game = new_game()
   game.paint(cell_at(3, 3), blue)
   game.set_border(door_at(0, 0, :left), true)
-  expect game.challenge(twisted, red) is none
+  expect game.challenge(twisted, red) == :by_drawing
   expect game.reason_against(twisted) == red and game.worlds_left().size == 11
 
   match each("erase", "repaint", "open") {
@@ -52,12 +52,12 @@ test "a ruling outlasts the moves that leave its reason alone" {
   var game = new_game()
   game.paint(cell_at(3, 3), blue)
   game.set_border(door_at(0, 0, :left), true)
-  expect game.challenge(twisted, red) is none
+  expect game.challenge(twisted, red) == :by_drawing
 
   game.paint(cell_at(1, 2), blue)
   game.erase(cell_at(1, 2))
   game.set_border(door_at(1, 2, :top), true)
   game.glue(torus)
-  expect game.challenge(torus, red) is not none
+  expect game.challenge(torus, red) is :fits(_)
   expect game.worlds_left() == worlds.filter(world => world != twisted)
 }

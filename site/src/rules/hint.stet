@@ -149,7 +149,8 @@ spec fn is_carried_out(hint: Hint, game: Game) -> Bool {
     :wrong_color(cell) => not game.board.paint.has(cell)
     :wrong_border(door) => game.board.grid.has(door.cell) and not game.board.has_border(door)
     :last_world(world) => game.board.grid.gluing == world
-    :rule_out(ruling) => game.board.grid.gluing == ruling.world and game.rulings.has(ruling)
+    :rule_out(ruling) => game.board.grid.gluing == ruling.world
+      and any made in game.rulings { made.world == ruling.world and made.region == ruling.region }
     :color(forced, _) => game.board.paint.get(forced.cell) == forced.region.color
   }
 }

@@ -37,9 +37,13 @@ pub fn cells_that_follow(
   var found = Map<Cell, Color>()
   loop {
     ways = Map.of(puzzle.regions, it => (it.color, ways_to_finish(puzzle, world, it, found)))
-    next = colored.filter((cell, color) => not puzzle.clues.has(cell)
-      and (ways[color].all(shape => shape.has(cell))
-        or ways.all((other, shapes) => other == color or not shapes.any(shape => shape.has(cell)))))
+    next = colored.filter(
+      (cell, color) => not puzzle.clues.has(cell)
+        and (ways[color].all(shape => shape.has(cell))
+          or ways.all(
+            (other, shapes) => other == color or not shapes.any(shape => shape.has(cell))
+          ))
+    )
     if next == found { return found }
     found = next
   }

@@ -10,7 +10,7 @@ import ./grid { Door }
 import ./levels { levels }
 import ./puzzle { Puzzle }
 
-data Charge { world: Gluing, color: Color }
+data Charge { world: Gluing, color: Color, grounds: List<Painted> = [] }
 
 data SavedGame {
   gluing: Gluing,
@@ -126,7 +126,11 @@ pub fn Progress.save(edit self, game: Game) {
     gluing: game.board.grid.gluing,
     paint: game.board.paint.map((cell, color) => Painted { cell, color }),
     borders: game.board.borders.keys(),
-    charges: game.rulings.map(ruling => Charge { world: ruling.world, color: ruling.region.color }),
+    charges: game.rulings.map(ruling => Charge {
+      world: ruling.world,
+      color: ruling.region.color,
+      grounds: ruling.grounds else [],
+    }),
     has_been_solved: game.is_solved() or @has_solved(game.puzzle),
   }
 }
@@ -147,7 +151,7 @@ pub fn Progress.resume(self, puzzle: Puzzle) -> Game {
 
   for charge in saved.charges {
     region = puzzle.region(charge.color) else continue
-    if charge.world.is_world() { _ = game.challenge(charge.world, region) }
+    if charge.world.is_world() { game.reinstate(charge.world, region, charge.grounds) }
   }
 
   // This comes last, or two borders that a seam brings together would become one.

@@ -8,7 +8,7 @@ test "a game comes back as it was saved" {
   game.set_border(door_at(0, 0, :top), true)
   game.set_border(door_at(3, 0, :bottom), true)
   game.glue(torus)
-  expect game.challenge(torus, puzzle.regions[2]) is none
+  expect game.challenge(torus, puzzle.regions[2]) is not :fits(_)
   progress.save(game)
 
   loaded = json.decode<Progress>(json.encode(progress))
@@ -97,4 +97,18 @@ test "a new puzzle that happens to be a level leaves that level's work alone" {
   progress.save(Game(levels[0].puzzle))
   expect progress.add_uncharted(game.puzzle, [])
   expect progress.resume(progress.current_puzzle()) == game
+}
+
+test "a save's grounds only count if they follow" {
+  puzzle = levels[5].puzzle
+  var progress = Progress()
+  progress.save(Game(puzzle))
+  grounds = [
+    Painted { cell: cell_at(0, 2), color: :red },
+    Painted { cell: cell_at(7, 7), color: :red },
+  ]
+  progress.games[puzzle.to_text()].charges = [
+    Charge { world: puzzle.world(), color: :blue, grounds },
+  ]
+  expect progress.resume(puzzle) == Game(puzzle)
 }

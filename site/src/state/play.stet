@@ -117,14 +117,14 @@ pub fn challenge(region: Region) {
   if accused.is_empty() { return }
   var survivor: (Gluing, List<Cell>)? = none
   for world in accused {
-    if @game.challenge(world, region) is some(fit) { survivor = (world, fit) }
+    if @game.challenge(world, region) is :fits(fit) { survivor = (world, fit) }
   }
 
   end_move()
   out = accused.filter(world => not @suspects.has(world))
   @reply = match survivor {
     some((world, fit)) => remarks.still_fits(@game, world, region, fit, out)
-    none if @gluing.is_world() => remarks.ruled_out(@game, region)
+    none if @gluing.is_world() => remarks.ruled_out(@game)
     none => remarks.seam_ruled_out(@game, region, out)
   }
 }

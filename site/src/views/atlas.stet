@@ -23,7 +23,7 @@ pub view Atlas() {
 view WorldCard(world: Gluing, is_last: Bool) {
   verdict = verdict_on(play.game, world)
   is_on = play.gluing == world
-  is_doubtful = verdict?.is_certain == false
+  is_doubtful = verdict?.is_certain() == false
   reason = if verdict is some(it) { ", ruled out by {it.region.color.title}" } else { "" }
   doubt = if is_doubtful { ", which rests on your drawing" } else { "" }
 

@@ -1,5 +1,7 @@
 import test_tabs { BrowserTab, css, open_tab }
-import ../player { cells, color_everything, drag, glue_torus, open_level, remark, tap_of_five }
+import ../player {
+  cells, color_everything, diamonds, drag, glue_torus, open_level, remark, tap_of_five,
+}
 
 with test_tabs
 
@@ -246,4 +248,42 @@ test "the atlas stays still under the longest message" {
   tab.click("It breaks Blue")
   expect remark(tab).contains("ringed clue") and remark(tab).ends_with("your drawing is right.")
   expect tab.bounding_box(css(".remark")).height == before
+}
+
+test "a ruling is certain if its cells follow, and shows them after they're rubbed out" {
+  set_time_limit(120s)
+  tab = down_to_two_worlds()
+  tab.click(one_twist)
+  for (row, column) in [(0.0, 1.0), (0.0, 0.0), (3.0, 1.0), (3.0, 0.0)] {
+    tap_of_five(tab, row, column)
+  }
+
+  tab.click("It breaks Green")
+  reason = "Ruled out. Green is boxed in, with room for 4 of its 6 cells. The dots show how far it gets. It's certain, as the cells with diamonds follow. One world is left!"
+  expect remark(tab) == reason
+  tab.click("Erase")
+  for row in [0.0, 3.0] { tap_of_five(tab, row, 0.0) }
+  expect tab.texts(css(".whereabouts")) == ["Row 4, column 1: blank, yellow diamond"]
+  tab.reload()
+  expect cells(tab, ".land.red") == "01 34" and tab.count(css(".doubtful")) == 0
+  expect remark(tab) == reason and diamonds(tab) == "00R 30Y"
+  expect cells(tab, ".dots") == "20 21 24"
+  tab.click("Start over")
+  expect tab.texts(css(".tally")) == ["12 of 12 left"]
+}
+
+test "hints alone give eleven certain rulings in puzzle 15" {
+  set_time_limit(120s)
+  tab = open_tab("/")
+  tab.set_frame_rate(1)
+  open_level(tab, "15. Here Be Dragons")
+  var rulings = List<Text>()
+  while tab.is_enabled("Hint") {
+    expect tab.count(css(".doubtful")) == 0
+    tab.click("Hint")
+    if remark(tab).starts_with("Ruled out.") { rulings.push(remark(tab)) }
+  }
+
+  expect rulings.size == 11 and rulings[10].ends_with("One world is left!")
+  expect rulings.count(it => it.contains("diamond")) == 3 and remark(tab).starts_with("Solved!")
 }

@@ -11,6 +11,8 @@
 .cursor { fill: var(--ink); fill-opacity: .1; stroke: var(--ink); stroke-width: 3 }
 .veil { fill: var(--desk); fill-opacity: .5 }
 .dots { fill: var(--hue); stroke: var(--ink); stroke-width: 3 }
+.ground path { fill: var(--hue); stroke: var(--ink); stroke-width: 4; stroke-linejoin: round }
+.ground text { fill: var(--ink); font-size: 34px; font-weight: 700; text-anchor: middle }
 .ring {
   fill: none;
   stroke: var(--ink);

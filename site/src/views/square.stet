@@ -1,5 +1,5 @@
 import ../picture/paths { unit }
-import ../rules/board { Region }
+import ../rules/board { Painted, Region }
 import ../rules/grid { Cell }
 import ../state/cursor
 import ../state/play
@@ -22,6 +22,7 @@ pub view Square() {
       <Clue cell={cell} region={region}/>
     }
     if play.remark.spotlight is some(spotlight) { <Lit spotlight={spotlight}/> }
+    for ground in play.remark.grounds key ground.cell { <Ground ground={ground}/> }
     if play.remark.ringed is some(cell) { <Ring cell={cell}/> }
     if cursor.cell is some(cell) { <path class="cursor" d={paths.squares([cell])}/> }
   </g>
@@ -37,10 +38,19 @@ view Clue(cell: Cell, region: Region) {
 
 view Lit(spotlight: Spotlight) {
   others = play.grid.cells().filter(cell => not spotlight.cells.has(cell))
-  blanks = spotlight.cells.filter(cell => not play.drawing.paint.has(cell))
 
   <path class="veil" d={paths.squares(others)}/>
-  <path class="dots {spotlight.color.name}" d={paths.dots(blanks)}/>
+  <path class="dots {spotlight.color.name}" d={paths.dots(spotlight.dots)}/>
+}
+
+// It has its own color and letter, since the cell may have another by now.
+view Ground(ground: Painted) {
+  Painted { cell, color } = ground
+
+  <g class="ground {color.name}">
+    <path d={paths.diamond(cell)}/>
+    <text x={cell.column * unit + 50} y={cell.row * unit + 62}>{color.letter}</text>
+  </g>
 }
 
 // A clue's ring is round, so that it doesn't hide the letter in the corner.

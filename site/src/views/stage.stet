@@ -16,7 +16,7 @@ pub view Stage() {
   <div class="stage">
     <Sheet/>
     <p class="sr-only whereabouts" aria-live="polite">
-      if cursor.cell is some(cell) { {remarks.whereabouts(play.game, cell)} }
+      if cursor.cell is some(cell) { {remarks.whereabouts(play.game, play.remark, cell)} }
     </p>
     if not play.is_solved {
       for side in Side.all { <EdgeControl side={side}/> }

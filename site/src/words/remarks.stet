@@ -1,6 +1,7 @@
 // What the page says about the game.
-import ../rules/board { Board, Color, Region }
+import ../rules/board { Board, Color, Painted, Region }
 import ../rules/certainty { is_certainly_out, rests_on_drawing, verdict_on }
+import ../rules/follow { clues_with }
 import ../rules/game { Game }
 import ../rules/gluing { Gluing, Seam, Side, worlds }
 import ../rules/grid { Cell }
@@ -8,10 +9,16 @@ import ../rules/reach { reach, too_small_box }
 import ../rules/solution { is_covered, is_whole }
 import ../rules/stroke { Tool }
 
-// The cells that a remark is about. The blank ones get a dot of the color.
-pub data Spotlight { color: Color, cells: List<Cell> }
+// The cells that a remark is about, and those of them that get a dot of the color.
+pub data Spotlight { color: Color, cells: List<Cell>, dots: List<Cell> }
 
-pub data Remark { text: Text, spotlight: Spotlight? = none, ringed: Cell? = none }
+pub data Remark {
+  text: Text,
+  spotlight: Spotlight? = none,
+  ringed: Cell? = none,
+  // The cells that a certain ruling rests on, which may have been drawn over since.
+  grounds: List<Painted> = [],
+}
 
 // Such as "top to left, bottom to right with a twist".
 pub fn describe(gluing: Gluing) -> Text {
@@ -30,7 +37,7 @@ fn describe_seam(one: Side, other: Side, seam: Seam) -> Text? {
 // What to say when nothing has just happened.
 pub fn guidance(game: Game, tool: Tool) -> Remark {
   gluing = game.board.grid.gluing
-  if verdict_on(game, gluing) is some(verdict) { return ruled_out(game, verdict.region) }
+  if verdict_on(game, gluing) is not none { return ruled_out(game) }
 
   drawing = game.drawing()
   if gluing.is_world() and is_covered(drawing) {
@@ -59,16 +66,26 @@ fn instructions(gluing: Gluing, tool: Tool) -> Text {
 // A remark that lights up a region, and any other cells that it might take.
 pub fn about(board: Board, region: Region, text: Str, others: [Cell] = []) -> Remark {
   cells = board.cells_of(region.color) + others
-  Remark { text, spotlight: Spotlight { color: region.color, cells } }
+  dots = others.filter(cell => not board.paint.has(cell))
+  Remark { text, spotlight: Spotlight { color: region.color, cells, dots } }
 }
 
-// Explains how the region breaks in the world that's on the board.
-pub fn ruled_out(game: Game, region: Region) -> Remark {
+// Explains the ruling against the world that's on the board. A certain one is explained from the
+// clues and its grounds, whatever has been drawn.
+pub fn ruled_out(game: Game) -> Remark {
+  ruling = verdict_on(game, game.board.grid.gluing) else panic("this world should be out")
+  (region, grounds) = (ruling.region, ruling.grounds else [])
+  board = if ruling.is_certain() {
+    clues_with(game.puzzle, ruling.world, grounds)
+  } else {
+    game.board
+  }
+
   (name, size) = (region.color.title, region.size)
-  within_reach = reach(game.board, region)
-  has_dots = within_reach.any(cell => not game.board.paint.has(cell))
+  within_reach = reach(board, region)
+  has_dots = within_reach.any(cell => not board.paint.has(cell))
   var text = "Ruled out. ", ringed: Cell? = none
-  if too_small_box(game.board, region) is some(box) {
+  if too_small_box(board, region) is some(box) {
     text.add("{name} is boxed in, with room for {box.size} of its {size} cells.")
     if has_dots { text.add(" The dots show how far it gets.") }
   } else {
@@ -79,8 +96,17 @@ pub fn ruled_out(game: Game, region: Region) -> Remark {
     }
   }
 
-  text.add(footing(game, [game.board.grid.gluing]) + standing(game))
-  Remark { ..about(game.board, region, text, others: within_reach), ringed }
+  if grounds.size == 1 {
+    text.add(" It's certain, as the cell with a diamond follows.")
+  }
+
+  if grounds.size > 1 {
+    text.add(" It's certain, as the cells with diamonds follow.")
+  }
+
+  text.add(footing(game, [ruling.world]) + standing(game))
+  shown = within_reach + grounds.map(ground => ground.cell)
+  Remark { ..about(board, region, text, others: shown), ringed, grounds }
 }
 
 // This has no dots, since the region may get a different distance in each of the seam's two worlds.
@@ -124,7 +150,7 @@ pub fn still_fits(game: Game, world: Gluing, region: Region, fit: [Cell], out: [
   place = if world == game.board.grid.gluing { "here" } else { "if you glue {describe(world)}" }
   other = if out.is_empty() { "" } else { ", but the other is ruled out" }
   text = "{region.color.title} still fits {place}, as shown. That world stays{other}."
-  about(game.board, region, text + footing(game, out), others: fit)
+  about(game.drawing(), region, text + footing(game, out), others: fit)
 }
 
 pub fn lapsed(count: Int) -> Remark {
@@ -149,12 +175,20 @@ pub fn solved(world: Gluing) -> Remark {
 }
 
 // What a screen reader says of the cell that the cursor is on.
-pub fn whereabouts(game: Game, cell: Cell) -> Text {
-  place = "Row {cell.row + 1}, column {cell.column + 1}"
-  color = game.drawing().paint.get(cell) else return "{place}: blank"
-  if game.puzzle.clues.has(cell) and game.puzzle.region(color) is some(region) {
-    return "{place}: {color.name} {region.size}"
+pub fn whereabouts(game: Game, remark: Remark, cell: Cell) -> Text {
+  var text = "Row {cell.row + 1}, column {cell.column + 1}: {contents(game, cell)}"
+  if remark.grounds.first_where(ground => ground.cell == cell) is some(ground) {
+    text.add(", {ground.color.name} diamond")
   }
 
-  "{place}: {color.name}"
+  text
+}
+
+fn contents(game: Game, cell: Cell) -> Text {
+  color = game.drawing().paint.get(cell) else return "blank"
+  if game.puzzle.clues.has(cell) and game.puzzle.region(color) is some(region) {
+    return "{color.name} {region.size}"
+  }
+
+  color.name
 }
