@@ -1,9 +1,9 @@
 // The game that's on the table, and the moves that change it.
 import extra/undo
 import ../rules/board { Region }
-import ../rules/game { Game }
-import ../rules/gluing { Gluing, Side }
-import ../rules/grid { Cell }
+import ../rules/certainty { is_certainly_out }
+import ../rules/game { Game, Outcome }
+import ../rules/gluing { Gluing, Side, worlds }
 import ../rules/hint { next_hint }
 import ../rules/puzzle { Puzzle }
 import ../rules/stroke { Spot, Stroke, Tool }
@@ -39,8 +39,11 @@ pub live remark = if @is_solved {
 }
 
 // The worlds that a challenge would be made against.
-pub live suspects =
-  @game.worlds_left().filter(world => not @gluing.is_unglued() and @gluing.can_become(world))
+pub live suspects = worlds.filter(
+  world => not @gluing.is_unglued()
+    and @gluing.can_become(world)
+    and not is_certainly_out(@game, world)
+)
 
 // Makes one step for Undo out of all that has changed since the last.
 fn end_move() {
@@ -115,18 +118,11 @@ pub fn pick_edge(side: Side) {
 pub fn challenge(region: Region) {
   accused = copy @suspects
   if accused.is_empty() { return }
-  var survivor: (Gluing, List<Cell>)? = none
-  for world in accused {
-    if @game.challenge(world, region) is :fits(fit) { survivor = (world, fit) }
-  }
-
+  before = copy @game
+  var outcomes = List<(Gluing, Outcome)>()
+  for world in accused { outcomes.push((world, @game.challenge(world, region))) }
   end_move()
-  out = accused.filter(world => not @suspects.has(world))
-  @reply = match survivor {
-    some((world, fit)) => remarks.still_fits(@game, world, region, fit, out)
-    none if @gluing.is_world() => remarks.ruled_out(@game)
-    none => remarks.seam_ruled_out(@game, region, out)
-  }
+  @reply = remarks.challenged(before, @game, region, outcomes)
 }
 
 pub fn take_hint() {

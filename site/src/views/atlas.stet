@@ -1,5 +1,5 @@
 import ../rules/board { Region }
-import ../rules/certainty { verdict_on }
+import ../rules/certainty { rests_on_drawing, verdict_on }
 import ../rules/gluing { Gluing, worlds }
 import ../state/play
 import ../words/remarks { describe }
@@ -61,6 +61,8 @@ pub view Witnesses() {
           "Choose a gluing first."
         } else if play.suspects.is_empty() {
           "This gluing is already out."
+        } else if play.suspects.all(world => rests_on_drawing(play.game, world)) {
+          "Which region breaks it for certain?"
         } else {
           "Which region does this gluing break?"
         }

@@ -287,3 +287,45 @@ test "hints alone give eleven certain rulings in puzzle 15" {
   expect rulings.size == 11 and rulings[10].ends_with("One world is left!")
   expect rulings.count(it => it.contains("diamond")) == 3 and remark(tab).starts_with("Solved!")
 }
+
+fn out_by_red() -> BrowserTab {
+  tab = open_tab("/")
+  open_level(tab, "6. Two Minds")
+  tab.click(one_twist)
+  for row in [1.0, 0.0] { tap_of_five(tab, row, 0.0) }
+  tab.click("It breaks Red")
+  expect tab.texts(css(".stamp")) == ["R?"]
+  tab
+}
+
+test "a world that's out by the drawing can be named again, and keeps its ruling" {
+  tab = out_by_red()
+  expect tab.texts(css(".prompt")) == ["Which region breaks it for certain?"]
+  tab.click("It breaks Green")
+  expect remark(tab) == "Green still fits here, as shown. The ruling by Red stays."
+  tap_of_five(tab, 3.0, 0.0)
+  tab.click("It breaks Yellow")
+  expect remark(tab)
+    == "Yellow breaks here, but that rests on your drawing. The ruling by Red stays."
+  expect tab.texts(css(".stamp")) == ["R?"]
+
+  // Naming Yellow changed nothing, so it isn't a step of Undo.
+  tab.click("Undo")
+  expect cells(tab, ".land.green") == "00 10" and tab.texts(css(".stamp")) == ["R?"]
+}
+
+test "a certain ruling replaces one that rests on the drawing, even from a seam" {
+  tab = out_by_red()
+  for (row, column) in [(3.0, 4.0), (4.0, 4.0), (3.0, 1.0), (3.0, 0.0), (4.0, 1.0), (4.0, 0.0)] {
+    tap_of_five(tab, row, column)
+  }
+
+  tab.click("Cut left to right")
+  tab.click("It breaks Yellow")
+  tab.click("It breaks Green")
+  expect remark(tab)
+    == "Ruled out. Green breaks in one of the worlds with this seam. Try a world on to see the cells that its ruling rests on."
+  expect tab.texts(css(".stamp")) == ["Y", "G"]
+  tab.click("Undo")
+  expect tab.texts(css(".stamp")) == ["Y", "R?"]
+}

@@ -2,7 +2,7 @@
 import ../rules/board { Board, Color, Painted, Region }
 import ../rules/certainty { is_certainly_out, rests_on_drawing, verdict_on }
 import ../rules/follow { clues_with }
-import ../rules/game { Game }
+import ../rules/game { Game, Outcome }
 import ../rules/gluing { Gluing, Seam, Side, worlds }
 import ../rules/grid { Cell }
 import ../rules/reach { reach, too_small_box }
@@ -109,16 +109,43 @@ pub fn ruled_out(game: Game) -> Remark {
   Remark { ..about(board, region, text, others: shown), ringed, grounds }
 }
 
-// This has no dots, since the region may get a different distance in each of the seam's two worlds.
-pub fn seam_ruled_out(game: Game, region: Region, out: [Gluing]) -> Remark {
-  which = if out.size == 1 { "the last world" } else { "both worlds" }
+// What came of naming a region against the world that's on the board, or against a seam's worlds.
+pub fn challenged(
+  before: Game,
+  game: Game,
+  region: Region,
+  outcomes: [(Gluing, Outcome)],
+) -> Remark {
+  out = worlds.filter(world => verdict_on(game, world) != verdict_on(before, world))
+  if outcomes.last_where(((world, _)) => verdict_on(game, world) is none)
+      is some((world, outcome)) {
+    return unchanged(game, world, region, outcome, out)
+  }
+
+  if out.is_empty() {
+    (world, outcome) = outcomes.last() else panic("a region is named against some world")
+    return unchanged(game, world, region, outcome, out)
+  }
+
+  if game.board.grid.gluing.is_world() { return ruled_out(game) }
+
+  // This has no dots, since the region may get a different distance in each of the seam's worlds.
+  which = match out {
+    [world] if verdict_on(before, world) is none => "the last world"
+    [_] => "one of the worlds"
+    else => "both worlds"
+  }
+
   text = "Ruled out. {region.color.title} breaks in {which} with this seam."
   about(game.board, region, text + footing(game, out) + standing(game))
 }
 
 // What the rulings against one or both of a seam's worlds rest on, if it's more than the clues.
 fn footing(game: Game, out: [Gluing]) -> Text {
+  has_unseen_grounds = not game.board.grid.gluing.is_world()
+    and out.any(world => verdict_on(game, world)?.grounds is some([_, ..]))
   match (out.count(world => rests_on_drawing(game, world)), out.size) {
+    (0, _) if has_unseen_grounds => " Try a world on to see the cells that its ruling rests on."
     (0, _) => ""
     (1, 1) => " This ruling rests on your drawing."
     (1, _) => " One of these rulings rests on your drawing."
@@ -145,12 +172,25 @@ fn standing(game: Game) -> Text {
   }
 }
 
-// `out` has the seam's other world, if the region has just ruled that out.
-pub fn still_fits(game: Game, world: Gluing, region: Region, fit: [Cell], out: [Gluing]) -> Remark {
+// Why naming the region has left this world as it was. `out` has the seam's other world, if the
+// region has just ruled that out.
+fn unchanged(game: Game, world: Gluing, region: Region, outcome: Outcome, out: [Gluing]) -> Remark {
+  name = region.color.title
   place = if world == game.board.grid.gluing { "here" } else { "if you glue {describe(world)}" }
+  kept = match game.reason_against(world) {
+    some(reason) => "The ruling by {reason.color.title}"
+    none => "That world"
+  }
+
   other = if out.is_empty() { "" } else { ", but the other is ruled out" }
-  text = "{region.color.title} still fits {place}, as shown. That world stays{other}."
-  about(game.drawing(), region, text + footing(game, out), others: fit)
+  ending = "{kept} stays{other}.{footing(game, out)}"
+  match outcome {
+    :fits(fit) =>
+      about(game.drawing(), region, "{name} still fits {place}, as shown. {ending}", others: fit)
+    :by_drawing =>
+      about(game.board, region, "{name} breaks {place}, but that rests on your drawing. {ending}")
+    :certain => panic("a certain ruling changes a world's verdict")
+  }
 }
 
 pub fn lapsed(count: Int) -> Remark {
