@@ -68,7 +68,7 @@ pub fn Board.is_free_for(self, cell: Cell, color: Color) -> Bool {
 }
 
 // The board with these colors too, on those of the cells that are blank.
-pub fn Board.with_paint(self, added: [Painted]) -> Board {
+pub fn Board.with_paint(take self, added: [Painted]) -> Board {
   claim result.grid == @grid and identical(result.borders, @borders) and keeps_paint(self, result)
   claim every painted in added { result.paint.has(painted.cell) }
   claim every cell, color in result.paint {

@@ -1,4 +1,4 @@
-// A puzzle in play: what's been drawn, and which worlds have been ruled out.
+// A puzzle in play: what's been drawn and sketched, and which worlds have been ruled out.
 import ./answers { has_one_answer, has_same_world_and_colors, is_answer }
 import ./board {
   Board, Painted, Region, every_count_grows, is_broken, is_fit, painted_count, touches,
@@ -8,6 +8,7 @@ import ./follow { are_grounds, clues_with, following, grounds_in }
 import ./gluing { Gluing, worlds }
 import ./grid { Cell, Door }
 import ./puzzle { Puzzle }
+import ./sketch { Sketch, ink_in, sketches_under, suits }
 import ./solution {
   filling_stops_at_the_size, fills_rooms, has_no_stray_paint, is_solution, solves,
   with_rooms_filled,
@@ -33,6 +34,7 @@ pub type Game {
   pub readonly puzzle: Puzzle,
   pub readonly board: Board,
   pub readonly rulings: List<Ruling>,
+  pub readonly sketches: Map<Gluing, Sketch>,
 }
   // A world stays ruled out only while one of the puzzle's regions can't be finished there, either
   // with cells that follow from the clues or with what's on the board.
@@ -47,13 +49,19 @@ pub type Game {
   claim @board.grid.width == @puzzle.width() and has_no_stray_paint(@board, @puzzle.regions)
   claim every door in @board.borders { @board.grid.has(door.cell) }
   claim every region in @puzzle.regions { painted_count(@board, region.color) <= region.size }
+  // In every world, the marks are on blank cells, and no region's ink and marks pass its size.
+  claim every world, sketch in @sketches {
+    world.is_world()
+      and sketch.marks.size > 0
+      and suits(sketch, ink_in(@board, @puzzle.regions, world), @puzzle.regions)
+  }
 
 pub fn Game.new(puzzle: Puzzle) -> Game {
   claim identical(result.puzzle, puzzle) and identical(result.board, puzzle.start())
-  claim result.rulings.is_empty()
+  claim result.rulings.is_empty() and result.sketches.is_empty()
 
   proof every_count_grows(puzzle.start(), puzzle.answer)
-  Game { puzzle, board: puzzle.start(), rulings: [] }
+  Game { puzzle, board: puzzle.start(), rulings: [], sketches: Map() }
 }
 
 // The board as the player sees it.
@@ -71,7 +79,7 @@ pub fn Game.drawing(self) -> Board {
 
 // The cells that would show a color in that world, in reading order.
 fn Game.colored_in(self, world: Gluing) -> List<Painted> {
-  board = with_rooms_filled(@board.glued(world), @puzzle.regions)
+  board = ink_in(@board, @puzzle.regions, world)
   board.grid.cells().filter_map(cell => Painted { cell, color: try board.paint.get(cell) })
 }
 
@@ -156,6 +164,7 @@ pub fn Game.paint(edit self, cell: Cell, region: Region) {
   if @board.paint.get(cell) == region.color { return }
   @board.paint[cell] = region.color
   @rulings = still_standing(@rulings, @board)
+  @sketches = sketches_under(@sketches, @board, @puzzle.regions)
 }
 
 pub fn Game.erase(edit self, cell: Cell) {
@@ -165,6 +174,7 @@ pub fn Game.erase(edit self, cell: Cell) {
   if @puzzle.clues.has(cell) or not @board.paint.has(cell) { return }
   _ = @board.paint.swap_remove(cell)
   @rulings = still_standing(@rulings, @board)
+  @sketches = sketches_under(@sketches, @board, @puzzle.regions)
 }
 
 pub fn Game.set_border(edit self, door: Door, is_drawn: Bool) {
@@ -193,6 +203,55 @@ pub fn Game.set_border(edit self, door: Door, is_drawn: Bool) {
   }
 
   @rulings = still_standing(@rulings, @board)
+  @sketches = sketches_under(@sketches, @board, @puzzle.regions)
+}
+
+pub fn Game.sketch(self, world: Gluing) -> Sketch { @sketches.get(world) else Sketch {} }
+
+// Pencilling in one world never changes the ink, the rulings or another world's sketch.
+pub spec fn only_pencils_in(world: Gluing, before: Game, after: Game) -> Bool {
+  identical(after, Game { ..before, sketches: after.sketches }) and every other: Gluing {
+    other == world or identical(after.sketches.get(other), before.sketches.get(other))
+  }
+}
+
+// Does nothing to an inked cell, or if the region's ink and marks already make up its size.
+pub fn Game.mark(edit self, world: Gluing, cell: Cell, region: Region) {
+  require world.is_world() and @board.grid.has(cell) and @puzzle.regions.has(region)
+  claim only_pencils_in(world, old self, self)
+
+  ink = ink_in(@board, @puzzle.regions, world)
+  var sketch = @sketch(world)
+  if ink.paint.has(cell) or ink.count(region.color) + sketch.count(region.color) >= region.size {
+    return
+  }
+
+  sketch.marks[cell] = region.color
+  @sketches[world] = sketch
+}
+
+pub fn Game.unmark(edit self, world: Gluing, cell: Cell) {
+  claim only_pencils_in(world, old self, self)
+
+  var sketch = @sketch(world)
+  if sketch.marks.swap_remove(cell) is none { return }
+  if sketch.marks.is_empty() { @clear_sketch(world) } else { @sketches[world] = sketch }
+}
+
+pub fn Game.clear_sketch(edit self, world: Gluing) {
+  claim only_pencils_in(world, old self, self) and not @sketches.has(world)
+
+  _ = @sketches.swap_remove(world)
+}
+
+// The marks are inked all at once, so that their order can't matter to another world's sketch.
+pub fn Game.ink_sketch(edit self, world: Gluing) {
+  claim not @sketches.has(world) and keeps_true_rulings(old self, self)
+
+  sketch = @sketches.swap_remove(world) else return
+  @board = @board.with_paint(sketch.painted())
+  @rulings = still_standing(@rulings, @board)
+  @sketches = sketches_under(@sketches, @board, @puzzle.regions)
 }
 
 // Rules the world out if the region can't be finished there. A world that's out already only takes

@@ -1,4 +1,5 @@
 import ./generate { Draft }
+import ./gluing { worlds }
 import ./levels { levels }
 import ./puzzle { Puzzle }
 import ./samples { Move, door_at, make_move, torus }
@@ -52,4 +53,24 @@ test "a wrong border is rubbed out alone, even if a wrong seam lays it on a righ
   expect next_hint(game) == :wrong_border(wrong)
   Hint.wrong_border(wrong).apply(edit game)
   expect game.board.has_border(right) and not game.board.has_border(wrong)
+}
+
+test "hints take the same steps whatever has been sketched" (level: u8, marks: List<(u8, u8)>) {
+  set_time_limit(120s)
+  var plain = Game(levels[level % levels.size].puzzle), sketched = copy plain
+  for index, (cell, region) in marks {
+    for world in worlds[index % 2..] {
+      sketched.glue(world)
+      make_move(edit sketched, :mark(cell, region))
+    }
+  }
+
+  sketched.glue(plain.board.grid.gluing)
+  while next_hint(plain) is some(hint) {
+    expect next_hint(sketched) == hint
+    hint.apply(edit plain)
+    hint.apply(edit sketched)
+  }
+
+  expect sketched.is_solved() and sketched.board == plain.board
 }

@@ -11,6 +11,7 @@ import ./levels { levels }
 import ./puzzle { Puzzle }
 
 data Charge { world: Gluing, color: Color, grounds: List<Painted> = [] }
+data SavedSketch { world: Gluing, marks: List<Painted> }
 
 data SavedGame {
   gluing: Gluing,
@@ -18,12 +19,14 @@ data SavedGame {
   borders: List<Door>,
   charges: List<Charge>,
   has_been_solved: Bool,
+  sketches: List<SavedSketch> = [],
 }
 
 // A puzzle is known by its text, so that a change to the levels can't mix up their games.
 pub type Progress { current: Text, games: Map<Text, SavedGame> }
 
 Charge is Json
+SavedSketch is Json
 SavedGame is Json
 pub Progress is Json
 
@@ -51,10 +54,12 @@ pub fn Progress.uncharted(self) -> List<Puzzle> {
   puzzles
 }
 
-// Whether the game was never solved, and has a color, a border or a ruling beyond the clues.
+// Whether the game was never solved, and has a color, a mark, a border or a ruling beyond the
+// clues.
 fn is_unfinished(text: Str, saved: SavedGame) -> Bool {
   puzzle = Puzzle.parse(text) else return false
-  has_color = saved.paint.any(painted => not puzzle.clues.has(painted.cell))
+  has_color =
+    saved.paint.any(painted => not puzzle.clues.has(painted.cell)) or saved.sketches.size > 0
   not saved.has_been_solved and (has_color or saved.borders.size > 0 or saved.charges.size > 0)
 }
 
@@ -132,10 +137,11 @@ pub fn Progress.save(edit self, game: Game) {
       grounds: ruling.grounds else [],
     }),
     has_been_solved: game.is_solved() or @has_solved(game.puzzle),
+    sketches: game.sketches.map((world, sketch) => SavedSketch { world, marks: sketch.painted() }),
   }
 }
 
-// The saved marks are played again as moves, so a damaged save can't break the game's rules.
+// What was saved is played again as moves, so a damaged save can't break the game's rules.
 pub fn Progress.resume(self, puzzle: Puzzle) -> Game {
   var game = Game(puzzle)
   saved = @games.get(puzzle.to_text()) else return game
@@ -147,6 +153,15 @@ pub fn Progress.resume(self, puzzle: Puzzle) -> Game {
 
   for door in saved.borders {
     if grid.has(door.cell) { game.set_border(door, true) }
+  }
+
+  for sketch in saved.sketches {
+    for mark in sketch.marks {
+      region = puzzle.region(mark.color) else continue
+      if sketch.world.is_world() and grid.has(mark.cell) {
+        game.mark(sketch.world, mark.cell, region)
+      }
+    }
   }
 
   for charge in saved.charges {

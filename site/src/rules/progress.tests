@@ -36,6 +36,17 @@ test "a damaged save can't rule out a world, or mark a cell that isn't there" {
     borders: [door_at(-1, 0, :top)],
     charges: [Charge { world: torus, color: :red }, Charge { world: Gluing {}, color: :red }],
     has_been_solved: false,
+    sketches: [
+      SavedSketch { world: Gluing {}, marks: [Painted { cell: cell_at(0, 0), color: :blue }] },
+      SavedSketch {
+        world: torus,
+        marks: [
+          Painted { cell: cell_at(9, 0), color: :blue },
+          Painted { cell: cell_at(1, 1), color: :blue },
+          Painted { cell: cell_at(0, 0), color: :violet },
+        ],
+      },
+    ],
   }
 
   expect progress.resume(puzzle) == Game(puzzle)

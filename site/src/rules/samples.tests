@@ -1,7 +1,7 @@
 // Boards and moves that the tests share.
 import ./board { Board, Color }
 import ./game { Game }
-import ./gluing { Gluing, Side }
+import ./gluing { Gluing, Side, worlds }
 import ./grid { Cell, Door, Grid }
 
 pub const torus = Gluing { first: :plain, second: :plain }
@@ -31,6 +31,10 @@ pub type Move =
   | fence(u8)
   | glue(Gluing)
   | challenge(u8)
+  | try_on(u8)
+  | mark(u8, u8)
+  | unmark(u8)
+  | ink_sketch
 
 pub fn make_move(edit game: Game, move: Move) {
   cells = game.board.grid.cells()
@@ -45,6 +49,12 @@ pub fn make_move(edit game: Game, move: Move) {
     :challenge(region) => if gluing.is_world() {
       _ = game.challenge(gluing, regions[region % regions.size])
     }
+    :try_on(world) => game.glue(worlds[world % worlds.size])
+    :mark(cell, region) => if gluing.is_world() {
+      game.mark(gluing, cells[cell % cells.size], regions[region % regions.size])
+    }
+    :unmark(cell) => game.unmark(gluing, cells[cell % cells.size])
+    :ink_sketch => game.ink_sketch(gluing)
   }
 }
 
