@@ -7,6 +7,7 @@ import ./state/saves
 import ./views/atlas { Atlas, Witnesses }
 import ./views/finale { Finale }
 import ./views/help { Help }
+import ./views/pencil { PencilBar }
 import ./views/seams { SeamBar }
 import ./views/shelf { Heading, Shelf }
 import ./views/stage { Stage }
@@ -33,6 +34,7 @@ view Page() {
       <Heading/>
       <div class="play-area"><Stage/><SeamBar/><Toolbar/></div>
       <div class="notebook">
+        if not play.is_solved { <PencilBar/> }
         <p class="remark" class.solved={play.is_solved} role="status">{play.remark.text}</p>
         if play.is_solved {
           <Finale on.browse={commands.show(:puzzles)}/>

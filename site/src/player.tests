@@ -62,12 +62,16 @@ pub fn cells(tab: BrowserTab, selector: Str) -> Text {
 
 pub fn remark(tab: BrowserTab) -> Text { tab.texts(css(".remark")).join("") }
 
-// The cells that have diamonds, each with its letter, such as "00R 30Y".
-pub fn diamonds(tab: BrowserTab) -> Text {
+// The cells that have a mark or a diamond, each with its letter, such as "00R 30Y".
+fn lettered(tab: BrowserTab, selector: Str) -> Text {
   var found = List<Text>()
-  for index, letter in tab.texts(css("#square .ground")) {
-    found.push(cells(tab, ":nth-child({index + 1} of .ground) path") + letter)
+  for index, letter in tab.texts(css("#square {selector}")) {
+    found.push(cells(tab, ":nth-child({index + 1} of {selector}) > :first-child") + letter)
   }
 
   found.sorted().join(" ")
 }
+
+pub fn marks(tab: BrowserTab) -> Text { lettered(tab, ".mark") }
+
+pub fn diamonds(tab: BrowserTab) -> Text { lettered(tab, ".ground") }

@@ -1,6 +1,6 @@
 // What a drag across the sheet does to a game. It works the same on a ghost as on the board.
-import ./board { Region, painted_count }
-import ./game { Game }
+import ./board { Color, Region, painted_count }
+import ./game { Game, only_pencils_in }
 import ./ghosts { shown_cell, shown_door }
 import ./gluing { Side }
 import ./grid { Cell, Door, Grid }
@@ -24,6 +24,8 @@ const samples_per_cell = 10.0
 
 pub type Stroke {
   tool: Tool,
+  // Such a stroke makes or removes only the marks of the world that's tried on.
+  pub readonly is_pencil: Bool,
   pub readonly brush: Region?,
   at: Spot,
   // A tap on a cell that already has the brush's color clears it.
@@ -31,10 +33,22 @@ pub type Stroke {
   // The first line that a stroke meets decides whether it draws borders or removes them.
   is_drawing: Bool? = none,
 }
+  // Borders are always ink.
+  claim not (@is_pencil and @tool == :border)
 
-pub fn Stroke.begin(edit game: Game, tool: Tool, brush: Region?, at: Spot) -> Stroke {
-  var stroke = Stroke { tool, brush, at }
-  if tool == :color and region_at(game, at) is some(region) {
+pub fn Stroke.begin(
+  edit game: Game,
+  tool: Tool,
+  brush: Region?,
+  at: Spot,
+  is_pencil: Bool = false,
+) -> Stroke {
+  require not (is_pencil and tool == :border)
+  claim result.is_pencil == is_pencil
+  claim if is_pencil { only_pencils_in(old game.board.grid.gluing, old game, game) }
+
+  var stroke = Stroke { tool, is_pencil, brush, at }
+  if tool == :color and region_at(game, at, is_pencil) is some(region) {
     if brush == region { stroke.tapped_cell = at.cell() }
     stroke.brush = region
   }
@@ -45,6 +59,9 @@ pub fn Stroke.begin(edit game: Game, tool: Tool, brush: Region?, at: Spot) -> St
 
 // A quick drag is reported in jumps, so this visits the points in between.
 pub fn Stroke.move_to(edit self, edit game: Game, to: Spot) {
+  claim @is_pencil == old @is_pencil
+  claim if @is_pencil { only_pencils_in(old game.board.grid.gluing, old game, game) }
+
   from = @at
   steps = (from.distance(to) * samples_per_cell).ceil().to_int_clamped(1, 1000)
   for step in 1..=steps {
@@ -59,8 +76,12 @@ pub fn Stroke.move_to(edit self, edit game: Game, to: Spot) {
 }
 
 pub fn Stroke.finish(self, edit game: Game) {
+  claim if @is_pencil { only_pencils_in(old game.board.grid.gluing, old game, game) }
+
   grid = game.board.grid
-  if @tapped_cell is some(tapped) and shown_cell(grid, tapped) is some(cell) { game.erase(cell) }
+  if @tapped_cell is some(tapped) and shown_cell(grid, tapped) is some(cell) {
+    @clear(edit game, cell)
+  }
 
   // A tap that missed every line goes to the nearest one.
   if @tool == :border and @is_drawing is none and on_board(grid, @at.nearest_line()) is some(door) {
@@ -71,7 +92,13 @@ pub fn Stroke.finish(self, edit game: Game) {
 // Whether the stroke ended on a cell that it meant to color, and couldn't.
 pub fn Stroke.has_run_dry(self, game: Game) -> Bool {
   cell = shown_cell(game.board.grid, @at.cell()) else return false
-  @tool == :color and @tapped_cell is none and not game.board.paint.has(cell)
+  is_blank = if @is_pencil {
+    color_at(game, cell, is_pencil: true) is none
+  } else {
+    not game.board.paint.has(cell)
+  }
+
+  @tool == :color and @tapped_cell is none and is_blank
 }
 
 fn Stroke.touch(edit self, edit game: Game, spot: Spot) {
@@ -83,12 +110,19 @@ fn Stroke.touch(edit self, edit game: Game, spot: Spot) {
       }
   }
 
+  claim if @is_pencil { only_pencils_in(old game.board.grid.gluing, old game, game) }
+
   grid = game.board.grid
   if @tapped_cell != spot.cell() { @tapped_cell = none }
   match @tool {
     :color => {
       cell = shown_cell(grid, spot.cell()) else return
-      if @brush is some(region) and can_spread(game, region, cell) { game.paint(cell, region) }
+      region = @brush else return
+      if @is_pencil {
+        if grid.gluing.is_world() { game.mark(grid.gluing, cell, region) }
+      } else if can_spread(game, region, cell) {
+        game.paint(cell, region)
+      }
     }
     :border => {
       door = line_at(grid, spot) else return
@@ -96,13 +130,17 @@ fn Stroke.touch(edit self, edit game: Game, spot: Spot) {
       @is_drawing = is_drawing
       game.set_border(door, is_drawing)
     }
-    :erase => if line_at(grid, spot) is some(door) {
+    :erase => if not @is_pencil and line_at(grid, spot) is some(door) {
       game.set_border(door, false)
     } else if spot.distance(middle(spot.cell())) < cell_reach
         and shown_cell(grid, spot.cell()) is some(cell) {
-      game.erase(cell)
+      @clear(edit game, cell)
     }
   }
+}
+
+fn Stroke.clear(self, edit game: Game, cell: Cell) {
+  if @is_pencil { game.unmark(game.board.grid.gluing, cell) } else { game.erase(cell) }
 }
 
 // A fenced cell can still be painted over, so that it keeps its color when the fence goes.
@@ -111,9 +149,18 @@ fn can_spread(game: Game, region: Region, cell: Cell) -> Bool {
   drawing.count(region.color) < region.size or drawing.paint.get(cell) == region.color
 }
 
-fn region_at(game: Game, spot: Spot) -> Region? {
+fn region_at(game: Game, spot: Spot, is_pencil: Bool) -> Region? {
   cell = try shown_cell(game.board.grid, spot.cell())
-  game.puzzle.region(try game.drawing().paint.get(cell))
+  game.puzzle.region(try color_at(game, cell, is_pencil))
+}
+
+// To anything but the pencil, a marked cell is blank.
+fn color_at(game: Game, cell: Cell, is_pencil: Bool) -> Color? {
+  if is_pencil and game.sketch(game.board.grid.gluing).marks.get(cell) is some(color) {
+    return color
+  }
+
+  game.drawing().paint.get(cell)
 }
 
 fn line_at(grid: Grid, spot: Spot) -> Door? {

@@ -5,12 +5,13 @@ import ./camera
 import ./play
 
 pub type Screen = puzzles | help
-pub type Action = pick(Tool) | undo | redo | hint | zoom | show(Screen)
+pub type Action = pick(Tool) | pencil | undo | redo | hint | zoom | show(Screen)
 
 pub const all: List<Command<Action>> = [
   Command { id: Action.pick(:color), label: "Color", keys: "c" },
   Command { id: Action.pick(:border), label: "Border", keys: "b" },
   Command { id: Action.pick(:erase), label: "Erase", keys: "e" },
+  Command { id: Action.pencil, label: "Pencil on or off", keys: "s" },
   Command { id: Action.undo, label: "Undo", keys: "mod+z" },
   Command { id: Action.redo, label: "Redo", keys: "mod+shift+z" },
   Command { id: Action.hint, label: "Hint", keys: "h" },
@@ -31,6 +32,7 @@ pub fn press(event: KeyEvent) {
   play.finish_stroke()
   match chosen {
     :pick(tool) => play.pick_tool(tool)
+    :pencil => play.toggle_pencil()
     :undo => play.undo_move()
     :redo => play.redo_move()
     :hint => play.take_hint()

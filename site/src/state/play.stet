@@ -14,6 +14,7 @@ import ./saves
 pub var game = saves.kept.resume(saves.kept.current_puzzle())
 pub var history = undo.History<Game>.new()
 pub var tool = Tool.color
+pub var is_pencil_on = false
 pub var brush: Region? = none
 
 // The first of two edges that are being glued.
@@ -29,13 +30,17 @@ var reply: Remark? = none
 pub live drawing = @game.drawing()
 pub live grid = @game.board.grid
 pub live gluing = @grid.gluing
+pub live sketch = @game.sketch(@gluing)
 pub live is_solved = @game.is_solved()
 pub live is_stroking = @stroke is not none
+
+// Borders are always ink.
+pub live is_sketching = @is_pencil_on and @tool != :border
 
 pub live remark = if @is_solved {
   remarks.solved(@gluing)
 } else {
-  @reply else remarks.guidance(@game, @tool)
+  @reply else remarks.guidance(@game, @tool, @is_sketching)
 }
 
 // The worlds that a challenge would be made against.
@@ -137,10 +142,30 @@ pub fn pick_tool(chosen: Tool) {
   @reply = none
 }
 
+pub fn toggle_pencil() {
+  @is_pencil_on = not @is_pencil_on
+  @reply = none
+}
+
+pub fn ink_sketch() {
+  @game.ink_sketch(@gluing)
+  end_move()
+}
+
+pub fn clear_sketch() {
+  @game.clear_sketch(@gluing)
+  end_move()
+}
+
 pub fn begin_stroke(at: Spot) {
   if @is_solved or @is_stroking { return }
+  if @is_sketching and not @gluing.is_world() {
+    @reply = remarks.nowhere_to_sketch()
+    return
+  }
+
   @reply = none
-  begun = Stroke.begin(edit @game, @tool, @brush, at)
+  begun = Stroke.begin(edit @game, @tool, @brush, at, is_pencil: @is_sketching)
   @brush = begun.brush
   @stroke = begun
   if @is_solved { end_move() }
@@ -161,7 +186,7 @@ pub fn finish_stroke() {
   if lapsed > 0 {
     @reply = remarks.lapsed(lapsed)
   } else if finished.has_run_dry(@game) {
-    @reply = remarks.dry_brush(@game.board, @brush)
+    @reply = remarks.dry_brush(@game.board, @brush, finished.is_pencil)
   }
 }
 

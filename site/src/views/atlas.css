@@ -42,7 +42,21 @@ header p { margin: 0; color: var(--muted-foreground); font-size: .85rem }
 }
 .stamp { position: absolute; inset: 0; margin: auto; border: 2px solid var(--ink); rotate: -12deg }
 
-/* A ruling that rests on the drawing is only penciled in. */
+.sketched {
+  position: absolute;
+  top: -.2rem;
+  right: -.2rem;
+  display: grid;
+  place-items: center;
+  width: 1.2rem;
+  height: 1.2rem;
+  border-radius: 50%;
+  background: var(--ink);
+  color: var(--paper);
+}
+.sketched :global(svg) { width: .7rem; height: .7rem }
+
+/* A ruling that rests on the drawing is faint and dashed. */
 .world.doubtful { border: 1px dashed var(--ink); background: none }
 .doubtful svg { opacity: .5 }
 .doubtful .stamp { width: 2rem; height: 2rem; border-style: dashed; background: color-mix(in srgb, var(--hue) 45%, white) }

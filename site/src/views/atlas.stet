@@ -1,3 +1,4 @@
+import icons { Icon }
 import ../rules/board { Region }
 import ../rules/certainty { rests_on_drawing, verdict_on }
 import ../rules/gluing { Gluing, worlds }
@@ -26,6 +27,8 @@ view WorldCard(world: Gluing, is_last: Bool) {
   is_doubtful = verdict?.is_certain() == false
   reason = if verdict is some(it) { ", ruled out by {it.region.color.title}" } else { "" }
   doubt = if is_doubtful { ", which rests on your drawing" } else { "" }
+  has_sketch = play.game.sketches.has(world)
+  sketch = if has_sketch { ", with a sketch" } else { "" }
 
   <button
     class="plain world"
@@ -33,7 +36,7 @@ view WorldCard(world: Gluing, is_last: Bool) {
     class.doubtful={is_doubtful}
     class.suspect={play.suspects.has(world)}
     class.last={is_last}
-    aria-label="{world.shape().title}: {describe(world)}{reason}{doubt}"
+    aria-label="{world.shape().title}: {describe(world)}{reason}{doubt}{sketch}"
     aria-pressed={is_on}
     data-tip="Glue {describe(world)}"
     on.click={play.glue(if play.gluing == world { Gluing {} } else { world })}
@@ -43,6 +46,7 @@ view WorldCard(world: Gluing, is_last: Bool) {
       <SeamMarks gluing={world} length={160}/>
     </svg>
     <span class="shape">{world.shape().title}</span>
+    if has_sketch { <span class="sketched"><Icon name={icons.pencil}/></span> }
     if verdict?.region.color is some(color) {
       <span class="stamp {color.name}">
         {color.letter} if is_doubtful { "?" }

@@ -1,5 +1,5 @@
 import test_tabs { BrowserTab, becomes_true, css, open_tab, wait }
-import ../player { cells, color_everything, drag, glue_torus, open_level, tap_of_five }
+import ../player { cells, color_everything, drag, glue_torus, open_level, remark, tap_of_five }
 
 with test_tabs
 
@@ -294,4 +294,25 @@ test "a save from before rulings were marked opens with all its work, and gets t
   tab.reload()
   expect cells(tab, ".land.red") == "01 02 34" and tab.texts(css(".stamp")) == ["Y", "B?"]
   expect (tab.attribute(css(".borders"), "d") else "").contains("M400 400v100")
+}
+
+test "the pencil says why it does nothing with a seam open, and one mark is unfinished work" {
+  set_time_limit(120s)
+  tab = open_tab("/")
+  make_puzzle(tab, "steady")
+  tab.click("Pencil")
+  saved = tab.stored(:local, "progress")
+  tab.press_in(css("#sheet"), "down")
+  for key in List.filled(4, "shift+right") + List.filled(4, "shift+down") { tab.press(key) }
+  expect remark(tab).starts_with("Nothing changed. A sketch belongs to one world")
+  expect tab.stored(:local, "progress") == saved and tab.is_disabled("Undo")
+
+  tab.click("sphere: top to left, bottom to right")
+  for cell in 0..25 {
+    if tab.count(css("#square .mark")) == 0 { tap_of_five(tab, F64(cell / 5), F64(cell % 5)) }
+  }
+
+  expect tab.count(css("#square .mark")) == 1
+  ask_for(tab, "gentle")
+  expect tab.is_visible(question)
 }

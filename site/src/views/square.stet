@@ -15,6 +15,7 @@ pub view Square() {
     for region in play.game.puzzle.regions {
       <path class="land {region.color.name}" d={paths.squares(@board.cells_of(region.color))}/>
     }
+    for mark in play.sketch.painted() key mark.cell { <Mark mark={mark}/> }
     <path class="grid-lines" d={paths.lines(paths.grid_lines(@board.grid))}/>
     <path class="borders" d={paths.lines(paths.borders(@board))}/>
     for cell, color in play.game.puzzle.clues {
@@ -33,6 +34,17 @@ view Clue(cell: Cell, region: Region) {
     <circle cx="50" cy="50" r="29"/>
     <text class="size" x="50" y="65">"{region.size}"</text>
     <text class="letter" x="17" y="26">{region.color.letter}</text>
+  </g>
+}
+
+// A mark is hatched, and has a small letter since no border shows between two of them.
+view Mark(mark: Painted) {
+  Painted { cell, color } = mark
+
+  <g class="mark {color.name}">
+    <path class="wash" d={paths.squares([cell])}/>
+    <path class="hatching" d={paths.hatching(cell)}/>
+    <text x={cell.column * unit + 19} y={cell.row * unit + 30}>{color.letter.lower_ascii()}</text>
   </g>
 }
 

@@ -45,7 +45,7 @@ pub view Toolbar() {
 
 // The color that a tap on a blank cell would give it.
 view Swatch() {
-  <span class="swatch {play.brush?.color.name else "dry"}"></span>
+  <span class="swatch {play.brush?.color.name else "dry"}" class.hatched={play.is_pencil_on}></span>
 }
 
 view IconButton(label: Str, children: view(), ...button) {

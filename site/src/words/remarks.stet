@@ -35,7 +35,7 @@ fn describe_seam(one: Side, other: Side, seam: Seam) -> Text? {
 }
 
 // What to say when nothing has just happened.
-pub fn guidance(game: Game, tool: Tool) -> Remark {
+pub fn guidance(game: Game, tool: Tool, is_sketching: Bool) -> Remark {
   gluing = game.board.grid.gluing
   if verdict_on(game, gluing) is not none { return ruled_out(game) }
 
@@ -48,8 +48,23 @@ pub fn guidance(game: Game, tool: Tool) -> Remark {
     }
   }
 
-  Remark { text: instructions(gluing, tool) }
+  Remark {
+    text: if is_sketching { pencil_instructions(gluing, tool) } else { instructions(gluing, tool) },
+  }
 }
+
+const pencil_needs_a_world = "A sketch belongs to one world, so the pencil does nothing while a seam is open. Glue both, or try on a world from the atlas."
+
+fn pencil_instructions(gluing: Gluing, tool: Tool) -> Text {
+  if not gluing.is_world() { return pencil_needs_a_world }
+  if tool == :erase {
+    return "Drag over pencil marks to rub them out. The ink stays."
+  }
+
+  "Pencil in what must follow if this is the world, and then name a region that breaks. The marks stay in this world."
+}
+
+pub fn nowhere_to_sketch() -> Remark { Remark { text: "Nothing changed. {pencil_needs_a_world}" } }
 
 fn instructions(gluing: Gluing, tool: Tool) -> Text {
   match tool {
@@ -201,8 +216,14 @@ pub fn lapsed(count: Int) -> Remark {
 }
 
 // Why a stroke of color has left a cell blank.
-pub fn dry_brush(board: Board, brush: Region?) -> Remark {
+pub fn dry_brush(board: Board, brush: Region?, is_pencil: Bool) -> Remark {
   region = brush else return Remark { text: "Start on a number, to pick up its color." }
+  if is_pencil {
+    return Remark {
+      text: "{region.color.title} already has all {region.size} of its cells, counting ink and marks. Clear one, or start on another color.",
+    }
+  }
+
   is_fenced = board.count(region.color) < region.size
   remedy = if is_fenced { "Open its fence" } else { "Tap one that you colored to clear it" }
   Remark {
@@ -225,6 +246,10 @@ pub fn whereabouts(game: Game, remark: Remark, cell: Cell) -> Text {
 }
 
 fn contents(game: Game, cell: Cell) -> Text {
+  if game.sketch(game.board.grid.gluing).marks.get(cell) is some(mark) {
+    return "{mark.name} pencil mark"
+  }
+
   color = game.drawing().paint.get(cell) else return "blank"
   if game.puzzle.clues.has(cell) and game.puzzle.region(color) is some(region) {
     return "{color.name} {region.size}"

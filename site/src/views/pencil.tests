@@ -1,0 +1,131 @@
+import test_tabs { BrowserTab, css, open_tab }
+import ../player { cells, drag, glue_torus, marks, open_level, remark, tap_of_five }
+
+with test_tabs
+
+// These are the cards of "top to bottom, left to right with a twist", and of both with a twist.
+const world_a = 2
+const world_b = 4
+
+fn try_on(tab: BrowserTab, card: Int) { tab.click(css(".world:nth-child({card})")) }
+
+// Picks up a color from a clue of a 5 × 5 board, and taps cells with it. These count from 1.
+fn color(tab: BrowserTab, clue: (Int, Int), cells: [(Int, Int)]) {
+  for (row, column) in [clue] + cells { tap_of_five(tab, F64(row - 1), F64(column - 1)) }
+}
+
+// The clues of puzzle 6.
+const red = (1, 2)
+const yellow = (2, 5)
+
+fn sketch_in(level: Str, card: Int) -> BrowserTab {
+  tab = open_tab("/")
+  open_level(tab, level)
+  try_on(tab, card)
+  tab.click("Pencil")
+  tab
+}
+
+fn sketch_on_torus() -> BrowserTab {
+  tab = open_tab("/")
+  glue_torus(tab)
+  tab.click("Pencil")
+  tab
+}
+
+test "marks stop at a region's size, and go when ink in another world leaves no room" {
+  tab = sketch_in("6. Two Minds", world_a)
+  color(tab, red, [(5, 5)])
+  color(tab, yellow, [(4, 1), (3, 5)])
+  expect marks(tab) == "30y 44r"
+  expect remark(tab).starts_with("Yellow already has all 3 of its cells, counting ink and marks.")
+
+  try_on(tab, world_b)
+  expect marks(tab) == "" and tab.is_disabled("Ink it") and tab.is_disabled("Clear sketch")
+  tab.click("Pencil")
+  color(tab, yellow, [(3, 5)])
+  try_on(tab, world_a)
+  expect marks(tab) == "44r"
+  for _ in 0..2 { tab.click("Undo") }
+  expect cells(tab, ".land.yellow") == "14 31"
+  try_on(tab, world_a)
+  expect marks(tab) == "30y 44r"
+}
+
+test "marks never win, but inking them does, and one Undo takes that back" {
+  tab = sketch_on_torus()
+  drag(tab, [(1.0, 1.0), (0.0, 1.0), (0.0, 0.0), (1.0, 0.0)])
+  drag(tab, [(1.0, 2.0), (1.0, 3.0), (-1.0, 3.0)])
+  drag(tab, [(2.0, 2.0), (2.0, 1.0), (3.0, 1.0)])
+  all_eight = "00y 01y 03b 10y 13b 21g 31g 33b"
+  expect marks(tab) == all_eight and not remark(tab).starts_with("Solved")
+  tab.click("Ink it")
+  expect remark(tab).starts_with("Solved") and marks(tab) == ""
+  tab.press("ctrl+z")
+  expect marks(tab) == all_eight and cells(tab, ".land.yellow") == "11"
+}
+
+test "the pencil leaves ink and borders alone, and borders are always ink" {
+  tab = open_tab("/")
+  glue_torus(tab)
+  drag(tab, [(1.0, 1.0), (1.0, 0.0)])
+  tab.press("s")
+  expect tab.is_checked("Pencil")
+  drag(tab, [(1.0, 2.0), (1.0, 0.0), (0.0, 0.0), (0.0, 1.0)])
+  expect marks(tab) == "00b 01b"
+
+  // A tap with a cell's own color clears a mark, and not ink.
+  for cell in [(0.0, 1.0), (1.0, 0.0), (1.0, 0.0)] { drag(tab, [cell]) }
+  expect marks(tab) == "00b" and cells(tab, ".land.yellow") == "10 11"
+
+  tab.click("Border")
+  drag(tab, [(0.5, 0.0)])
+  tab.click("Erase")
+  drag(tab, [(0.0, 0.0), (1.0, 0.0)])
+  expect marks(tab) == "" and cells(tab, ".land.yellow") == "10 11"
+  expect (tab.attribute(css(".borders"), "d") else "").contains("M0 100h100")
+}
+
+test "with Pencil off, the eraser passes over a mark, and ink or a hint takes its place" {
+  tab = sketch_on_torus()
+  drag(tab, [(2.0, 2.0), (2.0, 1.0)])
+  drag(tab, [(1.0, 1.0), (1.0, 3.0)])
+  tab.press("s")
+  tab.click("Erase")
+  drag(tab, [(2.0, 1.0)])
+  expect marks(tab) == "13y 21g"
+  tab.click("Hint")
+  expect marks(tab) == "21g" and cells(tab, ".land.blue") == "12 13"
+  tab.click("Color")
+  drag(tab, [(2.0, 1.0)])
+  expect marks(tab) == "" and cells(tab, ".land.yellow") == "11 21"
+}
+
+test "a sketch is read out, listed in the atlas and saved, and clearing it can be undone" {
+  tab = sketch_on_torus()
+  drag(tab, [(1.0, 1.0), (0.0, 1.0)])
+  expect tab.texts(css(".whereabouts")) == ["Row 1, column 2: yellow pencil mark"]
+  try_on(tab, world_a)
+  drag(tab, [(0.0, 0.0)])
+  tab.reload()
+  expect marks(tab) == "00y" and tab.count(css(".sketched")) == 2
+  tab.click("Clear sketch")
+  expect marks(tab) == "" and tab.count(css(".sketched")) == 1
+  tab.press("ctrl+z")
+  expect marks(tab) == "00y"
+
+  tab.click("torus: top to bottom, left to right, with a sketch")
+  expect marks(tab) == "01y"
+  tab.click("Cut top to bottom")
+  expect marks(tab) == ""
+  tab.click("Start over")
+  expect tab.count(css(".sketched")) == 0
+}
+
+test "a sketch that one tab makes shows in another, and ink from there wins" {
+  (one, other) = (sketch_on_torus(), open_tab("/"))
+  drag(one, [(1.0, 1.0), (0.0, 1.0), (0.0, 0.0)])
+  expect marks(other) == "00y 01y"
+  drag(other, [(1.0, 2.0), (1.0, 3.0), (0.0, 3.0), (0.0, 4.0)])
+  expect marks(one) == "01y"
+}
