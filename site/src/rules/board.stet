@@ -83,6 +83,15 @@ pub fn Board.with_paint(take self, added: [Painted]) -> Board {
   Board { ..self, paint }
 }
 
+// The colored cells in reading order, whatever order they were drawn in.
+pub fn Board.painted(self) -> List<Painted> {
+  claim every it: Painted {
+    result.has(it) == (@grid.has(it.cell) and @paint.get(it.cell) == it.color)
+  }
+
+  @grid.cells().filter_map(cell => Painted { cell, color: try @paint.get(cell) })
+}
+
 pub fn Board.count(self, color: Color) -> Int { @paint.values().count(other => other == color) }
 
 pub spec fn painted_count(board: Board, color: Color) -> Int {

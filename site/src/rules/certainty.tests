@@ -1,28 +1,62 @@
-import ./board { Painted }
+import ./board { Board, Painted }
+import ./fit { find_fit }
 import ./gluing { worlds }
 import ./levels { levels }
 import ./model { cells_that_follow, ways_to_finish }
 import ./samples { Move, cell_at, door_at, make_move, one_twist }
 
-test "a verdict is certain just when its region breaks with the cells that follow" (
+// Marks these cells with the answer's colors in every world, so that there's plenty to judge.
+fn sketch_everywhere(edit game: Game, cells: [u8]) {
+  for number in 0..worlds.size {
+    make_move(edit game, :try_on(u8(number)))
+    for cell in cells {
+      color = game.puzzle.answer.paint.value_at(cell % game.puzzle.answer.paint.size)
+      region = game.puzzle.regions.find_where(it => it.color == color) else panic("it has one")
+      make_move(edit game, :mark(cell, u8(region)))
+    }
+  }
+}
+
+test "naming a region gives the first outcome that applies, as a plain model has it" (
   level: u8,
+  marked: List<u8>,
   moves: List<Move>,
 ) {
   set_time_limit(120s)
   puzzle = levels[level % levels.size].puzzle
   region = puzzle.regions[level / 16 % puzzle.regions.size]
   var game = Game(puzzle), blank = Game(puzzle)
+  sketch_everywhere(edit game, marked)
   for move in moves {
     if move is not :challenge(_) { make_move(edit game, move) }
   }
 
   for world in worlds {
     game.glue(world)
-    outcome = game.challenge(world, region)
-    known = cells_that_follow(puzzle, world, game.drawing().paint)
+    var colored = game.drawing().paint
+    for cell, color in game.sketch(world).marks { colored[cell] = color }
+    known = cells_that_follow(puzzle, world, colored)
     is_certain = ways_to_finish(puzzle, world, region, known).is_empty()
-    expect (outcome == :certain) == is_certain and is_certainly_out(game, world) == is_certain
-    expect verdict_on(game, world)?.region == if outcome is :fits(_) { none } else { some(region) }
+    breaks_with_ink = find_fit(game.board, region) is none
+    breaks_with_marks = find_fit(Board { ..game.board, paint: colored }, region) is none
+    match game.challenge(world, region) {
+      :certain => expect is_certain and world != puzzle.world()
+      :by_drawing => expect not is_certain and breaks_with_ink
+      :unproved(cells) => {
+        expect not is_certain and not breaks_with_ink and breaks_with_marks
+        expect Set.of(cells) == Set.of(
+          colored.keys().filter(cell => not known.has(cell) and not puzzle.clues.has(cell))
+        )
+      }
+      :fits(cells) => {
+        expect not breaks_with_marks and cells.size == region.size
+        expect colored.all((cell, color) => cells.has(cell) == (color == region.color))
+      }
+    }
+
+    expect is_certainly_out(game, world) == is_certain
+    expect verdict_on(game, world)?.region
+      == if is_certain or breaks_with_ink { some(region) } else { none }
 
     // What the clues alone break needs no other grounds.
     if blank.challenge(world, region) == :certain {

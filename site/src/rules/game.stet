@@ -21,7 +21,12 @@ pub data Ruling { world: Gluing, region: Region, grounds: List<Painted>? = none 
 pub fn Ruling.is_certain(self) -> Bool { @grounds is not none }
 
 // What comes of naming a region against a world.
-pub type Outcome = certain | by_drawing | fits(List<Cell>)
+pub type Outcome =
+  | certain
+  | by_drawing
+  // It takes the marks to break the region. These are the colored cells that don't follow.
+  | unproved(List<Cell>)
+  | fits(List<Cell>)
 
 spec fn holds(ruling: Ruling, puzzle: Puzzle, board: Board) -> Bool {
   puzzle.regions.has(ruling.region) and match ruling.grounds {
@@ -75,12 +80,6 @@ pub fn Game.drawing(self) -> Board {
   }
 
   drawing
-}
-
-// The cells that would show a color in that world, in reading order.
-fn Game.colored_in(self, world: Gluing) -> List<Painted> {
-  board = ink_in(@board, @puzzle.regions, world)
-  board.grid.cells().filter_map(cell => Painted { cell, color: try board.paint.get(cell) })
 }
 
 pub fn Game.is_solved(self) -> Bool {
@@ -208,6 +207,11 @@ pub fn Game.set_border(edit self, door: Door, is_drawn: Bool) {
 
 pub fn Game.sketch(self, world: Gluing) -> Sketch { @sketches.get(world) else Sketch {} }
 
+// The board in that world, with its marks as if they were ink.
+pub fn Game.sketched(self, world: Gluing) -> Board {
+  ink_in(@board, @puzzle.regions, world).with_paint(@sketch(world).painted())
+}
+
 // Pencilling in one world never changes the ink, the rulings or another world's sketch.
 pub spec fn only_pencils_in(world: Gluing, before: Game, after: Game) -> Bool {
   identical(after, Game { ..before, sketches: after.sketches }) and every other: Gluing {
@@ -254,8 +258,8 @@ pub fn Game.ink_sketch(edit self, world: Gluing) {
   @sketches = sketches_under(@sketches, @board, @puzzle.regions)
 }
 
-// Rules the world out if the region can't be finished there. A world that's out already only takes
-// a certain ruling, in place of those that rest on the drawing.
+// Rules the world out if the region breaks there with the cells that follow, or else with the ink
+// and borders. A world that's out by the drawing only takes a certain ruling, in place of the old.
 pub fn Game.challenge(edit self, world: Gluing, region: Region) -> Outcome {
   require world.is_world() and @puzzle.regions.has(region)
   claim identical(self, Game { ..old self, rulings: @rulings })
@@ -264,11 +268,18 @@ pub fn Game.challenge(edit self, world: Gluing, region: Region) -> Outcome {
       or (result == :certain and ruling.world == world and not ruling.is_certain())
   }
 
-  if find_fit(@board.glued(world), region) is some(fit) { return :fits(fit) }
-  chain = following(@puzzle, world, @colored_in(world))
+  sketched = @sketched(world)
+  if find_fit(sketched, region) is some(fit) { return :fits(fit) }
+  colored = sketched.painted()
+  chain = following(@puzzle, world, colored)
   if grounds_in(@puzzle, world, region, chain) is some(grounds) {
     @make_certain(Ruling { world, region, grounds })
     return :certain
+  }
+
+  if find_fit(@board.glued(world), region) is not none {
+    doubted = colored.filter(it => not @puzzle.clues.has(it.cell) and not chain.has(it))
+    return :unproved(doubted.map(it => it.cell))
   }
 
   if @reason_against(world) is none { @rulings.push(Ruling { world, region }) }

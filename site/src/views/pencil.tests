@@ -1,5 +1,5 @@
 import test_tabs { BrowserTab, css, open_tab }
-import ../player { cells, drag, glue_torus, marks, open_level, remark, tap_of_five }
+import ../player { cells, diamonds, drag, glue_torus, marks, open_level, remark, tap_of_five }
 
 with test_tabs
 
@@ -17,6 +17,8 @@ fn color(tab: BrowserTab, clue: (Int, Int), cells: [(Int, Int)]) {
 // The clues of puzzle 6.
 const red = (1, 2)
 const yellow = (2, 5)
+const green = (2, 1)
+const violet = (5, 2)
 
 fn sketch_in(level: Str, card: Int) -> BrowserTab {
   tab = open_tab("/")
@@ -128,4 +130,123 @@ test "a sketch that one tab makes shows in another, and ink from there wins" {
   expect marks(other) == "00y 01y"
   drag(other, [(1.0, 2.0), (1.0, 3.0), (0.0, 3.0), (0.0, 4.0)])
   expect marks(one) == "01y"
+}
+
+fn rings(tab: BrowserTab) -> List<Text> {
+  List.filled_by(tab.count(css("#square .ring")), at => cells(tab, ":nth-child({at + 1} of .ring)"))
+}
+
+test "a sketch that follows rules a world out for good, and its reason outlasts it" {
+  set_time_limit(120s)
+  tab = open_tab("/")
+  open_level(tab, "6. Two Minds")
+  for card in 1..=12 {
+    if card == world_a or card == world_b { continue }
+    try_on(tab, card)
+    tab.click("It breaks Yellow")
+  }
+
+  try_on(tab, world_a)
+  tab.click("It breaks Green")
+  expect remark(tab) == "Green still fits here, as shown. That world stays."
+  tab.click("Pencil")
+  color(tab, red, [(1, 1)])
+  color(tab, yellow, [(4, 1)])
+  tab.click("It breaks Green")
+  reason = remark(tab)
+  expect reason.contains("Green is boxed in, with room for 4 of its 6 cells.")
+  expect reason.contains("It's certain") and reason.ends_with("One world is left!")
+
+  try_on(tab, world_b)
+  expect marks(tab) == "" and diamonds(tab) == ""
+  tab.click("Pencil")
+  color(tab, green, [(1, 1)])
+  tab.reload()
+  expect tab.texts(css(".world:nth-child({world_a}) .stamp")) == ["G"]
+  try_on(tab, world_a)
+  expect marks(tab) == "30y" and cells(tab, ".land.green") == "00 10"
+  expect remark(tab) == reason and diamonds(tab) == "00R 30Y"
+}
+
+test "a wrong mark can't rule out the right world until it's inked" {
+  tab = sketch_in("6. Two Minds", world_b)
+  color(tab, red, [(1, 3)])
+  tab.click("It breaks Blue")
+  expect remark(tab)
+    == "Blue breaks here, but the sketch doesn't prove it. The ringed cell doesn't follow. That world stays."
+  expect rings(tab) == ["02"] and tab.texts(css(".tally")) == ["12 of 12 left"]
+  tab.click("Ink it")
+  tab.click("It breaks Blue")
+  expect tab.texts(css(".doubtful .stamp")) == ["B?"]
+  tab.click("Pencil")
+  tab.click("Erase")
+  tap_of_five(tab, 0.0, 2.0)
+  expect tab.texts(css(".tally")) == ["12 of 12 left"]
+}
+
+test "the cells that don't follow are ringed, until the sketch has what they need" {
+  tab = sketch_in("7. Dead Reckoning", world_a)
+  color(tab, (4, 3), [(4, 1), (4, 2)])
+  tab.click("It breaks Orange")
+  expect rings(tab) == ["30", "31"] and remark(tab).contains("The ringed cells don't follow.")
+  tab.press_in(css("#sheet"), "down")
+  for _ in 0..3 { tab.press("down") }
+  expect tab.texts(css(".whereabouts")) == ["Row 4, column 1: red pencil mark, ringed"]
+  color(tab, (3, 3), [(3, 4)])
+  tab.click("It breaks Orange")
+  expect rings(tab) == ["30"] and tab.count(css(".stamp")) == 0
+  color(tab, (5, 3), [(5, 2)])
+  tab.click("It breaks Orange")
+  expect tab.texts(css(".stamp")) == ["O"]
+  tab.click("Clear sketch")
+  expect tab.texts(css(".stamp")) == ["O"] and marks(tab) == ""
+  expect diamonds(tab) == "23Y 30R 31R 41O"
+}
+
+test "a sketch makes a ruling certain in place of one that rests on the drawing" {
+  tab = open_tab("/")
+  open_level(tab, "6. Two Minds")
+  try_on(tab, world_a)
+  color(tab, green, [(1, 1)])
+  tab.click("It breaks Red")
+  tab.click("It breaks Green")
+  expect remark(tab).starts_with("Green still fits") and tab.texts(css(".stamp")) == ["R?"]
+  tab.click("Pencil")
+  color(tab, red, [(5, 5)])
+  color(tab, yellow, [(4, 1)])
+  color(tab, violet, [(5, 1)])
+  tab.click("It breaks Green")
+  expect tab.texts(css(".stamp")) == ["G"] and tab.count(css(".doubtful")) == 0
+  tab.click("Undo")
+  expect tab.texts(css(".stamp")) == ["R?"]
+}
+
+test "the way that's shown keeps to the marks" {
+  tab = sketch_in("6. Two Minds", world_a)
+  tab.click("It breaks Green")
+  expect cells(tab, ".dots").contains("00")
+  color(tab, red, [(1, 1)])
+  tab.click("It breaks Green")
+  expect cells(tab, ".dots") == "20 21 24 30 40"
+}
+
+test "a sketch that follows doesn't prove what takes a border too" {
+  tab = sketch_in("6. Two Minds", world_a)
+  color(tab, red, [(1, 1)])
+  tab.click("Border")
+  tap_of_five(tab, 3.5, 0.0)
+  tab.click("It breaks Green")
+  expect remark(tab)
+    .contains("doesn't prove it. Every color follows, but it takes your borders too.")
+}
+
+test "each of a seam's worlds is judged with its own sketch" {
+  tab = sketch_in("6. Two Minds", world_b)
+  color(tab, red, [(1, 3)])
+  tab.click("Cut left to right")
+  tab.click("It breaks Blue")
+  expect remark(tab).starts_with(
+    "Blue breaks if you glue top to bottom with a twist, left to right with a twist, but the sketch doesn't prove it."
+  )
+  expect rings(tab) == ["02"] and marks(tab) == ""
 }

@@ -24,7 +24,7 @@ pub view Square() {
     }
     if play.remark.spotlight is some(spotlight) { <Lit spotlight={spotlight}/> }
     for ground in play.remark.grounds key ground.cell { <Ground ground={ground}/> }
-    if play.remark.ringed is some(cell) { <Ring cell={cell}/> }
+    for cell in play.remark.ringed key cell { <Ring cell={cell}/> }
     if cursor.cell is some(cell) { <path class="cursor" d={paths.squares([cell])}/> }
   </g>
 }
@@ -65,9 +65,9 @@ view Ground(ground: Painted) {
   </g>
 }
 
-// A clue's ring is round, so that it doesn't hide the letter in the corner.
+// The ring on a clue or a mark is round, so that it doesn't hide the letter in the corner.
 view Ring(cell: Cell) {
-  if play.game.puzzle.clues.has(cell) {
+  if play.game.puzzle.clues.has(cell) or play.sketch.marks.has(cell) {
     <path class="ring round" d={paths.dots([cell])}/>
   } else {
     <path class="ring" d={paths.squares([cell])}/>

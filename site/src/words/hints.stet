@@ -8,11 +8,11 @@ pub fn explain(hint: Hint, game: Game) -> Remark {
   match hint {
     :wrong_color(cell) => Remark {
       text: "The ringed cell had the wrong color, so it's been cleared.",
-      ringed: cell,
+      ringed: [cell],
     }
     :wrong_border(door) => Remark {
       text: "The ringed cell has no border on its {door.side.name} side, so that's been rubbed out.",
-      ringed: door.cell,
+      ringed: [door.cell],
     }
     :rule_out(_) => ruled_out(game)
     :last_world(world) => Remark {
@@ -29,7 +29,7 @@ pub fn explain(hint: Hint, game: Game) -> Remark {
 
       Remark {
         ..about(game.board, forced.region, "{place}, {reason(forced)}."),
-        ringed: forced.cell,
+        ringed: [forced.cell],
       }
     }
   }

@@ -15,7 +15,7 @@ pub data Spotlight { color: Color, cells: List<Cell>, dots: List<Cell> }
 pub data Remark {
   text: Text,
   spotlight: Spotlight? = none,
-  ringed: Cell? = none,
+  ringed: List<Cell> = [],
   // The cells that a certain ruling rests on, which may have been drawn over since.
   grounds: List<Painted> = [],
 }
@@ -99,7 +99,7 @@ pub fn ruled_out(game: Game) -> Remark {
   (name, size) = (region.color.title, region.size)
   within_reach = reach(board, region)
   has_dots = within_reach.any(cell => not board.paint.has(cell))
-  var text = "Ruled out. ", ringed: Cell? = none
+  var text = "Ruled out. ", ringed = List<Cell>()
   if too_small_box(board, region) is some(box) {
     text.add("{name} is boxed in, with room for {box.size} of its {size} cells.")
     if has_dots { text.add(" The dots show how far it gets.") }
@@ -107,7 +107,7 @@ pub fn ruled_out(game: Game) -> Remark {
     text.add("{name} can't join up with only {size} cells.")
     if has_dots {
       text.add(" The dots start at the ringed clue, and show how far it gets.")
-      ringed = region.home
+      ringed.push(region.home)
     }
   }
 
@@ -202,10 +202,21 @@ fn unchanged(game: Game, world: Gluing, region: Region, outcome: Outcome, out: [
   match outcome {
     :fits(fit) =>
       about(game.drawing(), region, "{name} still fits {place}, as shown. {ending}", others: fit)
+    :unproved(cells) => Remark {
+      text: "{name} breaks {place}, but the sketch doesn't prove it. {gap(cells.size)} {ending}",
+      ringed: cells,
+    }
     :by_drawing =>
       about(game.board, region, "{name} breaks {place}, but that rests on your drawing. {ending}")
     :certain => panic("a certain ruling changes a world's verdict")
   }
+}
+
+// What a sketch lacks, given how many of the colored cells don't follow.
+table gap(count: Int) -> Str {
+  0    => "Every color follows, but it takes your borders too."
+  1    => "The ringed cell doesn't follow."
+  else => "The ringed cells don't follow."
 }
 
 pub fn lapsed(count: Int) -> Remark {
@@ -242,6 +253,7 @@ pub fn whereabouts(game: Game, remark: Remark, cell: Cell) -> Text {
     text.add(", {ground.color.name} diamond")
   }
 
+  if remark.ringed.has(cell) { text.add(", ringed") }
   text
 }
 
