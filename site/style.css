@@ -75,3 +75,16 @@ dialog h3 { font: 1.25rem var(--font-heading) }
   .tagline { display: none }
   .desk { grid-template: "heading" "play" "notebook" / minmax(0, 1fr) }
 }
+
+/* At 390 × 800, everything down to "Rule it out" fits on one screen. */
+@media (max-width: 30rem) {
+  .masthead { min-height: 0; height: 2.2rem }
+  .masthead button, .toolbar > button, .pencil-bar > button { min-height: 0; height: 2rem }
+  .segmented > button { min-height: 0; height: 1.625rem }
+  .desk { grid-template: "heading" "play" "pencil" "remark" "atlas" "witnesses" "lesson" / minmax(0, 1fr); gap: .2rem }
+  .play-area { gap: .2rem }
+  .notebook { display: contents }
+  .remark { grid-area: remark; min-height: 4.4rem; padding: .15rem .5rem; font-size: .8rem; line-height: 1.25 }
+  .remark.solved { margin-block: .5rem; padding-block: .4rem }
+  .finale { grid-area: atlas; margin-top: .5rem }
+}

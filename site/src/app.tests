@@ -1,5 +1,5 @@
-import test_tabs { css, open_tab }
-import ./player { cells, color_everything, glue_torus, point }
+import test_tabs { css, open_blank_tab, open_tab }
+import ./player { cells, color_everything, glue_torus, open_level, point }
 
 with test_tabs
 
@@ -105,4 +105,30 @@ test "random presses never break the page" {
   tab = open_tab("/")
   tab.run_random_steps(60)
   expect tab.count(css(".world")) == 12
+}
+
+test "on a phone, the board, Pencil, the atlas and Rule it out share the first screen" {
+  set_time_limit(120s)
+  tab = open_blank_tab()
+  if each(false, true) { tab.add_touch_screen() }
+  tab.resize(390, 800)
+  tab.visit("/")
+  for level in ["1. Round the Back", "6. Two Minds", "15. Here Be Dragons"] {
+    open_level(tab, level)
+    for _ in 0..2 {
+      parts = tab.bounding_boxes(css("#sheet, .toolbar, .pencil-bar, .remark, .world, .witness"))
+      expect parts.size >= 21 and parts.all(part => part.y >= 0.0 and part.y + part.height <= 800.0)
+      expect tab.bounding_box(css("h1")).y >= 0.0 and tab.bounding_box(css("#sheet")).width >= 370.0
+      expect not tab.overflows_horizontally(css("html"))
+      tab.click("Hint")
+    }
+  }
+}
+
+test "on a phone, a lesson takes the message's place until there's something to say" {
+  tab = open_tab("/")
+  tab.resize(390, 800)
+  expect tab.bounding_box(css(".lesson")).overlaps(tab.bounding_box(css(".remark")))
+  tab.click(each("Glue the top edge", "Pencil", "Border", "Hint"))
+  expect not tab.bounding_box(css(".lesson")).overlaps(tab.bounding_box(css(".remark")))
 }

@@ -43,6 +43,10 @@ pub live remark = if @is_solved {
   @reply else remarks.guidance(@game, @tool, @is_sketching)
 }
 
+// Nothing is glued, and the page has nothing to say but how to begin.
+pub live is_at_opening =
+  @gluing.is_unglued() and @reply is none and @tool == :color and not @is_pencil_on
+
 // The worlds that a challenge would be made against.
 pub live suspects = worlds.filter(
   world => not @gluing.is_unglued()

@@ -88,3 +88,17 @@ header p { margin: 0; color: var(--muted-foreground); font-size: .85rem }
   .world { padding: 0 }
   .shape { display: none }
 }
+
+@media (max-width: 30rem) {
+  header { margin-bottom: .15rem }
+  h2 { font-size: 1rem; line-height: 1.2 }
+  header p { font-size: .8rem; line-height: 1.2 }
+  .worlds { gap: .2rem .3rem }
+  .world { min-height: 0 }
+  .world > svg { width: 2.5rem }
+
+  .witnesses { grid-template-columns: none; grid-auto-flow: column; grid-auto-columns: minmax(0, 1fr); gap: .15rem }
+  .witness { flex-direction: column; min-height: 0; padding: .15rem 0 .05rem; border-radius: .5rem }
+  .witness b { width: 1.35rem; height: 1.35rem; font-size: .8rem }
+  .count { font-size: .75rem; line-height: 1.2 }
+}

@@ -250,3 +250,14 @@ test "each of a seam's worlds is judged with its own sketch" {
   )
   expect rings(tab) == ["02"] and marks(tab) == ""
 }
+
+test "on a phone, Rule it out stays on the first screen under a sketch's longest message" {
+  tab = sketch_in("6. Two Minds", world_b)
+  color(tab, red, [(1, 3)])
+  tab.click("Cut left to right")
+  tab.resize(390, 800)
+  before = tab.bounding_box(css(".remark")).height
+  tab.click("It breaks Blue")
+  expect remark(tab).size > 150 and tab.bounding_box(css(".remark")).height == before
+  expect tab.bounding_boxes(css(".witness")).all(box => box.y + box.height <= 800.0)
+}

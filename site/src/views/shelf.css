@@ -22,3 +22,22 @@
   .tiles { grid-template-columns: repeat(2, minmax(0, 1fr)) }
   .heading h2 { font-size: 1.15rem }
 }
+
+/* A phone has no room for a lesson above the board. It opens in the message's place, and then moves to the end. */
+@media (max-width: 30rem) {
+  .heading { display: contents }
+  .heading h2 { grid-area: heading; font-size: 1.05rem; line-height: 1.2 }
+  .heading .lesson { grid-area: lesson; margin: .75rem 0 0 }
+  .heading .lesson.opening {
+    grid-area: remark;
+    z-index: 1;
+    align-self: stretch;
+    display: flex;
+    align-items: center;
+    margin: 0 0 0 3px;
+    padding: 0 .5rem;
+    background: var(--panel);
+    font-size: .8rem;
+    line-height: 1.25;
+  }
+}

@@ -11,7 +11,9 @@ pub view Heading() {
   <div class="heading">
     if level_of(play.game.puzzle) is some(index) {
       <h2>"{index + 1}. {levels[index].title}"</h2>
-      if not play.is_solved and levels[index].lesson is some(lesson) { <p>{lesson}</p> }
+      if not play.is_solved and levels[index].lesson is some(lesson) {
+        <p class="lesson" class.opening={play.is_at_opening}>{lesson}</p>
+      }
     } else {
       <h2>"Uncharted"</h2>
     }

@@ -9,5 +9,8 @@
   .toolbar { gap: 0 }
   .segmented { margin-right: auto }
   :is(.segmented, .hint) :global(svg) { display: none }
-  .segmented button, .hint { margin: 0; padding-inline: .4rem }
+  .segmented button, .hint { margin: 0; padding-inline: .4rem; font-size: .875rem }
+
+  /* A touch screen's larger buttons would take a second row. */
+  .icon { width: 2rem; min-width: 0 }
 }
