@@ -87,6 +87,7 @@ test "the rules open and close" {
   tab = open_tab("/")
   tab.click("How to play")
   expect tab.is_visible("Try a gluing on.")
+  expect tab.is_visible("Sketch in pencil, one world at a time.")
   tab.press("escape")
   expect not tab.is_visible("Try a gluing on.")
 }

@@ -19,7 +19,15 @@ pub view Help(on.close) {
       </li>
       <li>
         <b>"To rule a world out, name a region that it breaks:"</b>
-        " one that can't be finished there, given the colors and borders on the board. If you rub out the reason, the world comes back. A ruling is certain if the clues alone break the region. Any other rests on your drawing, and has a question mark in the atlas."
+        " one that can't be finished there, given the colors and borders on the board. If you rub out the reason, the world comes back. Such a ruling rests on your drawing, and has a question mark in the atlas, unless it's certain."
+      </li>
+      <li>
+        <b>"A ruling is certain if it only needs cells that follow."</b>
+        " A colored cell follows if its region can't be finished without it, or no other region can be finished with it, given the clues and the other cells that follow. Borders don't count. A certain ruling stays whatever you draw next, and diamonds show its cells. A world with a question mark can be named again, to make it certain."
+      </li>
+      <li>
+        <b>"Sketch in pencil, one world at a time."</b>
+        " With Pencil on, Color and Erase work on hatched marks, which stay in the world that's tried on. Mark what must follow there, and name a region that breaks. A wrong mark never rules out the right world. Marks make no fences, and give way to ink. “Ink it” makes them real colors, and “Clear sketch” removes them."
       </li>
     </ol>
     <p>
