@@ -5,6 +5,7 @@
 //     R . G R     R g G R
 //     G . V .     G g V b
 import test_tabs { BrowserTab, css }
+import ./rules/board { Color }
 
 // The middle of a row or a column, in the units of the view of a board that's four cells wide.
 pub fn at(line: F64) -> F64 { (line - 1.5) * 1000.0 / 8.5 }
@@ -62,16 +63,25 @@ pub fn cells(tab: BrowserTab, selector: Str) -> Text {
 
 pub fn remark(tab: BrowserTab) -> Text { tab.texts(css(".remark")).join("") }
 
-// The cells that have a mark or a diamond, each with its letter, such as "00R 30Y".
-fn lettered(tab: BrowserTab, selector: Str) -> Text {
+// The marked cells, each with its color's letter, such as "00r 30y".
+pub fn marks(tab: BrowserTab) -> Text {
   var found = List<Text>()
-  for index, letter in tab.texts(css("#square {selector}")) {
-    found.push(cells(tab, ":nth-child({index + 1} of {selector}) > :first-child") + letter)
+  for color in Color.all {
+    if tab.count(css(`#square .marks:not([d=""]).` + color.name)) == 0 { continue }
+    for cell in cells(tab, ".marks.{color.name}").split(' ') {
+      found.push(cell + color.letter.lower_ascii())
+    }
   }
 
   found.sorted().join(" ")
 }
 
-pub fn marks(tab: BrowserTab) -> Text { lettered(tab, ".mark") }
+// The cells that have diamonds, each with its letter, such as "00R 30Y".
+pub fn diamonds(tab: BrowserTab) -> Text {
+  var found = List<Text>()
+  for index, letter in tab.texts(css("#square .ground")) {
+    found.push(cells(tab, ":nth-child({index + 1} of .ground) path") + letter)
+  }
 
-pub fn diamonds(tab: BrowserTab) -> Text { lettered(tab, ".ground") }
+  found.sorted().join(" ")
+}

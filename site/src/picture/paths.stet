@@ -15,8 +15,9 @@ pub fn dots(cells: [Cell]) -> Text {
   cells.map(cell => "M{cell.column * unit} {cell.row * unit}{circle}").join("")
 }
 
-pub fn hatching(cell: Cell) -> Text {
-  "M{cell.column * unit} {cell.row * unit}m10 62l52-52m-48 76l72-72m-48 76l52-52m-28 52l28-28"
+pub fn hatching(cells: [Cell]) -> Text {
+  strokes = "m10 62l52-52m-48 76l72-72m-48 76l52-52m-28 52l28-28"
+  cells.map(cell => "M{cell.column * unit} {cell.row * unit}{strokes}").join("")
 }
 
 pub fn diamond(cell: Cell) -> Text {

@@ -8,6 +8,10 @@ pub data Sketch { marks: Map<Cell, Color> = Map() }
 
 pub fn Sketch.count(self, color: Color) -> Int { @marks.values().count(other => other == color) }
 
+pub fn Sketch.cells_of(self, color: Color) -> List<Cell> {
+  @marks.filter((_, other) => other == color).keys()
+}
+
 pub fn Sketch.painted(self) -> List<Painted> {
   claim every mark: Painted { result.has(mark) == (@marks.get(mark.cell) == mark.color) }
 

@@ -39,7 +39,7 @@ test "marks stop at a region's size, and go when ink in another world leaves no 
   tab = sketch_in("6. Two Minds", world_a)
   color(tab, red, [(5, 5)])
   color(tab, yellow, [(4, 1), (3, 5)])
-  expect marks(tab) == "30y 44r"
+  expect marks(tab) == "30y 44r" and tab.texts(css(".mark-letter")) == ["r", "y"]
   expect remark(tab).starts_with("Yellow already has all 3 of its cells, counting ink and marks.")
 
   try_on(tab, world_b)

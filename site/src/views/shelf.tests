@@ -1,5 +1,7 @@
 import test_tabs { BrowserTab, becomes_true, css, open_tab, wait }
-import ../player { cells, color_everything, drag, glue_torus, open_level, remark, tap_of_five }
+import ../player {
+  cells, color_everything, drag, glue_torus, marks, open_level, remark, tap_of_five,
+}
 
 with test_tabs
 
@@ -309,10 +311,10 @@ test "the pencil says why it does nothing with a seam open, and one mark is unfi
 
   tab.click("sphere: top to left, bottom to right")
   for cell in 0..25 {
-    if tab.count(css("#square .mark")) == 0 { tap_of_five(tab, F64(cell / 5), F64(cell % 5)) }
+    if tab.is_disabled("Ink it") { tap_of_five(tab, F64(cell / 5), F64(cell % 5)) }
   }
 
-  expect tab.count(css("#square .mark")) == 1
+  expect marks(tab).split(' ').list() is [one] and not one.is_empty()
   ask_for(tab, "gentle")
   expect tab.is_visible(question)
 }

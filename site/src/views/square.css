@@ -3,9 +3,8 @@
 .grid-lines { stroke: var(--ink); stroke-opacity: .2; stroke-width: 1.5 }
 .borders { stroke: var(--ink); stroke-width: 9; stroke-linecap: round }
 
-.wash { fill: var(--hue); fill-opacity: .16 }
-.hatching { stroke: color-mix(in srgb, var(--hue) 88%, var(--ink)); stroke-width: 7; stroke-linecap: round }
-.mark text { fill: var(--ink); font: italic 700 30px var(--font-heading); text-anchor: middle }
+.marks { fill: none; stroke: color-mix(in srgb, var(--hue) 90%, var(--ink)); stroke-width: 9; stroke-linecap: round }
+.mark-letter { fill: var(--ink); font: italic 700 30px var(--font-heading); text-anchor: middle }
 
 .clue circle { fill: color-mix(in srgb, var(--hue) 22%, white) }
 .clue text { fill: var(--ink); font-weight: 700; text-anchor: middle }

@@ -14,8 +14,11 @@ pub view Square() {
     <rect class="paper" width={@length} height={@length}/>
     for region in play.game.puzzle.regions {
       <path class="land {region.color.name}" d={paths.squares(@board.cells_of(region.color))}/>
+      <path
+        class="marks {region.color.name}"
+        d={paths.hatching(play.sketch.cells_of(region.color))}
+      />
     }
-    for mark in play.sketch.painted() key mark.cell { <Mark mark={mark}/> }
     <path class="grid-lines" d={paths.lines(paths.grid_lines(@board.grid))}/>
     <path class="borders" d={paths.lines(paths.borders(@board))}/>
     for cell, color in play.game.puzzle.clues {
@@ -27,6 +30,9 @@ pub view Square() {
     for cell in play.remark.ringed key cell { <Ring cell={cell}/> }
     if cursor.cell is some(cell) { <path class="cursor" d={paths.squares([cell])}/> }
   </g>
+  <g transform="translate({-@length / 2} {-@length / 2})">
+    for mark in play.sketch.painted() key mark.cell { <MarkLetter mark={mark}/> }
+  </g>
 }
 
 view Clue(cell: Cell, region: Region) {
@@ -37,15 +43,12 @@ view Clue(cell: Cell, region: Region) {
   </g>
 }
 
-// A mark is hatched, and has a small letter since no border shows between two of them.
-view Mark(mark: Painted) {
-  Painted { cell, color } = mark
-
-  <g class="mark {color.name}">
-    <path class="wash" d={paths.squares([cell])}/>
-    <path class="hatching" d={paths.hatching(cell)}/>
-    <text x={cell.column * unit + 19} y={cell.row * unit + 30}>{color.letter.lower_ascii()}</text>
-  </g>
+// No border shows between two marks, so each has a letter. The ghosts go without, since the browser
+// copies them all again whenever an element of #square comes or goes, and that slows a stroke.
+view MarkLetter(mark: Painted) {
+  <text class="mark-letter" x={mark.cell.column * unit + 19} y={mark.cell.row * unit + 30}>
+    {mark.color.letter.lower_ascii()}
+  </text>
 }
 
 view Lit(spotlight: Spotlight) {
