@@ -7,9 +7,12 @@ import ./solution { has_no_stray_paint, is_solution }
 
 // Any solution that keeps the clues, in any world and with any borders.
 pub spec fn is_answer(puzzle: Puzzle, answer: Board) -> Bool {
+  solves_clues(puzzle, answer) and has_no_stray_paint(answer, puzzle.regions)
+}
+
+pub spec fn solves_clues(puzzle: Puzzle, answer: Board) -> Bool {
   answer.grid.width == puzzle.width()
     and is_solution(answer, puzzle.regions)
-    and has_no_stray_paint(answer, puzzle.regions)
     and every cell, color in puzzle.clues { answer.paint.get(cell) == color }
 }
 
@@ -44,7 +47,7 @@ pub spec fn leads_to(board: Board, answer: Board) -> Bool {
 // Each region of an answer is a fit on a board that leads to it, so what's true of all fits is true
 // of it.
 pub proof fn the_answer_fits(puzzle: Puzzle, board: Board, answer: Board, region: Region) {
-  require is_answer(puzzle, answer) and leads_to(board, answer) and puzzle.regions.has(region)
+  require solves_clues(puzzle, answer) and leads_to(board, answer) and puzzle.regions.has(region)
   claim any cells: List<Cell> { is_fit_in(board, region, cells, answer) }
 
   prove every cells: List<Cell> {

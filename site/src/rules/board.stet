@@ -186,3 +186,18 @@ pub spec fn shuns(board: Board, region: Region, cell: Cell) -> Bool {
     if is_fit(board, region, cells) { not cells.has(cell) }
   }
 }
+
+// More colors, or more borders, can only take away ways to finish a region.
+pub proof fn a_fit_stays_a_fit(plain: Board, drawn: Board) {
+  require drawn.grid == plain.grid and keeps_paint(plain, drawn)
+  require plain.borders.size == 0 or identical(plain.borders, drawn.borders)
+  claim every region: Region {
+    every cells: List<Cell> {
+      not is_fit(drawn, region, cells) or is_fit(plain, region, cells)
+    }
+  }
+
+  prove every from: Cell {
+    every to: Cell { not touches(drawn, from, to) or touches(plain, from, to) }
+  }
+}

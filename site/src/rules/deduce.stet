@@ -193,5 +193,7 @@ pub fn unbroken_worlds(board: Board, regions: [Region], possible: [Gluing]) -> L
     result.has(world) == (possible.has(world) and breaks_none(board.glued(world), regions))
   }
 
+  claim result.size == possible.count(world => breaks_none(board.glued(world), regions))
+
   possible.filter(world => broken_region(board.glued(world), regions) is none)
 }

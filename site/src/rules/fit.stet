@@ -24,6 +24,14 @@ pub fn fits_with(board: Board, region: Region, cell: Cell) -> Bool {
   if not board.is_free_for(cell, region.color) { return false }
   var given = board
   given.paint[cell] = region.color
+  prove every from: Cell {
+    every to: Cell { touches(given, from, to) == touches(board, from, to) }
+  }
+
+  prove every cells: List<Cell> {
+    is_fit(given, region, cells) == (is_fit(board, region, cells) and cells.has(cell))
+  }
+
   find_fit(given, region) is not none
 }
 

@@ -2,7 +2,6 @@ import random
 import ./board { Color }
 import ./deduce { forced_cell, unbroken_worlds }
 import ./gluing { worlds }
-import ./grid { Cell }
 import ./levels { levels }
 import ./model { cells_that_follow, ways_to_finish }
 import ./samples { cell_at, one_twist }

@@ -1,14 +1,20 @@
 // A puzzle in play: what's been drawn and sketched, and which worlds have been ruled out.
 import ./answers { has_one_answer, has_same_world_and_colors, is_answer }
 import ./board {
-  Board, Painted, Region, every_count_grows, is_broken, is_fit, painted_count, touches,
+  Board, Painted, Region, a_fit_stays_a_fit, keeps_paint, painted_cells, every_count_grows,
+  is_broken, is_fit, painted_count, touches,
 }
 import ./fit { find_fit }
-import ./follow { are_grounds, clues_with, following, grounds_in }
+import ./follow {
+  are_grounds, are_on, does_break, following, grounds_in, grounds_spare_every_solution, is_chain,
+  no_order_finds_more,
+}
 import ./gluing { Gluing, worlds }
 import ./grid { Cell, Door }
 import ./puzzle { Puzzle }
-import ./sketch { Sketch, ink_in, sketches_under, suits }
+import ./sketch {
+  Sketch, gives_way_to_drawing, ink_in, sketches_under, suits, suits_any_ink, suits_drawing,
+}
 import ./solution {
   filling_stops_at_the_size, fills_rooms, has_no_stray_paint, is_solution, solves,
   with_rooms_filled,
@@ -56,9 +62,14 @@ pub type Game {
   claim every region in @puzzle.regions { painted_count(@board, region.color) <= region.size }
   // In every world, the marks are on blank cells, and no region's ink and marks pass its size.
   claim every world, sketch in @sketches {
+    suits_drawing(sketch, @board.glued(world), @puzzle.regions)
+  }
+  // Only a whole world has a sketch, with one mark at least, on the puzzle's cells and in its
+  // colors.
+  claim every world, sketch in @sketches {
     world.is_world()
       and sketch.marks.size > 0
-      and suits(sketch, ink_in(@board, @puzzle.regions, world), @puzzle.regions)
+      and has_no_stray_paint(Board { grid: @board.grid, paint: sketch.marks }, @puzzle.regions)
   }
 
 pub fn Game.new(puzzle: Puzzle) -> Game {
@@ -142,6 +153,18 @@ spec fn stands(ruling: Ruling, board: Board) -> Bool {
   ruling.is_certain() or is_broken(board.glued(ruling.world), ruling.region)
 }
 
+// In every world, a move in ink takes away just the marks that it leaves no room for.
+spec fn ink_wins(before: Game, after: Game, world: Gluing) -> Bool {
+  sketch = before.sketches.get(world) else return not after.sketches.has(world)
+  board = after.board.glued(world)
+  gives_way_to_drawing(
+    sketch,
+    board,
+    after.puzzle.regions,
+    after.sketches.get(world) else Sketch {},
+  )
+}
+
 spec fn differs_only_at(before: Board, after: Board, cell: Cell) -> Bool {
   after.grid == before.grid and identical(after.borders, before.borders) and every other: Cell {
     other == cell or after.paint.get(other) == before.paint.get(other)
@@ -158,6 +181,7 @@ pub fn Game.paint(edit self, cell: Cell, region: Region) {
   }
 
   claim differs_only_at(old @board, @board, cell) and keeps_true_rulings(old self, self)
+  claim identical(self, old self) or every world: Gluing { ink_wins(old self, self, world) }
 
   if @puzzle.clues.has(cell) or @board.count(region.color) >= region.size { return }
   if @board.paint.get(cell) == region.color { return }
@@ -169,6 +193,7 @@ pub fn Game.paint(edit self, cell: Cell, region: Region) {
 pub fn Game.erase(edit self, cell: Cell) {
   claim @board.paint.get(cell) == @puzzle.clues.get(cell)
   claim differs_only_at(old @board, @board, cell) and keeps_true_rulings(old self, self)
+  claim identical(self, old self) or every world: Gluing { ink_wins(old self, self, world) }
 
   if @puzzle.clues.has(cell) or not @board.paint.has(cell) { return }
   _ = @board.paint.swap_remove(cell)
@@ -190,6 +215,7 @@ pub fn Game.set_border(edit self, door: Door, is_drawn: Bool) {
   }
 
   claim keeps_true_rulings(old self, self)
+  claim identical(self, old self) or every world: Gluing { ink_wins(old self, self, world) }
 
   if is_drawn {
     // A border that only shows through a seam doesn't count, since it would go with the seam.
@@ -209,6 +235,14 @@ pub fn Game.sketch(self, world: Gluing) -> Sketch { @sketches.get(world) else Sk
 
 // The board in that world, with its marks as if they were ink.
 pub fn Game.sketched(self, world: Gluing) -> Board {
+  claim result.grid == @board.glued(world).grid and identical(result.borders, @board.borders)
+  claim keeps_paint(@board, result) and every cell, _ in result.paint { result.grid.has(cell) }
+  claim every cell: Cell {
+    result.paint.get(cell)
+      == (@sketch(world).marks.get(cell)
+        else ink_in(@board, @puzzle.regions, world).paint.get(cell))
+  }
+
   ink_in(@board, @puzzle.regions, world).with_paint(@sketch(world).painted())
 }
 
@@ -222,7 +256,19 @@ pub spec fn only_pencils_in(world: Gluing, before: Game, after: Game) -> Bool {
 // Does nothing to an inked cell, or if the region's ink and marks already make up its size.
 pub fn Game.mark(edit self, world: Gluing, cell: Cell, region: Region) {
   require world.is_world() and @board.grid.has(cell) and @puzzle.regions.has(region)
+  spec inked = ink_in(old @board, old @puzzle.regions, world)
+  spec before = old @sketch(world)
   claim only_pencils_in(world, old self, self)
+  claim every other: Cell {
+    other == cell or @sketch(world).marks.get(other) == before.marks.get(other)
+  }
+
+  claim if inked.paint.has(cell)
+      or painted_count(inked, region.color) + before.count(region.color) >= region.size {
+    identical(self, old self)
+  } else {
+    @sketch(world).marks.get(cell) == region.color
+  }
 
   ink = ink_in(@board, @puzzle.regions, world)
   var sketch = @sketch(world)
@@ -230,12 +276,27 @@ pub fn Game.mark(edit self, world: Gluing, cell: Cell, region: Region) {
     return
   }
 
+  prove fills_rooms(@board.glued(world), @puzzle.regions, ink)
+  prove suits(sketch, ink, @puzzle.regions) by {
+    if @sketches.has(world) {
+      suits_any_ink(sketch, @board.glued(world), @puzzle.regions, ink)
+    }
+
+    prove every other in @puzzle.regions { painted_count(ink, other.color) <= other.size } by {
+      filling_stops_at_the_size(@board.glued(world), @puzzle.regions, ink, other)
+    }
+  }
+
   sketch.marks[cell] = region.color
+  prove suits(sketch, ink, @puzzle.regions)
   @sketches[world] = sketch
 }
 
 pub fn Game.unmark(edit self, world: Gluing, cell: Cell) {
-  claim only_pencils_in(world, old self, self)
+  claim only_pencils_in(world, old self, self) and not @sketch(world).marks.has(cell)
+  claim every other: Cell {
+    other == cell or @sketch(world).marks.get(other) == (old @sketch(world)).marks.get(other)
+  }
 
   var sketch = @sketch(world)
   if sketch.marks.swap_remove(cell) is none { return }
@@ -251,11 +312,76 @@ pub fn Game.clear_sketch(edit self, world: Gluing) {
 // The marks are inked all at once, so that their order can't matter to another world's sketch.
 pub fn Game.ink_sketch(edit self, world: Gluing) {
   claim not @sketches.has(world) and keeps_true_rulings(old self, self)
+  claim @board.grid == old @board.grid and identical(@board.borders, old @board.borders)
+  claim every cell: Cell {
+    @board.paint.get(cell)
+      == ((old @sketch(world)).marks.get(cell) else (old @board).paint.get(cell))
+  }
+
+  claim identical(self, old self)
+    or every other: Gluing { other == world or ink_wins(old self, self, other) }
 
   sketch = @sketches.swap_remove(world) else return
+  spec before = @board
+  proof suits_any_ink(sketch, @board.glued(world), @puzzle.regions, @board.glued(world))
   @board = @board.with_paint(sketch.painted())
+  prove every region in @puzzle.regions { painted_count(@board, region.color) <= region.size } by {
+    marked = painted_cells(Board { grid: before.grid, paint: sketch.marks }, region.color)
+    pigeonhole(
+      painted_cells(@board, region.color),
+      cell => cell,
+      painted_cells(before, region.color) + marked,
+    )
+  }
+
   @rulings = still_standing(@rulings, @board)
   @sketches = sketches_under(@sketches, @board, @puzzle.regions)
+}
+
+// Some of the colored cells follow, in some order, and the region breaks with them.
+spec fn is_proved(puzzle: Puzzle, colored: Board, region: Region) -> Bool {
+  any grounds: List<Painted> {
+    are_on(colored, grounds) and are_grounds(puzzle, colored.grid.gluing, region, grounds)
+  }
+}
+
+// The cell is colored, and isn't a clue, and no order of the colored cells makes it follow.
+spec fn is_doubted(puzzle: Puzzle, colored: Board, cell: Cell) -> Bool {
+  colored.paint.has(cell) and not puzzle.clues.has(cell) and every chain: List<Painted> {
+    if are_on(colored, chain) and is_chain(puzzle, colored.grid.gluing, chain) {
+      every step in chain { step.cell != cell }
+    }
+  }
+}
+
+// Whether this is the first of the four outcomes that applies.
+spec fn is_outcome(
+  puzzle: Puzzle,
+  inked: Board,
+  sketched: Board,
+  region: Region,
+  outcome: Outcome,
+) -> Bool {
+  (outcome == :certain) == is_proved(puzzle, sketched, region) and match outcome {
+    :certain => true
+    :by_drawing => is_broken(inked, region)
+    :unproved(cells) => not is_broken(inked, region)
+      and is_broken(sketched, region)
+      and every cell: Cell { cells.has(cell) == is_doubted(puzzle, sketched, cell) }
+    :fits(cells) => not is_broken(inked, region) and is_fit(sketched, region, cells)
+  }
+}
+
+// Whether `after` has the ruling in place of any others against its world, and the rest as before.
+spec fn puts_in_place(ruling: Ruling, before: [Ruling], after: [Ruling]) -> Bool {
+  every other: Ruling {
+    after.has(other)
+      == if other.world == ruling.world { other == ruling } else { before.has(other) }
+  }
+}
+
+spec fn has_certain(rulings: [Ruling], world: Gluing) -> Bool {
+  any ruling in rulings { ruling.world == world and ruling.is_certain() }
 }
 
 // Rules the world out if the region breaks there with the cells that follow, or else with the ink
@@ -263,23 +389,57 @@ pub fn Game.ink_sketch(edit self, world: Gluing) {
 pub fn Game.challenge(edit self, world: Gluing, region: Region) -> Outcome {
   require world.is_world() and @puzzle.regions.has(region)
   claim identical(self, Game { ..old self, rulings: @rulings })
-  claim every ruling in old @rulings {
-    @rulings.has(ruling)
-      or (result == :certain and ruling.world == world and not ruling.is_certain())
+  claim is_outcome(@puzzle, @board.glued(world), (old self).sketched(world), region, result)
+  claim if result == :certain and not has_certain(old @rulings, world) {
+    any made in @rulings {
+      made.world == world
+        and made.region == region
+        and made.is_certain()
+        and puts_in_place(made, old @rulings, @rulings)
+    }
+  } else if result == :by_drawing and (old self).is_left(world) {
+    @rulings == old @rulings + [Ruling { world, region }]
+  } else {
+    @rulings == old @rulings
   }
 
+  // The harm that marks could do is to rule out the right world. Only ink and borders can.
+  claim world != @puzzle.world()
+    or @rulings == old @rulings
+    or is_broken(@board.glued(world), region)
+
   sketched = @sketched(world)
+  proof a_fit_stays_a_fit(@board.glued(world), sketched)
+  proof a_fit_stays_a_fit(@puzzle.start().glued(world), sketched)
   if find_fit(sketched, region) is some(fit) { return :fits(fit) }
+
   colored = sketched.painted()
   chain = following(@puzzle, world, colored)
+  prove are_on(sketched, chain)
+  prove every other: List<Painted> {
+    if are_on(sketched, other) and is_chain(@puzzle, world, other) {
+      every step in other { chain.has(step) }
+    }
+  } by {
+    if are_on(sketched, other) and is_chain(@puzzle, world, other) {
+      prove every step in other { colored.has(step) }
+      no_order_finds_more(@puzzle, sketched, chain, other, other.size)
+    }
+  }
+
   if grounds_in(@puzzle, world, region, chain) is some(grounds) {
     @make_certain(Ruling { world, region, grounds })
     return :certain
   }
 
   if find_fit(@board.glued(world), region) is not none {
-    doubted = colored.filter(it => not @puzzle.clues.has(it.cell) and not chain.has(it))
-    return :unproved(doubted.map(it => it.cell))
+    doubted = sketched.grid.cells().filter(
+      cell => sketched.paint.has(cell)
+        and not @puzzle.clues.has(cell)
+        and chain.all(step => step.cell != cell)
+    )
+    prove every cell: Cell { doubted.has(cell) == is_doubted(@puzzle, sketched, cell) }
+    return :unproved(doubted)
   }
 
   if @reason_against(world) is none { @rulings.push(Ruling { world, region }) }
@@ -294,7 +454,7 @@ pub fn Game.reinstate(edit self, world: Gluing, region: Region, saved_grounds: [
 
   grounds = following(@puzzle, world, saved_grounds)
   ruling = Ruling { world, region }
-  if find_fit(clues_with(@puzzle, world, grounds), region) is none {
+  if does_break(@puzzle, world, grounds, region) {
     @make_certain(Ruling { ..ruling, grounds })
   } else if find_fit(@board.glued(world), region) is none and not @rulings.has(ruling) {
     @rulings.push(ruling)
@@ -303,7 +463,14 @@ pub fn Game.reinstate(edit self, world: Gluing, region: Region, saved_grounds: [
 
 fn Game.make_certain(edit self, ruling: Ruling) {
   proved require ruling.is_certain() and ruling.world.is_world() and holds(ruling, @puzzle, @board)
+  claim identical(self, Game { ..old self, rulings: @rulings })
+  claim if has_certain(old @rulings, ruling.world) {
+    @rulings == old @rulings
+  } else {
+    puts_in_place(ruling, old @rulings, @rulings)
+  }
 
+  proof grounds_spare_every_solution(@puzzle, @puzzle.answer, ruling.region, ruling.grounds else [])
   if @rulings.any(other => other.world == ruling.world and other.is_certain()) { return }
   @rulings.retain(other => other.world != ruling.world)
   @rulings.push(ruling)
@@ -333,6 +500,7 @@ pub proof fn the_answer_is_never_ruled_out(game: Game, answer: Board, ruling: Ru
   require game.rulings.has(ruling)
   claim ruling.world != answer.grid.gluing
 
+  grounds_spare_every_solution(game.puzzle, answer, ruling.region, ruling.grounds else [])
   spec board = game.board.glued(answer.grid.gluing)
   prove every from: Cell {
     every to: Cell { touches(answer, from, to) == touches(board, from, to) }
