@@ -1,7 +1,7 @@
 // Which worlds are certainly out, and which are only out by the drawing. Nothing here looks at the
 // answer, so the difference can't tell the player whether their drawing is right.
 import ./board { a_fit_stays_a_fit, is_broken }
-import ./follow { are_on }
+import ./follow { are_grounds, are_on }
 import ./game { Game, Ruling }
 import ./gluing { Gluing }
 
@@ -37,8 +37,8 @@ pub fn rests_on_drawing(game: Game, world: Gluing) -> Bool {
 
 // No color or border that the player draws beside its grounds can give the region a way to finish.
 pub proof fn a_certain_ruling_holds_whatever_is_drawn(game: Game, ruling: Ruling) {
-  require game.rulings.has(ruling)
-    and ruling.grounds is some(grounds)
+  require ruling.grounds is some(grounds)
+    and are_grounds(game.puzzle, ruling.world, ruling.region, grounds)
     and are_on(game.board, grounds)
   claim is_broken(game.board.glued(ruling.world), ruling.region)
 

@@ -128,12 +128,10 @@ pub fn following(puzzle: Puzzle, world: Gluing, colored: [Painted]) -> List<Pain
   var chain = List<Painted>()
   loop {
     invariant is_chain(puzzle, world, chain) and can_be_added(puzzle, chain)
-    invariant every step in chain { colored.has(step) }
 
     found = chain.size
     for at, step in colored {
       invariant is_chain(puzzle, world, chain) and can_be_added(puzzle, chain)
-      invariant chain.size >= found and every it in chain { colored.has(it) }
       invariant chain.size > found
         or every it in colored[..at] { not follows(puzzle, world, chain, it) }
 
@@ -160,12 +158,10 @@ pub fn grounds_in(
   if not does_break(puzzle, world, chain, region) { return none }
   var grounds: List<Painted> = chain
   for dropped in reverse 0..chain.size {
+    // The cells before the dropped one still follow, so only those after it are checked again.
     invariant are_grounds(puzzle, world, region, grounds)
-    invariant every step in grounds { chain.has(step) }
 
     fewer = grounds[..dropped] + grounds[dropped + 1..]
-    prove every step in fewer { chain.has(step) }
-    prove every at in 0..dropped { fewer[..at] == grounds[..at] and fewer[at] == grounds[at] }
     if does_break(puzzle, world, fewer, region) and goes_on_from(puzzle, world, fewer, dropped) {
       grounds = fewer
     }
@@ -223,6 +219,4 @@ pub proof fn no_order_finds_more(
         or is_way(puzzle, world, chain[..count - 1], region, cells)
     }
   }
-
-  prove all.has(chain[count - 1])
 }

@@ -243,7 +243,9 @@ pub fn Game.sketched(self, world: Gluing) -> Board {
         else ink_in(@board, @puzzle.regions, world).paint.get(cell))
   }
 
-  ink_in(@board, @puzzle.regions, world).with_paint(@sketch(world).painted())
+  ink = ink_in(@board, @puzzle.regions, world)
+  prove every cell, _ in ink.paint { ink.grid.has(cell) }
+  ink.with_paint(@sketch(world).painted())
 }
 
 // Pencilling in one world never changes the ink, the rulings or another world's sketch.
@@ -415,14 +417,12 @@ pub fn Game.challenge(edit self, world: Gluing, region: Region) -> Outcome {
 
   colored = sketched.painted()
   chain = following(@puzzle, world, colored)
-  prove are_on(sketched, chain)
   prove every other: List<Painted> {
     if are_on(sketched, other) and is_chain(@puzzle, world, other) {
       every step in other { chain.has(step) }
     }
   } by {
     if are_on(sketched, other) and is_chain(@puzzle, world, other) {
-      prove every step in other { colored.has(step) }
       no_order_finds_more(@puzzle, sketched, chain, other, other.size)
     }
   }

@@ -84,6 +84,11 @@ fn Sketch.under(self, ink: Board, regions: [Region]) -> Sketch {
   claim every cell, color in result.marks { @marks.get(cell) == color }
 
   uncovered = Sketch { marks: @marks.filter((cell, _) => not ink.paint.has(cell)) }
+  prove every region in regions {
+    has_room(self, ink, region)
+      == (painted_count(ink, region.color) + uncovered.count(region.color) <= region.size)
+  }
+
   var kept = uncovered
   for at, region in regions {
     invariant every color: Color { kept.count(color) <= uncovered.count(color) }
@@ -124,16 +129,12 @@ pub fn sketches_under(
       }
     }
 
-    invariant every done, after in left { is_left_of(sketches, board, regions, done, after) }
-
     ink = ink_in(board, regions, world)
-    prove fills_rooms(board.glued(world), regions, ink)
     prove every region in regions { painted_count(ink, region.color) <= region.size } by {
       filling_stops_at_the_size(board.glued(world), regions, ink, region)
     }
 
     kept = sketch.under(ink, regions)
-    prove suits_drawing(kept, board.glued(world), regions)
     prove gives_way_to_drawing(sketch, board.glued(world), regions, kept)
     prove kept.marks.size > 0 or gives_way(sketch, ink, regions, Sketch {})
     if not kept.marks.is_empty() { left[world] = kept }

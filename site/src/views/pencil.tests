@@ -261,3 +261,11 @@ test "on a phone, Rule it out stays on the first screen under a sketch's longest
   expect remark(tab).size > 150 and tab.bounding_box(css(".remark")).height == before
   expect tab.bounding_boxes(css(".witness")).all(box => box.y + box.height <= 800.0)
 }
+
+test "the keys still work while the switch has the focus" {
+  tab = sketch_on_torus()
+  tab.press_in("Pencil", "s")
+  expect not tab.is_checked("Pencil")
+  tab.press("ctrl+z")
+  expect tab.is_visible("Glue the left edge")
+}
