@@ -1,5 +1,5 @@
 import ./game { Game }
-import ./gluing { worlds }
+import ./gluing { Side, worlds }
 import ./levels { levels }
 import ./samples { Move, cell_at, door_at, fence_off, make_move, one_twist, torus, two_twists }
 
@@ -17,6 +17,24 @@ fn shown_in(game: Game, world: Gluing) -> Map<Cell, Color> {
   tried.drawing().paint
 }
 
+// A fence is many moves, and any of its borders may color cells in until the next is drawn.
+fn border_by_border(game: Game, move: Move) -> List<Move> {
+  :fence(number) = move else return [move]
+  answer = game.puzzle.answer
+  color = game.puzzle.regions[number % game.puzzle.regions.size].color
+  var borders = List<Move>()
+  for index, cell in answer.grid.cells() {
+    for side in Side.all {
+      beyond = answer.neighbor(cell, side) else panic("an answer has no border or open edge")
+      if answer.paint[cell] == color and answer.paint[beyond] != color {
+        borders.push(:border(u8(index), side))
+      }
+    }
+  }
+
+  borders
+}
+
 test "after any move, each world has just the marks that the ink leaves room for" (
   level: u8,
   start: List<(u8, u8)>,
@@ -29,7 +47,7 @@ test "after any move, each world has just the marks that the ink leaves room for
     make_move(edit game, :mark(cell, color))
   }
 
-  for move in moves {
+  for move in moves.flat_map(it => border_by_border(game, it)) {
     before = copy game
     make_move(edit game, move)
     is_pencil = move is :mark(_, _) | :unmark(_)
@@ -65,6 +83,17 @@ test "a fence takes the marks in just the worlds where it's closed" {
 
   expect game.sketch(torus).marks.keys() == [cell_at(2, 1)]
   expect game.sketch(two_twists).marks.keys() == [cell_at(1, 0)]
+}
+
+test "a mark goes when a fence inks its cell, even if a later border blanks it again" {
+  var game = Game(levels[4].puzzle)
+  for move in [Move.fence(76), :fence(92), :try_on(121), :fence(245), :mark(3, 0)] {
+    make_move(edit game, move)
+  }
+
+  expect game.sketches.size == 1
+  make_move(edit game, :fence(121))
+  expect game.sketches.is_empty() and not game.drawing().paint.has(cell_at(0, 3))
 }
 
 test "a cell that a fence has filled takes no mark, and nor does its region" {
