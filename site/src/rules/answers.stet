@@ -3,7 +3,16 @@ import ./board { Board, Region, is_broken, is_fit, keeps_paint, painted_cells, t
 import ./grid { Cell }
 import ./puzzle { Puzzle }
 import ./reach { can_reach, no_fit_is_out_of_reach }
-import ./solution { has_no_stray_paint, is_solution }
+import ./solution { has_homes, has_no_stray_paint, is_solution }
+
+// Whether this board and these regions are just what the puzzle gives a player to start from.
+pub spec fn poses(start: Board, regions: [Region], puzzle: Puzzle) -> Bool {
+  start.grid == puzzle.start().grid
+    and start.borders.size == 0
+    and (every cell: Cell { start.paint.get(cell) == puzzle.clues.get(cell) })
+    and has_homes(start, regions)
+    and every region: Region { regions.has(region) == puzzle.regions.has(region) }
+}
 
 // Any solution that keeps the clues, in any world and with any borders.
 pub spec fn is_answer(puzzle: Puzzle, answer: Board) -> Bool {

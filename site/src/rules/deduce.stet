@@ -1,6 +1,9 @@
 // Solving without a guess, by steps that a person could take.
-import ./answers { has_one_answer, is_answer, leads_to, needs_a_seam, the_answer_fits }
-import ./board { Board, Region, is_broken, is_fit, keeps_paint, needs, touches }
+import ./answers {
+  has_one_answer, has_same_world_and_colors, is_answer, is_fair, leads_to, needs_a_seam, poses,
+  the_answer_fits,
+}
+import ./board { Board, Region, a_fit_stays_a_fit, is_broken, is_fit, keeps_paint, needs, touches }
 import ./fit { find_fit, fits_without }
 import ./gluing { Gluing, worlds }
 import ./grid { Cell }
@@ -153,39 +156,57 @@ fn reach_on_any(boards: [Board], region: Region) -> Set<Cell> {
   Set.of(boards.flat_map(board => reach(board, region)))
 }
 
-// How a puzzle goes for someone who rules out all the worlds that they can before each cell.
-pub data Course { worlds_at_first_cell: Int, cells_in_doubt: Int }
+// Why the solver gives up. Clues that are `undecided` may have any number of answers.
+pub type Setback = no_seam | no_answer | too_many_worlds | undecided | out_of_time
 
-// Returns none unless those steps color every cell and leave just one world. They're all forced, so
-// a puzzle that they solve has no second answer. Nobody can think about many worlds at once, so
-// this also gives up if there are more than `max_worlds` when it's time to color a cell.
-pub fn solve(puzzle: Puzzle, max_worlds: Int) -> Course? {
-  claim if result is not none { has_one_answer(puzzle) }
-  claim if result is not none and max_worlds < 12 { needs_a_seam(puzzle) }
+// The answer, if the puzzle is fair and its clues lead there.
+pub fn solve(puzzle: Puzzle, max_worlds: Int) -> Board? {
+  claim if result is not none { is_fair(puzzle) }
 
-  var board = puzzle.start()
-  proof ruling_out_loses_none(puzzle, board, worlds)
-  var possible = unbroken_worlds(board, puzzle.regions, worlds)
-  if possible.size > max_worlds { return none }
-  proof a_flat_puzzle_breaks_no_world(puzzle, possible)
+  deduce_answer(puzzle.start(), puzzle.regions, max_worlds, () => false) catch _ { none }
+}
 
-  var course = Course { worlds_at_first_cell: possible.size, cells_in_doubt: 0 }
-  while forced_cell(board, puzzle.regions, possible) is some(forced) {
-    invariant loses_no_answer(puzzle, board, possible)
-
-    proof coloring_loses_none(puzzle, board, possible, forced)
-    board.paint[forced.cell] = forced.region.color
-    if possible.size > 1 {
-      course.cells_in_doubt += 1
-      proof ruling_out_loses_none(puzzle, board, possible)
-      possible = unbroken_worlds(board, puzzle.regions, possible)
+// Rules out all the worlds that it can before each cell, and fails unless those steps color every
+// cell and leave just one world. They're all forced, so clues that they solve have no second
+// answer. Nobody can think about many worlds at once, so this also gives up if there are more than
+// `max_worlds` when it's time to color a cell.
+pub fn deduce_answer(
+  start: Board,
+  regions: [Region],
+  max_worlds: Int,
+  is_out_of_time: fn() -> Bool,
+) -> Board {
+  claim every puzzle: Puzzle {
+    if succeeds and poses(start, regions, puzzle) {
+      is_fair(puzzle) and has_same_world_and_colors(result, puzzle.answer)
     }
   }
 
-  [world] = possible else return none
-  if not solves(board.glued(world), puzzle.regions) { return none }
-  proof a_full_board_leaves_one(puzzle, board, world)
-  course
+  if broken_region(start, regions) is none { fail Setback.no_seam }
+
+  var board = start
+  proof the_clues_lose_none(start, regions)
+  proof ruling_out_loses_none(start, regions, board, worlds)
+  var possible = unbroken_worlds(board, regions, worlds)
+  if possible.size > max_worlds { fail Setback.too_many_worlds }
+
+  while forced_cell(board, regions, possible) is some(forced) {
+    invariant keeps_all_answers(start, regions, board, possible)
+
+    if is_out_of_time() { fail Setback.out_of_time }
+    proof coloring_loses_none(start, regions, board, possible, forced)
+    board.paint[forced.cell] = forced.region.color
+    if possible.size > 1 {
+      proof ruling_out_loses_none(start, regions, board, possible)
+      possible = unbroken_worlds(board, regions, possible)
+    }
+  }
+
+  if possible.is_empty() { fail Setback.no_answer }
+  [world] = possible else fail Setback.undecided
+  if not solves(board.glued(world), regions) { fail Setback.undecided }
+  proof a_full_board_leaves_one(start, regions, board, world)
+  board.glued(world)
 }
 
 pub fn unbroken_worlds(board: Board, regions: [Region], possible: [Gluing]) -> List<Gluing> {

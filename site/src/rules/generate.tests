@@ -1,6 +1,8 @@
 import ./game { Game }
+import ./link { clues_of }
 import ./model { count_answers, count_standing_worlds, has_to_cross_an_edge }
 import ./progress { Progress }
+import ./samples { linked }
 
 fn generate(difficulty: Difficulty, seed: Int) -> Puzzle {
   var draft = Draft(difficulty, seed)
@@ -20,6 +22,7 @@ test "a new puzzle has exactly one answer, and some cells to fill" (
   expect puzzle.width() == difficulty.width and puzzle.clues.size < puzzle.answer.paint.size
   expect puzzle.regions.all(region => 2 <= region.size <= difficulty.largest)
   expect Puzzle.parse(puzzle.to_text()) == puzzle
+  expect linked(clues_of(puzzle).to_text()) == puzzle
 
   var progress = Progress()
   progress.save(Game(puzzle))

@@ -1,6 +1,8 @@
 // A puzzle's clues, and the text that a link holds them as, such as "xxV2x-xY4B4x-R2xG4R2-G4xV2x".
-import ./board { Color }
-import ./grid { Cell }
+import ./board { Board, Color, Region }
+import ./deduce { deduce_answer }
+import ./gluing { worlds }
+import ./grid { Cell, Grid }
 import ./puzzle { Puzzle }
 
 pub const narrowest = 4
@@ -12,7 +14,13 @@ pub data Clue { color: Color, number: Size }
 // The rows run from the top, and a blank cell is none.
 pub data Clues { rows: List<List<Clue?>> }
 
-pub type Misprint = garbled | not_square | wrong_width | wrong_number
+pub type Misprint =
+  | garbled
+  | not_square
+  | wrong_width
+  | wrong_number
+  | two_numbers(Color)
+  | wrong_total(total: Int, cells: Int)
 
 pub fn clues_of(puzzle: Puzzle) -> Clues {
   width = puzzle.width()
@@ -72,4 +80,38 @@ fn read_clue(text: [u8]) -> Clue {
   has_more_digits = text.size > 2 and text[2].is_digit()
   if has_more_digits or not (1 <= number <= largest_number) { fail Misprint.wrong_number }
   Clue { color, number }
+}
+
+// Finds the answer that the link leaves out. It takes only the steps that hints do, so that they
+// can finish any puzzle that it gives.
+pub fn Clues.to_puzzle(self, is_out_of_time: fn() -> Bool) -> Puzzle {
+  var start = Board { grid: Grid { width: @rows.size } }
+  cells = start.grid.cells()
+  for cell in cells {
+    if @at(cell) is some(clue) { start.paint[cell] = clue.color }
+  }
+
+  var regions = List<Region>()
+  for color in Color.all {
+    home = cells.first_where(cell => @at(cell)?.color == color) else continue
+    clue = @at(home) else panic("a home is a clue")
+    if cells.any(cell => @at(cell)?.color == color and @at(cell) != clue) {
+      fail Misprint.two_numbers(color)
+    }
+
+    regions.push(Region { color, size: clue.number, home })
+  }
+
+  total = regions.sum(region => region.size)
+  if total != cells.size { fail Misprint.wrong_total(total, cells.size) }
+
+  answer = deduce_answer(start, regions, worlds.size, is_out_of_time)
+  Puzzle(answer, start.paint.keys()) else panic("the solver's answer makes a puzzle")
+}
+
+fn Clues.at(self, cell: Cell) -> Clue? { @rows[cell.row][cell.column] }
+
+pub fn fits_in_a_link(puzzle: Puzzle) -> Bool {
+  narrowest <= puzzle.width() <= widest
+    and puzzle.regions.all(region => region.size <= largest_number)
 }

@@ -1,4 +1,11 @@
+import random
+import ./deduce { Setback }
+import ./game { Game }
+import ./gluing { Gluing, Side }
+import ./hint { next_hint }
 import ./levels { levels }
+import ./model { count_answers, count_standing_worlds, has_to_cross_an_edge }
+import ./samples { cell_at, linked }
 
 test "a link has each row's blanks and clues, from the top" {
   expect clues_of(levels[0].puzzle).to_text() == "xxV2x-xY4B4x-R2xG4R2-G4xV2x"
@@ -47,4 +54,88 @@ test "a square is 4 to 7 wide" {
 test "a number is from 1 to 7" {
   number = each("0", "8", "9", "02", "12", "99999999999999999999999")
   expect Clues.parse("xxV{number}x-xY4B4x-R2xG4R2-G4xV2x") fails :wrong_number
+}
+
+test "a level's link gives back that level" {
+  puzzle = levels[each(0..levels.size)].puzzle
+  expect linked(clues_of(puzzle).to_text()) == puzzle
+}
+
+test "the answer is found from the clues alone" {
+  puzzle = linked("xY2xxG3-R6xxO4O4-V4R6xO4x-B6xR6xY2-B6xxB6x")
+  expect puzzle.world() == Gluing { pairing: :top_right, first: :plain, second: :twisted }
+  expect Set.of(puzzle.answer.cells_of(:green))
+    == Set.of([cell_at(0, 2), cell_at(0, 3), cell_at(0, 4)])
+}
+
+fn expect_playable(puzzle: Puzzle) {
+  expect count_answers(puzzle) == 1 and has_to_cross_an_edge(puzzle)
+
+  var game = Game(puzzle)
+  while next_hint(game) is some(hint) { hint.apply(edit game) }
+  expect game.is_solved() and game.drawing() == puzzle.answer
+}
+
+test "a setter may leave all twelve worlds standing, and have regions of one cell" {
+  puzzle = linked(each("xB3B3x-R6G4B3x-xxG4x-R6V2Y1x", "V7xxY7x-xV7R5xx-xV7xxY7-V7V7B5G1x-V7xY7xx"))
+  expect count_standing_worlds(puzzle) == 12
+  expect_playable(puzzle)
+}
+
+test "numbers that disagree, or that don't add up to the square, are refused" {
+  expect linked("xY3xxG3-R6xxO4O4-V4R6xO4x-B6xR6xY2-B6xxB6x") fails Misprint.two_numbers(:yellow)
+  expect linked("xY3xxG3-R6xxO4O4-V4R6xO4x-B6xR6xY3-B6xxB6x") fails Misprint.wrong_total(26, 25)
+  expect linked("xxxx-xxxx-xxxx-xxxx") fails Misprint.wrong_total(0, 16)
+}
+
+test "clues that aren't fair are refused" {
+  expect linked("R4R4R4R4-B4B4B4B4-Y4Y4Y4Y4-G4G4G4G4") fails Setback.no_seam
+  expect linked("R7xxx-xV2xx-xxV2x-xxxB7") fails Setback.no_answer
+  expect linked("R1R1xx-xY7xx-xxB7x-xxxV1") fails Setback.no_answer
+  expect linked("V2xxV2-xR7xx-xxB7x-xxxx") fails Setback.undecided
+}
+
+test "the solver gives up as soon as its time is out" {
+  var steps = 0
+  expect clues_of(levels[15].puzzle).to_puzzle(() => {
+    steps += 1
+    steps == 3
+  }) fails Setback.out_of_time
+
+  expect steps == 3
+}
+
+// Regions of up to seven cells, each grown until it stops by chance, with some cells as clues.
+fn setter_puzzle(width: Int, seed: Int) -> Puzzle {
+  var rng = random.new(seed)
+  loop {
+    var board = Board { grid: Grid { width, gluing: worlds[rng.below(worlds.size)] } }
+    cells = board.grid.cells()
+    for color in Color.all {
+      var next = rng.choice(cells.filter(cell => not board.paint.has(cell)))
+      for _ in 0..1 + rng.below(7) {
+        board.paint[next else break] = color
+        beside = board.cells_of(color)
+          .flat_map(cell => Side.all.filter_map(side => board.neighbor(cell, side)))
+        next = rng.choice(beside.filter(cell => not board.paint.has(cell)))
+      }
+    }
+
+    if Puzzle(board, cells.filter(_ => rng.below(3) > 0)) is some(puzzle) { return puzzle }
+  }
+}
+
+test "a setter's link gives their puzzle, fair and open to hints, or is rightly refused" (
+  seed: Int,
+) {
+  set_time_limit(120s)
+  puzzle = setter_puzzle(each(4, 5), seed)
+  opened = linked(clues_of(puzzle).to_text()) catch refusal {
+    expect refusal is Setback(:no_seam | :undecided)
+    expect (refusal is Setback(:no_seam)) == not has_to_cross_an_edge(puzzle)
+    return
+  }
+
+  expect opened == puzzle
+  expect_playable(opened)
 }

@@ -4,10 +4,10 @@ import ./answers { is_fair }
 import ./board { Color, Painted }
 import ./deduce { solve }
 import ./game { Game }
-import ./generate { Difficulty }
-import ./gluing { Gluing }
+import ./gluing { Gluing, worlds }
 import ./grid { Door }
 import ./levels { levels }
+import ./link { fits_in_a_link }
 import ./puzzle { Puzzle }
 
 data Charge { world: Gluing, color: Color, grounds: List<Painted> = [] }
@@ -102,15 +102,15 @@ pub fn Progress.add_uncharted(edit self, puzzle: Puzzle, given_up: [Text]) -> Bo
   true
 }
 
-// A saved puzzle has to pass the same check as the hardest new one.
+// A saved puzzle has to pass the same check as a link's.
 fn read_puzzle(text: Str) -> Puzzle? {
   claim if result is some(puzzle) { is_fair(puzzle) }
 
   puzzle = try Puzzle.parse(text)
 
-  // A much larger region than the generator makes would keep the search busy for ever.
-  if puzzle.regions.any(region => region.size > Difficulty.fiendish.largest) { return none }
-  if solve(puzzle, Difficulty.fiendish.standing.1) is none { none } else { puzzle }
+  // A much larger region than a link allows would keep the search busy for ever.
+  if not fits_in_a_link(puzzle) { return none }
+  if solve(puzzle, worlds.size) is none { none } else { puzzle }
 }
 
 pub fn Progress.has_game(self, puzzle: Puzzle) -> Bool { @games.has(puzzle.to_text()) }

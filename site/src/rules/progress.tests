@@ -1,5 +1,5 @@
 import ./generate { Draft }
-import ./samples { Move, cell_at, door_at, make_move, torus }
+import ./samples { Move, cell_at, door_at, linked, make_move, torus }
 
 test "a game comes back as it was saved" {
   puzzle = levels[1].puzzle
@@ -67,6 +67,23 @@ test "a saved puzzle with many answers isn't offered" {
   var progress = Progress()
   progress.save(Game(Puzzle.parse("top_bottom plain plain Rr/Bb") else panic("it should parse")))
   expect progress.uncharted().is_empty() and progress.current_puzzle() == levels[0].puzzle
+}
+
+test "a saved puzzle that's wide enough for a link still has to be fair" {
+  var progress = Progress()
+  text =
+    each("top_bottom plain plain Rrrr/Bbbb/Yyyy/Gggg", "top_bottom plain plain VrrV/rRbb/rrBb/rbbb")
+  progress.save(Game(Puzzle.parse(text) else panic("it should parse")))
+  expect progress.uncharted().is_empty() and progress.current_puzzle() == levels[0].puzzle
+}
+
+test "a setter's puzzle opens again, however many worlds its clues leave standing" {
+  var progress = Progress()
+  puzzle = linked("xB3B3x-R6G4B3x-xxG4x-R6V2Y1x")
+  expect progress.add_uncharted(puzzle, [])
+
+  loaded = json.decode<Progress>(json.encode(progress))
+  expect loaded.current_puzzle() == puzzle and loaded.uncharted() == [puzzle]
 }
 
 test "a puzzle is at stake if it's new and unsolved, and has more than clues and seams" (

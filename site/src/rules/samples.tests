@@ -3,6 +3,8 @@ import ./board { Board, Color }
 import ./game { Game }
 import ./gluing { Gluing, Side, worlds }
 import ./grid { Cell, Door, Grid }
+import ./link { Clues }
+import ./puzzle { Puzzle }
 
 pub const torus = Gluing { first: :plain, second: :plain }
 pub const one_twist = Gluing { first: :plain, second: :twisted }
@@ -23,6 +25,8 @@ pub fn board_of(rows: [Str], gluing: Gluing) -> Board {
 
   board
 }
+
+pub fn linked(text: Str) -> Puzzle { Clues.parse(text).to_puzzle(() => false) }
 
 pub type Move =
   | paint(u8, u8)

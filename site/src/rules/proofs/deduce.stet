@@ -13,72 +13,108 @@ spec fn loses_no_answer(puzzle: Puzzle, board: Board, possible: [Gluing]) -> Boo
     }
 }
 
+// The solver sees only the clues, so what it knows is true of any puzzle that has them.
+spec fn keeps_all_answers(
+  start: Board,
+  regions: [Region],
+  board: Board,
+  possible: [Gluing],
+) -> Bool {
+  every puzzle: Puzzle {
+    if poses(start, regions, puzzle) { loses_no_answer(puzzle, board, possible) }
+  }
+}
+
+proof fn the_clues_lose_none(start: Board, regions: [Region]) {
+  claim keeps_all_answers(start, regions, start, worlds)
+  claim every puzzle: Puzzle {
+    if poses(start, regions, puzzle) and not breaks_none(start, regions) { needs_a_seam(puzzle) }
+  }
+
+  prove every puzzle: Puzzle {
+    if poses(start, regions, puzzle) and not breaks_none(start, regions) { needs_a_seam(puzzle) }
+  } by {
+    if poses(start, regions, puzzle) { a_fit_stays_a_fit(start, puzzle.start()) }
+  }
+}
+
 proof fn leads_to_each_answer(puzzle: Puzzle, board: Board, possible: [Gluing], answer: Board) {
   require loses_no_answer(puzzle, board, possible) and is_answer(puzzle, answer)
   claim leads_to(board.glued(answer.grid.gluing), answer)
 }
 
-proof fn ruling_out_loses_none(puzzle: Puzzle, board: Board, possible: [Gluing]) {
-  require loses_no_answer(puzzle, board, possible)
-  claim every answer: Board {
-    if is_answer(puzzle, answer) { breaks_none(board.glued(answer.grid.gluing), puzzle.regions) }
+proof fn ruling_out_loses_none(start: Board, regions: [Region], board: Board, possible: [Gluing]) {
+  require keeps_all_answers(start, regions, board, possible)
+  claim every puzzle: Puzzle {
+    every answer: Board {
+      if poses(start, regions, puzzle) and is_answer(puzzle, answer) {
+        breaks_none(board.glued(answer.grid.gluing), regions)
+      }
+    }
   }
 
-  prove every answer: Board {
-    every region in puzzle.regions {
-      if is_answer(puzzle, answer) { not is_broken(board.glued(answer.grid.gluing), region) }
+  prove every puzzle: Puzzle {
+    every answer: Board {
+      every region in regions {
+        if poses(start, regions, puzzle) and is_answer(puzzle, answer) {
+          not is_broken(board.glued(answer.grid.gluing), region)
+        }
+      }
     }
   } by {
+    leads_to_each_answer(puzzle, board, possible, answer)
     the_answer_fits(puzzle, board.glued(answer.grid.gluing), answer, region)
   }
 }
 
-proof fn coloring_loses_none(puzzle: Puzzle, board: Board, possible: [Gluing], forced: Forced) {
-  require loses_no_answer(puzzle, board, possible)
-  require is_forced(board, puzzle.regions, possible, forced)
-  claim every answer: Board {
-    if is_answer(puzzle, answer) { answer.paint.get(forced.cell) == forced.region.color }
+proof fn coloring_loses_none(
+  start: Board,
+  regions: [Region],
+  board: Board,
+  possible: [Gluing],
+  forced: Forced,
+) {
+  require keeps_all_answers(start, regions, board, possible)
+  require not has_homes(board, regions) or is_forced(board, regions, possible, forced)
+  claim every puzzle: Puzzle {
+    every answer: Board {
+      if poses(start, regions, puzzle) and is_answer(puzzle, answer) {
+        answer.paint.get(forced.cell) == forced.region.color
+      }
+    }
   }
 
-  prove every answer: Board {
-    if is_answer(puzzle, answer) { answer.paint.get(forced.cell) == forced.region.color }
+  prove every puzzle: Puzzle {
+    every answer: Board {
+      if poses(start, regions, puzzle) and is_answer(puzzle, answer) {
+        answer.paint.get(forced.cell) == forced.region.color
+      }
+    }
   } by {
+    prove has_homes(board, regions)
     leads_to_each_answer(puzzle, board, possible, answer)
     a_forced_color_is_right(puzzle, board.glued(answer.grid.gluing), answer, forced)
   }
 }
 
-proof fn a_full_board_leaves_one(puzzle: Puzzle, board: Board, world: Gluing) {
-  require loses_no_answer(puzzle, board, [world])
+proof fn a_full_board_leaves_one(start: Board, regions: [Region], board: Board, world: Gluing) {
+  require keeps_all_answers(start, regions, board, [world])
   require every cell: Cell {
     if board.grid.has(cell) { board.paint.has(cell) }
   }
 
-  claim has_one_answer(puzzle)
-
-  // Every answer matches the board, and the puzzle's own is one of them.
-  prove is_answer(puzzle, puzzle.answer)
-}
-
-// Gluing only adds steps, so what fits between four open edges fits in all twelve worlds.
-proof fn a_flat_puzzle_breaks_no_world(puzzle: Puzzle, possible: [Gluing]) {
-  require every world in worlds {
-    if breaks_none(puzzle.start().glued(world), puzzle.regions) { possible.has(world) }
+  claim every puzzle: Puzzle {
+    if poses(start, regions, puzzle) {
+      has_one_answer(puzzle) and has_same_world_and_colors(board.glued(world), puzzle.answer)
+    }
   }
 
-  claim needs_a_seam(puzzle) or possible.size >= 12
-
-  if needs_a_seam(puzzle) { return }
-  prove every world in worlds {
-    every region in puzzle.regions { not is_broken(puzzle.start().glued(world), region) }
+  prove every puzzle: Puzzle {
+    if poses(start, regions, puzzle) {
+      has_one_answer(puzzle) and has_same_world_and_colors(board.glued(world), puzzle.answer)
+    }
   } by {
-    gluing_breaks_nothing(puzzle.start(), world, region)
+    // Every answer matches the board, and the puzzle's own is one of them.
+    prove is_answer(puzzle, puzzle.answer)
   }
-
-  pigeonhole(worlds, world => world, possible)
-}
-
-proof fn gluing_breaks_nothing(flat: Board, world: Gluing, region: Region) {
-  require flat.grid.gluing.is_unglued() and not is_broken(flat, region)
-  claim not is_broken(flat.glued(world), region)
 }
