@@ -9,9 +9,12 @@ import ./views/finale { Finale }
 import ./views/help { Help }
 import ./views/pencil { PencilBar }
 import ./views/seams { SeamBar }
+import ./views/share { BrowserCopier, Copier }
 import ./views/shelf { Heading, Shelf }
 import ./views/stage { Stage }
 import ./views/toolbar { Toolbar }
+
+with Copier = BrowserCopier {}
 
 // Nothing on the page gives up a puzzle for the player, unless they've said yes.
 claim before saves.add_uncharted(_, given_up) {

@@ -4,7 +4,7 @@
 //     . Y B .     y Y B b
 //     R . G R     R g G R
 //     G . V .     G g V b
-import test_tabs { BrowserTab, css }
+import test_tabs { BrowserTab, becomes_true, css }
 import ./rules/board { Color }
 
 // The middle of a row or a column, in the units of the view of a board that's four cells wide.
@@ -26,6 +26,30 @@ pub fn drag(tab: BrowserTab, points: [(F64, F64)]) {
 pub fn open_level(tab: BrowserTab, title: Str) {
   tab.click("Puzzles")
   tab.click(title)
+}
+
+// Presses Copy link, and gives what it copied, from the path on.
+pub fn copy_link(tab: BrowserTab) -> Text {
+  tab.click("Puzzles")
+  tab.click("Copy link")
+  expect becomes_true(1s, () => tab.is_visible("Link copied."))
+  tab.click("Close")
+  link = tab.copied() else panic("a link should have been copied")
+  [scheme, "", _, address] = link.split('/').list() else panic("{link} should be a whole address")
+  expect scheme is "http:" | "https:"
+  "/{address}"
+}
+
+// Inks (1, 1) green in puzzle 6.
+pub fn begin_two_minds(tab: BrowserTab) {
+  open_level(tab, "6. Two Minds")
+  tap_of_five(tab, 1.0, 0.0)
+  tap_of_five(tab, 0.0, 0.0)
+}
+
+pub fn solve_by_hints(tab: BrowserTab) {
+  tab.set_frame_rate(1)
+  while tab.is_enabled("Hint") { tab.click("Hint") }
 }
 
 // Taps a cell of a board that's five cells wide.

@@ -5,6 +5,7 @@ import ../rules/puzzle { Puzzle }
 import ../state/play
 import ../state/saves
 import ./popup { Popup }
+import ./share { Share }
 
 // The name of the puzzle that's open, and its lesson if it has one.
 pub view Heading() {
@@ -27,6 +28,7 @@ pub view Shelf(on.close) {
   }
 
   <Popup title="Puzzles" on.close={on.close()}>
+    <Share/>
     <div class="tiles">
       for index, level in levels key index {
         <Tile
