@@ -1,6 +1,8 @@
 import icons { Icon }
 import widgets/dialog
+import widgets/toasts
 import widgets/tooltips
+import ./state/arrival
 import ./state/commands
 import ./state/play
 import ./state/saves
@@ -22,6 +24,8 @@ claim before saves.add_uncharted(_, given_up) {
 }
 
 view Page() {
+  task arrive { await arrival.follow_link() }
+
   <div class="page light" on.keydown={commands.press(event)}>
     <header class="masthead">
       <h1>"Where the Edges Meet"</h1>
@@ -50,6 +54,7 @@ view Page() {
     if commands.screen == :puzzles { <Shelf on.close={commands.show(none)}/> }
     if commands.screen == :help { <Help on.close={commands.show(none)}/> }
     <dialog.ConfirmDialog/>
+    <toasts.ToastList/>
     <tooltips.Tooltips/>
   </div>
 }

@@ -28,6 +28,21 @@ pub fn open_level(tab: BrowserTab, title: Str) {
   tab.click(title)
 }
 
+pub fn ask_for(tab: BrowserTab, difficulty: Str) {
+  tab.click("Puzzles")
+  tab.click("New {difficulty} puzzle")
+}
+
+pub fn expect_new_puzzle(tab: BrowserTab) {
+  expect becomes_true(10s, () => tab.count(css("dialog")) == 0)
+}
+
+// This fails if the page asks first.
+pub fn make_puzzle(tab: BrowserTab, difficulty: Str) {
+  ask_for(tab, difficulty)
+  expect_new_puzzle(tab)
+}
+
 // Presses Copy link, and gives what it copied, from the path on.
 pub fn copy_link(tab: BrowserTab) -> Text {
   tab.click("Puzzles")

@@ -7,7 +7,7 @@ import ./game { Game }
 import ./gluing { Gluing, worlds }
 import ./grid { Door }
 import ./levels { levels }
-import ./link { fits_in_a_link }
+import ./link { Clues, clues_of, fits_in_a_link }
 import ./puzzle { Puzzle }
 
 data Charge { world: Gluing, color: Color, grounds: List<Painted> = [] }
@@ -52,6 +52,24 @@ pub fn Progress.uncharted(self) -> List<Puzzle> {
   }
 
   puzzles
+}
+
+// The level or the saved puzzle that has these clues.
+pub fn Progress.puzzle_with(self, clues: Clues) -> Puzzle? {
+  if levels.first_where(level => clues_of(level.puzzle) == clues) is some(level) {
+    return level.puzzle
+  }
+
+  for text, _ in @games {
+    // Only the puzzle that matches is worth the time that it takes to solve.
+    if Puzzle.parse(text) is some(puzzle)
+        and clues_of(puzzle) == clues
+        and read_puzzle(text) is some(saved) {
+      return saved
+    }
+  }
+
+  none
 }
 
 // Whether the game was never solved, and has a color, a mark, a border or a ruling beyond the

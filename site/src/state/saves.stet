@@ -1,5 +1,6 @@
 // The player's progress, which is kept in the browser.
 import storage
+import widgets/dialog
 import ../rules/game { Game }
 import ../rules/progress { Progress }
 import ../rules/puzzle { Puzzle }
@@ -13,4 +14,16 @@ pub fn save(game: Game) { @slot.change(it => it.save(game)) }
 
 pub fn add_uncharted(puzzle: Puzzle, given_up: [Text]) -> Bool {
   @slot.change(it => it.add_uncharted(puzzle, given_up))
+}
+
+pub fn agrees_to_lose(newcomer: Str, count: Int) -> Bool {
+  (puzzles, them) = if count == 1 { ("puzzle", "it") } else { ("puzzles", "them") }
+  which = if count == 1 { "an uncharted one" } else { "{count} uncharted ones" }
+  await dialog.confirm(
+    "Give up your unfinished {puzzles}?",
+    detail: "{newcomer} takes the place of {which} that you haven't solved. Your work on {them} will be lost.",
+    accept: "Give {them} up",
+    decline: "Keep {them}",
+    is_destructive: true,
+  )
 }

@@ -1,4 +1,3 @@
-import widgets/dialog
 import ../rules/generate { Difficulty, Draft }
 import ../rules/levels { level_of, levels }
 import ../rules/puzzle { Puzzle }
@@ -56,7 +55,7 @@ view Uncharted(on.choose: Puzzle) {
     loop {
       @is_making = false
       at_stake = saves.kept.at_stake()
-      if not at_stake.is_empty() and not await agrees_to_lose(at_stake.size) {
+      if not at_stake.is_empty() and not await saves.agrees_to_lose("A new puzzle", at_stake.size) {
         @wanted = none
         return
       }
@@ -101,18 +100,6 @@ view Uncharted(on.choose: Puzzle) {
       />
     }
   </div>
-}
-
-fn agrees_to_lose(count: Int) -> Bool {
-  (puzzles, them) = if count == 1 { ("puzzle", "it") } else { ("puzzles", "them") }
-  which = if count == 1 { "an uncharted one" } else { "{count} uncharted ones" }
-  await dialog.confirm(
-    "Give up your unfinished {puzzles}?",
-    detail: "A new puzzle takes the place of {which} that you haven't solved. Your work on {them} will be lost.",
-    accept: "Give {them} up",
-    decline: "Keep {them}",
-    is_destructive: true,
-  )
 }
 
 view Tile(title: Str, puzzle: Puzzle, on.choose) {

@@ -1,26 +1,12 @@
 import test_tabs { BrowserTab, becomes_true, css, open_tab, wait }
 import ../player {
-  cells, color_everything, drag, glue_torus, marks, open_level, remark, tap_of_five,
+  ask_for, cells, color_everything, drag, expect_new_puzzle, glue_torus, make_puzzle, marks,
+  open_level, remark, tap_of_five,
 }
 
 with test_tabs
 
 const question = "Give up your unfinished puzzle?"
-
-fn ask_for(tab: BrowserTab, difficulty: Str) {
-  tab.click("Puzzles")
-  tab.click("New {difficulty} puzzle")
-}
-
-fn expect_new_puzzle(tab: BrowserTab) {
-  expect becomes_true(10s, () => tab.count(css("dialog")) == 0)
-}
-
-// This fails if the page asks first.
-fn make_puzzle(tab: BrowserTab, difficulty: Str) {
-  ask_for(tab, difficulty)
-  expect_new_puzzle(tab)
-}
 
 // Drags the tool along each row of a 5 × 5 board, until a cell takes a color.
 fn color_one_cell(tab: BrowserTab) {
