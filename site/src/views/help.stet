@@ -1,4 +1,7 @@
 import widgets/shortcuts { KeyCaps }
+import ../rules/board { Color }
+import ../rules/levels { levels }
+import ../rules/link { clues_of, largest_number, narrowest, widest }
 import ../state/commands
 import ./popup { Popup }
 
@@ -33,6 +36,7 @@ pub view Help(on.close) {
     <p>
       "You win when the board is full and the right world is on, whether or not you've ruled out the rest."
     </p>
+    <LinkForm/>
     <details>
       <summary>"Keys"</summary>
       <p>
@@ -43,4 +47,24 @@ pub view Help(on.close) {
       <shortcuts.Sheet commands={commands.all}/>
     </details>
   </Popup>
+}
+
+view LinkForm() {
+  letters = Color.all.map(color => "{color.letter} {color.name}").join(", ")
+
+  <p>
+    <b>"Send a puzzle with “Copy link”,"</b>
+    " under Puzzles. A link is this page's address, then "
+    <code>"?p="</code>
+    ", then the clues. Rows run from the top, joined by "
+    <code>"-"</code>
+    ". A blank cell is "
+    <code>"x"</code>
+    ", and a clue is its color's capital letter and its number. Puzzle 1 is "
+    <code>"?p={clues_of(levels[0].puzzle).to_text()}"</code>
+    "."
+  </p>
+  <p>
+    "You can write your own, for a square {narrowest} to {widest} wide, with numbers from 1 to {largest_number}. The letters are {letters}. It needs just one answer, which hints can find, and a region that has to cross an edge."
+  </p>
 }

@@ -229,6 +229,10 @@ pub fn lapsed(count: Int) -> Remark {
 // Why a stroke of color has left a cell blank.
 pub fn dry_brush(board: Board, brush: Region?, is_pencil: Bool) -> Remark {
   region = brush else return Remark { text: "Start on a number, to pick up its color." }
+  if region.size == 1 {
+    return Remark { text: "{region.color.title} has just the one cell. Start on another color." }
+  }
+
   if is_pencil {
     return Remark {
       text: "{region.color.title} already has all {region.size} of its cells, counting ink and marks. Clear one, or start on another color.",
