@@ -190,12 +190,15 @@ pub fn deduce_answer(
   var possible = unbroken_worlds(board, regions, worlds)
   if possible.size > max_worlds { fail Setback.too_many_worlds }
 
-  while forced_cell(board, regions, possible) is some(forced) {
+  // Each look starts from the region that gave the last cell, as those before it have just failed.
+  var first = 0
+  while forced_cell(board, regions[first..] + regions[..first], possible) is some(forced) {
     invariant keeps_all_answers(start, regions, board, possible)
 
     if is_out_of_time() { fail Setback.out_of_time }
     proof coloring_loses_none(start, regions, board, possible, forced)
     board.paint[forced.cell] = forced.region.color
+    first = regions.find(forced.region) else panic("a forced cell is in one of the regions")
     if possible.size > 1 {
       proof ruling_out_loses_none(start, regions, board, possible)
       possible = unbroken_worlds(board, regions, possible)

@@ -1,6 +1,8 @@
 // The search for a way to finish a region. It's proved to miss none, so when it finds nothing,
 // the region really is broken.
-import ./board { Board, Color, Region, grows_from, is_broken, is_fit, needs, shuns, touches }
+import ./board {
+  Board, Color, Region, grows_from, is_broken, is_fit, needs, shuns, touches, touching_is_mutual,
+}
 import ./gluing { Side }
 import ./grid { Cell }
 
@@ -65,6 +67,13 @@ fn search(
 
   if grown.size == region.size { return copy grown }
 
+  // With no blank cell to spare, only a stranded one can come next. Most dead ends are like this.
+  if grown.size + stranded.size == region.size
+      and not stranded.any(cell => is_beside(board, cell, grown)) {
+    proof nothing_to_spare(board, region, grown, barred, stranded)
+    return none
+  }
+
   next = next_cell(board, region.color, grown, barred) else {
     proof too_little_room(board, region, grown, barred)
     return none
@@ -93,6 +102,12 @@ fn next_cell(board: Board, color: Color, grown: [Cell], barred: [Cell]) -> Cell?
   }
 
   none
+}
+
+fn is_beside(board: Board, cell: Cell, others: [Cell]) -> Bool {
+  claim result == any other in others { touches(board, cell, other) }
+
+  Side.all.any(side => board.neighbor(cell, side) is some(next) and others.has(next))
 }
 
 fn can_add(board: Board, color: Color, grown: [Cell], barred: [Cell], cell: Cell) -> Bool {
@@ -134,6 +149,43 @@ proof fn too_many_cells(
     if is_fit(board, region, cells) and agrees(cells, grown, barred) { cells.size > region.size }
   } by {
     pigeonhole(grown + stranded, cell => cell, cells)
+  }
+}
+
+// A fit would be just the grown cells and the stranded ones, and no step joins those.
+proof fn nothing_to_spare(
+  board: Board,
+  region: Region,
+  grown: [Cell],
+  barred: [Cell],
+  stranded: [Cell],
+) {
+  require (grown + stranded).all_distinct(cell => cell)
+    and grown.size + stranded.size == region.size
+  require grown.has(region.home) and grown.size < region.size
+  require every cell in stranded {
+    board.paint.get(cell) == region.color
+      and every other in grown { not touches(board, cell, other) }
+  }
+
+  claim is_dead_end(board, region, grown, barred)
+
+  spec outside = board.grid.cells().filter(cell => not (grown + stranded).has(cell))
+  prove every cell in grown {
+    every next in stranded { not touches(board, cell, next) }
+  } by {
+    if touches(board, cell, next) { touching_is_mutual(board, cell, next) }
+  }
+
+  too_little_room(board, region, grown, outside)
+  prove every cells: List<Cell> {
+    every extra in outside {
+      not (is_fit(board, region, cells) and agrees(cells, grown, barred) and cells.has(extra))
+    }
+  } by {
+    if is_fit(board, region, cells) and agrees(cells, grown, barred) and cells.has(extra) {
+      pigeonhole(grown + stranded + [extra], cell => cell, cells)
+    }
   }
 }
 

@@ -82,6 +82,13 @@ test "a setter may leave all twelve worlds standing, and have regions of one cel
   expect_playable(puzzle)
 }
 
+test "a 7 × 7 whose clues are few and far apart is solved" {
+  set_time_limit(120s)
+  expect_playable(
+    linked("xO7xL6xxP6-xxxO7xxx-xxL6xxR4x-V7xxxP6xx-xxB4xxT7x-xY6xB4V7T7x-xY6O7xxxG2")
+  )
+}
+
 test "numbers that disagree, or that don't add up to the square, are refused" {
   expect linked("xY3xxG3-R6xxO4O4-V4R6xO4x-B6xR6xY2-B6xxB6x") fails Misprint.two_numbers(:yellow)
   expect linked("xY3xxG3-R6xxO4O4-V4R6xO4x-B6xR6xY3-B6xxB6x") fails Misprint.wrong_total(26, 25)
