@@ -29,6 +29,12 @@ pub spec fn has_same_world_and_colors(one: Board, other: Board) -> Bool {
   one.grid == other.grid and every cell: Cell { one.paint.get(cell) == other.paint.get(cell) }
 }
 
+pub spec fn is_same_puzzle(one: Puzzle, other: Puzzle) -> Bool {
+  has_same_world_and_colors(one.answer, other.answer)
+    and (every cell: Cell { one.clues.get(cell) == other.clues.get(cell) })
+    and every region: Region { one.regions.has(region) == other.regions.has(region) }
+}
+
 pub spec fn has_one_answer(puzzle: Puzzle) -> Bool {
   every answer: Board {
     if is_answer(puzzle, answer) { has_same_world_and_colors(answer, puzzle.answer) }

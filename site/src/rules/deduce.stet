@@ -9,7 +9,7 @@ import ./gluing { Gluing, worlds }
 import ./grid { Cell }
 import ./puzzle { Puzzle }
 import ./reach { can_reach, no_fit_is_out_of_reach, reach }
-import ./solution { has_homes, solves }
+import ./solution { has_homes, is_solution, solves }
 
 part proofs/deduce
 
@@ -176,6 +176,12 @@ pub fn deduce_answer(
   max_worlds: Int,
   is_out_of_time: fn() -> Bool,
 ) -> Board {
+  claim if succeeds and has_homes(start, regions) {
+    is_solution(result, regions)
+      and result.grid.width == start.grid.width
+      and keeps_paint(start, result)
+  }
+
   claim every puzzle: Puzzle {
     if succeeds and poses(start, regions, puzzle) {
       is_fair(puzzle) and has_same_world_and_colors(result, puzzle.answer)
@@ -194,6 +200,7 @@ pub fn deduce_answer(
   var first = 0
   while forced_cell(board, regions[first..] + regions[..first], possible) is some(forced) {
     invariant keeps_all_answers(start, regions, board, possible)
+    invariant if has_homes(start, regions) { keeps_paint(start, board) }
 
     if is_out_of_time() { fail Setback.out_of_time }
     proof coloring_loses_none(start, regions, board, possible, forced)

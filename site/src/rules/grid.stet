@@ -21,10 +21,17 @@ pub fn Cell.beside(self, side: Side) -> Cell {
 
 pub fn Grid.has(self, cell: Cell) -> Bool { 0 <= cell.row < @width and 0 <= cell.column < @width }
 
+pub spec fn is_read_before(one: Cell, other: Cell) -> Bool {
+  one.row < other.row or (one.row == other.row and one.column < other.column)
+}
+
 // Every cell, in reading order.
 pub fn Grid.cells(self) -> List<Cell> {
   claim every cell: Cell { result.has(cell) == @has(cell) }
   claim result.all_distinct(cell => cell) and result.size == @width * @width
+  claim every later in 0..result.size {
+    every earlier in 0..later { is_read_before(result[earlier], result[later]) }
+  }
 
   var cells = List<Cell>()
   for row in 0..@width {

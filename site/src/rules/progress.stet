@@ -7,7 +7,7 @@ import ./game { Game }
 import ./gluing { Gluing, worlds }
 import ./grid { Door }
 import ./levels { levels }
-import ./link { Clues, clues_of, fits_in_a_link }
+import ./link { Clues, clues_of, fits_in_a_link, has_clues }
 import ./puzzle { Puzzle }
 
 data Charge { world: Gluing, color: Color, grounds: List<Painted> = [] }
@@ -56,17 +56,19 @@ pub fn Progress.uncharted(self) -> List<Puzzle> {
 
 // The level or the saved puzzle that has these clues.
 pub fn Progress.puzzle_with(self, clues: Clues) -> Puzzle? {
+  claim if result is some(puzzle) {
+    has_clues(puzzle, clues)
+      and (is_fair(puzzle) or any level in levels { identical(puzzle, level.puzzle) })
+  }
+
   if levels.first_where(level => clues_of(level.puzzle) == clues) is some(level) {
     return level.puzzle
   }
 
   for text, _ in @games {
     // Only the puzzle that matches is worth the time that it takes to solve.
-    if Puzzle.parse(text) is some(puzzle)
-        and clues_of(puzzle) == clues
-        and read_puzzle(text) is some(saved) {
-      return saved
-    }
+    puzzle = Puzzle.parse(text) else continue
+    if clues_of(puzzle) == clues and is_playable(puzzle) { return puzzle }
   }
 
   none
@@ -120,15 +122,19 @@ pub fn Progress.add_uncharted(edit self, puzzle: Puzzle, given_up: [Text]) -> Bo
   true
 }
 
-// A saved puzzle has to pass the same check as a link's.
 fn read_puzzle(text: Str) -> Puzzle? {
   claim if result is some(puzzle) { is_fair(puzzle) }
 
   puzzle = try Puzzle.parse(text)
+  if is_playable(puzzle) { puzzle } else { none }
+}
+
+// A saved puzzle has to pass the same check as a link's.
+fn is_playable(puzzle: Puzzle) -> Bool {
+  claim if result { is_fair(puzzle) }
 
   // A much larger region than a link allows would keep the search busy for ever.
-  if not fits_in_a_link(puzzle) { return none }
-  if solve(puzzle, worlds.size) is none { none } else { puzzle }
+  fits_in_a_link(puzzle) and solve(puzzle, worlds.size) is not none
 }
 
 pub fn Progress.has_game(self, puzzle: Puzzle) -> Bool { @games.has(puzzle.to_text()) }

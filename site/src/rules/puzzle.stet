@@ -1,7 +1,7 @@
 // A puzzle with its answer, and the line of text that it's kept as.
 import ./board { Board, Color, Region }
 import ./gluing { Gluing, Pairing, Seam }
-import ./grid { Cell, Grid, Width }
+import ./grid { Cell, Grid, Width, is_read_before }
 import ./solution { has_no_stray_paint, is_solution, solves }
 
 pub type Puzzle {
@@ -13,9 +13,14 @@ pub type Puzzle {
   claim is_solution(@answer, @regions) and has_no_stray_paint(@answer, @regions)
   claim @answer.borders.size == 0
   claim every cell, color in @clues { @answer.paint.get(cell) == color }
-  // Each region has a color of its own, and its home is a clue of that color.
+  // Each region has a color of its own, and its home is the first clue of that color.
   claim @regions.all_distinct(region => region.color)
   claim every region in @regions { @clues.get(region.home) == region.color }
+  claim every region in @regions {
+    every cell, color in @clues {
+      color != region.color or not is_read_before(cell, region.home)
+    }
+  }
   // The sizes add up to the board.
   claim @regions.sum(region => region.size) == @answer.grid.width * @answer.grid.width
 
@@ -46,9 +51,7 @@ fn regions_of(answer: Board, clues: Map<Cell, Color>) -> List<Region>? {
   claim if result is some(regions) {
     regions.all_distinct(region => region.color)
       and regions.sum(region => region.size) == answer.paint.size
-      and (every region in regions {
-        clues.has(region.home) and answer.paint.get(region.home) == region.color
-      })
+      and (every region in regions { has_first_clue_as_home(answer, clues, region) })
       and every _, color in answer.paint {
         any region in regions { region.color == color }
       }
@@ -63,9 +66,7 @@ fn regions_of(answer: Board, clues: Map<Cell, Color>) -> List<Region>? {
     }
 
     invariant every region in regions {
-      Int(region.color) < at
-        and clues.has(region.home)
-        and answer.paint.get(region.home) == region.color
+      Int(region.color) < at and has_first_clue_as_home(answer, clues, region)
     }
 
     prove Int(color) == at
@@ -78,6 +79,16 @@ fn regions_of(answer: Board, clues: Map<Cell, Color>) -> List<Region>? {
   }
 
   regions
+}
+
+spec fn has_first_clue_as_home(answer: Board, clues: Map<Cell, Color>, region: Region) -> Bool {
+  clues.has(region.home)
+    and answer.paint.get(region.home) == region.color
+    and every cell, _ in clues {
+      not (answer.grid.has(cell)
+        and answer.paint.get(cell) == region.color
+        and is_read_before(cell, region.home))
+    }
 }
 
 pub fn Puzzle.width(self) -> Width { @answer.grid.width }
