@@ -68,6 +68,7 @@ pub proof fn the_answer_fits(puzzle: Puzzle, board: Board, answer: Board, region
   prove every cells: List<Cell> {
     if is_fit(answer, region, cells) { is_fit_in(board, region, cells, answer) }
   } by {
+    // The fit has all the cells of its color, and they're as many as it has room for.
     pigeonhole(painted_cells(answer, region.color), cell => cell, cells)
     prove every cell in cells { answer.paint.get(cell) == region.color }
     prove is_fit(board, region, cells)

@@ -245,6 +245,12 @@ pub fn Game.sketched(self, world: Gluing) -> Board {
 
   ink = ink_in(@board, @puzzle.regions, world)
   prove every cell, _ in ink.paint { ink.grid.has(cell) }
+  prove every cell, _ in @sketch(world).marks { not ink.paint.has(cell) } by {
+    if @sketches.has(world) {
+      suits_any_ink(@sketch(world), @board.glued(world), @puzzle.regions, ink)
+    }
+  }
+
   ink.with_paint(@sketch(world).painted())
 }
 

@@ -56,6 +56,7 @@ fn clue_at(puzzle: Puzzle, cell: Cell) -> Clue? {
 }
 
 pub fn fits_in_a_link(puzzle: Puzzle) -> Bool {
+  claim result == (4 <= puzzle.width() <= 7 and every region in puzzle.regions { region.size <= 7 })
   claim every clues: Clues {
     if result and has_clues(puzzle, clues) { is_within_limits(clues) }
   }
@@ -154,7 +155,6 @@ fn read_row(line: [u8]) -> List<Clue?> {
 
   var row = List<Clue?>(), at = 0
   while at < line.size {
-    invariant 0 <= at <= line.size and has_small_numbers(row) and spelled_row(row) == line[..at]
     invariant every written: List<Clue?> {
       if has_small_numbers(written) and spelled_row(written) == line {
         row.is_prefix_of(written) and spelled_row(written[row.size..]) == line[at..]
@@ -284,7 +284,4 @@ pub proof fn a_link_holds_the_clues_alone(one: Puzzle, other: Puzzle, clues: Clu
     a_clue_has_a_region(one, clues, row, column)
     a_clue_has_a_region(other, others, row, column)
   }
-
-  prove every row in 0..clues.rows.size { identical(clues.rows[row], others.rows[row]) }
-  prove identical(clues.rows, others.rows)
 }

@@ -62,7 +62,6 @@ proof fn ruling_out_loses_none(start: Board, regions: [Region], board: Board, po
       }
     }
   } by {
-    leads_to_each_answer(puzzle, board, possible, answer)
     the_answer_fits(puzzle, board.glued(answer.grid.gluing), answer, region)
   }
 }

@@ -22,21 +22,13 @@ proof fn a_row_begins_plainly(row: [Clue?]) {
   if row.size > 0 { a_row_begins_plainly(row[1..]) }
 }
 
-proof fn a_row_has_no_dash(row: [Clue?]) {
-  require has_small_numbers(row)
-  claim not spelled_row(row).has('-')
-
-  a_row_begins_plainly(row)
-  if row.size > 0 { a_row_has_no_dash(row[1..]) }
-}
-
 proof fn dashes_only_join_rows(rows: [List<Clue?>]) {
   require rows.size > 0 and every row in rows { has_small_numbers(row) }
 
   spec lines = rows.map(row => spelled_row(row))
   claim lines.join("-".bytes).parts('-') == lines
 
-  prove every row in rows { not spelled_row(row).has('-') } by { a_row_has_no_dash(row) }
+  prove every row in rows { not spelled_row(row).has('-') }
 }
 
 proof fn a_clue_has_a_region(puzzle: Puzzle, clues: Clues, row: Int, column: Int) {
@@ -48,12 +40,6 @@ proof fn a_clue_has_a_region(puzzle: Puzzle, clues: Clues, row: Int, column: Int
     clue.number >= 1
       and any region in puzzle.regions { region.color == clue.color and region.size == clue.number }
   }
-
-  prove clues.at(cell) == clues.rows[row][column]
-  clue = clues.at(cell) else return
-  prove puzzle.answer.paint.get(cell) == clue.color
-  prove any region in puzzle.regions { region.color == clue.color }
-  prove every region in puzzle.regions { region.size >= 1 }
 }
 
 proof fn small_regions_give_small_numbers(puzzle: Puzzle, clues: Clues) {
