@@ -29,6 +29,16 @@ test "a cell follows only once the cells that it needs are colored too" {
   expect following(puzzle, one_twist, [first, second, yellow]) == [yellow, second]
 }
 
+test "a cell still follows once its own region is broken" {
+  puzzle = levels[0].puzzle
+  sphere = Gluing { pairing: :top_left, first: :plain, second: :plain }
+  violet = puzzle.region(:violet) else panic("the first puzzle has violet")
+  far_off = painted(1, 0, :violet)
+  expect does_break(puzzle, sphere, [], violet)
+  expect following(puzzle, sphere, [far_off]) == [far_off]
+  expect following(puzzle, puzzle.world(), [far_off]).is_empty()
+}
+
 test "the cells that follow, in any order, and the grounds among them, match a plain model" (
   level: u8,
   seed: Int,

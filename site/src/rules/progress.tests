@@ -86,6 +86,19 @@ test "a setter's puzzle opens again, however many worlds its clues leave standin
   expect loaded.current_puzzle() == puzzle and loaded.uncharted() == [puzzle]
 }
 
+test "clues find their level, or their saved puzzle even if it's an earlier one, and no other" {
+  var progress = Progress()
+  saved = [Draft(:gentle, 1).puzzle, Draft(:gentle, 2).puzzle]
+  for puzzle in saved { progress.save(Game(puzzle)) }
+  for puzzle in levels.map(level => level.puzzle) + saved {
+    expect progress.puzzle_with(clues_of(puzzle)) == puzzle
+  }
+
+  unfair = Puzzle.parse("top_bottom plain plain Rrrr/Bbbb/Yyyy/Gggg") else panic("it should parse")
+  progress.save(Game(unfair))
+  expect progress.puzzle_with(clues_of(each(unfair, Draft(:gentle, 3).puzzle))) is none
+}
+
 test "a puzzle is at stake if it's new and unsolved, and has more than clues and seams" (
   moves: List<Move>,
 ) {
