@@ -1,0 +1,66 @@
+# Reviews
+
+## 2027-01-08, of db311fe
+
+Link S is `?p=xY2xxG3-R6xxO4O4-V4R6xO4x-B6xR6xY2-B6xxB6x`. Everything below was seen in the built
+page, in Chromium.
+
+### Bugs, worst first
+
+All three are small, and the first two need an unusual address.
+
+1. **A backslash after `#` makes a link panic.**
+   - Input: with nothing saved, open link S with `#a\b` after it.
+   - Right: the Uncharted 5 × 5 opens and `p` leaves the address, since "anything else in the
+     address is ignored". That's what happens with `&x=a\b` or `#x y`.
+   - Seen: "Something went wrong.", puzzle 1 is on the board, and `p` stays, so each reload panics
+     again. The save does change. With an unfinished uncharted puzzle, "Give it up" drops that from
+     the save, but leaves it on the board in place of the link's. `?p=hello#a\b` panics too, and
+     doesn't say that the link can't be played.
+2. **The page is blank if its address has a user name and password,** as a bookmark for a site
+   behind a password may.
+   - Input: open the page as `http://me:pw@HOST/`, with or without a link.
+   - Right: the page opens, as it does in the build from before links (1f9c3fd).
+   - Seen: an empty page with no message. The console has a SecurityError from `replaceState`.
+3. **The eleventh ruling doesn't say that one world is left, if it's made against a seam.**
+   - Input: in puzzle 1, with nothing drawn, rule out every world but the first two in the atlas.
+     Glue just top to bottom, and name Red.
+   - Right: the message ends "One world is left!", which README.md promises whenever the other
+     eleven are certainly out.
+   - Seen: "Red still fits if you glue top to bottom, left to right, as shown. That world stays, but
+     the other is ruled out." The atlas does say "1 of 12 left".
+
+### For the owner to decide
+
+README.md names each of these gaps, so they aren't counted as bugs.
+
+- **Should a link open if it needs no guess, but more than hints know?**
+  `?p=L5O2T1L5-L5R2xL5-xB4B4P2-xxxL5` is refused with "Its clues don't lead to just one answer
+  without a guess." It has one answer, LOTL/LRRL/PBBP/BBOL, in "top to bottom with a twist, left to
+  right". By How to play's own rule of cells that follow, every cell of that follows, and each other
+  world can be certainly ruled out. So the setter is told something untrue. It isn't rare. I made 200
+  puzzles, 4 or 5 wide, by taking out clues for as long as one answer was left. Of those, 152 opened
+  and 33 were refused in this way. Only 8 needed more than cells that follow, and 7 needed no seam.
+- **Should a link's fate depend on the reader's device?**
+  `?p=xO7xL6xxP6-xxxO7xxx-xxL6xxR4x-V7xxxP6xx-xxB4xxT7x-xY6xB4V7T7x-xY6O7xxxG2` opens in 0.6 s. With
+  the processor slowed four times, it was refused as taking too long on every try, though README.md
+  puts that at over five times. So it may not carry from a desk to a phone. The three seconds can
+  also be passed. With that puzzle as the last one played, and the processor slowed six times,
+  `?p=xxG7xxV7x-xxxxxxx-xxxxxxx-R7xxxP4B5x-xxV7xG7T5S7-xxO7xxxx-xxxR7S7xx` took 3.7 s.
+- **Should a second try at a solved puzzle count as unfinished?** Solve an uncharted puzzle, press
+  Start over, make some moves, and open link S. The puzzle and those moves go, with no question.
+
+### What was tried, and held
+
+- **Links against a separate solver.** Of 3,000 random ones, 4 to 7 wide, each that was passed had
+  one answer, and it was the setter's. A search for slow ones found none over a second at full speed.
+- **94 random games on linked puzzles,** with drags over seams, borders, the pencil, keys and hints.
+  A separate model agreed with all 530 outcomes of naming a region. Undo, Redo, a reload and opening
+  the link again each gave the right position, and hints then finished every game with its answer.
+- **Odd addresses:** broken escapes, `p` twice or empty, 60,000 characters, a trailing space or full
+  stop, a doubled slash, and other fragments.
+- **Copying** a new puzzle of each size to a fresh browser, and a clipboard that refuses.
+- **Saved work:** Back to an older page of the same puzzle, a move in another tab, shortcuts while
+  the question is up, a full store, and a save that's cut short.
+
+No other browser was tried, nor a real phone or touch.
