@@ -64,3 +64,70 @@ README.md names each of these gaps, so they aren't counted as bugs.
   the question is up, a full store, and a save that's cut short.
 
 No other browser was tried, nor a real phone or touch.
+
+## 2027-01-08, a second look, of 34bf18f
+
+The code is the same as above, so those three bugs are still open. This review looked at touch,
+small screens, the generator, diamonds and the fold-up, in the built page in Chromium. (2, 4) is
+row 2, column 4.
+
+### Bugs, worst first
+
+All four are small.
+
+1. **A tap that changes no ink removes a pencil mark from another world.**
+   - Input: in puzzle 1, try on "top to bottom with a twist, left to right", and pencil (2, 1) and
+     (2, 4) yellow. Turn Pencil off, and try on the torus. Draw borders all round (1, 4), (2, 3),
+     (2, 4) and (4, 4), so that Blue colors itself in. Both marks are still there. With Color, tap
+     Blue's clue and then (2, 4).
+   - Right: the marks stay unless the cell is left inked. README.md says that ink removes only the
+     marks that it leaves no room for, and that a fence's color is ink only where it's closed.
+   - Seen: the board and the saved ink are as before, but the mark at (2, 4) has gone from the other
+     world, with no message. Undo brings it back, until a reload.
+2. **A certain ruling can put a diamond on a cell that it doesn't need.**
+   - Input: in puzzle 8, with nothing drawn, press Hint 20 times. That rules out "top to right with
+     a twist, bottom to left" by Blue.
+   - Right: no diamond on (2, 5), since README.md gives them to "just those cells that it needs".
+     The page itself agrees. Start over, pencil only the other seven cells in that world, and name
+     Blue: the ruling is certain. They're (3, 1), (4, 1), (4, 2), (5, 1) and (5, 2) yellow, (3, 3)
+     red and (3, 2) blue.
+   - Seen: eight diamonds, with a violet one on (2, 5). The ruling is still true. Of 145 rulings
+     with diamonds that hints gave, five had one to spare.
+3. **On a phone, the question marks cover the middle of a 7 × 7's edges.**
+   - Input: at 390 × 800, open puzzle 15 and choose Border. Tap the top line of (1, 4), and then the
+     bottom line of (7, 4).
+   - Right: two borders, as the page says to draw them "on the edges too". At 430 wide, or on a
+     smaller square, such a tap reaches the board.
+   - Seen: no border, and the top is glued to the bottom. At 390 the overlap is slight, and a tap
+     5 pixels inside the line reaches the board. At 320, one 4 pixels inside doesn't.
+4. **At 320 wide, the title is cut off and runs into the puzzle's name.**
+   - Input: open any puzzle at 320 × 568.
+   - Right: both can be read, as at 344 wide.
+   - Seen: the title takes two lines. The first is partly above the page, and the second lies on the
+     puzzle's name.
+
+### For the owner to decide
+
+- **Should a drag stop drawing once it leaves the picture?** It goes on over ghost cells that aren't
+  shown. At 1366 × 860, in puzzle 15 on the torus, ink (3, 5) slate. Drag Erase from (3, 7) to the
+  right, as far as the atlas's first card: (3, 5) is cleared.
+- **Should the page fit a phone that's on its side?** At 844 × 390 the board and its ghosts are 557
+  pixels tall, and a swipe on them doesn't scroll. At 568 × 320 they also take all but 10 pixels on
+  each side.
+
+### What was tried, and held
+
+- **180 new puzzles and the sixteen levels, against a separate solver.** Each had one answer, each
+  new one needed a seam and left as many worlds standing as it should, and hints finished them all.
+  The slowest took 2.3 s to make. Every set of diamonds did follow, and did break its region.
+- **1,280 random moves at a phone's size, over all sixteen levels,** with a second finger, cancelled
+  touches, and buttons pressed during a stroke. Moves in another puzzle in a second tab left the
+  board and Undo alone. Each game came back after a reload, was finished by hints, and folded up
+  into a surface that a finger could turn.
+- **Naming a region under a sketch of all the cells that follow,** in every wrong world of puzzles
+  13 and 16 and of the slow link above. It took 0.12 s at most.
+- **A double tap on a new puzzle's tile** where "Give it up" then appears. It gives nothing up.
+- **Shortcuts** with nothing focused, after the focused button is disabled, on the fold's slider and
+  behind Puzzles. Also dark mode and forced colors.
+
+Touch was Chromium's emulation. No real phone, other browser or screen reader was tried.
