@@ -11,6 +11,9 @@ const link_s = "/?p=xY2xxG3-R6xxO4O4-V4R6xO4x-B6xR6xY2-B6xxB6x"
 const twelve_worlds = "/?p=xB3B3x-R6G4B3x-xxG4x-R6V2Y1x"
 const question = "Give up your unfinished puzzle?"
 
+const beyond_hints =
+  "Hints can't finish it from these clues. If it has an answer, try adding a clue."
+
 fn heading(tab: BrowserTab) -> Text { tab.texts(css(".heading h2")).join("") }
 
 fn notice(tab: BrowserTab) -> Text { tab.texts(css(".toast")).join("").replace(" ×", "") }
@@ -109,13 +112,30 @@ test "a link that can't be played says why, and changes nothing" {
     ("R7xxx-xxxx-xxxx-xxxB7", "Its regions add up to 14, but its square has 16 cells."),
     ("R4xxx-B4xxx-Y4xxx-G4xxx", "None of its regions has to cross an edge."),
     ("R7xxx-xV2xx-xxV2x-xxxB7", "It has no answer in any world."),
-    ("V2xxV2-xR7xx-xxB7x-xxxx", "Its clues don't lead to just one answer without a guess."),
+    ("V2xxV2-xR7xx-xxB7x-xxxx", beyond_hints),
+    // These two have one answer each, and the last has nine.
+    ("S3G1B2V4-xxP3R1-xY2xV4-xV4xx", beyond_hints),
+    ("L5O2T1L5-L5R2xL5-xB4B4P2-xxxL5", beyond_hints),
+    ("R4Y4Y4xx-xY4xxG5-xxxxx-O6G5xS4T2-G5xG5xx", beyond_hints),
   ] {
     tab.visit("/?p={text}")
     expect notice(tab) == "This link can't be played. {reason}"
     expect heading(tab) == "6. Two Minds" and cells(tab, ".land.green") == "00 10"
     expect tab.stored(:local, "progress") == saved and tab.address() == "/"
   }
+}
+
+test "one more clue lets hints finish a link that they couldn't" {
+  set_time_limit(120s)
+  tab = open_tab("/?p=S3G1B2V4-B2xP3R1-xY2xV4-xV4xx")
+  expect heading(tab) == "Uncharted" and notice(tab) == ""
+  solve_by_hints(tab)
+  expect remark(tab)
+    == "Solved! The edges meet top to left with a twist, bottom to right with a twist."
+  expect colors(tab) == [
+    "red 13", "blue 02 10", "yellow 11 21", "green 01", "violet 03 23 31 33", "pink 12 22 32",
+    "slate 00 20 30",
+  ]
 }
 
 test "the notice shows over a solved puzzle too, and stays until it's dismissed" {
