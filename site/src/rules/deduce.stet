@@ -188,10 +188,19 @@ pub fn deduce_answer(
     }
   }
 
+  // The harm that a refusal could do is to tell a setter something untrue.
+  claim every puzzle: Puzzle {
+    if fails Setback.no_seam and poses(start, regions, puzzle) { not needs_a_seam(puzzle) }
+  }
+
+  claim every puzzle: Puzzle {
+    if fails Setback.no_answer { not poses(start, regions, puzzle) }
+  }
+
+  proof the_clues_lose_none(start, regions)
   if broken_region(start, regions) is none { fail Setback.no_seam }
 
   var board = start
-  proof the_clues_lose_none(start, regions)
   proof ruling_out_loses_none(start, regions, board, worlds)
   var possible = unbroken_worlds(board, regions, worlds)
   if possible.size > max_worlds { fail Setback.too_many_worlds }

@@ -1,7 +1,7 @@
 // A puzzle's clues, and the text that a link holds them as, such as "xxV2x-xY4B4x-R2xG4R2-G4xV2x".
-import ./answers { is_fair, is_same_puzzle, poses }
+import ./answers { is_fair, is_same_puzzle, needs_a_seam, poses }
 import ./board { Board, Color, Region, keeps_paint }
-import ./deduce { deduce_answer }
+import ./deduce { Setback, deduce_answer }
 import ./gluing { worlds }
 import ./grid { Cell, Grid, is_read_before }
 import ./puzzle { Puzzle }
@@ -210,19 +210,29 @@ pub fn Clues.to_puzzle(self, is_out_of_time: fn() -> Bool) -> Puzzle {
     if succeeds and has_clues(sent, self) { is_same_puzzle(result, sent) }
   }
 
+  // A setter whose clues have an answer is never told that they have none, or wrongly that they
+  // need no seam.
+  claim every sent: Puzzle {
+    if fails Setback.no_answer { not has_clues(sent, self) }
+  }
+
+  claim every sent: Puzzle {
+    if fails Setback.no_seam and has_clues(sent, self) { not needs_a_seam(sent) }
+  }
+
   (start, regions) = (@start(), @regions())
   (total, cells) = (regions.sum(region => region.size), @rows.size * @rows.size)
   if total != cells { fail Misprint.wrong_total(total, cells) }
 
-  answer = deduce_answer(start, regions, worlds.size, is_out_of_time)
-  puzzle = Puzzle(answer, start.paint.keys()) else panic("the solver's answer makes a puzzle")
-  prove has_clues(puzzle, self)
   prove every sent: Puzzle {
     if has_clues(sent, self) { poses(start, regions, sent) }
   } by {
     if has_clues(sent, self) { clues_pose_their_puzzle(self, start, regions, sent) }
   }
 
+  answer = deduce_answer(start, regions, worlds.size, is_out_of_time)
+  puzzle = Puzzle(answer, start.paint.keys()) else panic("the solver's answer makes a puzzle")
+  prove has_clues(puzzle, self)
   puzzle
 }
 

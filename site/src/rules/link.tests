@@ -1,11 +1,10 @@
-import random
 import ./deduce { Setback }
 import ./game { Game }
-import ./gluing { Gluing, Side }
+import ./gluing { Gluing }
 import ./hint { next_hint }
 import ./levels { levels }
 import ./model { count_answers, count_standing_worlds, has_to_cross_an_edge }
-import ./samples { cell_at, linked }
+import ./samples { cell_at, linked, setter_puzzle }
 
 test "a link has each row's blanks and clues, from the top" {
   expect clues_of(levels[0].puzzle).to_text() == "xxV2x-xY4B4x-R2xG4R2-G4xV2x"
@@ -110,26 +109,6 @@ test "the solver gives up as soon as its time is out" {
   }) fails Setback.out_of_time
 
   expect steps == 3
-}
-
-// Regions of up to seven cells, each grown until it stops by chance, with some cells as clues.
-fn setter_puzzle(width: Int, seed: Int) -> Puzzle {
-  var rng = random.new(seed)
-  loop {
-    var board = Board { grid: Grid { width, gluing: worlds[rng.below(worlds.size)] } }
-    cells = board.grid.cells()
-    for color in Color.all {
-      var next = rng.choice(cells.filter(cell => not board.paint.has(cell)))
-      for _ in 0..1 + rng.below(7) {
-        board.paint[next else break] = color
-        beside = board.cells_of(color)
-          .flat_map(cell => Side.all.filter_map(side => board.neighbor(cell, side)))
-        next = rng.choice(beside.filter(cell => not board.paint.has(cell)))
-      }
-    }
-
-    if Puzzle(board, cells.filter(_ => rng.below(3) > 0)) is some(puzzle) { return puzzle }
-  }
 }
 
 test "a setter's link gives their puzzle, fair and open to hints, or is rightly refused" (

@@ -1,4 +1,5 @@
 // Boards and moves that the tests share.
+import random
 import ./board { Board, Color }
 import ./game { Game }
 import ./gluing { Gluing, Side, worlds }
@@ -27,6 +28,26 @@ pub fn board_of(rows: [Str], gluing: Gluing) -> Board {
 }
 
 pub fn linked(text: Str) -> Puzzle { Clues.parse(text).to_puzzle(() => false) }
+
+// Regions of up to seven cells, each grown until it stops by chance, with some cells as clues.
+pub fn setter_puzzle(width: Int, seed: Int) -> Puzzle {
+  var rng = random.new(seed)
+  loop {
+    var board = Board { grid: Grid { width, gluing: worlds[rng.below(worlds.size)] } }
+    cells = board.grid.cells()
+    for color in Color.all {
+      var next = rng.choice(cells.filter(cell => not board.paint.has(cell)))
+      for _ in 0..1 + rng.below(7) {
+        board.paint[next else break] = color
+        beside = board.cells_of(color)
+          .flat_map(cell => Side.all.filter_map(side => board.neighbor(cell, side)))
+        next = rng.choice(beside.filter(cell => not board.paint.has(cell)))
+      }
+    }
+
+    if Puzzle(board, cells.filter(_ => rng.below(3) > 0)) is some(puzzle) { return puzzle }
+  }
+}
 
 pub type Move =
   | paint(u8, u8)

@@ -28,13 +28,16 @@ spec fn keeps_all_answers(
 proof fn the_clues_lose_none(start: Board, regions: [Region]) {
   claim keeps_all_answers(start, regions, start, worlds)
   claim every puzzle: Puzzle {
-    if poses(start, regions, puzzle) and not breaks_none(start, regions) { needs_a_seam(puzzle) }
+    if poses(start, regions, puzzle) { needs_a_seam(puzzle) == not breaks_none(start, regions) }
   }
 
   prove every puzzle: Puzzle {
-    if poses(start, regions, puzzle) and not breaks_none(start, regions) { needs_a_seam(puzzle) }
+    if poses(start, regions, puzzle) { needs_a_seam(puzzle) == not breaks_none(start, regions) }
   } by {
-    if poses(start, regions, puzzle) { a_fit_stays_a_fit(start, puzzle.start()) }
+    if poses(start, regions, puzzle) {
+      a_fit_stays_a_fit(start, puzzle.start())
+      a_fit_stays_a_fit(puzzle.start(), start)
+    }
   }
 }
 

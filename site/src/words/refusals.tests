@@ -1,0 +1,41 @@
+import ../rules/game { Game }
+import ../rules/hint { next_hint }
+import ../rules/link { clues_of }
+import ../rules/model { has_to_cross_an_edge }
+import ../rules/puzzle { Puzzle }
+import ../rules/samples { linked, setter_puzzle }
+
+fn hints_finish(puzzle: Puzzle) -> Bool {
+  var game = Game(puzzle)
+  while next_hint(game) is some(hint) { hint.apply(edit game) }
+  game.is_solved()
+}
+
+// All that can truly be said against a puzzle that has an answer, without asking the solver.
+fn true_reasons(puzzle: Puzzle) -> List<Text> {
+  var reasons = List<Text>()
+  if not has_to_cross_an_edge(puzzle) { reasons.push("None of its regions has to cross an edge.") }
+  if not hints_finish(puzzle) {
+    reasons.push("Hints can't finish it from these clues. If it has an answer, try adding a clue.")
+  }
+
+  reasons
+}
+
+test "as a setter takes clues out, a link is refused just when a reason is true, and gives it" (
+  seed: Int,
+) {
+  set_time_limit(120s)
+  var puzzle = setter_puzzle(each(4, 5), seed)
+  for dropped in puzzle.clues.keys() {
+    puzzle =
+      Puzzle(puzzle.answer, puzzle.clues.keys().filter(cell => cell != dropped)) else continue
+    reasons = true_reasons(puzzle)
+    _ = linked(clues_of(puzzle).to_text()) catch Setback(setback) {
+      expect reasons.map(reason => "This link can't be played. {reason}").has(unsolved(setback))
+      continue
+    }
+
+    expect reasons.is_empty()
+  }
+}
