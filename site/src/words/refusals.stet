@@ -17,7 +17,8 @@ pub fn unsolved(setback: Setback) -> Text {
   refusal(match setback {
     :no_seam => "None of its regions has to cross an edge."
     :no_answer => "It has no answer in any world."
-    :too_many_worlds | :undecided => "Its clues don't lead to just one answer without a guess."
+    :too_many_worlds | :undecided =>
+      "Hints can't finish it from these clues. If it has an answer, try adding a clue."
     :out_of_time => "Its clues take too long to check."
   })
 }
