@@ -74,6 +74,17 @@ pub fn tap_of_five(tab: BrowserTab, row: F64, column: F64) {
   tab.pointer_up()
 }
 
+// Drags on a board that's seven cells wide, with `margin` rows of ghost cells round it.
+pub fn drag_of_seven(tab: BrowserTab, points: [(F64, F64)], margin: F64 = 2.0) {
+  scale = 1000.0 / (7.5 + 2.0 * margin)
+  for index, (row, column) in points {
+    tab.point_at(css("#sheet"), (column - 3.0) * scale, (row - 3.0) * scale)
+    if index == 0 { tab.pointer_down() }
+  }
+
+  tab.pointer_up()
+}
+
 pub fn glue_torus(tab: BrowserTab) {
   for side in ["top", "bottom", "left"] { tab.click("Glue the {side} edge") }
 }

@@ -1,5 +1,7 @@
-import test_tabs { BoundingBox, css, open_tab }
-import ../player { at, cells, drag, fence_yellow, glue_torus, remark }
+import test_tabs { BoundingBox, BrowserTab, css, open_tab }
+import ../player {
+  at, cells, drag, drag_of_seven, fence_yellow, glue_torus, open_level, point, remark,
+}
 
 with test_tabs
 
@@ -124,4 +126,63 @@ test "in every world, pointing at a cell of any ghost finds the cell that's draw
 
   // Four of the worlds leave three corners empty.
   expect ghosts_tried == 8 * 8 + 4 * 5
+}
+
+// Puzzle 15 on the torus, with slate inked at (2, 4) and the eraser in hand.
+fn erase_among_dragons(inked_from: (F64, F64), inked_to: (F64, F64)) -> BrowserTab {
+  tab = open_tab("/")
+  tab.resize(1366, 860)
+  open_level(tab, "15. Here Be Dragons")
+  glue_torus(tab)
+  drag_of_seven(tab, [(2.0, 3.0), (2.0, 4.0)])
+  drag_of_seven(tab, [inked_from, inked_to])
+  tab.click("Erase")
+  tab
+}
+
+// The column that the atlas's second card would be in, if the sheet went on that far.
+fn column_of_card(tab: BrowserTab) -> F64 {
+  (sheet, card) = (tab.bounding_box(css("#sheet")), tab.bounding_box(css(".world:nth-child(2)")))
+  3.0 + (center(card).0 - center(sheet).0) * 11.5 / sheet.width
+}
+
+test "the eraser clears the ghosts that are shown, and none beyond the picture" {
+  tab = erase_among_dragons((2.0, 0.0), (2.0, 1.0))
+  drag_of_seven(tab, [(2.0, 6.0), (2.0, column_of_card(tab))])
+  expect cells(tab, ".land.orange") == "20" and cells(tab, ".land.slate") == "14 23 24"
+  tab.click("Undo")
+  expect cells(tab, ".land.orange") == "20 21"
+
+  tab.click("Show whole ghosts")
+  drag_of_seven(tab, [(2.0, 6.0), (2.0, 11.0)], margin: 7.0)
+  expect cells(tab, ".land.orange") == "20" and cells(tab, ".land.slate") == "14 23"
+}
+
+test "a drag that leaves the picture carries on from where it comes back in" {
+  tab = erase_among_dragons((5.0, 0.0), (5.0, 1.0))
+  expect cells(tab, ".land.violet") == "31 40 42 50 51"
+  far = column_of_card(tab)
+  drag_of_seven(tab, [(2.0, 6.0), (2.0, far), (5.0, far), (5.0, 8.0)])
+  expect cells(tab, ".land.violet") == "31 40 42 50" and cells(tab, ".land.slate") == "14 23 24"
+}
+
+test "beyond the picture there's no cursor, and no cell for a full region to be refused" {
+  tab = open_tab("/")
+  glue_torus(tab)
+  point(tab, 2.0, 3.0)
+  tab.pointer_down()
+  point(tab, 2.0, 9.0)
+  point(tab, 1.0, 7.0)
+  expect tab.count(css(".cursor")) == 0
+  tab.pointer_up()
+  expect remark(tab).starts_with("Drag from a number")
+}
+
+test "a drag that meets no line in the picture draws no border where it's let go" {
+  tab = open_tab("/")
+  glue_torus(tab)
+  borders = tab.attribute(css(".borders"), "d")
+  tab.click("Border")
+  drag(tab, [(3.0, 5.0), (5.0, 7.0)])
+  expect tab.attribute(css(".borders"), "d") == borders
 }
