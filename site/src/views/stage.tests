@@ -1,7 +1,13 @@
+import random
 import test_tabs { BoundingBox, BrowserTab, css, open_tab }
+import ../picture/paths
 import ../player {
-  at, cells, drag, drag_of_seven, fence_yellow, glue_torus, open_level, point, remark,
+  at, cells, drag, drag_of_seven, fence_yellow, glue_torus, marks, open_level, point, remark,
 }
+import ../rules/game { Game }
+import ../rules/grid { Cell, Door }
+import ../rules/levels { levels }
+import ../rules/samples { cell_at, torus }
 
 with test_tabs
 
@@ -185,4 +191,84 @@ test "a drag that meets no line in the picture draws no border where it's let go
   tab.click("Border")
   drag(tab, [(3.0, 5.0), (5.0, 7.0)])
   expect tab.attribute(css(".borders"), "d") == borders
+}
+
+// The first puzzle's picture has the middles of rows and columns -2 to 5, and a strip of the next.
+fn is_pictured(cell: Cell) -> Bool { -2 <= cell.row <= 5 and -2 <= cell.column <= 5 }
+
+fn on_torus(cell: Cell) -> Cell { cell_at(cell.row.floor_mod(4), cell.column.floor_mod(4)) }
+
+// The steps from cell to cell that are at least partly in the picture.
+fn steps_in_picture(corners: [Cell]) -> List<Door> {
+  var cell = corners[0], steps = List<Door>()
+  for corner in corners {
+    while cell != corner {
+      side = Side.all.first_where(
+        it => it.down * (corner.row - cell.row) + it.across * (corner.column - cell.column) > 0
+      ) else panic("some step leads toward the corner")
+      if is_pictured(cell) or is_pictured(cell.beside(side)) { steps.push(Door { cell, side }) }
+      cell = cell.beside(side)
+    }
+  }
+
+  steps
+}
+
+// The corners of a path along rows and columns. It begins on a ghost of Yellow's clue, and leaves
+// the picture at once.
+fn wandering(seed: Int) -> List<Cell> {
+  var rng = random.new(seed), corner = cell_at(5, 9)
+  var corners: List<Cell> = [cell_at(5, 5), corner]
+  for leg in 0..rng.below(9) {
+    line = rng.below(13) - 3
+    if leg % 2 == 0 { corner.row = line } else { corner.column = line }
+    corners.push(corner)
+  }
+
+  corners
+}
+
+test "wherever a drag goes, each tool acts on just what it passed over in the picture" {
+  set_time_limit(120s)
+  (tool, is_pencil) = (each("Color", "Border", "Erase"), each(false, true))
+  tab = open_tab("/")
+  tab.resize(900, 1400)
+  glue_torus(tab)
+  if is_pencil { tab.click("Pencil") }
+  var start = Game(levels[0].puzzle)
+  start.glue(torus)
+  yellow = start.puzzle.region(:yellow) else panic("the first puzzle has Yellow")
+  if tool == "Erase" {
+    drag(tab, [(1.0, 1.0), (0.0, 1.0), (0.0, 0.0), (1.0, 0.0)])
+    for cell in [cell_at(0, 1), cell_at(0, 0), cell_at(1, 0)] {
+      if is_pencil { start.mark(torus, cell, yellow) } else { start.paint(cell, yellow) }
+    }
+  }
+
+  tab.click(tool)
+  for seed in 0..20 {
+    corners = wandering(seed)
+    drag(tab, corners.map(corner => (F64(corner.row), F64(corner.column))))
+    var model = copy start
+    for step in steps_in_picture(corners) {
+      for cell in [on_torus(step.cell), on_torus(step.cell.beside(step.side))] {
+        match (tool, is_pencil) {
+          ("Color", false) => model.paint(cell, yellow)
+          ("Color", true) => model.mark(torus, cell, yellow)
+          ("Erase", false) => model.erase(cell)
+          ("Erase", true) => model.unmark(torus, cell)
+          else => model.set_border(Door { cell: on_torus(step.cell), side: step.side }, true)
+        }
+      }
+    }
+
+    expect cells(tab, ".land.yellow") == listed(model.drawing().cells_of(:yellow))
+    expect marks(tab).replace("y", "") == listed(model.sketch(torus).cells_of(:yellow))
+    expect tab.attribute(css(".borders"), "d") == paths.lines(paths.borders(model.drawing()))
+    if model != start { tab.press("ctrl+z") }
+  }
+}
+
+fn listed(all: [Cell]) -> Text {
+  all.map(cell => "{cell.row}{cell.column}").sorted().join(" ")
 }
