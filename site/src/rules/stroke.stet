@@ -14,6 +14,11 @@ pub table Tool | title: Str {
 // A point on the sheet, measured in cells from the board's top left corner.
 pub data Spot { x: F64, y: F64 }
 
+// The square of the sheet that's shown, which runs from `low` to `high` both across and down.
+pub data Picture { low: F64, high: F64 }
+
+pub fn Picture.has(self, spot: Spot) -> Bool { @low <= spot.x <= @high and @low <= spot.y <= @high }
+
 // A drag takes in a line when it passes this close to the line's middle. That's under half a cell,
 // so a shaky drag along one line leaves alone those that cross it.
 const line_reach = 0.27
@@ -27,6 +32,8 @@ pub type Stroke {
   // Such a stroke makes or removes only the marks of the world that's tried on.
   pub readonly is_pencil: Bool,
   pub readonly brush: Region?,
+  // The pointer may leave this and come back, and does nothing while it's out.
+  picture: Picture,
   at: Spot,
   // A tap on a cell that already has the brush's color clears it.
   tapped_cell: Cell? = none,
@@ -40,6 +47,7 @@ pub fn Stroke.begin(
   edit game: Game,
   tool: Tool,
   brush: Region?,
+  picture: Picture,
   at: Spot,
   is_pencil: Bool = false,
 ) -> Stroke {
@@ -47,7 +55,7 @@ pub fn Stroke.begin(
   claim result.is_pencil == is_pencil
   claim if is_pencil { only_pencils_in(old game.board.grid.gluing, old game, game) }
 
-  var stroke = Stroke { tool, is_pencil, brush, at }
+  var stroke = Stroke { tool, is_pencil, brush, picture, at }
   if tool == :color and region_at(game, at, is_pencil) is some(region) {
     if brush == region { stroke.tapped_cell = at.cell() }
     stroke.brush = region
@@ -77,7 +85,9 @@ pub fn Stroke.move_to(edit self, edit game: Game, to: Spot) {
 
 pub fn Stroke.finish(self, edit game: Game) {
   claim if @is_pencil { only_pencils_in(old game.board.grid.gluing, old game, game) }
+  claim @picture.has(@at) or identical(game, old game)
 
+  if not @picture.has(@at) { return }
   grid = game.board.grid
   if @tapped_cell is some(tapped) and shown_cell(grid, tapped) is some(cell) {
     @clear(edit game, cell)
@@ -91,6 +101,7 @@ pub fn Stroke.finish(self, edit game: Game) {
 
 // Whether the stroke ended on a cell that it meant to color, and couldn't.
 pub fn Stroke.has_run_dry(self, game: Game) -> Bool {
+  if not @picture.has(@at) { return false }
   cell = shown_cell(game.board.grid, @at.cell()) else return false
   is_blank = if @is_pencil {
     color_at(game, cell, is_pencil: true) is none
@@ -111,9 +122,11 @@ fn Stroke.touch(edit self, edit game: Game, spot: Spot) {
   }
 
   claim if @is_pencil { only_pencils_in(old game.board.grid.gluing, old game, game) }
+  claim (old @picture).has(spot) or identical(game, old game)
 
   grid = game.board.grid
   if @tapped_cell != spot.cell() { @tapped_cell = none }
+  if not @picture.has(spot) { return }
   match @tool {
     :color => {
       cell = shown_cell(grid, spot.cell()) else return

@@ -2,6 +2,8 @@ import ./gluing { Gluing }
 import ./puzzle { Puzzle }
 import ./samples { cell_at, door_at }
 
+const whole_ghosts = Picture { low: -4.25, high: 8.25 }
+
 fn new_game() -> Game {
   var game =
     Game(Puzzle.parse("top_bottom plain plain Rrrr/bbbb/bbBb/bbbb") else panic("it should parse"))
@@ -11,7 +13,7 @@ fn new_game() -> Game {
 
 fn drag(edit game: Game, tool: Tool, points: [(F64, F64)], brush: Region? = none) {
   spots = points.map(((x, y)) => Spot { x, y })
-  var stroke = Stroke.begin(edit game, tool, brush, spots[0])
+  var stroke = Stroke.begin(edit game, tool, brush, whole_ghosts, spots[0])
   for spot in spots[1..] { stroke.move_to(edit game, spot) }
   stroke.finish(edit game)
 }

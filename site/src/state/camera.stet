@@ -1,6 +1,6 @@
 // How much of the sheet is in view.
 import ../rules/grid { Cell }
-import ../rules/stroke { Spot }
+import ../rules/stroke { Picture, Spot }
 import ./play
 
 pub var is_zoomed_out = false
@@ -8,8 +8,13 @@ pub var is_zoomed_out = false
 // How many rows of ghost cells show beyond each edge.
 pub live margin: Int = if @is_zoomed_out { play.grid.width } else { 2 }
 pub live cells_across = F64(play.grid.width + 2 * @margin) + 0.5
+pub live picture = Picture { low: spot_at(0.0, 0.0).x, high: spot_at(1.0, 1.0).x }
 
-pub fn toggle_zoom() { @is_zoomed_out = not @is_zoomed_out }
+pub fn toggle_zoom() {
+  // The sheet would jump under the pointer, which a stroke would take for a drag.
+  play.finish_stroke()
+  @is_zoomed_out = not @is_zoomed_out
+}
 
 // `x` and `y` run from 0 to 1 across the view.
 pub fn spot_at(x: F64, y: F64) -> Spot {

@@ -28,7 +28,7 @@ pub fn show(chosen: Screen?) { @screen = chosen }
 pub fn press(event: KeyEvent) {
   chosen = @listener.press(event, all) else return
 
-  // A dialog would swallow the pointer's release, and a zoom would move the sheet under it.
+  // A dialog would swallow the pointer's release.
   play.finish_stroke()
   match chosen {
     :pick(tool) => play.pick_tool(tool)

@@ -9,6 +9,7 @@ import ../rules/puzzle { Puzzle }
 import ../rules/stroke { Spot, Stroke, Tool }
 import ../words/hints
 import ../words/remarks { Remark }
+import ./camera
 import ./saves
 
 pub var game = saves.kept.resume(saves.kept.current_puzzle())
@@ -169,7 +170,7 @@ pub fn begin_stroke(at: Spot) {
   }
 
   @reply = none
-  begun = Stroke.begin(edit @game, @tool, @brush, at, is_pencil: @is_sketching)
+  begun = Stroke.begin(edit @game, @tool, @brush, camera.picture, at, is_pencil: @is_sketching)
   @brush = begun.brush
   @stroke = begun
   if @is_solved { end_move() }

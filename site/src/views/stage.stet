@@ -38,8 +38,9 @@ view Sheet() {
   }
 
   fn move(event: PointerEvent) {
-    cursor.point_at(spot_under(event).cell())
-    if event.id == @pointer_id { play.continue_stroke(spot_under(event)) }
+    spot = spot_under(event)
+    cursor.point_at(if camera.picture.has(spot) { spot.cell() } else { none })
+    if event.id == @pointer_id { play.continue_stroke(spot) }
   }
 
   <svg

@@ -1,5 +1,5 @@
 import random
-import test_tabs { BoundingBox, BrowserTab, css, open_tab }
+import test_tabs { BoundingBox, BrowserTab, css, open_tab, role }
 import ../picture/paths
 import ../player {
   at, cells, drag, drag_of_seven, fence_yellow, glue_torus, marks, open_level, point, remark,
@@ -191,6 +191,18 @@ test "a drag that meets no line in the picture draws no border where it's let go
   tab.click("Border")
   drag(tab, [(3.0, 5.0), (5.0, 7.0)])
   expect tab.attribute(css(".borders"), "d") == borders
+}
+
+test "a zoom ends a drag, which would otherwise jump over cells" {
+  tab = open_tab("/")
+  glue_torus(tab)
+  point(tab, 5.0, 5.0)
+  tab.pointer_down()
+  zoom = role(:button, "Show whole ghosts")
+  if each(false, true) { tab.press("g") } else { tab.press_in(zoom, "enter") }
+  point(tab, 5.0, 4.9)
+  tab.pointer_up()
+  expect tab.attribute(zoom, "aria-pressed") == "true" and cells(tab, ".land.yellow") == "11"
 }
 
 // The first puzzle's picture has the middles of rows and columns -2 to 5, and a strip of the next.
