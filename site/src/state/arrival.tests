@@ -84,6 +84,21 @@ test "only p leaves the address, wherever it is and however it's spelled" {
   expect tab.address() == "/index.html?up=1&q=2#top" and notice(tab) == ""
 }
 
+test "a link with a backslash after # is opened, refused or asked about as usual" {
+  odd_end = `#a\b`
+  tab = open_tab(link_s + odd_end)
+  expect heading(tab) == "Uncharted" and clues(tab).size == 13 and tab.address() == "/{odd_end}"
+  tab.visit("/?p=hello{odd_end}")
+  expect notice(tab) == "This link can't be played. It's garbled, or its clues are missing."
+
+  tab.visit(twelve_worlds)
+  tab.click("Hint")
+  tab.visit(link_s + odd_end)
+  tab.click("Give it up")
+  expect clues(tab).size == 13 and uncharted(tab) == ["Your last one, 5 × 5"]
+  expect notice(tab) == "" and tab.address() == "/{odd_end}"
+}
+
 test "a Fiendish puzzle is the same in another browser" {
   set_time_limit(120s)
   sender = open_tab("/")
