@@ -70,15 +70,40 @@ async function click(tab, label) {
 const linkS = "p=xY2xxG3-R6xxO4O4-V4R6xO4x-B6xR6xY2-B6xxB6x"
 const noteCopies = "navigator.clipboard.writeText = async text => { window.copied = text }"
 
-try {
-  await expect(await open(`http://me:pw@${host}/`), text(".heading h2"), "1. Round the Back")
+// A browser may refuse to change the address at all.
+const refuseChanges = `History.prototype.replaceState = () => { throw new DOMException("", "SecurityError") }`
 
-  const tab = await open(`http://me:pw@${host}/?${linkS}`, noteCopies)
-  await expect(tab, text(".heading h2"), "Uncharted")
-  await expect(tab, "location.search", "")
+const links = [
+  { query: "", heading: "1. Round the Back", notice: "", copy: "p=xxV2x-xY4B4x-R2xG4R2-G4xV2x" },
+  { query: linkS, heading: "Uncharted", notice: "", copy: linkS },
+  {
+    query: "p=hello",
+    heading: "1. Round the Back",
+    notice: "This link can't be played. It's garbled, or its clues are missing.",
+    copy: "p=xxV2x-xY4B4x-R2xG4R2-G4xV2x",
+  },
+]
+
+async function check(link, user, path, fragment, isRefused) {
+  const search = link.query && `?${link.query}`
+  const setup = `${noteCopies}; ${isRefused ? refuseChanges : ""}`
+  const tab = await open(`http://${user}${host}${path}${search}${fragment}`, setup)
+  await expect(tab, text(".heading h2"), link.heading)
+  await expect(tab, `(${text(".toast")}).replace("×", "").trim()`, link.notice)
+  await expect(tab, "document.URL", `http://${user}${host}${path}${isRefused ? search : ""}${fragment}`)
   await click(tab, "Puzzles")
   await click(tab, "Copy link")
-  await expect(tab, "window.copied", `http://${host}/?${linkS}`)
+  await expect(tab, "window.copied", `http://${host}${path}?${link.copy}`)
+  await expect(tab, `document.body.innerText.includes("Something went wrong")`, false)
+}
+
+try {
+  for (const link of links) {
+    await check(link, "me:pw@", "/", "", false)
+    await check(link, "me@", "/index.html", "#a\\b", false)
+    await check(link, "m%40e:p%3Aw@", "//", "#?p=x", false)
+    await check(link, "", "/", "#top", true)
+  }
 } finally {
   send("Browser.close")
   await once(chromium, "close")

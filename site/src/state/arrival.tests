@@ -99,6 +99,21 @@ test "a link with a backslash after # is opened, refused or asked about as usual
   expect notice(tab) == "" and tab.address() == "/{odd_end}"
 }
 
+test "whatever else is in the address, a link does the same, and only p leaves" {
+  set_time_limit(120s)
+  (link, expected) = each((twelve_worlds, "Uncharted"), ("/?p=hello", "1. Round the Back"))
+  (before, after) = each(("#a", "b"), ("&q=a", "b#c"))
+  tab = open_tab(link)
+  said = notice(tab)
+  for byte in u8('!')..=u8('~') {
+    tab.visit("{link}{before}{Char(byte)}{after}")
+    expect heading(tab) == expected and notice(tab) == said
+    expect tab.address().starts_with("/{before.replace("&", "?")}")
+      and tab.address().ends_with(after.cut('#').1 else after)
+      and not tab.address().contains("p=")
+  }
+}
+
 test "a Fiendish puzzle is the same in another browser" {
   set_time_limit(120s)
   sender = open_tab("/")
