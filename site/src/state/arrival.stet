@@ -1,6 +1,6 @@
-// Opening the link that the player came by.
+// Opening the link that the player came by. This uses the browser's own calls, since importing the
+// router leaves the page blank at an address that has a password.
 import browser
-import router
 import widgets/toasts
 import ../rules/deduce { Setback }
 import ../rules/link { Clues, Misprint }
@@ -13,7 +13,7 @@ import ./saves
 const time_to_check = 1s
 
 pub fn follow_link() {
-  text = router.query("p") else return
+  text = address().search_params.get("p") else return
   await open_link(text) catch problem {
     notice = match problem {
       Misprint(misprint) => refusals.misprinted(misprint)
@@ -47,9 +47,15 @@ fn open_link(text: Str) {
   }
 }
 
+// Unlike `location.href`, this keeps any user name and password, which a new address has to match.
+fn address() -> URL {
+  URL(document.url) catch _ { panic("the page's own address is a URL") }
+}
+
 fn remove_link_from_address() {
-  address = URL(window.location.href) catch _ { panic("the page's own address is a URL") }
-  address.search_params.delete("p")
-  rest = "{address.origin}{address.pathname}{address.search}{address.hash}"
-  router.replace(safe_href(rest) else panic("the page's own address is safe"))
+  rest = address()
+  rest.search_params.delete("p")
+
+  // If the browser refuses, the link stays, and a reload follows it again.
+  window.history.replace_state(none, "", rest) catch _ {}
 }
