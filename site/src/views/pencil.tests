@@ -103,6 +103,44 @@ test "with Pencil off, the eraser passes over a mark, and ink or a hint takes it
   expect marks(tab) == "" and cells(tab, ".land.yellow") == "11 21"
 }
 
+// Yellow is marked in a twisted world, and then Blue is fenced in on the torus, over one mark.
+fn fence_over_a_mark() -> BrowserTab {
+  tab = sketch_in("1. Round the Back", 3)
+  for cell in [(1.0, 1.0), (1.0, 0.0), (1.0, 3.0)] { drag(tab, [cell]) }
+  tab.click("Pencil")
+  try_on(tab, 1)
+  tab.click("Border")
+  drag(tab, [(-1.5, 2.5), (0.5, 2.5), (0.5, 1.5), (1.5, 1.5), (1.5, 3.5), (-1.5, 3.5), (-1.5, 2.5)])
+  expect cells(tab, ".land.blue") == "03 12 13 33"
+  tab.click("Color")
+  tab
+}
+
+test "a tap on a cell that a fence has colored costs another world no mark, whatever the brush" {
+  tab = fence_over_a_mark()
+  if each(true, false) { drag(tab, [(1.0, 2.0)]) }
+  drag(tab, [(1.0, 3.0)])
+  expect cells(tab, ".land.blue") == "03 12 13 33" and tab.count(css(".swatch.blue")) == 1
+  try_on(tab, 3)
+  expect marks(tab) == "10y 13y"
+  tab.reload()
+  expect marks(tab) == "10y 13y"
+
+  drag(tab, [(1.0, 2.0), (1.0, 3.0)])
+  expect marks(tab) == "10y" and cells(tab, ".land.blue") == "12 13"
+}
+
+test "a drag costs no mark under a fence that it closes and then splits" {
+  tab = sketch_on_torus()
+  drag(tab, [(1.0, 2.0)])
+  drag(tab, [(0.0, 0.0)])
+  tab.click("Border")
+  drag(tab, [
+    (0.5, 1.5), (-0.5, 1.5), (-0.5, -0.5), (1.5, -0.5), (1.5, 1.5), (1.5, 0.5), (-0.5, 0.5),
+  ])
+  expect cells(tab, ".land.yellow") == "11" and marks(tab) == "00b"
+}
+
 test "a sketch is read out, listed in the atlas and saved, and clearing it can be undone" {
   tab = sketch_on_torus()
   drag(tab, [(1.0, 1.0), (0.0, 1.0)])
