@@ -1,6 +1,9 @@
-import ./gluing { Gluing }
+import random
+import ./gluing { Gluing, worlds }
+import ./levels { levels }
 import ./puzzle { Puzzle }
-import ./samples { cell_at, door_at }
+import ./samples { cell_at, door_at, fence_off }
+import ./sketch { ink_in }
 
 const whole_ghosts = Picture { low: -4.25, high: 8.25 }
 
@@ -71,4 +74,62 @@ test "a border that's drawn from the ghost's side of a seam stays put when the s
   drag(edit game, :border, [(1.5, -0.1)])
   game.glue(Gluing {})
   expect game.board.has_border(door_at(0, 1, :top))
+}
+
+// A game in the right world, with some fences, some ink, and marks in every world.
+fn sketched_game(edit rng: random.Rng) -> Game {
+  var game = Game(levels[rng.below(4)].puzzle)
+  (cells, regions) = (game.board.grid.cells(), copy game.puzzle.regions)
+  game.glue(game.puzzle.world())
+  for region in regions {
+    if rng.below(2) == 0 { fence_off(edit game, region.color) }
+  }
+
+  for cell in cells {
+    right = game.puzzle.region(game.puzzle.answer.paint[cell]) else panic("it has that color")
+    if rng.below(5) == 0 { game.paint(cell, right) }
+    for world in worlds { game.mark(world, cell, regions[rng.below(regions.size)]) }
+  }
+
+  game
+}
+
+fn expect_just_the_marks_with_room(before: Game, after: Game) {
+  for world in worlds {
+    ink = ink_in(after.board, after.puzzle.regions, world)
+    for region in after.puzzle.regions {
+      blank = before.sketch(world).cells_of(region.color).filter(cell => not ink.paint.has(cell))
+      has_room = ink.count(region.color) + blank.size <= region.size
+      expect Set.of(after.sketch(world).cells_of(region.color))
+        == if has_room { Set.of(blank) } else { Set() }
+    }
+  }
+}
+
+test "a tap in ink costs just the marks that it leaves no room for, and none if nothing shows" (
+  seed: Int,
+) {
+  set_time_limit(120s)
+  var rng = random.new(seed)
+  before = sketched_game(edit rng)
+  for cell in before.board.grid.cells() {
+    var game = copy before
+    brush = rng.choice(before.puzzle.regions)
+    drag(edit game, Tool.all[rng.below(3)], [(middle(cell).x, middle(cell).y)], brush: brush)
+    expect game.drawing() != before.drawing() or game.sketches == before.sketches
+    expect_just_the_marks_with_room(before, game)
+  }
+}
+
+test "a drag in ink costs just the marks that it leaves no room for" (seed: Int) {
+  set_time_limit(120s)
+  var rng = random.new(seed)
+  before = sketched_game(edit rng)
+  for tool in Tool.all {
+    var game = copy before
+    points =
+      List.filled_by(2 + rng.below(4), _ => (rng.float() * 6.0 - 1.0, rng.float() * 6.0 - 1.0))
+    drag(edit game, tool, points, brush: rng.choice(before.puzzle.regions))
+    expect_just_the_marks_with_room(before, game)
+  }
 }
