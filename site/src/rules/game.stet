@@ -154,7 +154,7 @@ spec fn stands(ruling: Ruling, board: Board) -> Bool {
 }
 
 // In every world, a move in ink takes away just the marks that it leaves no room for.
-spec fn ink_wins(before: Game, after: Game, world: Gluing) -> Bool {
+pub spec fn ink_wins(before: Game, after: Game, world: Gluing) -> Bool {
   sketch = before.sketches.get(world) else return not after.sketches.has(world)
   board = after.board.glued(world)
   gives_way_to_drawing(
@@ -229,6 +229,15 @@ pub fn Game.set_border(edit self, door: Door, is_drawn: Bool) {
 
   @rulings = still_standing(@rulings, @board)
   @sketches = sketches_under(@sketches, @board, @puzzle.regions)
+}
+
+// Makes one move of all the ink since `before`, so that ink which hasn't lasted costs no mark.
+pub fn Game.restore_marks(edit self, before: Game) {
+  require before.puzzle == @puzzle
+  claim identical(self, Game { ..old self, sketches: @sketches })
+  claim every world: Gluing { ink_wins(before, self, world) }
+
+  @sketches = sketches_under(before.sketches, @board, @puzzle.regions)
 }
 
 pub fn Game.sketch(self, world: Gluing) -> Sketch { @sketches.get(world) else Sketch {} }

@@ -1,8 +1,8 @@
 // What a drag across the sheet does to a game. It works the same on a ghost as on the board.
 import ./board { Color, Region, painted_count }
-import ./game { Game, only_pencils_in }
+import ./game { Game, ink_wins, only_pencils_in }
 import ./ghosts { shown_cell, shown_door }
-import ./gluing { Side }
+import ./gluing { Gluing, Side }
 import ./grid { Cell, Door, Grid }
 
 pub table Tool | title: Str {
@@ -27,7 +27,12 @@ const line_reach = 0.27
 const cell_reach = 0.45
 const samples_per_cell = 10.0
 
+// With Color, a tap on a colored cell picks that color up, or clears the cell if it's the brush's.
+type Tap = plain | picking_up | clearing
+
 pub type Stroke {
+  // A stroke is one move, so the marks that it costs are judged from the game that it began with.
+  before: Game,
   tool: Tool,
   // Such a stroke makes or removes only the marks of the world that's tried on.
   pub readonly is_pencil: Bool,
@@ -35,8 +40,8 @@ pub type Stroke {
   // The pointer may leave this and come back, and does nothing while it's out.
   picture: Picture,
   at: Spot,
-  // A tap on a cell that already has the brush's color clears it.
-  tapped_cell: Cell? = none,
+  // It's a tap until it leaves its first cell.
+  tap: Tap? = :plain,
   // The first line that a stroke meets decides whether it draws borders or removes them.
   is_drawing: Bool? = none,
 }
@@ -52,12 +57,13 @@ pub fn Stroke.begin(
   is_pencil: Bool = false,
 ) -> Stroke {
   require not (is_pencil and tool == :border)
-  claim result.is_pencil == is_pencil
+  claim result.is_pencil == is_pencil and identical(result.before, old game)
+  claim is_pencil or costs_just_its_ink(old game, game)
   claim if is_pencil { only_pencils_in(old game.board.grid.gluing, old game, game) }
 
-  var stroke = Stroke { tool, is_pencil, brush, picture, at }
+  var stroke = Stroke { before: game, tool, is_pencil, brush, picture, at }
   if tool == :color and region_at(game, at, is_pencil) is some(region) {
-    if brush == region { stroke.tapped_cell = at.cell() }
+    stroke.tap = if brush == region { :clearing } else { :picking_up }
     stroke.brush = region
   }
 
@@ -65,9 +71,15 @@ pub fn Stroke.begin(
   stroke
 }
 
+// Every world has lost just the marks that the ink now has no room for.
+spec fn costs_just_its_ink(before: Game, now: Game) -> Bool {
+  identical(now, before) or every world: Gluing { ink_wins(before, now, world) }
+}
+
 // A quick drag is reported in jumps, so this visits the points in between.
 pub fn Stroke.move_to(edit self, edit game: Game, to: Spot) {
-  claim @is_pencil == old @is_pencil
+  claim @is_pencil == old @is_pencil and identical(@before, old @before)
+  claim @is_pencil or costs_just_its_ink(@before, game)
   claim if @is_pencil { only_pencils_in(old game.board.grid.gluing, old game, game) }
 
   from = @at
@@ -81,21 +93,37 @@ pub fn Stroke.move_to(edit self, edit game: Game, to: Spot) {
   }
 
   @at = to
+  if not @is_pencil { game.restore_marks(@before) }
 }
 
 pub fn Stroke.finish(self, edit game: Game) {
   claim if @is_pencil { only_pencils_in(old game.board.grid.gluing, old game, game) }
   claim @picture.has(@at) or identical(game, old game)
+  spec is_in_ink = @picture.has(@at) and not @is_pencil
+  claim if is_in_ink { costs_just_its_ink(@before, game) }
+
+  // The harm that a tap could do is to take a mark without a sign.
+  claim if is_in_ink and @tap is not none and game.drawing() == @before.drawing() {
+    game.sketches == @before.sketches
+  }
 
   if not @picture.has(@at) { return }
   grid = game.board.grid
-  if @tapped_cell is some(tapped) and shown_cell(grid, tapped) is some(cell) {
-    @clear(edit game, cell)
-  }
+  if @tap == :clearing and shown_cell(grid, @at.cell()) is some(cell) { @clear(edit game, cell) }
 
   // A tap that missed every line goes to the nearest one.
   if @tool == :border and @is_drawing is none and on_board(grid, @at.nearest_line()) is some(door) {
     game.set_border(door, not game.board.has_border(door))
+  }
+
+  if @is_pencil { return }
+  game.restore_marks(@before)
+
+  // Inside a fence, a cell looks the same with or without ink of its own. That isn't worth a mark.
+  if @tap is not none
+      and game.sketches != @before.sketches
+      and game.drawing() == @before.drawing() {
+    game = @before
   }
 }
 
@@ -109,7 +137,7 @@ pub fn Stroke.has_run_dry(self, game: Game) -> Bool {
     not game.board.paint.has(cell)
   }
 
-  @tool == :color and @tapped_cell is none and is_blank
+  @tool == :color and (@tap is none or @tap == :plain) and is_blank
 }
 
 fn Stroke.touch(edit self, edit game: Game, spot: Spot) {
@@ -125,7 +153,7 @@ fn Stroke.touch(edit self, edit game: Game, spot: Spot) {
   claim (old @picture).has(spot) or identical(game, old game)
 
   grid = game.board.grid
-  if @tapped_cell != spot.cell() { @tapped_cell = none }
+  if spot.cell() != @at.cell() or not @picture.has(spot) { @tap = none }
   if not @picture.has(spot) { return }
   match @tool {
     :color => {
