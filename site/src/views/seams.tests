@@ -1,4 +1,4 @@
-import test_tabs { BrowserTab, css, open_tab }
+import test_tabs { BrowserTab, css, open_blank_tab, open_tab }
 import ../player { open_level }
 
 with test_tabs
@@ -83,4 +83,34 @@ test "each seam's buttons are beside its name and its edges, and change that sea
   expect tab.texts(css(".seam-name")) == ["bottom to left"] and tab.is_focused(css(".seam-bar"))
   expect tab.attribute("Twist bottom to left", "aria-pressed") == "true"
   expect tab.is_visible("Glue the top edge") and tab.is_visible("Glue the right edge")
+}
+
+test "on a phone, a tap on the middle of an edge draws a border, and a question mark glues" {
+  set_time_limit(120s)
+  tab = open_blank_tab()
+  tab.add_touch_screen()
+  tab.set_reduced_motion(true)
+  (width, height) = each((390, 800), (320, 568))
+  tab.resize(width, height)
+  tab.visit("/")
+  open_level(tab, "15. Here Be Dragons")
+  tab.click("Border")
+
+  // The board's edges are 3.5 cells from the middle of a view that's 11.5 across.
+  edge = 3.5 * 1000.0 / 11.5
+  for (x, y, line) in [
+    (0.0, -edge, "M300 0h100"),
+    (0.0, edge, "M300 700h100"),
+    (-edge, 0.0, "M0 300v100"),
+    (edge, 0.0, "M700 300v100"),
+  ] {
+    expect not (tab.attribute(css(".borders"), "d") else "").contains(line)
+    tab.finger_down(css("#sheet"), x, y)
+    tab.finger_up()
+    expect (tab.attribute(css(".borders"), "d") else "").contains(line)
+    expect tab.count(css(`.unknown[aria-pressed="false"]`)) == 4
+  }
+
+  for side in ["top", "bottom"] { tab.tap("Glue the {side} edge") }
+  expect tab.texts(css(".seam-name")) == ["top to bottom"]
 }
