@@ -1,5 +1,6 @@
-import test_tabs { BrowserTab, css, open_blank_tab, open_tab }
+import test_tabs { BoundingBox, BrowserTab, css, open_blank_tab, open_tab }
 import ../player { open_level }
+import ../rules/levels { levels }
 
 with test_tabs
 
@@ -113,4 +114,40 @@ test "on a phone, a tap on the middle of an edge draws a border, and a question 
 
   for side in ["top", "bottom"] { tab.tap("Glue the {side} edge") }
   expect tab.texts(css(".seam-name")) == ["top to bottom"]
+}
+
+test "no button comes near a board of any size, in any window, and nothing shrinks for that" {
+  set_time_limit(120s)
+  tab = open_tab("/")
+  tab.set_reduced_motion(true)
+  width = each(4..=7)
+  number =
+    levels.find_where(level => level.puzzle.width() == width) else panic("a level is that wide")
+  open_level(tab, "{number + 1}. {levels[number].title}")
+  for margin in [2, width] {
+    for (across, down, least_size) in [
+      (320, 568, 300.0), (344, 882, 324.0), (360, 740, 340.0), (390, 800, 370.0), (430, 932, 410.0),
+      (568, 320, 548.0), (900, 400, 352.0), (1366, 860, 716.0),
+    ] {
+      tab.resize(across, down)
+      board = tab.bounding_box(css("#square .paper"))
+      cell = board.width / F64(width)
+      expect cell * (F64(width + 2 * margin) + 0.5) >= least_size - 0.1
+
+      // A tap for a border on the edge may land a little outside it.
+      near = BoundingBox {
+        x: board.x - cell / 4.0,
+        y: board.y - cell / 4.0,
+        width: board.width + cell / 2.0,
+        height: board.height + cell / 2.0,
+      }
+
+      expect not tab.bounding_boxes(css("button")).any(button => button.overlaps(near))
+      questions = tab.bounding_boxes(css(".unknown"))
+      expect questions.size == 4 and questions.all(it => it.width > 51.0 and it.height > 51.0)
+      expect questions.all(it => it.x >= 0.0) and not tab.overflows_horizontally(css("html"))
+    }
+
+    tab.press("g")
+  }
 }
