@@ -3,12 +3,19 @@ import ../rules/grid { Cell }
 import ../rules/stroke { Picture, Spot }
 import ./play
 
+const usual_margin = 2
+
 pub var is_zoomed_out = false
 
 // How many rows of ghost cells show beyond each edge.
-pub live margin: Int = if @is_zoomed_out { play.grid.width } else { 2 }
-pub live cells_across = F64(play.grid.width + 2 * @margin) + 0.5
+pub live margin: Int = if @is_zoomed_out { play.grid.width } else { usual_margin }
+pub live cells_across = cells_across_with(@margin)
 pub live picture = Picture { low: spot_at(0.0, 0.0).x, high: spot_at(1.0, 1.0).x }
+
+// How far in from its sides the view is always a quarter of a cell clear of the board, in percent.
+pub live clear_percent = 100.0 * F64(usual_margin) / cells_across_with(usual_margin)
+
+fn cells_across_with(ghost_rows: Int) -> F64 { F64(play.grid.width + 2 * ghost_rows) + 0.5 }
 
 pub fn toggle_zoom() {
   // The sheet would jump under the pointer, which a stroke would take for a drag.

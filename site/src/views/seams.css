@@ -5,7 +5,15 @@
 .arrow { fill: var(--thread); stroke: var(--paper); stroke-width: 6; stroke-linejoin: round; paint-order: stroke }
 .open .thread { stroke: var(--ink); stroke-opacity: .3 }
 
-.edge-control { position: absolute; display: flex; translate: -50% -50%; outline: none; --inset: 13% }
+/* On a small stage, a question mark moves outward to keep clear of the board. */
+.edge-control {
+  --size: 3.2rem;
+  --inset: min(13%, var(--clear) - var(--size) / 2 - 1px);
+  position: absolute;
+  display: flex;
+  translate: -50% -50%;
+  outline: none;
+}
 .edge-control.top { left: 50%; top: var(--inset) }
 .edge-control.bottom { left: 50%; top: calc(100% - var(--inset)) }
 .edge-control.left { top: 50%; left: var(--inset) }
@@ -41,4 +49,4 @@ button {
 button:hover { border-color: var(--thread) }
 button[aria-pressed=true] { background: var(--thread); color: var(--paper) }
 
-.unknown { --thread: var(--first-thread); width: 3.2rem; height: 3.2rem; border: 2px dashed; font: 1.7rem var(--font-heading) }
+.unknown { --thread: var(--first-thread); width: var(--size); height: var(--size); border: 2px dashed; font: 1.7rem var(--font-heading) }

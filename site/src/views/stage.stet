@@ -13,7 +13,7 @@ import ./square { Square }
 
 // The board, with its ghosts and the controls for its open edges round it.
 pub view Stage() {
-  <div class="stage">
+  <div class="stage" style.--clear="{camera.clear_percent}%">
     <Sheet/>
     <p class="sr-only whereabouts" aria-live="polite">
       if cursor.cell is some(cell) { {remarks.whereabouts(play.game, play.remark, cell)} }
