@@ -131,3 +131,10 @@ All four are small.
   behind Puzzles. Also dark mode and forced colors.
 
 Touch was Chromium's emulation. No real phone, other browser or screen reader was tried.
+
+## Since those reviews
+
+Both bugs with addresses, the lost pencil mark and the covered edges are fixed, as are the untrue
+refusal and the drag that left the picture. README.md has the owner's answers to the other questions.
+Three bugs are still open: the eleventh ruling against a seam, the spare diamond, and the title at
+320 wide.
