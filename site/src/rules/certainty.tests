@@ -76,9 +76,7 @@ test "of two rulings against a world, the certain one is shown" {
   expect verdict_on(game, one_twist) == Ruling { world: one_twist, region: red, grounds: [] }
 }
 
-test "a certain ruling keeps just the cells that it needs, whatever is drawn next" (
-  moves: List<Move>,
-) {
+test "a certain ruling keeps its grounds, whatever is drawn next" (moves: List<Move>) {
   var game = Game(levels[5].puzzle)
   (red, yellow, green) = (game.puzzle.regions[0], game.puzzle.regions[2], game.puzzle.regions[3])
   for cell in [cell_at(4, 4), cell_at(0, 0)] { game.paint(cell, red) }

@@ -142,7 +142,8 @@ pub fn following(puzzle: Puzzle, world: Gluing, colored: [Painted]) -> List<Pain
   }
 }
 
-// The part of a chain that it takes to break the region, or none if the whole chain doesn't.
+// A part of the chain that breaks the region, or none if the whole chain doesn't. Each cell is only
+// tried once for dropping, so the part may keep one that it doesn't need.
 pub fn grounds_in(
   puzzle: Puzzle,
   world: Gluing,

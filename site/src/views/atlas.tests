@@ -81,7 +81,7 @@ test "the right colors in the wrong world aren't a solution" {
   expect remark(tab) == "Every cell is colored, but Red is in pieces. Is this the right world?"
 }
 
-test "the last world left is pointed out" {
+test "when hints rule out the eleventh world, the last one is pointed out" {
   tab = open_tab("/")
   for _ in 0..11 { tab.click("Hint") }
   expect remark(tab).ends_with("One world is left!")
