@@ -1,5 +1,5 @@
 import test_tabs { css, open_blank_tab, open_tab }
-import ./player { cells, color_everything, glue_torus, open_level, point }
+import ./player { cells, color_everything, glue_torus, open_level, point_at }
 
 with test_tabs
 
@@ -72,11 +72,11 @@ test "every picture that isn't a decoration takes the keyboard's focus, on every
 
 test "undo in the middle of a drag takes that drag back, and ends it" {
   tab = open_tab("/")
-  point(tab, 1.0, 1.0)
+  point_at(tab, (1.0, 1.0))
   tab.pointer_down()
-  point(tab, 1.0, 0.0)
+  point_at(tab, (1.0, 0.0))
   tab.press("ctrl+z")
-  point(tab, 0.0, 0.0)
+  point_at(tab, (0.0, 0.0))
   tab.pointer_up()
   expect cells(tab, ".land.yellow") == "11"
   tab.press("ctrl+shift+z")

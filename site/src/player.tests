@@ -1,26 +1,52 @@
-// What the page tests do to the first puzzle, and how they read it back.
+// What the page tests do, in any puzzle, and how they read the page back.
 //
-//     . . V .     y y V b
-//     . Y B .     y Y B b
-//     R . G R     R g G R
-//     G . V .     G g V b
+// A point is a row and a column, which count from 0 as a Cell's do. So (0.0, 2.0) is the middle of
+// the top row's third cell, (-0.5, 2.0) is on its top line, and (-1.0, 2.0) is in the ghost above.
 import test_tabs { BrowserTab, becomes_true, css }
 import ./rules/board { Color }
 
-// The middle of a row or a column, in the units of the view of a board that's four cells wide.
-pub fn at(line: F64) -> F64 { (line - 1.5) * 1000.0 / 8.5 }
-
-pub fn point(tab: BrowserTab, row: F64, column: F64) {
-  tab.point_at(css("#sheet"), at(column), at(row))
+fn board_width(tab: BrowserTab) -> F64 {
+  length = tab.attribute(css("#square .paper"), "width")?.to_float() else panic("it has a width")
+  length / 100.0
 }
 
-pub fn drag(tab: BrowserTab, points: [(F64, F64)]) {
-  for index, (row, column) in points {
-    point(tab, row, column)
+// Where a point is, across and down, in the units of #sheet. That shows `margin` rows of ghost
+// cells beyond each edge of the board, and a quarter of another.
+fn on_sheet(point: (F64, F64), width: F64, margin: F64 = 2.0) -> (F64, F64) {
+  middle = (width - 1.0) / 2.0
+  cells_across = width + 2.0 * margin + 0.5
+  ((point.1 - middle) * 1000.0 / cells_across, (point.0 - middle) * 1000.0 / cells_across)
+}
+
+pub fn point_at(tab: BrowserTab, point: (F64, F64)) {
+  (x, y) = on_sheet(point, board_width(tab))
+  tab.point_at(css("#sheet"), x, y)
+}
+
+pub fn drag(tab: BrowserTab, points: [(F64, F64)], margin: F64 = 2.0) {
+  width = board_width(tab)
+  for index, point in points {
+    (x, y) = on_sheet(point, width, margin: margin)
+    tab.point_at(css("#sheet"), x, y)
     if index == 0 { tab.pointer_down() }
   }
 
   tab.pointer_up()
+}
+
+// Taps each of the points in turn.
+pub fn tap(tab: BrowserTab, points: [(F64, F64)], margin: F64 = 2.0) {
+  for point in points { drag(tab, [point], margin: margin) }
+}
+
+pub fn finger_down(tab: BrowserTab, point: (F64, F64), finger: Int = 1) {
+  (x, y) = on_sheet(point, board_width(tab))
+  tab.finger_down(css("#sheet"), x, y, finger: finger)
+}
+
+pub fn finger_move(tab: BrowserTab, point: (F64, F64), finger: Int = 1) {
+  (x, y) = on_sheet(point, board_width(tab))
+  tab.finger_move(css("#sheet"), x, y, finger: finger)
 }
 
 pub fn open_level(tab: BrowserTab, title: Str) {
@@ -55,11 +81,10 @@ pub fn copy_link(tab: BrowserTab) -> Text {
   "/{address}"
 }
 
-// Inks (1, 1) green in puzzle 6.
+// Opens puzzle 6, and inks (0, 0) green.
 pub fn begin_two_minds(tab: BrowserTab) {
   open_level(tab, "6. Two Minds")
-  tap_of_five(tab, 1.0, 0.0)
-  tap_of_five(tab, 0.0, 0.0)
+  tap(tab, [(1.0, 0.0), (0.0, 0.0)])
 }
 
 pub fn solve_by_hints(tab: BrowserTab) {
@@ -67,28 +92,16 @@ pub fn solve_by_hints(tab: BrowserTab) {
   while tab.is_enabled("Hint") { tab.click("Hint") }
 }
 
-// Taps a cell of a board that's five cells wide.
-pub fn tap_of_five(tab: BrowserTab, row: F64, column: F64) {
-  tab.point_at(css("#sheet"), (column - 2.0) * 1000.0 / 9.5, (row - 2.0) * 1000.0 / 9.5)
-  tab.pointer_down()
-  tab.pointer_up()
-}
-
-// Drags on a board that's seven cells wide, with `margin` rows of ghost cells round it.
-pub fn drag_of_seven(tab: BrowserTab, points: [(F64, F64)], margin: F64 = 2.0) {
-  scale = 1000.0 / (7.5 + 2.0 * margin)
-  for index, (row, column) in points {
-    tab.point_at(css("#sheet"), (column - 3.0) * scale, (row - 3.0) * scale)
-    if index == 0 { tab.pointer_down() }
-  }
-
-  tab.pointer_up()
-}
-
 pub fn glue_torus(tab: BrowserTab) {
   for side in ["top", "bottom", "left"] { tab.click("Glue the {side} edge") }
 }
 
+// This and `color_everything` are for puzzle 1. Here are its clues, and its answer on the torus.
+//
+//     . . V .     y y V b
+//     . Y B .     y Y B b
+//     R . G R     R g G R
+//     G . V .     G g V b
 pub fn fence_yellow(tab: BrowserTab) {
   tab.click("Border")
   drag(tab, [(0.5, 1.5), (-0.5, 1.5), (-0.5, -0.5), (1.5, -0.5), (1.5, 1.5), (0.5, 1.5)])
@@ -98,10 +111,10 @@ pub fn color_everything(tab: BrowserTab) {
   drag(tab, [(1.0, 1.0), (0.0, 1.0), (0.0, 0.0), (1.0, 0.0)])
   drag(tab, [(2.0, 2.0), (2.0, 1.0), (3.0, 1.0)])
   drag(tab, [(1.0, 2.0), (1.0, 3.0), (0.0, 3.0)])
-  drag(tab, [(3.0, 3.0)])
+  tap(tab, [(3.0, 3.0)])
 }
 
-// The cells that a path fills, each as its row and its column, such as "02 32".
+// The cells that a path fills, each as its row and its column from 0, such as "02 32".
 pub fn cells(tab: BrowserTab, selector: Str) -> Text {
   path = tab.attribute(css("#square {selector}"), "d") else ""
   squares = path.split('M').list().filter(square => not square.is_empty())

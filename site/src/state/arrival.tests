@@ -1,7 +1,6 @@
 import test_tabs { BrowserTab, css, open_tab, wait }
 import ../player {
-  begin_two_minds, cells, copy_link, drag, make_puzzle, open_level, remark, solve_by_hints,
-  tap_of_five,
+  begin_two_minds, cells, copy_link, drag, make_puzzle, open_level, remark, solve_by_hints, tap,
 }
 import ../rules/board { Color }
 
@@ -62,8 +61,7 @@ test "a new link opens as Uncharted, and hints solve it" {
 
 test "a reload opens what was last played, and a link opened again has its work" {
   tab = open_tab(link_s)
-  tap_of_five(tab, 0.0, 4.0)
-  tap_of_five(tab, 0.0, 3.0)
+  tap(tab, [(0.0, 4.0), (0.0, 3.0)])
   open_level(tab, "3. Next Door")
   tab.reload()
   expect heading(tab) == "3. Next Door"

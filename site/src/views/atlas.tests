@@ -1,7 +1,5 @@
 import test_tabs { BrowserTab, css, open_tab }
-import ../player {
-  cells, color_everything, diamonds, drag, glue_torus, open_level, remark, tap_of_five,
-}
+import ../player { cells, color_everything, diamonds, drag, glue_torus, open_level, remark, tap }
 
 with test_tabs
 
@@ -60,14 +58,14 @@ test "a world comes back when the drawing that ruled it out is erased" {
   expect remark(tab)
     == "Ruled out. Yellow is boxed in, with room for 2 of its 4 cells. The dots show how far it gets. This ruling rests on your drawing."
   expect cells(tab, ".dots") == "10" and tab.count(css(".ring")) == 0
-  drag(tab, [(0.5, 1.0)])
+  tap(tab, [(0.5, 1.0)])
   expect remark(tab) == "That brings back 1 world, since the reason against it is gone."
   expect tab.texts(css(".tally")) == ["12 of 12 left"]
 }
 
 test "each region's count follows the drawing, and stops at its size" {
   tab = open_tab("/")
-  drag(tab, [(0.0, 0.0)])
+  tap(tab, [(0.0, 0.0)])
   expect remark(tab) == "Start on a number, to pick up its color."
   drag(tab, [(1.0, 1.0), (0.0, 1.0), (0.0, 0.0), (1.0, 0.0), (1.0, 1.0), (2.0, 1.0)])
   expect tab.texts(css(".count")) == ["2/2", "1/4", "4/4", "2/4", "2/2"]
@@ -116,7 +114,7 @@ test "a world with two reasons against it only comes back when both are gone" {
   tab.click("Border")
   cuts_violet = (-0.5, 2.0)
   cuts_red = (2.0, 3.5)
-  for line in [cuts_violet, cuts_red] { drag(tab, [line]) }
+  tap(tab, [cuts_violet, cuts_red])
   tab.click("It breaks Violet")
 
   // The page takes no second reason, but a save may have one.
@@ -125,10 +123,10 @@ test "a world with two reasons against it only comes back when both are gone" {
   tab.store(:local, "progress", save.replace(`"charges":[`, `"charges":[` + charge + ","))
   tab.reload()
   tab.click("Border")
-  drag(tab, [cuts_violet])
+  tap(tab, [cuts_violet])
   expect remark(tab)
     == "Ruled out. Red can't join up with only 2 cells. This ruling rests on your drawing."
-  drag(tab, [cuts_red])
+  tap(tab, [cuts_red])
   expect remark(tab) == "That brings back 1 world, since the reason against it is gone."
 }
 
@@ -166,23 +164,21 @@ test "a wrong cell can rule out the right world, but the other isn't announced a
   set_time_limit(120s)
   tab = down_to_two_worlds()
   tab.click(two_twists)
-  tap_of_five(tab, 0.0, 1.0)
-  tap_of_five(tab, 0.0, 2.0)
+  tap(tab, [(0.0, 1.0), (0.0, 2.0)])
   tab.click("It breaks Blue")
   expect tab.is_visible(one_twist) and tab.texts(css(".tally")) == ["1 of 12 left"]
   expect_doubt(tab, two_twists, "Blue")
   tab.reload()
   expect_doubt(tab, two_twists, "Blue")
   tab.click("Erase")
-  tap_of_five(tab, 0.0, 2.0)
+  tap(tab, [(0.0, 2.0)])
   expect tab.is_visible(two_twists) and tab.texts(css(".tally")) == ["2 of 12 left"]
 }
 
 test "a ruling that rests on a right drawing looks just the same, and so does a hint's" {
   set_time_limit(120s)
   tab = down_to_two_worlds()
-  tap_of_five(tab, 1.0, 0.0)
-  tap_of_five(tab, 0.0, 0.0)
+  tap(tab, [(1.0, 0.0), (0.0, 0.0)])
   tab.click(one_twist)
   tab.click(each("It breaks Red", "Hint"))
   expect_doubt(tab, one_twist, "Red")
@@ -191,8 +187,7 @@ test "a ruling that rests on a right drawing looks just the same, and so does a 
 test "rulings that don't need the drawing are certain, though there is one" {
   set_time_limit(120s)
   tab = open_tab("/")
-  drag(tab, [(1.0, 1.0)])
-  drag(tab, [(0.0, 0.0)])
+  tap(tab, [(1.0, 1.0), (0.0, 0.0)])
   expect cells(tab, ".land.yellow") == "00 11"
   tab.click(one_twist)
   tab.click("It breaks Red")
@@ -210,7 +205,7 @@ test "a ruling against a seam says which of its worlds rest on the drawing" {
   tab.click("Glue the top edge")
   tab.click("Glue the bottom edge")
   tab.click("Border")
-  drag(tab, [line])
+  tap(tab, [line])
   tab.click("It breaks {color}")
   expect remark(tab).ends_with(ending)
 }
@@ -218,8 +213,7 @@ test "a ruling against a seam says which of its worlds rest on the drawing" {
 test "a region that fits one of a seam's worlds says what its ruling against the other rests on" {
   tab = open_tab("/")
   open_level(tab, "6. Two Minds")
-  tap_of_five(tab, 1.0, 0.0)
-  tap_of_five(tab, 0.0, 0.0)
+  tap(tab, [(1.0, 0.0), (0.0, 0.0)])
   tab.click(one_twist)
   tab.click("Cut top to bottom")
   tab.click("It breaks Red")
@@ -243,8 +237,7 @@ test "the atlas stays still under the longest message" {
   tab.resize(width, height)
   tab.click(two_twists)
   before = tab.bounding_box(css(".remark")).height
-  tap_of_five(tab, 0.0, 1.0)
-  tap_of_five(tab, 0.0, 2.0)
+  tap(tab, [(0.0, 1.0), (0.0, 2.0)])
   tab.click("It breaks Blue")
   expect remark(tab).contains("ringed clue") and remark(tab).ends_with("your drawing is right.")
   expect tab.bounding_box(css(".remark")).height == before
@@ -254,15 +247,12 @@ test "a ruling is certain if its cells follow, and shows them after they're rubb
   set_time_limit(120s)
   tab = down_to_two_worlds()
   tab.click(one_twist)
-  for (row, column) in [(0.0, 1.0), (0.0, 0.0), (3.0, 1.0), (3.0, 0.0)] {
-    tap_of_five(tab, row, column)
-  }
-
+  tap(tab, [(0.0, 1.0), (0.0, 0.0), (3.0, 1.0), (3.0, 0.0)])
   tab.click("It breaks Green")
   reason = "Ruled out. Green is boxed in, with room for 4 of its 6 cells. The dots show how far it gets. It's certain, as the cells with diamonds follow. One world is left!"
   expect remark(tab) == reason
   tab.click("Erase")
-  for row in [0.0, 3.0] { tap_of_five(tab, row, 0.0) }
+  tap(tab, [(0.0, 0.0), (3.0, 0.0)])
   expect tab.texts(css(".whereabouts")) == ["Row 4, column 1: blank, yellow diamond"]
   tab.reload()
   expect cells(tab, ".land.red") == "01 34" and tab.count(css(".doubtful")) == 0
@@ -292,7 +282,7 @@ fn out_by_red() -> BrowserTab {
   tab = open_tab("/")
   open_level(tab, "6. Two Minds")
   tab.click(one_twist)
-  for row in [1.0, 0.0] { tap_of_five(tab, row, 0.0) }
+  tap(tab, [(1.0, 0.0), (0.0, 0.0)])
   tab.click("It breaks Red")
   expect tab.texts(css(".stamp")) == ["R?"]
   tab
@@ -303,7 +293,7 @@ test "a world that's out by the drawing can be named again, and keeps its ruling
   expect tab.texts(css(".prompt")) == ["Which region breaks it for certain?"]
   tab.click("It breaks Green")
   expect remark(tab) == "Green still fits here, as shown. The ruling by Red stays."
-  tap_of_five(tab, 3.0, 0.0)
+  tap(tab, [(3.0, 0.0)])
   tab.click("It breaks Yellow")
   expect remark(tab)
     == "Yellow breaks here, but that rests on your drawing. The ruling by Red stays."
@@ -316,10 +306,7 @@ test "a world that's out by the drawing can be named again, and keeps its ruling
 
 test "a certain ruling replaces one that rests on the drawing, even from a seam" {
   tab = out_by_red()
-  for (row, column) in [(3.0, 4.0), (4.0, 4.0), (3.0, 1.0), (3.0, 0.0), (4.0, 1.0), (4.0, 0.0)] {
-    tap_of_five(tab, row, column)
-  }
-
+  tap(tab, [(3.0, 4.0), (4.0, 4.0), (3.0, 1.0), (3.0, 0.0), (4.0, 1.0), (4.0, 0.0)])
   tab.click("Cut left to right")
   tab.click("It breaks Yellow")
   tab.click("It breaks Green")

@@ -1,6 +1,6 @@
 import test_tabs { css, open_tab, wait }
 import ../picture/bottle { klein_bottle, side_of_neck }
-import ../player { cells, color_everything, drag, glue_torus, remark }
+import ../player { cells, color_everything, drag, glue_torus, remark, tap }
 
 with test_tabs
 
@@ -17,7 +17,7 @@ test "solving a puzzle folds it up, and offers the next" {
 
   // The slider takes over from the show, and a stray tap doesn't spoil the answer.
   tab.type("Fold", "0.5")
-  drag(tab, [(3.0, 3.0)])
+  tap(tab, [(3.0, 3.0)])
   wait(2s)
   expect tab.value("Fold") == "0.5" and cells(tab, ".land.blue") == "03 12 13 33"
 
@@ -34,7 +34,7 @@ test "a puzzle can be solved with borders alone, and the gluing can come last" {
   drag(tab, [(-0.5, 1.5), (0.5, 1.5), (0.5, 2.5), (-0.5, 2.5)])
   drag(tab, [(1.5, 0.5), (2.5, 0.5), (2.5, -0.5), (3.5, -0.5)])
   drag(tab, [(3.5, 1.5), (2.5, 1.5), (2.5, 3.5)])
-  drag(tab, [(3.0, 2.5)])
+  tap(tab, [(3.0, 2.5)])
   expect not tab.is_visible("Next puzzle")
   glue_torus(tab)
   expect tab.is_visible("Next puzzle") and tab.value("Fold") == "1"

@@ -1,5 +1,5 @@
 import test_tabs { BrowserTab, css, open_tab }
-import ../player { cells, diamonds, drag, glue_torus, marks, open_level, remark, tap_of_five }
+import ../player { cells, diamonds, drag, glue_torus, marks, open_level, remark, tap }
 
 with test_tabs
 
@@ -9,16 +9,11 @@ const world_b = 4
 
 fn try_on(tab: BrowserTab, card: Int) { tab.click(css(".world:nth-child({card})")) }
 
-// Picks up a color from a clue of a 5 × 5 board, and taps cells with it. These count from 1.
-fn color(tab: BrowserTab, clue: (Int, Int), cells: [(Int, Int)]) {
-  for (row, column) in [clue] + cells { tap_of_five(tab, F64(row - 1), F64(column - 1)) }
-}
-
-// The clues of puzzle 6.
-const red = (1, 2)
-const yellow = (2, 5)
-const green = (2, 1)
-const violet = (5, 2)
+// Some of the clues of puzzle 6, where a tap picks up their color.
+const red_clue = (0.0, 1.0)
+const yellow_clue = (1.0, 4.0)
+const green_clue = (1.0, 0.0)
+const violet_clue = (4.0, 1.0)
 
 fn sketch_in(level: Str, card: Int) -> BrowserTab {
   tab = open_tab("/")
@@ -37,15 +32,15 @@ fn sketch_on_torus() -> BrowserTab {
 
 test "marks stop at a region's size, and go when ink in another world leaves no room" {
   tab = sketch_in("6. Two Minds", world_a)
-  color(tab, red, [(5, 5)])
-  color(tab, yellow, [(4, 1), (3, 5)])
+  tap(tab, [red_clue, (4.0, 4.0)])
+  tap(tab, [yellow_clue, (3.0, 0.0), (2.0, 4.0)])
   expect marks(tab) == "30y 44r" and tab.texts(css(".mark-letter")) == ["r", "y"]
   expect remark(tab).starts_with("Yellow already has all 3 of its cells, counting ink and marks.")
 
   try_on(tab, world_b)
   expect marks(tab) == "" and tab.is_disabled("Ink it") and tab.is_disabled("Clear sketch")
   tab.click("Pencil")
-  color(tab, yellow, [(3, 5)])
+  tap(tab, [yellow_clue, (2.0, 4.0)])
   try_on(tab, world_a)
   expect marks(tab) == "44r"
   for _ in 0..2 { tab.click("Undo") }
@@ -77,11 +72,11 @@ test "the pencil leaves ink and borders alone, and borders are always ink" {
   expect marks(tab) == "00b 01b"
 
   // A tap with a cell's own color clears a mark, and not ink.
-  for cell in [(0.0, 1.0), (1.0, 0.0), (1.0, 0.0)] { drag(tab, [cell]) }
+  tap(tab, [(0.0, 1.0), (1.0, 0.0), (1.0, 0.0)])
   expect marks(tab) == "00b" and cells(tab, ".land.yellow") == "10 11"
 
   tab.click("Border")
-  drag(tab, [(0.5, 0.0)])
+  tap(tab, [(0.5, 0.0)])
   tab.click("Erase")
   drag(tab, [(0.0, 0.0), (1.0, 0.0)])
   expect marks(tab) == "" and cells(tab, ".land.yellow") == "10 11"
@@ -94,19 +89,19 @@ test "with Pencil off, the eraser passes over a mark, and ink or a hint takes it
   drag(tab, [(1.0, 1.0), (1.0, 3.0)])
   tab.press("s")
   tab.click("Erase")
-  drag(tab, [(2.0, 1.0)])
+  tap(tab, [(2.0, 1.0)])
   expect marks(tab) == "13y 21g"
   tab.click("Hint")
   expect marks(tab) == "21g" and cells(tab, ".land.blue") == "12 13"
   tab.click("Color")
-  drag(tab, [(2.0, 1.0)])
+  tap(tab, [(2.0, 1.0)])
   expect marks(tab) == "" and cells(tab, ".land.yellow") == "11 21"
 }
 
 // Yellow is marked in a twisted world, and then Blue is fenced in on the torus, over one mark.
 fn fence_over_a_mark() -> BrowserTab {
   tab = sketch_in("1. Round the Back", 3)
-  for cell in [(1.0, 1.0), (1.0, 0.0), (1.0, 3.0)] { drag(tab, [cell]) }
+  tap(tab, [(1.0, 1.0), (1.0, 0.0), (1.0, 3.0)])
   tab.click("Pencil")
   try_on(tab, 1)
   tab.click("Border")
@@ -118,8 +113,8 @@ fn fence_over_a_mark() -> BrowserTab {
 
 test "a tap on a cell that a fence has colored costs another world no mark, whatever the brush" {
   tab = fence_over_a_mark()
-  if each(true, false) { drag(tab, [(1.0, 2.0)]) }
-  drag(tab, [(1.0, 3.0)])
+  if each(true, false) { tap(tab, [(1.0, 2.0)]) }
+  tap(tab, [(1.0, 3.0)])
   expect cells(tab, ".land.blue") == "03 12 13 33" and tab.count(css(".swatch.blue")) == 1
   try_on(tab, 3)
   expect marks(tab) == "10y 13y"
@@ -132,8 +127,7 @@ test "a tap on a cell that a fence has colored costs another world no mark, what
 
 test "a drag costs no mark under a fence that it closes and then splits" {
   tab = sketch_on_torus()
-  drag(tab, [(1.0, 2.0)])
-  drag(tab, [(0.0, 0.0)])
+  tap(tab, [(1.0, 2.0), (0.0, 0.0)])
   tab.click("Border")
   drag(tab, [
     (0.5, 1.5), (-0.5, 1.5), (-0.5, -0.5), (1.5, -0.5), (1.5, 1.5), (1.5, 0.5), (-0.5, 0.5),
@@ -146,7 +140,7 @@ test "a sketch is read out, listed in the atlas and saved, and clearing it can b
   drag(tab, [(1.0, 1.0), (0.0, 1.0)])
   expect tab.texts(css(".whereabouts")) == ["Row 1, column 2: yellow pencil mark"]
   try_on(tab, world_a)
-  drag(tab, [(0.0, 0.0)])
+  tap(tab, [(0.0, 0.0)])
   tab.reload()
   expect marks(tab) == "00y" and tab.count(css(".sketched")) == 2
   tab.click("Clear sketch")
@@ -188,8 +182,8 @@ test "a sketch that follows rules a world out for good, and its reason outlasts 
   tab.click("It breaks Green")
   expect remark(tab) == "Green still fits here, as shown. That world stays."
   tab.click("Pencil")
-  color(tab, red, [(1, 1)])
-  color(tab, yellow, [(4, 1)])
+  tap(tab, [red_clue, (0.0, 0.0)])
+  tap(tab, [yellow_clue, (3.0, 0.0)])
   tab.click("It breaks Green")
   reason = remark(tab)
   expect reason.contains("Green is boxed in, with room for 4 of its 6 cells.")
@@ -198,7 +192,7 @@ test "a sketch that follows rules a world out for good, and its reason outlasts 
   try_on(tab, world_b)
   expect marks(tab) == "" and diamonds(tab) == ""
   tab.click("Pencil")
-  color(tab, green, [(1, 1)])
+  tap(tab, [green_clue, (0.0, 0.0)])
   tab.reload()
   expect tab.texts(css(".world:nth-child({world_a}) .stamp")) == ["G"]
   try_on(tab, world_a)
@@ -208,7 +202,7 @@ test "a sketch that follows rules a world out for good, and its reason outlasts 
 
 test "a wrong mark can't rule out the right world until it's inked" {
   tab = sketch_in("6. Two Minds", world_b)
-  color(tab, red, [(1, 3)])
+  tap(tab, [red_clue, (0.0, 2.0)])
   tab.click("It breaks Blue")
   expect remark(tab)
     == "Blue breaks here, but the sketch doesn't prove it. The ringed cell doesn't follow. That world stays."
@@ -218,22 +212,22 @@ test "a wrong mark can't rule out the right world until it's inked" {
   expect tab.texts(css(".doubtful .stamp")) == ["B?"]
   tab.click("Pencil")
   tab.click("Erase")
-  tap_of_five(tab, 0.0, 2.0)
+  tap(tab, [(0.0, 2.0)])
   expect tab.texts(css(".tally")) == ["12 of 12 left"]
 }
 
 test "the cells that don't follow are ringed, until the sketch has what they need" {
   tab = sketch_in("7. Dead Reckoning", world_a)
-  color(tab, (4, 3), [(4, 1), (4, 2)])
+  tap(tab, [(3.0, 2.0), (3.0, 0.0), (3.0, 1.0)])
   tab.click("It breaks Orange")
   expect rings(tab) == ["30", "31"] and remark(tab).contains("The ringed cells don't follow.")
   tab.press_in(css("#sheet"), "down")
   for _ in 0..3 { tab.press("down") }
   expect tab.texts(css(".whereabouts")) == ["Row 4, column 1: red pencil mark, ringed"]
-  color(tab, (3, 3), [(3, 4)])
+  tap(tab, [(2.0, 2.0), (2.0, 3.0)])
   tab.click("It breaks Orange")
   expect rings(tab) == ["30"] and tab.count(css(".stamp")) == 0
-  color(tab, (5, 3), [(5, 2)])
+  tap(tab, [(4.0, 2.0), (4.0, 1.0)])
   tab.click("It breaks Orange")
   expect tab.texts(css(".stamp")) == ["O"]
   tab.click("Clear sketch")
@@ -245,14 +239,14 @@ test "a sketch makes a ruling certain in place of one that rests on the drawing"
   tab = open_tab("/")
   open_level(tab, "6. Two Minds")
   try_on(tab, world_a)
-  color(tab, green, [(1, 1)])
+  tap(tab, [green_clue, (0.0, 0.0)])
   tab.click("It breaks Red")
   tab.click("It breaks Green")
   expect remark(tab).starts_with("Green still fits") and tab.texts(css(".stamp")) == ["R?"]
   tab.click("Pencil")
-  color(tab, red, [(5, 5)])
-  color(tab, yellow, [(4, 1)])
-  color(tab, violet, [(5, 1)])
+  tap(tab, [red_clue, (4.0, 4.0)])
+  tap(tab, [yellow_clue, (3.0, 0.0)])
+  tap(tab, [violet_clue, (4.0, 0.0)])
   tab.click("It breaks Green")
   expect tab.texts(css(".stamp")) == ["G"] and tab.count(css(".doubtful")) == 0
   tab.click("Undo")
@@ -263,16 +257,16 @@ test "the way that's shown keeps to the marks" {
   tab = sketch_in("6. Two Minds", world_a)
   tab.click("It breaks Green")
   expect cells(tab, ".dots").contains("00")
-  color(tab, red, [(1, 1)])
+  tap(tab, [red_clue, (0.0, 0.0)])
   tab.click("It breaks Green")
   expect cells(tab, ".dots") == "20 21 24 30 40"
 }
 
 test "a sketch that follows doesn't prove what takes a border too" {
   tab = sketch_in("6. Two Minds", world_a)
-  color(tab, red, [(1, 1)])
+  tap(tab, [red_clue, (0.0, 0.0)])
   tab.click("Border")
-  tap_of_five(tab, 3.5, 0.0)
+  tap(tab, [(3.5, 0.0)])
   tab.click("It breaks Green")
   expect remark(tab)
     .contains("doesn't prove it. Every color follows, but it takes your borders too.")
@@ -280,7 +274,7 @@ test "a sketch that follows doesn't prove what takes a border too" {
 
 test "each of a seam's worlds is judged with its own sketch" {
   tab = sketch_in("6. Two Minds", world_b)
-  color(tab, red, [(1, 3)])
+  tap(tab, [red_clue, (0.0, 2.0)])
   tab.click("Cut left to right")
   tab.click("It breaks Blue")
   expect remark(tab).starts_with(
@@ -291,7 +285,7 @@ test "each of a seam's worlds is judged with its own sketch" {
 
 test "on a phone, Rule it out stays on the first screen under a sketch's longest message" {
   tab = sketch_in("6. Two Minds", world_b)
-  color(tab, red, [(1, 3)])
+  tap(tab, [red_clue, (0.0, 2.0)])
   tab.click("Cut left to right")
   tab.resize(390, 800)
   before = tab.bounding_box(css(".remark")).height

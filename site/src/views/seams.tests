@@ -1,5 +1,5 @@
 import test_tabs { BoundingBox, BrowserTab, css, open_blank_tab, open_tab }
-import ../player { open_level }
+import ../player { finger_down, open_level }
 import ../rules/levels { levels }
 
 with test_tabs
@@ -96,17 +96,14 @@ test "on a phone, a tap on the middle of an edge draws a border, and a question 
   tab.visit("/")
   open_level(tab, "15. Here Be Dragons")
   tab.click("Border")
-
-  // The board's edges are 3.5 cells from the middle of a view that's 11.5 across.
-  edge = 3.5 * 1000.0 / 11.5
-  for (x, y, line) in [
-    (0.0, -edge, "M300 0h100"),
-    (0.0, edge, "M300 700h100"),
-    (-edge, 0.0, "M0 300v100"),
-    (edge, 0.0, "M700 300v100"),
+  for (point, line) in [
+    ((-0.5, 3.0), "M300 0h100"),
+    ((6.5, 3.0), "M300 700h100"),
+    ((3.0, -0.5), "M0 300v100"),
+    ((3.0, 6.5), "M700 300v100"),
   ] {
     expect not (tab.attribute(css(".borders"), "d") else "").contains(line)
-    tab.finger_down(css("#sheet"), x, y)
+    finger_down(tab, point)
     tab.finger_up()
     expect (tab.attribute(css(".borders"), "d") else "").contains(line)
     expect tab.count(css(`.unknown[aria-pressed="false"]`)) == 4

@@ -1,5 +1,5 @@
 import test_tabs { css, open_tab }
-import ../player { begin_two_minds, cells, copy_link, marks, remark, solve_by_hints, tap_of_five }
+import ../player { begin_two_minds, cells, copy_link, marks, remark, solve_by_hints, tap }
 
 with test_tabs
 
@@ -11,8 +11,7 @@ test "a link is the same whatever has been drawn, after Start over, and once it'
   begin_two_minds(tab)
   tab.click(css(".world:first-child"))
   tab.click("Pencil")
-  tap_of_five(tab, 3.0, 1.0)
-  tap_of_five(tab, 3.0, 0.0)
+  tap(tab, [(3.0, 1.0), (3.0, 0.0)])
   expect cells(tab, ".land.green") == "00 10" and marks(tab) == "30y"
   expect copy_link(tab) == two_minds
 

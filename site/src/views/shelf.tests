@@ -1,7 +1,7 @@
 import test_tabs { BrowserTab, becomes_true, css, open_tab, wait }
 import ../player {
   ask_for, cells, color_everything, drag, expect_new_puzzle, glue_torus, make_puzzle, marks,
-  open_level, remark, tap_of_five,
+  open_level, remark, tap,
 }
 
 with test_tabs
@@ -252,8 +252,7 @@ test "work that a full storage couldn't take is asked about" {
 test "choosing the open puzzle just closes the list, so Start over can still be undone" {
   tab = open_tab("/")
   open_level(tab, "6. Two Minds")
-  tap_of_five(tab, 1.0, 0.0)
-  tap_of_five(tab, 0.0, 0.0)
+  tap(tab, [(1.0, 0.0), (0.0, 0.0)])
   tab.click("Start over")
   open_level(tab, "6. Two Minds")
   expect tab.count(css("dialog")) == 0 and cells(tab, ".land.green") == "10"
@@ -297,7 +296,7 @@ test "the pencil says why it does nothing with a seam open, and one mark is unfi
 
   tab.click("sphere: top to left, bottom to right")
   for cell in 0..25 {
-    if tab.is_disabled("Ink it") { tap_of_five(tab, F64(cell / 5), F64(cell % 5)) }
+    if tab.is_disabled("Ink it") { tap(tab, [(F64(cell / 5), F64(cell % 5))]) }
   }
 
   expect marks(tab).split(' ').list() is [one] and not one.is_empty()

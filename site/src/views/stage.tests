@@ -2,7 +2,8 @@ import random
 import test_tabs { BoundingBox, BrowserTab, css, open_tab, role }
 import ../picture/paths
 import ../player {
-  at, cells, drag, drag_of_seven, fence_yellow, glue_torus, marks, open_level, point, remark,
+  cells, drag, fence_yellow, finger_down, finger_move, glue_torus, marks, open_level, point_at,
+  remark, tap,
 }
 import ../rules/game { Game }
 import ../rules/grid { Cell, Door }
@@ -28,11 +29,11 @@ test "a border all the way round a region colors it in" {
   tab.click("Border")
   drag(tab, [(0.5, 1.5), (-0.5, 1.5), (-0.5, -0.5), (1.5, -0.5), (1.5, 0.5)])
   expect cells(tab, ".land.yellow") == "11"
-  drag(tab, [(1.5, 1.0)])
+  tap(tab, [(1.5, 1.0)])
   expect cells(tab, ".land.yellow") == "00 01 10 11"
   expect tab.texts(css(".yellow .count")) == ["4/4"]
   tab.click("Erase")
-  drag(tab, [(1.5, 1.0)])
+  tap(tab, [(1.5, 1.0)])
   expect cells(tab, ".land.yellow") == "11"
 }
 
@@ -48,7 +49,7 @@ test "a region that its fence has filled takes no more cells" {
   // A fenced cell that's painted over keeps its color when the fence is opened.
   drag(tab, [(1.0, 0.0), (0.0, 0.0)])
   tab.click("Border")
-  drag(tab, [(1.5, 1.0)])
+  tap(tab, [(1.5, 1.0)])
   expect cells(tab, ".land.yellow") == "00 10 11"
 }
 
@@ -58,7 +59,7 @@ test "a fence along an edge stays whole when the seam is cut" {
   tab.click("Border")
 
   // This border shows through the seam, on a part of the top edge that Yellow's fence runs along.
-  drag(tab, [(3.5, 0.0)])
+  tap(tab, [(3.5, 0.0)])
   fence_yellow(tab)
   tab.click("Cut top to bottom")
   expect cells(tab, ".land.yellow") == "00 01 10 11"
@@ -66,8 +67,8 @@ test "a fence along an edge stays whole when the seam is cut" {
 
 test "a touch that's interrupted leaves nothing behind" {
   tab = open_tab("/")
-  tab.finger_down(css("#sheet"), at(1.0), at(1.0))
-  tab.finger_move(css("#sheet"), at(0.0), at(1.0))
+  finger_down(tab, (1.0, 1.0))
+  finger_move(tab, (1.0, 0.0))
   expect cells(tab, ".land.yellow") == "10 11"
   tab.cancel_touch()
   expect cells(tab, ".land.yellow") == "11" and tab.is_disabled("Undo")
@@ -75,11 +76,11 @@ test "a touch that's interrupted leaves nothing behind" {
 
 test "a second finger doesn't disturb a stroke" {
   tab = open_tab("/")
-  tab.finger_down(css("#sheet"), at(1.0), at(1.0))
-  tab.finger_down(css("#sheet"), at(3.0), at(0.0), finger: 2)
-  tab.finger_move(css("#sheet"), at(3.0), at(1.0), finger: 2)
+  finger_down(tab, (1.0, 1.0))
+  finger_down(tab, (0.0, 3.0), finger: 2)
+  finger_move(tab, (1.0, 3.0), finger: 2)
   tab.finger_up(finger: 2)
-  tab.finger_move(css("#sheet"), at(0.0), at(1.0))
+  finger_move(tab, (1.0, 0.0))
   tab.finger_up()
   expect cells(tab, ".land.yellow") == "10 11"
 }
@@ -140,8 +141,8 @@ fn erase_among_dragons(inked_from: (F64, F64), inked_to: (F64, F64)) -> BrowserT
   tab.resize(1366, 860)
   open_level(tab, "15. Here Be Dragons")
   glue_torus(tab)
-  drag_of_seven(tab, [(2.0, 3.0), (2.0, 4.0)])
-  drag_of_seven(tab, [inked_from, inked_to])
+  drag(tab, [(2.0, 3.0), (2.0, 4.0)])
+  drag(tab, [inked_from, inked_to])
   tab.click("Erase")
   tab
 }
@@ -154,13 +155,13 @@ fn column_of_card(tab: BrowserTab) -> F64 {
 
 test "the eraser clears the ghosts that are shown, and none beyond the picture" {
   tab = erase_among_dragons((2.0, 0.0), (2.0, 1.0))
-  drag_of_seven(tab, [(2.0, 6.0), (2.0, column_of_card(tab))])
+  drag(tab, [(2.0, 6.0), (2.0, column_of_card(tab))])
   expect cells(tab, ".land.orange") == "20" and cells(tab, ".land.slate") == "14 23 24"
   tab.click("Undo")
   expect cells(tab, ".land.orange") == "20 21"
 
   tab.click("Show whole ghosts")
-  drag_of_seven(tab, [(2.0, 6.0), (2.0, 11.0)], margin: 7.0)
+  drag(tab, [(2.0, 6.0), (2.0, 11.0)], margin: 7.0)
   expect cells(tab, ".land.orange") == "20" and cells(tab, ".land.slate") == "14 23"
 }
 
@@ -168,17 +169,17 @@ test "a drag that leaves the picture carries on from where it comes back in" {
   tab = erase_among_dragons((5.0, 0.0), (5.0, 1.0))
   expect cells(tab, ".land.violet") == "31 40 42 50 51"
   far = column_of_card(tab)
-  drag_of_seven(tab, [(2.0, 6.0), (2.0, far), (5.0, far), (5.0, 8.0)])
+  drag(tab, [(2.0, 6.0), (2.0, far), (5.0, far), (5.0, 8.0)])
   expect cells(tab, ".land.violet") == "31 40 42 50" and cells(tab, ".land.slate") == "14 23 24"
 }
 
 test "beyond the picture there's no cursor, and no cell for a full region to be refused" {
   tab = open_tab("/")
   glue_torus(tab)
-  point(tab, 2.0, 3.0)
+  point_at(tab, (2.0, 3.0))
   tab.pointer_down()
-  point(tab, 2.0, 9.0)
-  point(tab, 1.0, 7.0)
+  point_at(tab, (2.0, 9.0))
+  point_at(tab, (1.0, 7.0))
   expect tab.count(css(".cursor")) == 0
   tab.pointer_up()
   expect remark(tab).starts_with("Drag from a number")
@@ -196,11 +197,11 @@ test "a drag that meets no line in the picture draws no border where it's let go
 test "a zoom ends a drag, which would otherwise jump over cells" {
   tab = open_tab("/")
   glue_torus(tab)
-  point(tab, 5.0, 5.0)
+  point_at(tab, (5.0, 5.0))
   tab.pointer_down()
   zoom = role(:button, "Show whole ghosts")
   if each(false, true) { tab.press("g") } else { tab.press_in(zoom, "enter") }
-  point(tab, 5.0, 4.9)
+  point_at(tab, (5.0, 4.9))
   tab.pointer_up()
   expect tab.attribute(zoom, "aria-pressed") == "true" and cells(tab, ".land.yellow") == "11"
 }

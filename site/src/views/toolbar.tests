@@ -1,5 +1,5 @@
 import test_tabs { css, open_tab, role }
-import ../player { cells, drag, fence_yellow, glue_torus, open_level, remark }
+import ../player { cells, drag, fence_yellow, glue_torus, open_level, remark, tap }
 
 with test_tabs
 
@@ -26,7 +26,7 @@ test "a hint clears a wrong cell, and the next colors a forced one" {
 
 test "the toolbar shows the color that was picked up, and each tool explains itself" {
   tab = open_tab("/")
-  drag(tab, [(1.0, 2.0)])
+  tap(tab, [(1.0, 2.0)])
   expect tab.count(css(".swatch.blue")) == 1
   tab.click("Erase")
   expect remark(tab) == "Drag over colors and borders to rub them out."
@@ -35,13 +35,11 @@ test "the toolbar shows the color that was picked up, and each tool explains its
 test "the far side of a ghost can be drawn on when it's all in view" {
   tab = open_tab("/")
   glue_torus(tab)
-  drag(tab, [(1.0, 1.0)])
+  tap(tab, [(1.0, 1.0)])
   tab.click("Show whole ghosts")
 
-  // A cell is now 80 units wide, so this is the first cell of the top left ghost.
-  tab.point_at(css("#sheet"), -440.0, -440.0)
-  tab.pointer_down()
-  tab.pointer_up()
+  // This is the first cell of the top left ghost.
+  tap(tab, [(-4.0, -4.0)], margin: 4.0)
   expect cells(tab, ".land.yellow") == "00 11"
 }
 
