@@ -4,6 +4,7 @@
 // the top row's third cell, (-0.5, 2.0) is on its top line, and (-1.0, 2.0) is in the ghost above.
 import test_tabs { BrowserTab, becomes_true, css }
 import ./rules/board { Color }
+import ./rules/gluing { Gluing, worlds }
 
 fn board_width(tab: BrowserTab) -> F64 {
   length = tab.attribute(css("#square .paper"), "width")?.to_float() else panic("it has a width")
@@ -47,6 +48,23 @@ pub fn finger_down(tab: BrowserTab, point: (F64, F64), finger: Int = 1) {
 pub fn finger_move(tab: BrowserTab, point: (F64, F64), finger: Int = 1) {
   (x, y) = on_sheet(point, board_width(tab))
   tab.finger_move(css("#sheet"), x, y, finger: finger)
+}
+
+// The selector for a world's card in the atlas.
+pub fn card(world: Gluing) -> Text {
+  index = worlds.find(world) else panic("only a whole world has a card")
+  ".world:nth-child({index + 1})"
+}
+
+// If the world is on already, this takes it off.
+pub fn try_on(tab: BrowserTab, world: Gluing) { tab.click(css(card(world))) }
+
+pub fn name_against_all_but(tab: BrowserTab, color: Str, spared: [Gluing]) {
+  for world in worlds {
+    if spared.has(world) { continue }
+    try_on(tab, world)
+    tab.click("It breaks {color}")
+  }
 }
 
 pub fn open_level(tab: BrowserTab, title: Str) {

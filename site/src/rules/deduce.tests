@@ -1,15 +1,14 @@
-import ./samples { board_of, cell_at, torus }
+import ./samples { board_of, cell_at, one_twist, torus }
 
 const red = Region { color: :red, size: 3, home: cell_at(0, 0) }
 
 test "a cell is only forced if it's forced in every world that's left" {
   board = board_of(["R.R.", "....", "....", "...."], Gluing {})
-  klein = Gluing { ..torus, second: :twisted }
-  expect forced_cell(board, [red], [klein])
+  expect forced_cell(board, [red], [one_twist])
     == Forced { cell: cell_at(0, 1), region: red, reason: :needed }
 
   // On a torus, the two clues can also meet round the back.
-  expect needed_cell([board.glued(klein), board.glued(torus)], [red], []) is none
+  expect needed_cell([board.glued(one_twist), board.glued(torus)], [red], []) is none
 }
 
 test "a cell that just one region can reach goes to it" {

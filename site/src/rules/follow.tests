@@ -4,7 +4,7 @@ import ./deduce { forced_cell, unbroken_worlds }
 import ./gluing { worlds }
 import ./levels { levels }
 import ./model { cells_that_follow, ways_to_finish }
-import ./samples { cell_at, one_twist }
+import ./samples { cell_at, one_twist, sphere }
 
 fn as_map(cells: [Painted]) -> Map<Cell, Color> { Map.of(cells, it => (it.cell, it.color)) }
 
@@ -31,7 +31,6 @@ test "a cell follows only once the cells that it needs are colored too" {
 
 test "a cell still follows once its own region is broken" {
   puzzle = levels[0].puzzle
-  sphere = Gluing { pairing: :top_left, first: :plain, second: :plain }
   violet = puzzle.region(:violet) else panic("the first puzzle has violet")
   far_off = painted(1, 0, :violet)
   expect does_break(puzzle, sphere, [], violet)

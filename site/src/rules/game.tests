@@ -1,8 +1,7 @@
-import ./samples { cell_at, door_at, torus }
+import ./samples { cell_at, door_at, top_twist, torus }
 
 const red = Region { color: :red, size: 3, home: cell_at(0, 0) }
 const blue = Region { color: :blue, size: 13, home: cell_at(1, 1) }
-const twisted = Gluing { ..torus, first: :twisted }
 
 fn new_game() -> Game {
   Game(Puzzle.parse("top_bottom plain plain Rbbb/bBbb/bbbb/Rrbb") else panic("it should parse"))
@@ -20,7 +19,7 @@ test "painting stops at the region's size, and leaves the clues alone" {
 
 test "a challenge that fails gives the fit, and rules nothing out" {
   var game = new_game()
-  expect game.challenge(twisted, red) == :fits([cell_at(0, 0), cell_at(3, 3), cell_at(3, 0)])
+  expect game.challenge(top_twist, red) == :fits([cell_at(0, 0), cell_at(3, 3), cell_at(3, 0)])
   expect game.worlds_left().size == 12
 }
 
@@ -28,8 +27,8 @@ test "a ruling lapses when the drawing that it rests on is taken away" {
   var game = new_game()
   game.paint(cell_at(3, 3), blue)
   game.set_border(door_at(0, 0, :left), true)
-  expect game.challenge(twisted, red) == :by_drawing
-  expect game.reason_against(twisted) == red and game.worlds_left().size == 11
+  expect game.challenge(top_twist, red) == :by_drawing
+  expect game.reason_against(top_twist) == red and game.worlds_left().size == 11
 
   match each("erase", "repaint", "open") {
     "erase" => game.erase(cell_at(3, 3))
@@ -42,7 +41,7 @@ test "a ruling lapses when the drawing that it rests on is taken away" {
 
 test "a border on a seam can be removed from either side" {
   var game = new_game()
-  game.glue(twisted)
+  game.glue(top_twist)
   game.set_border(door_at(0, 1, :top), true)
   game.set_border(door_at(3, 2, :bottom), false)
   expect game.board.borders.size == 0
@@ -52,12 +51,12 @@ test "a ruling outlasts the moves that leave its reason alone" {
   var game = new_game()
   game.paint(cell_at(3, 3), blue)
   game.set_border(door_at(0, 0, :left), true)
-  expect game.challenge(twisted, red) == :by_drawing
+  expect game.challenge(top_twist, red) == :by_drawing
 
   game.paint(cell_at(1, 2), blue)
   game.erase(cell_at(1, 2))
   game.set_border(door_at(1, 2, :top), true)
   game.glue(torus)
   expect game.challenge(torus, red) is :fits(_)
-  expect game.worlds_left() == worlds.filter(world => world != twisted)
+  expect game.worlds_left() == worlds.filter(world => world != top_twist)
 }

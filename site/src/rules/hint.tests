@@ -2,7 +2,7 @@ import ./generate { Draft }
 import ./gluing { worlds }
 import ./levels { levels }
 import ./puzzle { Puzzle }
-import ./samples { Move, door_at, make_move, torus }
+import ./samples { Move, door_at, make_move, top_twist, torus }
 
 fn expect_hints_to_finish(puzzle: Puzzle, moves: [Move]) {
   var game = Game(puzzle)
@@ -49,7 +49,7 @@ test "a wrong border is rubbed out alone, even if a wrong seam lays it on a righ
   var game = Game(levels[0].puzzle)
   (wrong, right) = (door_at(0, 2, :top), door_at(3, 1, :bottom))
   for door in [wrong, right] { game.set_border(door, true) }
-  game.glue(Gluing { first: :twisted, second: :plain })
+  game.glue(top_twist)
   expect next_hint(game) == :wrong_border(wrong)
   Hint.wrong_border(wrong).apply(edit game)
   expect game.board.has_border(right) and not game.board.has_border(wrong)

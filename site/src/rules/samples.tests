@@ -7,9 +7,13 @@ import ./grid { Cell, Door, Grid }
 import ./link { Clues }
 import ./puzzle { Puzzle }
 
+// These four glue top to bottom first, and left to right second.
 pub const torus = Gluing { first: :plain, second: :plain }
 pub const one_twist = Gluing { first: :plain, second: :twisted }
+pub const top_twist = Gluing { first: :twisted, second: :plain }
 pub const two_twists = Gluing { first: :twisted, second: :twisted }
+
+pub const sphere = Gluing { pairing: :top_left, first: :plain, second: :plain }
 
 pub fn cell_at(row: Int, column: Int) -> Cell { Cell { row, column } }
 

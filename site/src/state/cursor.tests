@@ -1,5 +1,7 @@
 import test_tabs { BrowserTab, css, open_tab }
-import ../player { cells, glue_torus }
+import ../player { cells, glue_torus, try_on }
+import ../rules/gluing { worlds }
+import ../rules/samples { torus }
 
 with test_tabs
 
@@ -7,10 +9,10 @@ type Arrow = up | right | down | left
 
 // How far the cursor walks from Yellow's clue, which can be to any cell of any ghost.
 type Offset = Int where -5 <= it <= 6
-type WorldNumber = Int where 1 <= it <= 12
+type WorldIndex = Int where 0 <= it < 12
 
 // The ways to change the sheet under the cursor.
-type Change = zoom_in | unglue | try_on(WorldNumber)
+type Change = zoom_in | unglue | try_on(WorldIndex)
 
 fn walk(tab: BrowserTab, offset: Int, back: Arrow, forward: Arrow) {
   for _ in 0..offset.abs() {
@@ -38,8 +40,8 @@ test "however the sheet changes, the keys only draw at the cursor, and can still
   walk(tab, across, :left, :right)
   match change {
     :zoom_in => tab.press("g")
-    :unglue => tab.click(css(".world:nth-child(1)"))
-    :try_on(number) => tab.click(css(".world:nth-child({number})"))
+    :unglue => try_on(tab, torus)
+    :try_on(index) => try_on(tab, worlds[index])
   }
 
   var marked = Set.of([cursor_cell(tab)])

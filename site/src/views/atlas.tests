@@ -1,22 +1,39 @@
 import test_tabs { BrowserTab, css, open_tab }
-import ../player { cells, color_everything, diamonds, drag, glue_torus, open_level, remark, tap }
+import ../player {
+  card, cells, color_everything, diamonds, drag, glue_torus, name_against_all_but, open_level,
+  remark, tap, try_on,
+}
+import ../rules/samples { one_twist, sphere, top_twist, torus, two_twists }
 
 with test_tabs
 
-const sphere = "sphere: top to left, bottom to right"
+// What a card is called while its world has no ruling and no sketch.
+fn label(world: Gluing) -> Text { "{world.shape().title}: {describe(world)}" }
+
+test "each card names its own world" {
+  tab = open_tab("/")
+  expect worlds.all(world => tab.name_of(css(card(world))) == label(world))
+  expect [torus, one_twist, top_twist, two_twists, sphere].map(label) == [
+    "torus: top to bottom, left to right",
+    "Klein bottle: top to bottom, left to right with a twist",
+    "Klein bottle: top to bottom with a twist, left to right",
+    "projective plane: top to bottom with a twist, left to right with a twist",
+    "sphere: top to left, bottom to right",
+  ]
+}
 
 test "a world is ruled out by naming a region that it breaks" {
   tab = open_tab("/")
   expect tab.is_disabled("It breaks Violet") and tab.texts(css(".tally")) == ["12 of 12 left"]
-  tab.click(sphere)
+  try_on(tab, sphere)
   tab.click("It breaks Violet")
   expect remark(tab) == "Ruled out. Violet can't join up with only 2 cells."
   expect tab.count(css(".ring")) == 0
   expect tab.texts(css(".tally")) == ["11 of 12 left"] and tab.is_disabled("It breaks Red")
 
   // The reason can be looked at again.
-  tab.click("torus: top to bottom, left to right")
-  tab.click("{sphere}, ruled out by Violet")
+  try_on(tab, torus)
+  tab.click("{label(sphere)}, ruled out by Violet")
   expect remark(tab) == "Ruled out. Violet can't join up with only 2 cells."
 }
 
@@ -74,7 +91,7 @@ test "each region's count follows the drawing, and stops at its size" {
 
 test "the right colors in the wrong world aren't a solution" {
   tab = open_tab("/")
-  tab.click(sphere)
+  try_on(tab, sphere)
   color_everything(tab)
   expect remark(tab) == "Every cell is colored, but Red is in pieces. Is this the right world?"
 }
@@ -93,10 +110,10 @@ test "each card's arrows show its own world" {
 
   // A card is read clockwise from the top, with a capital for an arrow that points backward.
   var words = List<Text>()
-  for number in 1..=12 {
+  for world in worlds {
     var word = ""
     for side in ["top", "right", "bottom", "left"] {
-      seam = ".world:nth-child({number}) .seam.{side}"
+      seam = "{card(world)} .seam.{side}"
       letter = if tab.count(css("{seam}.first")) == 1 { "a" } else { "b" }
       is_forward = tab.attribute(css("{seam} .arrow"), "transform") == "scale(1 1)"
       word.add(if is_forward { letter } else { letter.upper_ascii() })
@@ -130,56 +147,45 @@ test "a world with two reasons against it only comes back when both are gone" {
   expect remark(tab) == "That brings back 1 world, since the reason against it is gone."
 }
 
-// These two worlds are all that Yellow leaves in puzzle 6, and the second is the right one.
-const one_twist = "Klein bottle: top to bottom, left to right with a twist"
-const two_twists = "projective plane: top to bottom with a twist, left to right with a twist"
-
-fn name_against_all_but(tab: BrowserTab, color: Str, spared: [Int]) {
-  for number in 1..=12 {
-    if spared.has(number) { continue }
-    tab.click(css(".world:nth-child({number})"))
-    tab.click("It breaks {color}")
-  }
-}
-
+// Yellow leaves just two worlds in puzzle 6, and `two_twists` is the right one.
 fn down_to_two_worlds() -> BrowserTab {
   tab = open_tab("/")
   open_level(tab, "6. Two Minds")
-  name_against_all_but(tab, "Yellow", [2, 4])
+  name_against_all_but(tab, "Yellow", [one_twist, two_twists])
   expect tab.texts(css(".tally")) == ["2 of 12 left"]
   expect tab.texts(css(".stamp")) == List.filled(10, "Y") and tab.count(css(".doubtful")) == 0
   expect not remark(tab).contains("drawing")
   tab
 }
 
-fn expect_doubt(tab: BrowserTab, world: Str, color: Str) {
+fn expect_doubt(tab: BrowserTab, world: Gluing, color: Str) {
   expect remark(tab)
     .ends_with("This ruling rests on your drawing. One world is left, if your drawing is right.")
   expect tab.name_of(css(".doubtful"))
-    == "{world}, ruled out by {color}, which rests on your drawing"
+    == "{label(world)}, ruled out by {color}, which rests on your drawing"
   expect tab.texts(css(".doubtful .stamp")) == ["{color.first_bytes(1)}?"]
 }
 
 test "a wrong cell can rule out the right world, but the other isn't announced as a fact" {
   set_time_limit(120s)
   tab = down_to_two_worlds()
-  tab.click(two_twists)
+  try_on(tab, two_twists)
   tap(tab, [(0.0, 1.0), (0.0, 2.0)])
   tab.click("It breaks Blue")
-  expect tab.is_visible(one_twist) and tab.texts(css(".tally")) == ["1 of 12 left"]
+  expect tab.is_visible(label(one_twist)) and tab.texts(css(".tally")) == ["1 of 12 left"]
   expect_doubt(tab, two_twists, "Blue")
   tab.reload()
   expect_doubt(tab, two_twists, "Blue")
   tab.click("Erase")
   tap(tab, [(0.0, 2.0)])
-  expect tab.is_visible(two_twists) and tab.texts(css(".tally")) == ["2 of 12 left"]
+  expect tab.is_visible(label(two_twists)) and tab.texts(css(".tally")) == ["2 of 12 left"]
 }
 
 test "a ruling that rests on a right drawing looks just the same, and so does a hint's" {
   set_time_limit(120s)
   tab = down_to_two_worlds()
   tap(tab, [(1.0, 0.0), (0.0, 0.0)])
-  tab.click(one_twist)
+  try_on(tab, one_twist)
   tab.click(each("It breaks Red", "Hint"))
   expect_doubt(tab, one_twist, "Red")
 }
@@ -189,9 +195,9 @@ test "rulings that don't need the drawing are certain, though there is one" {
   tab = open_tab("/")
   tap(tab, [(1.0, 1.0), (0.0, 0.0)])
   expect cells(tab, ".land.yellow") == "00 11"
-  tab.click(one_twist)
+  try_on(tab, one_twist)
   tab.click("It breaks Red")
-  name_against_all_but(tab, "Violet", [1, 2])
+  name_against_all_but(tab, "Violet", [torus, one_twist])
   expect tab.count(css(".stamp")) == 11 and tab.count(css(".doubtful")) == 0
   expect remark(tab) == "Ruled out. Violet can't join up with only 2 cells. One world is left!"
 }
@@ -214,7 +220,7 @@ test "a region that fits one of a seam's worlds says what its ruling against the
   tab = open_tab("/")
   open_level(tab, "6. Two Minds")
   tap(tab, [(1.0, 0.0), (0.0, 0.0)])
-  tab.click(one_twist)
+  try_on(tab, one_twist)
   tab.click("Cut top to bottom")
   tab.click("It breaks Red")
   expect remark(tab).ends_with("but the other is ruled out. This ruling rests on your drawing.")
@@ -235,7 +241,7 @@ test "the atlas stays still under the longest message" {
   tab = down_to_two_worlds()
   (width, height) = each((1366, 860), (390, 800))
   tab.resize(width, height)
-  tab.click(two_twists)
+  try_on(tab, two_twists)
   before = tab.bounding_box(css(".remark")).height
   tap(tab, [(0.0, 1.0), (0.0, 2.0)])
   tab.click("It breaks Blue")
@@ -246,7 +252,7 @@ test "the atlas stays still under the longest message" {
 test "a ruling is certain if its cells follow, and shows them after they're rubbed out" {
   set_time_limit(120s)
   tab = down_to_two_worlds()
-  tab.click(one_twist)
+  try_on(tab, one_twist)
   tap(tab, [(0.0, 1.0), (0.0, 0.0), (3.0, 1.0), (3.0, 0.0)])
   tab.click("It breaks Green")
   reason = "Ruled out. Green is boxed in, with room for 4 of its 6 cells. The dots show how far it gets. It's certain, as the cells with diamonds follow. One world is left!"
@@ -281,7 +287,7 @@ test "hints alone give eleven certain rulings in puzzle 15" {
 fn out_by_red() -> BrowserTab {
   tab = open_tab("/")
   open_level(tab, "6. Two Minds")
-  tab.click(one_twist)
+  try_on(tab, one_twist)
   tap(tab, [(1.0, 0.0), (0.0, 0.0)])
   tab.click("It breaks Red")
   expect tab.texts(css(".stamp")) == ["R?"]

@@ -1,13 +1,12 @@
 import test_tabs { BrowserTab, css, open_tab }
-import ../player { cells, diamonds, drag, glue_torus, marks, open_level, remark, tap }
+import ../player {
+  card, cells, diamonds, drag, glue_torus, marks, name_against_all_but, open_level, remark, tap,
+  try_on,
+}
+import ../rules/gluing { Gluing }
+import ../rules/samples { one_twist, top_twist, torus, two_twists }
 
 with test_tabs
-
-// These are the cards of "top to bottom, left to right with a twist", and of both with a twist.
-const world_a = 2
-const world_b = 4
-
-fn try_on(tab: BrowserTab, card: Int) { tab.click(css(".world:nth-child({card})")) }
 
 // Some of the clues of puzzle 6, where a tap picks up their color.
 const red_clue = (0.0, 1.0)
@@ -15,10 +14,10 @@ const yellow_clue = (1.0, 4.0)
 const green_clue = (1.0, 0.0)
 const violet_clue = (4.0, 1.0)
 
-fn sketch_in(level: Str, card: Int) -> BrowserTab {
+fn sketch_in(level: Str, world: Gluing) -> BrowserTab {
   tab = open_tab("/")
   open_level(tab, level)
-  try_on(tab, card)
+  try_on(tab, world)
   tab.click("Pencil")
   tab
 }
@@ -31,21 +30,21 @@ fn sketch_on_torus() -> BrowserTab {
 }
 
 test "marks stop at a region's size, and go when ink in another world leaves no room" {
-  tab = sketch_in("6. Two Minds", world_a)
+  tab = sketch_in("6. Two Minds", one_twist)
   tap(tab, [red_clue, (4.0, 4.0)])
   tap(tab, [yellow_clue, (3.0, 0.0), (2.0, 4.0)])
   expect marks(tab) == "30y 44r" and tab.texts(css(".mark-letter")) == ["r", "y"]
   expect remark(tab).starts_with("Yellow already has all 3 of its cells, counting ink and marks.")
 
-  try_on(tab, world_b)
+  try_on(tab, two_twists)
   expect marks(tab) == "" and tab.is_disabled("Ink it") and tab.is_disabled("Clear sketch")
   tab.click("Pencil")
   tap(tab, [yellow_clue, (2.0, 4.0)])
-  try_on(tab, world_a)
+  try_on(tab, one_twist)
   expect marks(tab) == "44r"
   for _ in 0..2 { tab.click("Undo") }
   expect cells(tab, ".land.yellow") == "14 31"
-  try_on(tab, world_a)
+  try_on(tab, one_twist)
   expect marks(tab) == "30y 44r"
 }
 
@@ -100,10 +99,10 @@ test "with Pencil off, the eraser passes over a mark, and ink or a hint takes it
 
 // Yellow is marked in a twisted world, and then Blue is fenced in on the torus, over one mark.
 fn fence_over_a_mark() -> BrowserTab {
-  tab = sketch_in("1. Round the Back", 3)
+  tab = sketch_in("1. Round the Back", top_twist)
   tap(tab, [(1.0, 1.0), (1.0, 0.0), (1.0, 3.0)])
   tab.click("Pencil")
-  try_on(tab, 1)
+  try_on(tab, torus)
   tab.click("Border")
   drag(tab, [(-1.5, 2.5), (0.5, 2.5), (0.5, 1.5), (1.5, 1.5), (1.5, 3.5), (-1.5, 3.5), (-1.5, 2.5)])
   expect cells(tab, ".land.blue") == "03 12 13 33"
@@ -116,7 +115,7 @@ test "a tap on a cell that a fence has colored costs another world no mark, what
   if each(true, false) { tap(tab, [(1.0, 2.0)]) }
   tap(tab, [(1.0, 3.0)])
   expect cells(tab, ".land.blue") == "03 12 13 33" and tab.count(css(".swatch.blue")) == 1
-  try_on(tab, 3)
+  try_on(tab, top_twist)
   expect marks(tab) == "10y 13y"
   tab.reload()
   expect marks(tab) == "10y 13y"
@@ -139,7 +138,7 @@ test "a sketch is read out, listed in the atlas and saved, and clearing it can b
   tab = sketch_on_torus()
   drag(tab, [(1.0, 1.0), (0.0, 1.0)])
   expect tab.texts(css(".whereabouts")) == ["Row 1, column 2: yellow pencil mark"]
-  try_on(tab, world_a)
+  try_on(tab, one_twist)
   tap(tab, [(0.0, 0.0)])
   tab.reload()
   expect marks(tab) == "00y" and tab.count(css(".sketched")) == 2
@@ -172,13 +171,8 @@ test "a sketch that follows rules a world out for good, and its reason outlasts 
   set_time_limit(120s)
   tab = open_tab("/")
   open_level(tab, "6. Two Minds")
-  for card in 1..=12 {
-    if card == world_a or card == world_b { continue }
-    try_on(tab, card)
-    tab.click("It breaks Yellow")
-  }
-
-  try_on(tab, world_a)
+  name_against_all_but(tab, "Yellow", [one_twist, two_twists])
+  try_on(tab, one_twist)
   tab.click("It breaks Green")
   expect remark(tab) == "Green still fits here, as shown. That world stays."
   tab.click("Pencil")
@@ -189,19 +183,19 @@ test "a sketch that follows rules a world out for good, and its reason outlasts 
   expect reason.contains("Green is boxed in, with room for 4 of its 6 cells.")
   expect reason.contains("It's certain") and reason.ends_with("One world is left!")
 
-  try_on(tab, world_b)
+  try_on(tab, two_twists)
   expect marks(tab) == "" and diamonds(tab) == ""
   tab.click("Pencil")
   tap(tab, [green_clue, (0.0, 0.0)])
   tab.reload()
-  expect tab.texts(css(".world:nth-child({world_a}) .stamp")) == ["G"]
-  try_on(tab, world_a)
+  expect tab.texts(css("{card(one_twist)} .stamp")) == ["G"]
+  try_on(tab, one_twist)
   expect marks(tab) == "30y" and cells(tab, ".land.green") == "00 10"
   expect remark(tab) == reason and diamonds(tab) == "00R 30Y"
 }
 
 test "a wrong mark can't rule out the right world until it's inked" {
-  tab = sketch_in("6. Two Minds", world_b)
+  tab = sketch_in("6. Two Minds", two_twists)
   tap(tab, [red_clue, (0.0, 2.0)])
   tab.click("It breaks Blue")
   expect remark(tab)
@@ -217,7 +211,7 @@ test "a wrong mark can't rule out the right world until it's inked" {
 }
 
 test "the cells that don't follow are ringed, until the sketch has what they need" {
-  tab = sketch_in("7. Dead Reckoning", world_a)
+  tab = sketch_in("7. Dead Reckoning", one_twist)
   tap(tab, [(3.0, 2.0), (3.0, 0.0), (3.0, 1.0)])
   tab.click("It breaks Orange")
   expect rings(tab) == ["30", "31"] and remark(tab).contains("The ringed cells don't follow.")
@@ -238,7 +232,7 @@ test "the cells that don't follow are ringed, until the sketch has what they nee
 test "a sketch makes a ruling certain in place of one that rests on the drawing" {
   tab = open_tab("/")
   open_level(tab, "6. Two Minds")
-  try_on(tab, world_a)
+  try_on(tab, one_twist)
   tap(tab, [green_clue, (0.0, 0.0)])
   tab.click("It breaks Red")
   tab.click("It breaks Green")
@@ -254,7 +248,7 @@ test "a sketch makes a ruling certain in place of one that rests on the drawing"
 }
 
 test "the way that's shown keeps to the marks" {
-  tab = sketch_in("6. Two Minds", world_a)
+  tab = sketch_in("6. Two Minds", one_twist)
   tab.click("It breaks Green")
   expect cells(tab, ".dots").contains("00")
   tap(tab, [red_clue, (0.0, 0.0)])
@@ -263,7 +257,7 @@ test "the way that's shown keeps to the marks" {
 }
 
 test "a sketch that follows doesn't prove what takes a border too" {
-  tab = sketch_in("6. Two Minds", world_a)
+  tab = sketch_in("6. Two Minds", one_twist)
   tap(tab, [red_clue, (0.0, 0.0)])
   tab.click("Border")
   tap(tab, [(3.5, 0.0)])
@@ -273,7 +267,7 @@ test "a sketch that follows doesn't prove what takes a border too" {
 }
 
 test "each of a seam's worlds is judged with its own sketch" {
-  tab = sketch_in("6. Two Minds", world_b)
+  tab = sketch_in("6. Two Minds", two_twists)
   tap(tab, [red_clue, (0.0, 2.0)])
   tab.click("Cut left to right")
   tab.click("It breaks Blue")
@@ -284,7 +278,7 @@ test "each of a seam's worlds is judged with its own sketch" {
 }
 
 test "on a phone, Rule it out stays on the first screen under a sketch's longest message" {
-  tab = sketch_in("6. Two Minds", world_b)
+  tab = sketch_in("6. Two Minds", two_twists)
   tap(tab, [red_clue, (0.0, 2.0)])
   tab.click("Cut left to right")
   tab.resize(390, 800)

@@ -1,5 +1,6 @@
 import test_tabs { css, open_tab }
-import ../player { begin_two_minds, cells, copy_link, marks, remark, solve_by_hints, tap }
+import ../player { begin_two_minds, cells, copy_link, marks, remark, solve_by_hints, tap, try_on }
+import ../rules/samples { torus }
 
 with test_tabs
 
@@ -9,7 +10,7 @@ test "a link is the same whatever has been drawn, after Start over, and once it'
   set_time_limit(120s)
   tab = open_tab("/")
   begin_two_minds(tab)
-  tab.click(css(".world:first-child"))
+  try_on(tab, torus)
   tab.click("Pencil")
   tap(tab, [(3.0, 1.0), (3.0, 0.0)])
   expect cells(tab, ".land.green") == "00 10" and marks(tab) == "30y"

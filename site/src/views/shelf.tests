@@ -1,8 +1,9 @@
 import test_tabs { BrowserTab, becomes_true, css, open_tab, wait }
 import ../player {
   ask_for, cells, color_everything, drag, expect_new_puzzle, glue_torus, make_puzzle, marks,
-  open_level, remark, tap,
+  open_level, remark, tap, try_on,
 }
+import ../rules/samples { sphere }
 
 with test_tabs
 
@@ -23,7 +24,7 @@ fn color_one_cell(tab: BrowserTab) {
 
 test "each puzzle keeps its own work, through a reload too" {
   tab = open_tab("/")
-  tab.click("sphere: top to left, bottom to right")
+  try_on(tab, sphere)
   tab.click("It breaks Violet")
   drag(tab, [(1.0, 1.0), (1.0, 0.0)])
   tab.click("Puzzles")
@@ -49,7 +50,7 @@ test "a puzzle's shape is only listed once it has been solved" {
 
 test "two tabs on one puzzle share it, and neither can undo the other's work" {
   (one, other) = (open_tab("/"), open_tab("/"))
-  one.click("sphere: top to left, bottom to right")
+  try_on(one, sphere)
   other.click("It breaks Violet")
   expect one.texts(css(".tally")) == ["11 of 12 left"] and one.is_disabled("Undo")
 }
@@ -200,7 +201,7 @@ test "seams alone, a solved puzzle and work on a level are nothing to ask about"
   tab.set_frame_rate(1)
   tab.click("Hint")
   make_puzzle(tab, "gentle")
-  tab.click("sphere: top to left, bottom to right")
+  try_on(tab, sphere)
   make_puzzle(tab, "gentle")
   while tab.is_enabled("Hint") { tab.click("Hint") }
   if each(false, true) {
@@ -261,14 +262,18 @@ test "choosing the open puzzle just closes the list, so Start over can still be 
 }
 
 test "a save from before rulings were marked opens with all its work, and gets the marks" {
-  world = `{"pairing":"top_bottom","first":"twisted","second":"twisted"}`
+  two_twists = `{"pairing":"top_bottom","first":"twisted","second":"twisted"}`
   torus = `{"pairing":"top_bottom","first":"plain","second":"plain"}`
   puzzle = `"top_bottom twisted twisted gRbbv/GBbbY/ggOOg/yYrrR/vVBrg"`
   game = [
-    `"gluing":` + world,
+    `"gluing":` + two_twists,
     `"paint":[{"cell":{"row":0,"column":2},"color":"red"}]`,
     `"borders":[{"cell":{"row":4,"column":4},"side":"left"}]`,
-    `"charges":[{"world":` + torus + `,"color":"yellow"},{"world":` + world + `,"color":"blue"}]`,
+    `"charges":[{"world":`
+      + torus
+      + `,"color":"yellow"},{"world":`
+      + two_twists
+      + `,"color":"blue"}]`,
     `"has_been_solved":false`,
   ]
 
@@ -294,7 +299,7 @@ test "the pencil says why it does nothing with a seam open, and one mark is unfi
   expect remark(tab).starts_with("Nothing changed. A sketch belongs to one world")
   expect tab.stored(:local, "progress") == saved and tab.is_disabled("Undo")
 
-  tab.click("sphere: top to left, bottom to right")
+  try_on(tab, sphere)
   for cell in 0..25 {
     if tab.is_disabled("Ink it") { tap(tab, [(F64(cell / 5), F64(cell % 5))]) }
   }

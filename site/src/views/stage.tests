@@ -2,10 +2,11 @@ import random
 import test_tabs { BoundingBox, BrowserTab, css, open_tab, role }
 import ../picture/paths
 import ../player {
-  cells, drag, fence_yellow, finger_down, finger_move, glue_torus, marks, open_level, point_at,
-  remark, tap,
+  card, cells, drag, fence_yellow, finger_down, finger_move, glue_torus, marks, open_level,
+  point_at, remark, tap, try_on,
 }
 import ../rules/game { Game }
+import ../rules/gluing { worlds }
 import ../rules/grid { Cell, Door }
 import ../rules/levels { levels }
 import ../rules/samples { cell_at, torus }
@@ -108,8 +109,8 @@ test "in every world, pointing at a cell of any ghost finds the cell that's draw
   tab.set_reduced_motion(true)
   tab.click("Show whole ghosts")
   var ghosts_tried = 0
-  for number in 1..=12 {
-    tab.click(css(".world:nth-child({number})"))
+  for world in worlds {
+    try_on(tab, world)
     sheet = tab.bounding_box(css("#sheet"))
     for index, box in tab.bounding_boxes(css(".ghost-copy")) {
       // The middle of the ghost, where the browser has put it, in the units of the view.
@@ -149,8 +150,8 @@ fn erase_among_dragons(inked_from: (F64, F64), inked_to: (F64, F64)) -> BrowserT
 
 // The column that the atlas's second card would be in, if the sheet went on that far.
 fn column_of_card(tab: BrowserTab) -> F64 {
-  (sheet, card) = (tab.bounding_box(css("#sheet")), tab.bounding_box(css(".world:nth-child(2)")))
-  3.0 + (center(card).0 - center(sheet).0) * 11.5 / sheet.width
+  (sheet, second) = (tab.bounding_box(css("#sheet")), tab.bounding_box(css(card(worlds[1]))))
+  3.0 + (center(second).0 - center(sheet).0) * 11.5 / sheet.width
 }
 
 test "the eraser clears the ghosts that are shown, and none beyond the picture" {

@@ -1,5 +1,6 @@
-import test_tabs { css, open_tab, role }
-import ../player { cells, drag, fence_yellow, glue_torus, open_level, remark, tap }
+import test_tabs { css, open_tab }
+import ../player { cells, drag, fence_yellow, glue_torus, open_level, remark, tap, try_on }
+import ../rules/samples { torus }
 
 with test_tabs
 
@@ -78,14 +79,13 @@ test "a hint doesn't give away that the world on the board is right" {
 test "a hint only calls the world right once no other is left" {
   tab = open_tab("/")
   for _ in 0..10 { tab.click("Hint") }
-  torus = "torus: top to bottom, left to right"
-  tab.click(torus)
+  try_on(tab, torus)
   tab.click("Hint")
   expect tab.texts(css(".tally")) == ["2 of 12 left"]
   expect remark(tab).starts_with("If this is the world, ")
 
   // These hints rule out the last wrong world, try on the right one, and color a cell.
-  tab.click(role(:button, torus))
+  try_on(tab, torus)
   for _ in 0..3 { tab.click("Hint") }
   expect remark(tab).starts_with("This is the right world. Here, ")
 }
