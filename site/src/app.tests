@@ -107,8 +107,7 @@ test "the rules give the form of a link, and fit a phone" {
 test "the largest puzzle fits a phone" {
   tab = open_tab("/")
   tab.resize(360, 740)
-  tab.click("Puzzles")
-  tab.click("16. World's End")
+  open_level(tab, "16. World's End")
   tab.click("Hint")
   expect not tab.overflows_horizontally(css("html"))
 }

@@ -2,19 +2,10 @@ import ./generate { Draft }
 import ./gluing { worlds }
 import ./levels { levels }
 import ./puzzle { Puzzle }
-import ./samples { Move, door_at, make_move, top_twist, torus }
+import ./samples { Move, after_hints, door_at, make_move, top_twist, torus }
 
 fn expect_hints_to_finish(puzzle: Puzzle, moves: [Move]) {
-  var game = Game(puzzle)
-  for move in moves { make_move(edit game, move) }
-
-  // There's at most one hint for each mistake, each world and each cell.
-  for _ in 0..moves.size + 12 + 49 {
-    hint = next_hint(game) else break
-    if hint is :color(forced, 1) { expect not game.drawing().paint.has(forced.cell) }
-    hint.apply(edit game)
-  }
-
+  game = after_hints(puzzle, moves: moves)
   expect game.is_solved() and game.board.grid == game.puzzle.answer.grid
   expect game.drawing().paint == game.puzzle.answer.paint
 }

@@ -1,10 +1,8 @@
 import ./deduce { Setback }
-import ./game { Game }
 import ./gluing { Gluing }
-import ./hint { next_hint }
 import ./levels { levels }
 import ./model { count_answers, count_standing_worlds, has_to_cross_an_edge }
-import ./samples { cell_at, linked, setter_puzzle }
+import ./samples { after_hints, cell_at, linked, setter_puzzle }
 
 test "a link has each row's blanks and clues, from the top" {
   expect clues_of(levels[0].puzzle).to_text() == "xxV2x-xY4B4x-R2xG4R2-G4xV2x"
@@ -69,9 +67,7 @@ test "the answer is found from the clues alone" {
 
 fn expect_playable(puzzle: Puzzle) {
   expect count_answers(puzzle) == 1 and has_to_cross_an_edge(puzzle)
-
-  var game = Game(puzzle)
-  while next_hint(game) is some(hint) { hint.apply(edit game) }
+  game = after_hints(puzzle)
   expect game.is_solved() and game.drawing() == puzzle.answer
 }
 

@@ -4,6 +4,7 @@ import ./board { Board, Color }
 import ./game { Game }
 import ./gluing { Gluing, Side, worlds }
 import ./grid { Cell, Door, Grid }
+import ./hint { next_hint }
 import ./link { Clues }
 import ./puzzle { Puzzle }
 
@@ -87,13 +88,34 @@ pub fn make_move(edit game: Game, move: Move) {
   }
 }
 
-// Draws the borders that a region has in the answer.
-pub fn fence_off(edit game: Game, color: Color) {
-  answer = copy game.puzzle.answer
-  for cell in answer.cells_of(color) {
+// The borders that a region has in the answer.
+pub fn fence_round(puzzle: Puzzle, color: Color) -> List<Door> {
+  var doors = List<Door>()
+  for cell in puzzle.answer.cells_of(color) {
     for side in Side.all {
-      beyond = answer.neighbor(cell, side) else panic("an answer has no border or open edge")
-      if answer.paint.get(beyond) != color { game.set_border(Door { cell, side }, true) }
+      beyond = puzzle.answer.neighbor(cell, side) else panic("an answer has no border or open edge")
+      if puzzle.answer.paint.get(beyond) != color { doors.push(Door { cell, side }) }
     }
   }
+
+  doors
+}
+
+pub fn fence_off(edit game: Game, color: Color) {
+  for door in fence_round(game.puzzle, color) { game.set_border(door, true) }
+}
+
+// Makes the moves, and then takes hints until there are none.
+pub fn after_hints(puzzle: Puzzle, moves: [Move] = []) -> Game {
+  var game = Game(puzzle), taken = 0
+  for move in moves { make_move(edit game, move) }
+  while next_hint(game) is some(hint) {
+    // There's at most one hint for each mistake, each world and each cell.
+    taken += 1
+    expect taken <= moves.size + 12 + 49
+    if hint is :color(forced, 1) { expect not game.drawing().paint.has(forced.cell) }
+    hint.apply(edit game)
+  }
+
+  game
 }

@@ -1,7 +1,9 @@
 import ./game { Game }
-import ./gluing { Side, worlds }
+import ./gluing { worlds }
 import ./levels { levels }
-import ./samples { Move, cell_at, door_at, fence_off, make_move, one_twist, torus, two_twists }
+import ./samples {
+  Move, cell_at, door_at, fence_off, fence_round, make_move, one_twist, torus, two_twists,
+}
 
 fn region(game: Game, color: Color) -> Region {
   game.puzzle.region(color) else panic("the puzzle should have that color")
@@ -20,19 +22,9 @@ fn shown_in(game: Game, world: Gluing) -> Map<Cell, Color> {
 // A fence is many moves, and any of its borders may color cells in until the next is drawn.
 fn border_by_border(game: Game, move: Move) -> List<Move> {
   :fence(number) = move else return [move]
-  answer = game.puzzle.answer
   color = game.puzzle.regions[number % game.puzzle.regions.size].color
-  var borders = List<Move>()
-  for index, cell in answer.grid.cells() {
-    for side in Side.all {
-      beyond = answer.neighbor(cell, side) else panic("an answer has no border or open edge")
-      if answer.paint[cell] == color and answer.paint[beyond] != color {
-        borders.push(:border(u8(index), side))
-      }
-    }
-  }
-
-  borders
+  fence_round(game.puzzle, color)
+    .map(door => :border(u8(door.cell.row * game.puzzle.width() + door.cell.column), door.side))
 }
 
 test "after any move, each world has just the marks that the ink leaves room for" (

@@ -1,4 +1,5 @@
-import test_tabs { BrowserTab, becomes_true, css, open_tab, role }
+import test_tabs { BrowserTab, css, open_tab, role }
+import ../player { make_puzzle }
 
 with test_tabs
 
@@ -51,12 +52,7 @@ test "Undo and Redo work the same after anything that isn't a move or a change o
   set_time_limit(120s)
   (is_uncharted, detour) = (each(false, true), Detour.all[each(0..Detour.all.size)])
   tab = open_tab("/")
-  if is_uncharted {
-    tab.click("Puzzles")
-    tab.click("New gentle puzzle")
-    expect becomes_true(10s, () => tab.count(css("dialog")) == 0)
-  }
-
+  if is_uncharted { make_puzzle(tab, "gentle") }
   for move in [Move.hint, :hint, :start_over, :undo, :undo, :redo, :hint] {
     make(tab, move)
     (before, position) = (timeline(tab), tab.texts(css(".tally, .count")))

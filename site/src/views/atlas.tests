@@ -1,7 +1,7 @@
 import test_tabs { BrowserTab, css, open_tab }
 import ../player {
-  card, cells, color_everything, diamonds, drag, glue_torus, name_against_all_but, open_level,
-  remark, tap, try_on,
+  begin_two_minds, card, cells, color_everything, diamonds, drag, glue_torus, name_against_all_but,
+  open_level, remark, tap, try_on,
 }
 import ../rules/samples { one_twist, sphere, top_twist, torus, two_twists }
 
@@ -218,8 +218,7 @@ test "a ruling against a seam says which of its worlds rest on the drawing" {
 
 test "a region that fits one of a seam's worlds says what its ruling against the other rests on" {
   tab = open_tab("/")
-  open_level(tab, "6. Two Minds")
-  tap(tab, [(1.0, 0.0), (0.0, 0.0)])
+  begin_two_minds(tab)
   try_on(tab, one_twist)
   tab.click("Cut top to bottom")
   tab.click("It breaks Red")

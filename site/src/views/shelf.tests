@@ -1,7 +1,7 @@
 import test_tabs { BrowserTab, becomes_true, css, open_tab, wait }
 import ../player {
-  ask_for, cells, color_everything, drag, expect_new_puzzle, glue_torus, make_puzzle, marks,
-  open_level, remark, tap, try_on,
+  ask_for, begin_two_minds, cells, color_everything, drag, expect_new_puzzle, glue_torus,
+  make_puzzle, marks, open_level, remark, solve_by_hints, tap, try_on,
 }
 import ../rules/samples { sphere }
 
@@ -27,15 +27,13 @@ test "each puzzle keeps its own work, through a reload too" {
   try_on(tab, sphere)
   tab.click("It breaks Violet")
   drag(tab, [(1.0, 1.0), (1.0, 0.0)])
-  tab.click("Puzzles")
-  tab.click("5. Open Water")
+  open_level(tab, "5. Open Water")
   expect tab.is_disabled("Undo") and tab.count(css(".swatch.dry")) == 1
   tab.reload()
   expect tab.texts(css(".heading h2")) == ["5. Open Water"]
   expect tab.texts(css(".tally")) == ["12 of 12 left"]
 
-  tab.click("Puzzles")
-  tab.click("1. Round the Back")
+  open_level(tab, "1. Round the Back")
   expect tab.texts(css(".tally")) == ["11 of 12 left"] and cells(tab, ".land.yellow") == "10 11"
 }
 
@@ -58,8 +56,7 @@ test "two tabs on one puzzle share it, and neither can undo the other's work" {
 test "two tabs on different puzzles leave each other alone" {
   (one, other) = (open_tab("/"), open_tab("/"))
   one.click("Hint")
-  other.click("Puzzles")
-  other.click("2. Out of Line")
+  open_level(other, "2. Out of Line")
   other.click("Hint")
   expect one.texts(css(".heading h2")) == ["1. Round the Back"] and one.is_enabled("Undo")
   one.click("Hint")
@@ -88,8 +85,7 @@ test "a new puzzle is kept until the next one is made" {
   tab = open_tab("/")
   for name in ["gentle", "steady"] { make_puzzle(tab, name) }
   tab.click("Hint")
-  tab.click("Puzzles")
-  tab.click("1. Round the Back")
+  open_level(tab, "1. Round the Back")
   tab.reload()
   tab.click("Puzzles")
   expect not tab.is_visible("An earlier one")
@@ -100,8 +96,7 @@ test "a new puzzle is kept until the next one is made" {
 
 test "closing the list stops the puzzle that's being made" {
   tab = open_tab("/")
-  tab.click("Puzzles")
-  tab.click("New gentle puzzle")
+  ask_for(tab, "gentle")
   expect tab.is_visible("Making a world…")
   tab.click("Close")
   wait(10s)
@@ -129,13 +124,11 @@ test "a move in a tab with an older new puzzle doesn't wipe the last one" {
   newer.close()
 
   older.click("Hint")
-  older.click("Puzzles")
-  older.click("Your last one")
+  open_level(older, "Your last one")
   expect older.count(css(".witness")) == 6 and older.texts(css(".tally")) == ["11 of 12 left"]
 
   // The move in the older one is kept too.
-  older.click("Puzzles")
-  older.click("An earlier one")
+  open_level(older, "An earlier one")
   expect older.count(css(".witness")) == 5 and older.texts(css(".tally")) == ["11 of 12 left"]
 }
 
@@ -144,8 +137,7 @@ test "a new puzzle doesn't take an unfinished one's place unasked" {
   tab = open_tab("/")
   make_puzzle(tab, "steady")
   tab.click("Hint")
-  tab.click("Puzzles")
-  tab.click("New gentle puzzle")
+  ask_for(tab, "gentle")
   wait(10s)
   tab.reload()
   expect tab.count(css(".witness")) == 6 and tab.texts(css(".tally")) == ["11 of 12 left"]
@@ -166,8 +158,7 @@ test "an unfinished puzzle is kept unless the player gives it up, even when it i
   tab.reload()
   expect counts != clues_only and tab.texts(css(".count")) == counts
 
-  tab.click("Puzzles")
-  tab.click("1. Round the Back")
+  open_level(tab, "1. Round the Back")
   ask_for(tab, "gentle")
   tab.click("Give it up")
   expect_new_puzzle(tab)
@@ -198,12 +189,11 @@ test "keeping is the default, and neither that nor closing the question changes 
 test "seams alone, a solved puzzle and work on a level are nothing to ask about" {
   set_time_limit(120s)
   tab = open_tab("/")
-  tab.set_frame_rate(1)
   tab.click("Hint")
   make_puzzle(tab, "gentle")
   try_on(tab, sphere)
   make_puzzle(tab, "gentle")
-  while tab.is_enabled("Hint") { tab.click("Hint") }
+  solve_by_hints(tab)
   if each(false, true) {
     tab.click("Start over")
     tab.click("Hint")
@@ -252,8 +242,7 @@ test "work that a full storage couldn't take is asked about" {
 
 test "choosing the open puzzle just closes the list, so Start over can still be undone" {
   tab = open_tab("/")
-  open_level(tab, "6. Two Minds")
-  tap(tab, [(1.0, 0.0), (0.0, 0.0)])
+  begin_two_minds(tab)
   tab.click("Start over")
   open_level(tab, "6. Two Minds")
   expect tab.count(css("dialog")) == 0 and cells(tab, ".land.green") == "10"

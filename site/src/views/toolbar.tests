@@ -46,8 +46,7 @@ test "the far side of a ghost can be drawn on when it's all in view" {
 
 test "a hint for several worlds gives each of its two reasons in the right words" {
   tab = open_tab("/")
-  tab.click("Puzzles")
-  tab.click("8. False Coast")
+  open_level(tab, "8. False Coast")
   for _ in 0..13 { tab.click("Hint") }
   expect remark(tab)
     == "In each of the 2 worlds that are left, Violet can't be finished without the ringed cell."

@@ -1,21 +1,13 @@
-import ../rules/game { Game }
-import ../rules/hint { next_hint }
 import ../rules/link { clues_of }
 import ../rules/model { has_to_cross_an_edge }
 import ../rules/puzzle { Puzzle }
-import ../rules/samples { linked, setter_puzzle }
-
-fn hints_finish(puzzle: Puzzle) -> Bool {
-  var game = Game(puzzle)
-  while next_hint(game) is some(hint) { hint.apply(edit game) }
-  game.is_solved()
-}
+import ../rules/samples { after_hints, linked, setter_puzzle }
 
 // All that can truly be said against a puzzle that has an answer, without asking the solver.
 fn true_reasons(puzzle: Puzzle) -> List<Text> {
   var reasons = List<Text>()
   if not has_to_cross_an_edge(puzzle) { reasons.push("None of its regions has to cross an edge.") }
-  if not hints_finish(puzzle) {
+  if not after_hints(puzzle).is_solved() {
     reasons.push("Hints can't finish it from these clues. If it has an answer, try adding a clue.")
   }
 
