@@ -14,11 +14,9 @@ fn true_reasons(puzzle: Puzzle) -> List<Text> {
   reasons
 }
 
-test "as a setter takes clues out, a link is refused just when a reason is true, and gives it" (
-  seed: Int,
-) {
-  set_time_limit(120s)
-  var puzzle = setter_puzzle(each(4, 5), seed)
+// Takes out the clues one by one, and gives how many of the links on the way could be played.
+fn expect_true_reasons(width: Int, seed: Int) -> Int {
+  var puzzle = setter_puzzle(width, seed), playable = 0
   for dropped in puzzle.clues.keys() {
     puzzle =
       Puzzle(puzzle.answer, puzzle.clues.keys().filter(cell => cell != dropped)) else continue
@@ -29,5 +27,20 @@ test "as a setter takes clues out, a link is refused just when a reason is true,
     }
 
     expect reasons.is_empty()
+    playable += 1
   }
+
+  playable
+}
+
+test "as a setter takes clues out, a link is refused just when a reason is true, and gives it" (
+  seed: Int,
+) {
+  set_time_limit(120s)
+  _ = expect_true_reasons(each(4, 5), seed)
+}
+
+// Few seeds give a puzzle that can be played at all, and the generated ones may miss them.
+test "a setter's link can be played until a reason against it is true" {
+  expect expect_true_reasons(4, each(100, 262146)) > 0
 }
