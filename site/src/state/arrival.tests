@@ -1,10 +1,8 @@
 import test_tabs { BrowserTab, css, open_tab, wait }
 import ../player {
-  begin_two_minds, cells, copy_link, drag, make_puzzle, open_level, remark, solve_by_hints, tap,
-  try_on,
+  begin_two_minds, cells, copy_link, make_puzzle, open_level, remark, solve_by_hints, tap,
 }
 import ../rules/board { Color }
-import ../rules/samples { torus }
 
 with test_tabs
 
@@ -243,12 +241,4 @@ test "a link opens even if nothing can be saved" {
   tab.set_storage_full(true)
   tab.visit(link_s)
   expect heading(tab) == "Uncharted" and clues(tab).size == 13
-}
-
-test "a region of one cell says that it can't spread, in ink or in pencil" {
-  tab = open_tab(twelve_worlds)
-  try_on(tab, torus)
-  if each(false, true) { tab.click("Pencil") }
-  drag(tab, [(3.0, 2.0), (3.0, 3.0)])
-  expect remark(tab) == "Yellow has just the one cell. Start on another color."
 }

@@ -57,3 +57,46 @@ test "however the sheet changes, the keys only draw at the cursor, and can still
 
   expect reached.size > 1
 }
+
+test "the cursor crosses a turned seam, and the opposite arrow brings it back" {
+  tab = open_tab("/")
+  tab.click("Klein bottle: top to left with a twist, bottom to right with a twist")
+  tab.press_in(css("#sheet"), "down")
+  tab.press("up")
+  expect tab.texts(css(".whereabouts")) == ["Row 4, column 1: green 4"]
+  tab.press("down")
+  expect tab.texts(css(".whereabouts")) == ["Row 1, column 1: blank"]
+}
+
+test "the keyboard colors, clears and draws borders, and stops at an open edge" {
+  tab = open_tab("/")
+  tab.focus(css("#sheet"))
+  for key in ["down", "down", "right", "shift+left", "shift+left"] { tab.press(key) }
+  expect cells(tab, ".land.yellow") == "10 11" and cells(tab, ".cursor") == "10"
+  tab.press("space")
+  expect cells(tab, ".land.yellow") == "11"
+
+  expect not (tab.attribute(css(".borders"), "d") else "").contains("M0 100v100")
+  tab.press("b")
+  tab.press("shift+left")
+  expect (tab.attribute(css(".borders"), "d") else "").contains("M0 100v100")
+}
+
+test "the cursor can still move after the view closes in on it" {
+  tab = open_tab("/")
+  glue_torus(tab)
+  tab.focus(css("#sheet"))
+  for key in ["g", "down", "up", "up", "up", "up", "g", "down"] { tab.press(key) }
+  expect cells(tab, ".cursor") == "10"
+}
+
+test "the keyboard doesn't color from a ghost that has gone" {
+  tab = open_tab("/")
+  glue_torus(tab)
+  tab.focus(css("#sheet"))
+  for key in ["down", "down", "right", "space", "up", "up", "ctrl+z", "ctrl+z", "shift+down"] {
+    tab.press(key)
+  }
+
+  expect cells(tab, ".land.yellow") == "11"
+}

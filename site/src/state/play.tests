@@ -1,5 +1,5 @@
 import test_tabs { BrowserTab, css, open_tab, role }
-import ../player { make_puzzle }
+import ../player { cells, drag, make_puzzle, point_at }
 
 with test_tabs
 
@@ -60,4 +60,27 @@ test "Undo and Redo work the same after anything that isn't a move or a change o
     expect tab.texts(css(".tally, .count")) == position and timeline(tab) == before
     expect before.size > 1
   }
+}
+
+test "undo in the middle of a drag takes that drag back, and ends it" {
+  tab = open_tab("/")
+  point_at(tab, (1.0, 1.0))
+  tab.pointer_down()
+  point_at(tab, (1.0, 0.0))
+  tab.press("ctrl+z")
+  point_at(tab, (0.0, 0.0))
+  tab.pointer_up()
+  expect cells(tab, ".land.yellow") == "11"
+  tab.press("ctrl+shift+z")
+  expect cells(tab, ".land.yellow") == "10 11"
+}
+
+test "starting over can be undone" {
+  tab = open_tab("/")
+  drag(tab, [(1.0, 1.0), (1.0, 0.0)])
+  tab.click("Start over")
+  expect cells(tab, ".land.yellow") == "11"
+  tab.click("Start over")
+  tab.click("Undo")
+  expect cells(tab, ".land.yellow") == "10 11"
 }

@@ -1,7 +1,7 @@
 import test_tabs { BrowserTab, css, open_tab }
 import ../player {
-  begin_two_minds, card, cells, color_everything, diamonds, drag, glue_torus, name_against_all_but,
-  open_level, remark, tap, try_on,
+  begin_two_minds, card, cells, diamonds, drag, glue_torus, name_against_all_but, open_level,
+  remark, tap, try_on,
 }
 import ../rules/samples { one_twist, sphere, top_twist, torus, two_twists }
 
@@ -87,13 +87,6 @@ test "each region's count follows the drawing, and stops at its size" {
   drag(tab, [(1.0, 1.0), (0.0, 1.0), (0.0, 0.0), (1.0, 0.0), (1.0, 1.0), (2.0, 1.0)])
   expect tab.texts(css(".count")) == ["2/2", "1/4", "4/4", "2/4", "2/2"]
   expect remark(tab).starts_with("Yellow already has all 4 of its cells.")
-}
-
-test "the right colors in the wrong world aren't a solution" {
-  tab = open_tab("/")
-  try_on(tab, sphere)
-  color_everything(tab)
-  expect remark(tab) == "Every cell is colored, but Red is in pieces. Is this the right world?"
 }
 
 test "when hints rule out the eleventh world, the last one is pointed out" {

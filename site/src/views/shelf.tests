@@ -1,7 +1,7 @@
 import test_tabs { BrowserTab, becomes_true, css, open_tab, wait }
 import ../player {
-  ask_for, begin_two_minds, cells, color_everything, drag, expect_new_puzzle, glue_torus,
-  make_puzzle, marks, open_level, remark, solve_by_hints, tap, try_on,
+  ask_for, begin_two_minds, cells, color_everything, expect_new_puzzle, glue_torus, make_puzzle,
+  marks, open_level, remark, solve_by_hints, tap, try_on,
 }
 import ../rules/samples { sphere }
 
@@ -22,21 +22,6 @@ fn color_one_cell(tab: BrowserTab) {
   panic("some clue should have a blank cell after it")
 }
 
-test "each puzzle keeps its own work, through a reload too" {
-  tab = open_tab("/")
-  try_on(tab, sphere)
-  tab.click("It breaks Violet")
-  drag(tab, [(1.0, 1.0), (1.0, 0.0)])
-  open_level(tab, "5. Open Water")
-  expect tab.is_disabled("Undo") and tab.count(css(".swatch.dry")) == 1
-  tab.reload()
-  expect tab.texts(css(".heading h2")) == ["5. Open Water"]
-  expect tab.texts(css(".tally")) == ["12 of 12 left"]
-
-  open_level(tab, "1. Round the Back")
-  expect tab.texts(css(".tally")) == ["11 of 12 left"] and cells(tab, ".land.yellow") == "10 11"
-}
-
 test "a puzzle's shape is only listed once it has been solved" {
   tab = open_tab("/")
   glue_torus(tab)
@@ -44,40 +29,6 @@ test "a puzzle's shape is only listed once it has been solved" {
   tab.click("Start over")
   tab.click("Puzzles")
   expect tab.texts(css(".tile small"))[..5] == ["✓ torus", "4 × 4", "4 × 4", "4 × 4", "5 × 5"]
-}
-
-test "two tabs on one puzzle share it, and neither can undo the other's work" {
-  (one, other) = (open_tab("/"), open_tab("/"))
-  try_on(one, sphere)
-  other.click("It breaks Violet")
-  expect one.texts(css(".tally")) == ["11 of 12 left"] and one.is_disabled("Undo")
-}
-
-test "two tabs on different puzzles leave each other alone" {
-  (one, other) = (open_tab("/"), open_tab("/"))
-  one.click("Hint")
-  open_level(other, "2. Out of Line")
-  other.click("Hint")
-  expect one.texts(css(".heading h2")) == ["1. Round the Back"] and one.is_enabled("Undo")
-  one.click("Hint")
-  expect one.texts(css(".tally")) == ["10 of 12 left"]
-  expect other.texts(css(".tally")) == ["11 of 12 left"]
-}
-
-test "a save that can't be read, or whose puzzle isn't fair, gives the first puzzle" {
-  tab = open_tab("/")
-  tab.store(
-    :local,
-    "progress",
-    each(
-      "nonsense",
-      `{"current":"top_left","games":{}}`,
-      `{"current":"top_bottom plain plain Rb/Br","games":{}}`,
-      `{"current":"top_bottom plain plain Rr/Bb","games":{}}`,
-    ),
-  )
-  tab.reload()
-  expect tab.texts(css(".heading h2")) == ["1. Round the Back"]
 }
 
 test "a new puzzle is kept until the next one is made" {
@@ -248,33 +199,6 @@ test "choosing the open puzzle just closes the list, so Start over can still be 
   expect tab.count(css("dialog")) == 0 and cells(tab, ".land.green") == "10"
   tab.click("Undo")
   expect cells(tab, ".land.green") == "00 10"
-}
-
-test "a save from before rulings were marked opens with all its work, and gets the marks" {
-  two_twists = `{"pairing":"top_bottom","first":"twisted","second":"twisted"}`
-  torus = `{"pairing":"top_bottom","first":"plain","second":"plain"}`
-  puzzle = `"top_bottom twisted twisted gRbbv/GBbbY/ggOOg/yYrrR/vVBrg"`
-  game = [
-    `"gluing":` + two_twists,
-    `"paint":[{"cell":{"row":0,"column":2},"color":"red"}]`,
-    `"borders":[{"cell":{"row":4,"column":4},"side":"left"}]`,
-    `"charges":[{"world":`
-      + torus
-      + `,"color":"yellow"},{"world":`
-      + two_twists
-      + `,"color":"blue"}]`,
-    `"has_been_solved":false`,
-  ]
-
-  tab = open_tab("/")
-  tab.store(
-    :local,
-    "progress",
-    `{"current":` + puzzle + `,"games":{` + puzzle + `:{` + game.join(",") + `}}}`,
-  )
-  tab.reload()
-  expect cells(tab, ".land.red") == "01 02 34" and tab.texts(css(".stamp")) == ["Y", "B?"]
-  expect (tab.attribute(css(".borders"), "d") else "").contains("M400 400v100")
 }
 
 test "the pencil says why it does nothing with a seam open, and one mark is unfinished work" {

@@ -86,16 +86,6 @@ test "a second finger doesn't disturb a stroke" {
   expect cells(tab, ".land.yellow") == "10 11"
 }
 
-test "starting over can be undone" {
-  tab = open_tab("/")
-  drag(tab, [(1.0, 1.0), (1.0, 0.0)])
-  tab.click("Start over")
-  expect cells(tab, ".land.yellow") == "11"
-  tab.click("Start over")
-  tab.click("Undo")
-  expect cells(tab, ".land.yellow") == "10 11"
-}
-
 fn argument_of(style: Str, function: Str, ending: Str) -> F64 {
   rest = style.cut_text("{function}(").1 else panic("the style has no {function}")
   rest.cut_text(ending).0.to_float() else panic("it should be a number")
