@@ -1,5 +1,5 @@
 import test_tabs { BrowserTab, css, open_tab, role }
-import ../player { cells, drag, make_puzzle, point_at }
+import ../player { cells, drag, make_puzzle, open_level, point_at }
 
 with test_tabs
 
@@ -83,4 +83,30 @@ test "starting over can be undone" {
   tab.click("Start over")
   tab.click("Undo")
   expect cells(tab, ".land.yellow") == "10 11"
+}
+
+test "a move that cuts a drag short is one step of Undo with it" {
+  tab = open_tab("/")
+  point_at(tab, (1.0, 1.0))
+  tab.pointer_down()
+  point_at(tab, (1.0, 0.0))
+  tab.press_in(role(:button, "Hint"), "enter")
+  point_at(tab, (0.0, 0.0))
+  tab.pointer_up()
+  expect cells(tab, ".land.yellow") == "10 11" and tab.texts(css(".tally")) == ["11 of 12 left"]
+  make(tab, :undo)
+  expect cells(tab, ".land.yellow") == "11" and tab.texts(css(".tally")) == ["12 of 12 left"]
+  expect tab.is_disabled(role(:button, "Undo"))
+}
+
+test "a drag goes on while another tab saves another puzzle" {
+  (tab, other) = (open_tab("/"), open_tab("/"))
+  tab.click("Hint")
+  point_at(tab, (1.0, 1.0))
+  tab.pointer_down()
+  point_at(tab, (1.0, 0.0))
+  open_level(other, "2. Out of Line")
+  point_at(tab, (0.0, 0.0))
+  tab.pointer_up()
+  expect cells(tab, ".land.yellow") == "00 10 11"
 }

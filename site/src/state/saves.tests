@@ -1,5 +1,5 @@
 import test_tabs { css, open_tab }
-import ../player { cells, drag, open_level, try_on }
+import ../player { ask_for, cells, drag, open_level, try_on }
 import ../rules/samples { sphere }
 
 with test_tabs
@@ -78,4 +78,16 @@ test "a save from before rulings could be certain opens with all its work, and e
   tab.reload()
   expect cells(tab, ".land.red") == "01 02 34" and tab.texts(css(".stamp")) == ["Y", "B?"]
   expect (tab.attribute(css(".borders"), "d") else "").contains("M400 400v100")
+}
+
+test "a link and a new puzzle ask the same question, each in its own name" {
+  tab = open_tab("/?p=xY2xxG3-R6xxO4O4-V4R6xO4x-B6xR6xY2-B6xxB6x")
+  tab.click("Hint")
+  tab.visit("/?p=xxG3Y4-B2xxV4-B2V4xx-V4xR3x")
+  rest =
+    "takes the place of an uncharted one that you haven't solved. Your work on it will be lost."
+  expect tab.is_visible("The link's puzzle {rest}")
+  tab.click("Keep it")
+  ask_for(tab, "gentle")
+  expect tab.is_visible("A new puzzle {rest}")
 }

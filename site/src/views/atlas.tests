@@ -314,3 +314,27 @@ test "a certain ruling replaces one that rests on the drawing, even from a seam"
   tab.click("Undo")
   expect tab.texts(css(".stamp")) == ["Y", "R?"]
 }
+
+test "rubbing out a border brings back both of the worlds that it ruled out" {
+  tab = open_tab("/")
+  tab.click("Glue the top edge")
+  expect remark(tab) == "Now press the edge that the top one meets."
+  tab.click("Glue the bottom edge")
+  tab.click("Border")
+  tap(tab, [(-0.5, 2.0)])
+  tab.click("It breaks Violet")
+  expect tab.texts(css(".tally")) == ["10 of 12 left"]
+  tap(tab, [(-0.5, 2.0)])
+  expect remark(tab) == "That brings back 2 worlds, since the reason against them is gone."
+  expect tab.texts(css(".tally")) == ["12 of 12 left"]
+}
+
+test "a ruling against a seam says when it has taken that seam's last world" {
+  tab = open_tab("/")
+  try_on(tab, sphere)
+  tab.click("It breaks Violet")
+  tab.click("Cut bottom to right")
+  tab.click("It breaks Violet")
+  expect remark(tab) == "Ruled out. Violet breaks in the last world with this seam."
+  expect tab.texts(css(".tally")) == ["10 of 12 left"]
+}

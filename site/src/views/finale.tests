@@ -1,6 +1,8 @@
 import test_tabs { css, open_tab, wait }
 import ../picture/bottle { klein_bottle, side_of_neck }
-import ../player { cells, color_everything, drag, glue_torus, remark, tap }
+import ../player {
+  cells, color_everything, drag, glue_torus, open_level, remark, solve_by_hints, tap,
+}
 
 with test_tabs
 
@@ -23,6 +25,17 @@ test "solving a puzzle folds it up, and offers the next" {
 
   tab.click("Next puzzle")
   expect tab.texts(css(".heading h2")) == ["2. Out of Line"]
+}
+
+test "the last puzzle offers the list, where it's the only one that's solved" {
+  set_time_limit(120s)
+  tab = open_tab("/")
+  open_level(tab, "16. World's End")
+  solve_by_hints(tab)
+  tab.click("Choose another puzzle")
+  expect tab.texts(css("dialog h2")) == ["Puzzles"]
+  expect tab.texts(css(".tile.solved b")) == ["16. World's End"]
+  expect tab.texts(css(".tile.solved small")) == ["✓ projective plane"]
 }
 
 test "a puzzle can be solved with borders alone, and the gluing can come last" {

@@ -124,6 +124,24 @@ test "a tap on a cell that a fence has colored costs another world no mark, what
   expect marks(tab) == "10y" and cells(tab, ".land.blue") == "12 13"
 }
 
+// All the colors, marks and borders that the board shows.
+fn looks(tab: BrowserTab) -> List<Text> {
+  ["red", "blue", "yellow", "green", "violet"].map(color => cells(tab, ".land.{color}"))
+    + [marks(tab), tab.attribute(css(".borders"), "d") else ""]
+}
+
+test "a drag inside a fence inks its cells unseen, and Undo brings back the mark that it cost" {
+  tab = fence_over_a_mark()
+  before = looks(tab)
+  drag(tab, [(1.0, 2.0), (1.0, 3.0)])
+  expect looks(tab) == before
+  try_on(tab, top_twist)
+  expect cells(tab, ".land.blue") == "12 13" and marks(tab) == "10y"
+  for _ in 0..2 { tab.click("Undo") }
+  try_on(tab, top_twist)
+  expect marks(tab) == "10y 13y"
+}
+
 test "a drag costs no mark under a fence that it closes and then splits" {
   tab = sketch_on_torus()
   tap(tab, [(1.0, 2.0), (0.0, 0.0)])
@@ -192,6 +210,16 @@ test "a sketch that follows rules a world out for good, and its reason outlasts 
   try_on(tab, one_twist)
   expect marks(tab) == "30y" and cells(tab, ".land.green") == "00 10"
   expect remark(tab) == reason and diamonds(tab) == "00R 30Y"
+}
+
+test "a ruling that rests on one mark gives it the only diamond" {
+  tab = sketch_in("10. Trade Winds", two_twists)
+  tap(tab, [(5.0, 1.0), (4.0, 0.0)])
+  expect marks(tab) == "40g"
+  tab.click("It breaks Pink")
+  expect remark(tab)
+    == "Ruled out. Pink is boxed in, with room for 3 of its 4 cells. The dots show how far it gets. It's certain, as the cell with a diamond follows."
+  expect diamonds(tab) == "40G" and tab.count(css("#square .ground.green")) == 1
 }
 
 test "a wrong mark can't rule out the right world until it's inked" {

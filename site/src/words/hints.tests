@@ -1,5 +1,5 @@
 import test_tabs { css, open_tab }
-import ../player { cells, drag, fence_yellow, glue_torus, open_level, remark, try_on }
+import ../player { cells, drag, fence_yellow, glue_torus, open_level, remark, tap, try_on }
 import ../rules/samples { torus }
 
 with test_tabs
@@ -68,4 +68,18 @@ test "a hint only calls the world right once no other is left" {
   try_on(tab, torus)
   for _ in 0..3 { tab.click("Hint") }
   expect remark(tab).starts_with("This is the right world. Here, ")
+}
+
+test "a wrong border can leave no world, and a hint rubs it out" {
+  tab = open_tab("/")
+  for _ in 0..12 { tab.click("Hint") }
+  tab.click("Border")
+  tap(tab, [(-0.5, 2.0)])
+  tab.click("It breaks Violet")
+  expect tab.texts(css(".tally")) == ["0 of 12 left"]
+  expect remark(tab)
+    == "Ruled out. Violet can't join up with only 2 cells. This ruling rests on your drawing. No world is left, so the drawing has a mistake."
+  tab.click("Hint")
+  expect remark(tab) == "The ringed cell has no border on its top side, so that's been rubbed out."
+  expect cells(tab, ".ring") == "02" and tab.texts(css(".tally")) == ["1 of 12 left"]
 }
