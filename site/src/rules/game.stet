@@ -20,11 +20,24 @@ import ./solution {
   with_rooms_filled,
 }
 
-// A certain ruling has grounds: the cells beyond the clues that it rests on, if any. One with none
-// rests on the drawing.
-pub data Ruling { world: Gluing, region: Region, grounds: List<Painted>? = none }
+// What it takes to break the region that a ruling names.
+pub type Basis =
+  // The clues, and these cells that follow from them. There are none if the clues are enough.
+  | certain(grounds: List<Painted>)
+  // The player's ink and borders, which may be wrong.
+  | by_drawing
 
-pub fn Ruling.is_certain(self) -> Bool { @grounds is not none }
+pub data Ruling { world: Gluing, region: Region, basis: Basis }
+
+pub fn Ruling.is_certain(self) -> Bool { @basis is :certain(_) }
+
+// The cells that get diamonds.
+pub fn Ruling.grounds(self) -> List<Painted> {
+  match @basis {
+    :certain(grounds) => grounds
+    :by_drawing => []
+  }
+}
 
 // What comes of naming a region against a world.
 pub type Outcome =
@@ -35,9 +48,9 @@ pub type Outcome =
   | fits(List<Cell>)
 
 spec fn holds(ruling: Ruling, puzzle: Puzzle, board: Board) -> Bool {
-  puzzle.regions.has(ruling.region) and match ruling.grounds {
-    some(grounds) => are_grounds(puzzle, ruling.world, ruling.region, grounds)
-    none => is_broken(board.glued(ruling.world), ruling.region)
+  puzzle.regions.has(ruling.region) and match ruling.basis {
+    :certain(grounds) => are_grounds(puzzle, ruling.world, ruling.region, grounds)
+    :by_drawing => is_broken(board.glued(ruling.world), ruling.region)
   }
 }
 
@@ -106,17 +119,34 @@ pub fn Game.is_solved(self) -> Bool {
   solves(drawing, @puzzle.regions)
 }
 
-// The region that this world was ruled out by.
-pub fn Game.reason_against(self, world: Gluing) -> Region? {
-  claim if result is some(region) {
-    any ruling in @rulings {
-      ruling.world == world and ruling.region == region and holds(ruling, @puzzle, @board)
-    }
-  } else {
-    every ruling in @rulings { ruling.world != world }
+// The ruling that's shown against a world. If an old save has several, that's a certain one.
+pub fn Game.ruling_against(self, world: Gluing) -> Ruling? {
+  claim (result is none) == every ruling in @rulings { ruling.world != world }
+  claim if result is some(shown) {
+    @rulings.has(shown)
+      and shown.world == world
+      and holds(shown, @puzzle, @board)
+      and shown.is_certain() == @is_certainly_out(world)
   }
 
-  @rulings.first_where(ruling => ruling.world == world)?.region
+  // The harm that showing it could do is to put the player off the right world for good.
+  claim if result is some(shown) and shown.is_certain() { world != @puzzle.world() }
+
+  @rulings.first_where(ruling => ruling.world == world and ruling.is_certain())
+    else @rulings.first_where(ruling => ruling.world == world)
+}
+
+pub fn Game.is_certainly_out(self, world: Gluing) -> Bool {
+  claim result == has_certain(@rulings, world)
+
+  @rulings.any(ruling => ruling.world == world and ruling.is_certain())
+}
+
+pub fn Game.is_out_by_drawing(self, world: Gluing) -> Bool {
+  claim result
+    == ((any ruling in @rulings { ruling.world == world }) and not @is_certainly_out(world))
+
+  @ruling_against(world) is some(ruling) and not ruling.is_certain()
 }
 
 pub spec fn Game.is_left(self, world: Gluing) -> Bool {
@@ -127,12 +157,7 @@ pub fn Game.worlds_left(self) -> List<Gluing> {
   claim result.all_distinct(world => world)
   claim every world: Gluing { result.has(world) == @is_left(world) }
 
-  claim every world in worlds {
-    result.has(world)
-      or any ruling in @rulings { ruling.world == world and holds(ruling, @puzzle, @board) }
-  }
-
-  worlds.filter(world => @reason_against(world) is none)
+  worlds.filter(world => @ruling_against(world) is none)
 }
 
 pub fn Game.glue(edit self, gluing: Gluing) {
@@ -415,7 +440,7 @@ pub fn Game.challenge(edit self, world: Gluing, region: Region) -> Outcome {
         and puts_in_place(made, old @rulings, @rulings)
     }
   } else if result == :by_drawing and (old self).is_left(world) {
-    @rulings == old @rulings + [Ruling { world, region }]
+    @rulings == old @rulings + [Ruling { world, region, basis: :by_drawing }]
   } else {
     @rulings == old @rulings
   }
@@ -443,7 +468,7 @@ pub fn Game.challenge(edit self, world: Gluing, region: Region) -> Outcome {
   }
 
   if grounds_in(@puzzle, world, region, chain) is some(grounds) {
-    @make_certain(Ruling { world, region, grounds })
+    @make_certain(Ruling { world, region, basis: :certain(grounds) })
     return :certain
   }
 
@@ -457,7 +482,7 @@ pub fn Game.challenge(edit self, world: Gluing, region: Region) -> Outcome {
     return :unproved(doubted)
   }
 
-  if @reason_against(world) is none { @rulings.push(Ruling { world, region }) }
+  if @ruling_against(world) is none { @rulings.push(Ruling { world, region, basis: :by_drawing }) }
   :by_drawing
 }
 
@@ -468,9 +493,9 @@ pub fn Game.reinstate(edit self, world: Gluing, region: Region, saved_grounds: [
   claim identical(self, Game { ..old self, rulings: @rulings })
 
   grounds = following(@puzzle, world, saved_grounds)
-  ruling = Ruling { world, region }
+  ruling = Ruling { world, region, basis: :by_drawing }
   if does_break(@puzzle, world, grounds, region) {
-    @make_certain(Ruling { ..ruling, grounds })
+    @make_certain(Ruling { ..ruling, basis: :certain(grounds) })
   } else if find_fit(@board.glued(world), region) is none and not @rulings.has(ruling) {
     @rulings.push(ruling)
   }
@@ -485,8 +510,8 @@ fn Game.make_certain(edit self, ruling: Ruling) {
     puts_in_place(ruling, old @rulings, @rulings)
   }
 
-  proof grounds_spare_every_solution(@puzzle, @puzzle.answer, ruling.region, ruling.grounds else [])
-  if @rulings.any(other => other.world == ruling.world and other.is_certain()) { return }
+  proof grounds_spare_every_solution(@puzzle, @puzzle.answer, ruling.region, ruling.grounds())
+  if @is_certainly_out(ruling.world) { return }
   @rulings.retain(other => other.world != ruling.world)
   @rulings.push(ruling)
 }
@@ -515,7 +540,7 @@ pub proof fn the_answer_is_never_ruled_out(game: Game, answer: Board, ruling: Ru
   require game.rulings.has(ruling)
   claim ruling.world != answer.grid.gluing
 
-  grounds_spare_every_solution(game.puzzle, answer, ruling.region, ruling.grounds else [])
+  grounds_spare_every_solution(game.puzzle, answer, ruling.region, ruling.grounds())
   spec board = game.board.glued(answer.grid.gluing)
   prove every from: Cell {
     every to: Cell { touches(answer, from, to) == touches(board, from, to) }
@@ -524,4 +549,14 @@ pub proof fn the_answer_is_never_ruled_out(game: Game, answer: Board, ruling: Ru
   prove every cells: List<Cell> {
     if is_fit(answer, ruling.region, cells) { is_fit(board, ruling.region, cells) }
   }
+}
+
+// No color or border that the player draws beside its grounds can give the region a way to finish.
+pub proof fn a_certain_ruling_holds_whatever_is_drawn(game: Game, ruling: Ruling) {
+  require ruling.basis is :certain(grounds)
+    and are_grounds(game.puzzle, ruling.world, ruling.region, grounds)
+    and are_on(game.board, grounds)
+  claim is_broken(game.board.glued(ruling.world), ruling.region)
+
+  a_fit_stays_a_fit(game.puzzle.start().glued(ruling.world), game.board.glued(ruling.world))
 }

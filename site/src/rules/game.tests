@@ -28,7 +28,7 @@ test "a ruling lapses when the drawing that it rests on is taken away" {
   game.paint(cell_at(3, 3), blue)
   game.set_border(door_at(0, 0, :left), true)
   expect game.challenge(top_twist, red) == :by_drawing
-  expect game.reason_against(top_twist) == red and game.worlds_left().size == 11
+  expect game.ruling_against(top_twist)?.region == red and game.worlds_left().size == 11
 
   match each("erase", "repaint", "open") {
     "erase" => game.erase(cell_at(3, 3))

@@ -2,7 +2,7 @@
 import ./answers { is_answer, leads_to, the_answer_fits }
 import ./board { Board, Region, is_broken, keeps_paint }
 import ./deduce { Forced, a_forced_color_is_right, broken_region, forced_cell, is_forced }
-import ./game { Game, Ruling }
+import ./game { Game }
 import ./gluing { Gluing }
 import ./grid { Cell, Door, stepping_back_returns }
 import ./solution { is_fenced_in, with_rooms_filled }
@@ -10,7 +10,7 @@ import ./solution { is_fenced_in, with_rooms_filled }
 pub type Hint =
   | wrong_color(Cell)
   | wrong_border(Door)
-  | rule_out(Ruling)
+  | rule_out(world: Gluing, region: Region)
   | last_world(Gluing)
   | color(forced: Forced, worlds: Int)
 
@@ -21,10 +21,10 @@ spec fn is_true(hint: Hint, game: Game) -> Bool {
     :wrong_color(cell) =>
       game.board.paint.has(cell) and game.board.paint.get(cell) != answer.paint.get(cell)
     :wrong_border(door) => game.board.borders.has(door) and is_inside_a_region(answer, door)
-    :rule_out(ruling) => ruling.world != answer.grid.gluing
-      and game.is_left(ruling.world)
-      and regions.has(ruling.region)
-      and is_broken(game.board.glued(ruling.world), ruling.region)
+    :rule_out(world, region) => world != answer.grid.gluing
+      and game.is_left(world)
+      and regions.has(region)
+      and is_broken(game.board.glued(world), region)
     :last_world(last) => last == answer.grid.gluing
       and every world: Gluing { game.is_left(world) == (world == last) }
     :color(forced, count) => answer.paint.get(forced.cell) == forced.region.color
@@ -75,7 +75,7 @@ pub fn next_hint(game: Game) -> Hint? {
   // The worlds that match the seams on the board come first.
   for world in possible.sorted_by(it => not gluing.can_become(it)) {
     if broken_region(game.board.glued(world), game.puzzle.regions) is some(region) {
-      return :rule_out(Ruling { world, region })
+      return :rule_out(world, region)
     }
   }
 
@@ -149,8 +149,8 @@ spec fn is_carried_out(hint: Hint, game: Game) -> Bool {
     :wrong_color(cell) => not game.board.paint.has(cell)
     :wrong_border(door) => game.board.grid.has(door.cell) and not game.board.has_border(door)
     :last_world(world) => game.board.grid.gluing == world
-    :rule_out(ruling) => game.board.grid.gluing == ruling.world
-      and any made in game.rulings { made.world == ruling.world and made.region == ruling.region }
+    :rule_out(world, region) => game.board.grid.gluing == world
+      and any made in game.rulings { made.world == world and made.region == region }
     :color(forced, _) => game.board.paint.get(forced.cell) == forced.region.color
   }
 }
@@ -172,13 +172,13 @@ pub fn Hint.apply(self, edit game: Game) {
       game.set_border(door, false)
     }
     :last_world(world) => game.glue(world)
-    :rule_out(ruling) => {
-      game.glue(ruling.world)
-      _ = game.challenge(ruling.world, ruling.region)
+    :rule_out(world, region) => {
+      game.glue(world)
+      _ = game.challenge(world, region)
     }
     :color(forced, _) => {
       // The ghosts of a world that's been ruled out would only mislead.
-      if game.reason_against(game.board.grid.gluing) is not none { game.glue(Gluing {}) }
+      if game.ruling_against(game.board.grid.gluing) is not none { game.glue(Gluing {}) }
       game.paint(forced.cell, forced.region)
     }
   }

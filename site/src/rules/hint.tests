@@ -25,7 +25,7 @@ test "hints lead to the answer of a new puzzle too" (seed: Int, moves: List<Move
 test "a mistake is put right before anything else" {
   var game = Game(levels[0].puzzle)
   game.set_border(door_at(0, 1, :top), true)
-  expect next_hint(game) is some(:rule_out(_))
+  expect next_hint(game) is some(:rule_out(_, _))
   game.set_border(door_at(0, 2, :top), true)
   expect next_hint(game) == :wrong_border(door_at(0, 2, :top))
 }

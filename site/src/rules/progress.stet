@@ -158,7 +158,7 @@ pub fn Progress.save(edit self, game: Game) {
     charges: game.rulings.map(ruling => Charge {
       world: ruling.world,
       color: ruling.region.color,
-      grounds: ruling.grounds else [],
+      grounds: ruling.grounds(),
     }),
     has_been_solved: game.is_solved() or @has_solved(game.puzzle),
     sketches: game.sketches.map((world, sketch) => SavedSketch { world, marks: sketch.painted() }),

@@ -1,7 +1,6 @@
 // The game that's on the table, and the moves that change it.
 import extra/undo
 import ../rules/board { Region }
-import ../rules/certainty { is_certainly_out }
 import ../rules/game { Game, Outcome }
 import ../rules/gluing { Gluing, Side, worlds }
 import ../rules/hint { next_hint }
@@ -52,7 +51,7 @@ pub live is_at_opening =
 pub live suspects = worlds.filter(
   world => not @gluing.is_unglued()
     and @gluing.can_become(world)
-    and not is_certainly_out(@game, world)
+    and not @game.is_certainly_out(world)
 )
 
 // Makes one step for Undo out of all that has changed since the last.
@@ -126,11 +125,11 @@ pub fn pick_edge(side: Side) {
 }
 
 pub fn challenge(region: Region) {
-  accused = copy @suspects
-  if accused.is_empty() { return }
+  named = copy @suspects
+  if named.is_empty() { return }
   before = copy @game
   var outcomes = List<(Gluing, Outcome)>()
-  for world in accused { outcomes.push((world, @game.challenge(world, region))) }
+  for world in named { outcomes.push((world, @game.challenge(world, region))) }
   end_move()
   @reply = remarks.challenged(before, @game, region, outcomes)
 }

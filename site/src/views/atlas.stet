@@ -1,6 +1,5 @@
 import icons { Icon }
 import ../rules/board { Region }
-import ../rules/certainty { rests_on_drawing, verdict_on }
 import ../rules/gluing { Gluing, worlds }
 import ../state/play
 import ../words/remarks { describe }
@@ -22,17 +21,17 @@ pub view Atlas() {
 }
 
 view WorldCard(world: Gluing, is_last: Bool) {
-  verdict = verdict_on(play.game, world)
+  ruling = play.game.ruling_against(world)
   is_on = play.gluing == world
-  is_doubtful = verdict?.is_certain() == false
-  reason = if verdict is some(it) { ", ruled out by {it.region.color.title}" } else { "" }
+  is_doubtful = play.game.is_out_by_drawing(world)
+  reason = if ruling is some(it) { ", ruled out by {it.region.color.title}" } else { "" }
   doubt = if is_doubtful { ", which rests on your drawing" } else { "" }
   has_sketch = play.game.sketches.has(world)
   sketch = if has_sketch { ", with a sketch" } else { "" }
 
   <button
     class="plain world"
-    class.ruled-out={verdict is not none}
+    class.ruled-out={ruling is not none}
     class.doubtful={is_doubtful}
     class.suspect={play.suspects.has(world)}
     class.last={is_last}
@@ -47,7 +46,7 @@ view WorldCard(world: Gluing, is_last: Bool) {
     </svg>
     <span class="shape">{world.shape().title}</span>
     if has_sketch { <span class="sketched"><Icon name={icons.pencil}/></span> }
-    if verdict?.region.color is some(color) {
+    if ruling?.region.color is some(color) {
       <span class="stamp {color.name}">
         {color.letter} if is_doubtful { "?" }
       </span>
@@ -65,7 +64,7 @@ pub view Witnesses() {
           "Choose a gluing first."
         } else if play.suspects.is_empty() {
           "This gluing is already out."
-        } else if play.suspects.all(world => rests_on_drawing(play.game, world)) {
+        } else if play.suspects.all(world => play.game.is_out_by_drawing(world)) {
           "Which region breaks it for certain?"
         } else {
           "Which region does this gluing break?"

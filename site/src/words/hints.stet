@@ -14,7 +14,7 @@ pub fn explain(hint: Hint, game: Game) -> Remark {
       text: "The ringed cell has no border on its {door.side.name} side, so that's been rubbed out.",
       ringed: [door.cell],
     }
-    :rule_out(_) => ruled_out(game)
+    :rule_out(_, _) => ruled_out(game)
     :last_world(world) => Remark {
       text: "Only this {world.shape().title} is left, so it must be the world.",
     }

@@ -1,6 +1,5 @@
 // What the page says about the game.
 import ../rules/board { Board, Color, Painted, Region }
-import ../rules/certainty { is_certainly_out, rests_on_drawing, verdict_on }
 import ../rules/follow { clues_with }
 import ../rules/game { Game, Outcome }
 import ../rules/gluing { Gluing, Seam, Side, worlds }
@@ -37,7 +36,7 @@ fn describe_seam(one: Side, other: Side, seam: Seam) -> Text? {
 // What to say when nothing has just happened.
 pub fn guidance(game: Game, tool: Tool, is_sketching: Bool) -> Remark {
   gluing = game.board.grid.gluing
-  if verdict_on(game, gluing) is not none { return ruled_out(game) }
+  if game.ruling_against(gluing) is not none { return ruled_out(game) }
 
   drawing = game.drawing()
   if gluing.is_world() and is_covered(drawing) {
@@ -88,8 +87,8 @@ pub fn about(board: Board, region: Region, text: Str, others: [Cell] = []) -> Re
 // Explains the ruling against the world that's on the board. A certain one is explained from the
 // clues and its grounds, whatever has been drawn.
 pub fn ruled_out(game: Game) -> Remark {
-  ruling = verdict_on(game, game.board.grid.gluing) else panic("this world should be out")
-  (region, grounds) = (ruling.region, ruling.grounds else [])
+  ruling = game.ruling_against(game.board.grid.gluing) else panic("this world should be out")
+  (region, grounds) = (ruling.region, ruling.grounds())
   board = if ruling.is_certain() {
     clues_with(game.puzzle, ruling.world, grounds)
   } else {
@@ -131,8 +130,8 @@ pub fn challenged(
   region: Region,
   outcomes: [(Gluing, Outcome)],
 ) -> Remark {
-  out = worlds.filter(world => verdict_on(game, world) != verdict_on(before, world))
-  if outcomes.last_where(((world, _)) => verdict_on(game, world) is none)
+  out = worlds.filter(world => game.ruling_against(world) != before.ruling_against(world))
+  if outcomes.last_where(((world, _)) => game.ruling_against(world) is none)
       is some((world, outcome)) {
     return unchanged(game, world, region, outcome, out)
   }
@@ -146,7 +145,7 @@ pub fn challenged(
 
   // This has no dots, since the region may get a different distance in each of the seam's worlds.
   which = match out {
-    [world] if verdict_on(before, world) is none => "the last world"
+    [world] if before.ruling_against(world) is none => "the last world"
     [_] => "one of the worlds"
     else => "both worlds"
   }
@@ -158,8 +157,8 @@ pub fn challenged(
 // What the rulings against one or both of a seam's worlds rest on, if it's more than the clues.
 fn footing(game: Game, out: [Gluing]) -> Text {
   has_unseen_grounds = not game.board.grid.gluing.is_world()
-    and out.any(world => verdict_on(game, world)?.grounds is some([_, ..]))
-  match (out.count(world => rests_on_drawing(game, world)), out.size) {
+    and out.any(world => game.ruling_against(world)?.grounds() is some([_, ..]))
+  match (out.count(world => game.is_out_by_drawing(world)), out.size) {
     (0, _) if has_unseen_grounds => " Try a world on to see the cells that its ruling rests on."
     (0, _) => ""
     (1, 1) => " This ruling rests on your drawing."
@@ -171,7 +170,7 @@ fn footing(game: Game, out: [Gluing]) -> Text {
 fn standing(game: Game) -> Text {
   claim (result == " One world is left!")
     == (game.worlds_left().size == 1
-      and every world in worlds { game.is_left(world) or is_certainly_out(game, world) })
+      and every world in worlds { game.is_left(world) or game.is_certainly_out(world) })
 
   // Whatever has been drawn, a world that's announced as a fact is the right one.
   claim if result == " One world is left!" {
@@ -180,7 +179,7 @@ fn standing(game: Game) -> Text {
 
   match game.worlds_left().size {
     0 => " No world is left, so the drawing has a mistake."
-    1 if worlds.any(world => rests_on_drawing(game, world)) =>
+    1 if worlds.any(world => game.is_out_by_drawing(world)) =>
       " One world is left, if your drawing is right."
     1 => " One world is left!"
     else => ""
@@ -192,8 +191,8 @@ fn standing(game: Game) -> Text {
 fn unchanged(game: Game, world: Gluing, region: Region, outcome: Outcome, out: [Gluing]) -> Remark {
   name = region.color.title
   place = if world == game.board.grid.gluing { "here" } else { "if you glue {describe(world)}" }
-  kept = match game.reason_against(world) {
-    some(reason) => "The ruling by {reason.color.title}"
+  kept = match game.ruling_against(world) {
+    some(ruling) => "The ruling by {ruling.region.color.title}"
     none => "That world"
   }
 
@@ -208,7 +207,7 @@ fn unchanged(game: Game, world: Gluing, region: Region, outcome: Outcome, out: [
     }
     :by_drawing =>
       about(game.board, region, "{name} breaks {place}, but that rests on your drawing. {ending}")
-    :certain => panic("a certain ruling changes a world's verdict")
+    :certain => panic("a certain ruling changes a world's ruling")
   }
 }
 

@@ -1,3 +1,4 @@
+import ./game { Game, Ruling }
 import ./board { Board, Painted }
 import ./fit { find_fit }
 import ./gluing { worlds }
@@ -54,13 +55,13 @@ test "naming a region gives the first outcome that applies, as a plain model has
       }
     }
 
-    expect is_certainly_out(game, world) == is_certain
-    expect verdict_on(game, world)?.region
+    expect game.is_certainly_out(world) == is_certain
+    expect game.ruling_against(world)?.region
       == if is_certain or breaks_with_ink { some(region) } else { none }
 
     // What the clues alone break needs no other grounds.
     if blank.challenge(world, region) == :certain {
-      expect verdict_on(game, world) == Ruling { world, region, grounds: [] }
+      expect game.ruling_against(world) == Ruling { world, region, basis: :certain([]) }
     }
   }
 }
@@ -70,10 +71,12 @@ test "of two rulings against a world, the certain one is shown" {
   (red, violet) = (game.puzzle.regions[0], game.puzzle.regions[4])
   game.set_border(door_at(0, 2, :top), true)
   expect game.challenge(one_twist, violet) == :by_drawing
-  expect verdict_on(game, one_twist) == Ruling { world: one_twist, region: violet }
+  expect game.ruling_against(one_twist)
+    == Ruling { world: one_twist, region: violet, basis: :by_drawing }
   expect game.challenge(one_twist, red) == :certain
   game.reinstate(one_twist, violet, [])
-  expect verdict_on(game, one_twist) == Ruling { world: one_twist, region: red, grounds: [] }
+  expect game.ruling_against(one_twist)
+    == Ruling { world: one_twist, region: red, basis: :certain([]) }
 }
 
 test "a certain ruling keeps its grounds, whatever is drawn next" (moves: List<Move>) {
@@ -83,8 +86,8 @@ test "a certain ruling keeps its grounds, whatever is drawn next" (moves: List<M
   game.paint(cell_at(3, 0), yellow)
   expect game.challenge(one_twist, green) == :certain
   for move in moves { make_move(edit game, move) }
-  expect verdict_on(game, one_twist)?.grounds == [
+  expect game.ruling_against(one_twist)?.basis == :certain([
     Painted { cell: cell_at(0, 0), color: :red },
     Painted { cell: cell_at(3, 0), color: :yellow },
-  ]
+  ])
 }
