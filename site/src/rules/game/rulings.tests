@@ -1,10 +1,9 @@
-import ./game { Game, Ruling }
-import ./board { Board, Painted }
-import ./fit { find_fit }
-import ./gluing { worlds }
-import ./levels { levels }
-import ./model { cells_that_follow, ways_to_finish }
-import ./samples { Move, cell_at, door_at, make_move, one_twist }
+import ../board { Board, Painted }
+import ../fit { find_fit }
+import ../gluing { worlds }
+import ../levels { levels }
+import ../model { cells_that_follow, ways_to_finish }
+import ../samples { Move, cell_at, door_at, make_move, one_twist }
 
 // Marks these cells with the answer's colors in every world, so that there's plenty to judge.
 fn sketch_everywhere(edit game: Game, cells: [u8]) {
