@@ -16,7 +16,7 @@ import ./sketch {
   Sketch, gives_way_to_drawing, ink_in, sketches_under, suits, suits_any_ink, suits_drawing,
 }
 import ./solution {
-  filling_stops_at_the_size, fills_rooms, has_no_stray_paint, is_solution, solves,
+  filling_stops_at_the_size, fills_rooms, has_homes, has_no_stray_paint, is_solution, solves,
   with_rooms_filled,
 }
 

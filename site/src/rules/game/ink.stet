@@ -34,8 +34,7 @@ pub fn Game.paint(edit self, cell: Cell, region: Region) {
   if @puzzle.clues.has(cell) or @board.count(region.color) >= region.size { return }
   if @board.paint.get(cell) == region.color { return }
   @board.paint[cell] = region.color
-  @rulings = still_standing(@rulings, @board)
-  @sketches = sketches_under(@sketches, @board, @puzzle.regions)
+  give_way_to_ink(edit @rulings, edit @sketches, @board, @puzzle.regions)
 }
 
 pub fn Game.erase(edit self, cell: Cell) {
@@ -45,8 +44,7 @@ pub fn Game.erase(edit self, cell: Cell) {
 
   if @puzzle.clues.has(cell) or not @board.paint.has(cell) { return }
   _ = @board.paint.swap_remove(cell)
-  @rulings = still_standing(@rulings, @board)
-  @sketches = sketches_under(@sketches, @board, @puzzle.regions)
+  give_way_to_ink(edit @rulings, edit @sketches, @board, @puzzle.regions)
 }
 
 pub fn Game.set_border(edit self, door: Door, is_drawn: Bool) {
@@ -75,8 +73,7 @@ pub fn Game.set_border(edit self, door: Door, is_drawn: Bool) {
     if @board.grid.cross(door) is some(arrival) { _ = @board.borders.swap_remove(arrival) }
   }
 
-  @rulings = still_standing(@rulings, @board)
-  @sketches = sketches_under(@sketches, @board, @puzzle.regions)
+  give_way_to_ink(edit @rulings, edit @sketches, @board, @puzzle.regions)
 }
 
 // The marks are inked all at once, so that their order can't matter to another world's sketch.
@@ -104,8 +101,22 @@ pub fn Game.ink_sketch(edit self, world: Gluing) {
     )
   }
 
-  @rulings = still_standing(@rulings, @board)
-  @sketches = sketches_under(@sketches, @board, @puzzle.regions)
+  give_way_to_ink(edit @rulings, edit @sketches, @board, @puzzle.regions)
+}
+
+// Drops the rulings that the changed board no longer bears out, and the marks that it has no room
+// for. This can't be a method, since Game's claims only hold again once it's done.
+fn give_way_to_ink(
+  edit rulings: List<Ruling>,
+  edit sketches: Map<Gluing, Sketch>,
+  board: Board,
+  regions: [Region],
+) {
+  proved require has_homes(board, regions)
+  proved require every region in regions { painted_count(board, region.color) <= region.size }
+
+  rulings = lasting_rulings(rulings, board)
+  sketches = sketches_under(sketches, board, regions)
 }
 
 // Makes one move of all the ink since `before`, so that ink which hasn't lasted costs no mark.

@@ -89,7 +89,7 @@ spec fn is_proved(puzzle: Puzzle, colored: Board, region: Region) -> Bool {
 }
 
 // The cell is colored, and isn't a clue, and no order of the colored cells makes it follow.
-spec fn is_doubted(puzzle: Puzzle, colored: Board, cell: Cell) -> Bool {
+spec fn is_unproved(puzzle: Puzzle, colored: Board, cell: Cell) -> Bool {
   colored.paint.has(cell) and not puzzle.clues.has(cell) and every chain: List<Painted> {
     if are_on(colored, chain) and is_chain(puzzle, colored.grid.gluing, chain) {
       every step in chain { step.cell != cell }
@@ -110,7 +110,7 @@ spec fn is_outcome(
     :by_drawing => is_broken(inked, region)
     :unproved(cells) => not is_broken(inked, region)
       and is_broken(sketched, region)
-      and every cell: Cell { cells.has(cell) == is_doubted(puzzle, sketched, cell) }
+      and every cell: Cell { cells.has(cell) == is_unproved(puzzle, sketched, cell) }
     :fits(cells) => not is_broken(inked, region) and is_fit(sketched, region, cells)
   }
 }
@@ -170,13 +170,13 @@ pub fn Game.challenge(edit self, world: Gluing, region: Region) -> Outcome {
   }
 
   if find_fit(@board.glued(world), region) is not none {
-    doubted = sketched.grid.cells().filter(
+    unproved = sketched.grid.cells().filter(
       cell => sketched.paint.has(cell)
         and not @puzzle.clues.has(cell)
         and chain.all(step => step.cell != cell)
     )
-    prove every cell: Cell { doubted.has(cell) == is_doubted(@puzzle, sketched, cell) }
-    return :unproved(doubted)
+    prove every cell: Cell { unproved.has(cell) == is_unproved(@puzzle, sketched, cell) }
+    return :unproved(unproved)
   }
 
   if @ruling_against(world) is none { @rulings.push(Ruling { world, region, basis: :by_drawing }) }
@@ -216,24 +216,24 @@ fn Game.make_certain(edit self, ruling: Ruling) {
 // A move keeps each ruling that's certain or still holds, and makes no new one.
 spec fn keeps_true_rulings(before: Game, after: Game) -> Bool {
   identical(after.puzzle, before.puzzle) and every ruling: Ruling {
-    after.rulings.has(ruling) == (before.rulings.has(ruling) and stands(ruling, after.board))
+    after.rulings.has(ruling) == (before.rulings.has(ruling) and lasts(ruling, after.board))
   }
 }
 
-spec fn stands(ruling: Ruling, board: Board) -> Bool {
+spec fn lasts(ruling: Ruling, board: Board) -> Bool {
   ruling.is_certain() or is_broken(board.glued(ruling.world), ruling.region)
 }
 
-fn still_standing(rulings: [Ruling], board: Board) -> List<Ruling> {
-  claim every ruling in result { rulings.has(ruling) and stands(ruling, board) }
-  claim every ruling in rulings { result.has(ruling) or not stands(ruling, board) }
+fn lasting_rulings(rulings: [Ruling], board: Board) -> List<Ruling> {
+  claim every ruling in result { rulings.has(ruling) and lasts(ruling, board) }
+  claim every ruling in rulings { result.has(ruling) or not lasts(ruling, board) }
 
-  var standing = List<Ruling>()
+  var lasting = List<Ruling>()
   for ruling in rulings {
     if ruling.is_certain() or find_fit(board.glued(ruling.world), ruling.region) is none {
-      standing.push(ruling)
+      lasting.push(ruling)
     }
   }
 
-  standing
+  lasting
 }
