@@ -11,6 +11,31 @@ pub table Tool | title: Str {
   erase        | "Erase"
 }
 
+// What a stroke does to what it passes over. The pencil's two effects only make or remove the marks
+// of the world that's tried on.
+pub table Effect | is_pencil: Bool {
+  paint          | false
+  border         | false
+  erase          | false
+  mark           | true
+  unmark         | true
+}
+
+pub table effect_of(tool: Tool, is_pencil_on: Bool) -> Effect {
+  :color  | false => :paint
+  :color  | true  => :mark
+  :border | _     => :border
+  :erase  | false => :erase
+  :erase  | true  => :unmark
+}
+
+// Borders are always ink, and the other tools go by the Pencil switch.
+claim every tool: Tool {
+  every is_on: Bool {
+    effect_of(tool, is_on).is_pencil == (is_on and tool != :border)
+  }
+}
+
 // A point on the sheet, measured in cells from the board's top left corner.
 pub data Spot { x: F64, y: F64 }
 
@@ -33,9 +58,7 @@ type Tap = plain | picking_up | clearing
 pub type Stroke {
   // A stroke is one move, so the marks that it costs are judged from the game that it began with.
   before: Game,
-  tool: Tool,
-  // Such a stroke makes or removes only the marks of the world that's tried on.
-  pub readonly is_pencil: Bool,
+  pub readonly effect: Effect,
   pub readonly brush: Region?,
   // The pointer may leave this and come back, and does nothing while it's out.
   picture: Picture,
@@ -43,26 +66,22 @@ pub type Stroke {
   // It's a tap until it leaves its first cell.
   tap: Tap? = :plain,
   // The first line that a stroke meets decides whether it draws borders or removes them.
-  is_drawing: Bool? = none,
+  draws_borders: Bool? = none,
 }
-  // Borders are always ink.
-  claim not (@is_pencil and @tool == :border)
 
 pub fn Stroke.begin(
   edit game: Game,
-  tool: Tool,
+  effect: Effect,
   brush: Region?,
   picture: Picture,
   at: Spot,
-  is_pencil: Bool = false,
 ) -> Stroke {
-  require not (is_pencil and tool == :border)
-  claim result.is_pencil == is_pencil and identical(result.before, old game)
-  claim is_pencil or costs_just_its_ink(old game, game)
-  claim if is_pencil { only_pencils_in(old game.board.grid.gluing, old game, game) }
+  claim result.effect == effect and identical(result.before, old game)
+  claim effect.is_pencil or costs_just_its_ink(old game, game)
+  claim if effect.is_pencil { only_pencils_in(old game.board.grid.gluing, old game, game) }
 
-  var stroke = Stroke { before: game, tool, is_pencil, brush, picture, at }
-  if tool == :color and region_at(game, at, is_pencil) is some(region) {
+  var stroke = Stroke { before: game, effect, brush, picture, at }
+  if region_to_pick_up(game, effect, at) is some(region) {
     stroke.tap = if brush == region { :clearing } else { :picking_up }
     stroke.brush = region
   }
@@ -78,9 +97,9 @@ spec fn costs_just_its_ink(before: Game, now: Game) -> Bool {
 
 // A quick drag is reported in jumps, so this visits the points in between.
 pub fn Stroke.move_to(edit self, edit game: Game, to: Spot) {
-  claim @is_pencil == old @is_pencil and identical(@before, old @before)
-  claim @is_pencil or costs_just_its_ink(@before, game)
-  claim if @is_pencil { only_pencils_in(old game.board.grid.gluing, old game, game) }
+  claim @effect == old @effect and identical(@before, old @before)
+  claim @effect.is_pencil or costs_just_its_ink(@before, game)
+  claim if @effect.is_pencil { only_pencils_in(old game.board.grid.gluing, old game, game) }
 
   from = @at
   steps = (from.distance(to) * samples_per_cell).ceil().to_int_clamped(1, 1000)
@@ -93,13 +112,13 @@ pub fn Stroke.move_to(edit self, edit game: Game, to: Spot) {
   }
 
   @at = to
-  if not @is_pencil { game.restore_marks(@before) }
+  if not @effect.is_pencil { game.rejudge_marks(@before) }
 }
 
 pub fn Stroke.finish(self, edit game: Game) {
-  claim if @is_pencil { only_pencils_in(old game.board.grid.gluing, old game, game) }
+  claim if @effect.is_pencil { only_pencils_in(old game.board.grid.gluing, old game, game) }
   claim @picture.has(@at) or identical(game, old game)
-  spec is_in_ink = @picture.has(@at) and not @is_pencil
+  spec is_in_ink = @picture.has(@at) and not @effect.is_pencil
   claim if is_in_ink { costs_just_its_ink(@before, game) }
 
   // The harm that a tap could do is to take a mark without a sign.
@@ -108,38 +127,29 @@ pub fn Stroke.finish(self, edit game: Game) {
   }
 
   if not @picture.has(@at) { return }
-  grid = game.board.grid
-  if @tap == :clearing and shown_cell(grid, @at.cell()) is some(cell) { @clear(edit game, cell) }
+  @let_go(edit game)
+  if @effect.is_pencil { return }
+  game.rejudge_marks(@before)
+  if @is_unseen_tap_that_costs_a_mark(game) { game = @before }
+}
 
-  // A tap that missed every line goes to the nearest one.
-  if @tool == :border and @is_drawing is none and on_board(grid, @at.nearest_line()) is some(door) {
-    game.set_border(door, not game.board.has_border(door))
-  }
-
-  if @is_pencil { return }
-  game.restore_marks(@before)
-
-  // Inside a fence, a cell looks the same with or without ink of its own. That isn't worth a mark.
-  if @tap is not none
-      and game.sketches != @before.sketches
-      and game.drawing() == @before.drawing() {
-    game = @before
-  }
+// Inside a fence, a cell looks the same with or without ink of its own. That isn't worth a mark.
+fn Stroke.is_unseen_tap_that_costs_a_mark(self, game: Game) -> Bool {
+  @tap is not none and game.sketches != @before.sketches and game.drawing() == @before.drawing()
 }
 
 // Whether the stroke ended on a cell that it meant to color, and couldn't.
 pub fn Stroke.has_run_dry(self, game: Game) -> Bool {
-  if not @picture.has(@at) { return false }
+  if not @picture.has(@at) or @tap is some(:picking_up | :clearing) { return false }
   cell = shown_cell(game.board.grid, @at.cell()) else return false
-  is_blank = if @is_pencil {
-    color_at(game, cell, is_pencil: true) is none
-  } else {
-    not game.board.paint.has(cell)
+  match @effect {
+    :paint => not game.board.paint.has(cell)
+    :mark => mark_or_ink_at(game, cell) is none
+    :border | :erase | :unmark => false
   }
-
-  @tool == :color and (@tap is none or @tap == :plain) and is_blank
 }
 
+// What the stroke does at each point that it passes.
 fn Stroke.touch(edit self, edit game: Game, spot: Spot) {
   // A region that the player sees as full gains no cell, even if it's a fence that fills it.
   claim every region in old game.puzzle.regions {
@@ -149,39 +159,67 @@ fn Stroke.touch(edit self, edit game: Game, spot: Spot) {
       }
   }
 
-  claim if @is_pencil { only_pencils_in(old game.board.grid.gluing, old game, game) }
+  claim if @effect.is_pencil { only_pencils_in(old game.board.grid.gluing, old game, game) }
   claim (old @picture).has(spot) or identical(game, old game)
 
-  grid = game.board.grid
   if spot.cell() != @at.cell() or not @picture.has(spot) { @tap = none }
   if not @picture.has(spot) { return }
-  match @tool {
-    :color => {
-      cell = shown_cell(grid, spot.cell()) else return
-      region = @brush else return
-      if @is_pencil {
-        if grid.gluing.is_world() { game.mark(grid.gluing, cell, region) }
-      } else if can_spread(game, region, cell) {
-        game.paint(cell, region)
-      }
-    }
-    :border => {
-      door = line_at(grid, spot) else return
-      is_drawing = @is_drawing else (not game.board.has_border(door))
-      @is_drawing = is_drawing
-      game.set_border(door, is_drawing)
-    }
-    :erase => if not @is_pencil and line_at(grid, spot) is some(door) {
-      game.set_border(door, false)
-    } else if spot.distance(middle(spot.cell())) < cell_reach
-        and shown_cell(grid, spot.cell()) is some(cell) {
-      @clear(edit game, cell)
-    }
+  match @effect {
+    :paint => @paint_at(edit game, spot)
+    :border => @border_at(edit game, spot)
+    :erase => erase_at(edit game, spot)
+    :mark => @mark_at(edit game, spot)
+    :unmark => unmark_at(edit game, spot)
   }
 }
 
-fn Stroke.clear(self, edit game: Game, cell: Cell) {
-  if @is_pencil { game.unmark(game.board.grid.gluing, cell) } else { game.erase(cell) }
+// What has to wait until the pointer is let go.
+fn Stroke.let_go(self, edit game: Game) {
+  grid = game.board.grid
+  match (@effect, @tap) {
+    (:paint, some(:clearing)) => game.erase(shown_cell(grid, @at.cell()) else return)
+    (:mark, some(:clearing)) => game.unmark(grid.gluing, shown_cell(grid, @at.cell()) else return)
+
+    // A stroke that has missed every line goes to the nearest one.
+    (:border, _) if @draws_borders is none => {
+      door = on_board(grid, @at.nearest_line()) else return
+      game.set_border(door, not game.board.has_border(door))
+    }
+    else => {}
+  }
+}
+
+fn Stroke.paint_at(self, edit game: Game, spot: Spot) {
+  cell = shown_cell(game.board.grid, spot.cell()) else return
+  region = @brush else return
+  if can_spread(game, region, cell) { game.paint(cell, region) }
+}
+
+fn Stroke.border_at(edit self, edit game: Game, spot: Spot) {
+  door = line_at(game.board.grid, spot) else return
+  is_drawn = @draws_borders else (not game.board.has_border(door))
+  @draws_borders = is_drawn
+  game.set_border(door, is_drawn)
+}
+
+fn erase_at(edit game: Game, spot: Spot) {
+  if line_at(game.board.grid, spot) is some(door) {
+    game.set_border(door, false)
+  } else if cell_under_eraser(game.board.grid, spot) is some(cell) {
+    game.erase(cell)
+  }
+}
+
+fn Stroke.mark_at(self, edit game: Game, spot: Spot) {
+  grid = game.board.grid
+  cell = shown_cell(grid, spot.cell()) else return
+  region = @brush else return
+  if grid.gluing.is_world() { game.mark(grid.gluing, cell, region) }
+}
+
+fn unmark_at(edit game: Game, spot: Spot) {
+  grid = game.board.grid
+  if cell_under_eraser(grid, spot) is some(cell) { game.unmark(grid.gluing, cell) }
 }
 
 // A fenced cell can still be painted over, so that it keeps its color when the fence goes.
@@ -190,18 +228,24 @@ fn can_spread(game: Game, region: Region, cell: Cell) -> Bool {
   drawing.count(region.color) < region.size or drawing.paint.get(cell) == region.color
 }
 
-fn region_at(game: Game, spot: Spot, is_pencil: Bool) -> Region? {
-  cell = try shown_cell(game.board.grid, spot.cell())
-  game.puzzle.region(try color_at(game, cell, is_pencil))
-}
-
 // To anything but the pencil, a marked cell is blank.
-fn color_at(game: Game, cell: Cell, is_pencil: Bool) -> Color? {
-  if is_pencil and game.sketch(game.board.grid.gluing).marks.get(cell) is some(color) {
-    return color
+fn region_to_pick_up(game: Game, effect: Effect, spot: Spot) -> Region? {
+  cell = try shown_cell(game.board.grid, spot.cell())
+  color = match effect {
+    :paint => game.drawing().paint.get(cell)
+    :mark => mark_or_ink_at(game, cell)
+    :border | :erase | :unmark => none
   }
 
-  game.drawing().paint.get(cell)
+  game.puzzle.region(try color)
+}
+
+fn mark_or_ink_at(game: Game, cell: Cell) -> Color? {
+  game.sketch(game.board.grid.gluing).marks.get(cell) else game.drawing().paint.get(cell)
+}
+
+fn cell_under_eraser(grid: Grid, spot: Spot) -> Cell? {
+  if spot.distance(middle(spot.cell())) < cell_reach { shown_cell(grid, spot.cell()) } else { none }
 }
 
 fn line_at(grid: Grid, spot: Spot) -> Door? {

@@ -16,7 +16,7 @@ fn new_game() -> Game {
 
 fn drag(edit game: Game, tool: Tool, points: [(F64, F64)], brush: Region? = none) {
   spots = points.map(((x, y)) => Spot { x, y })
-  var stroke = Stroke.begin(edit game, tool, brush, whole_ghosts, spots[0])
+  var stroke = Stroke.begin(edit game, effect_of(tool, false), brush, whole_ghosts, spots[0])
   for spot in spots[1..] { stroke.move_to(edit game, spot) }
   stroke.finish(edit game)
 }

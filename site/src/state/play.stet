@@ -5,7 +5,7 @@ import ../rules/game { Game, Outcome }
 import ../rules/gluing { Gluing, Side, worlds }
 import ../rules/hint { next_hint }
 import ../rules/puzzle { Puzzle }
-import ../rules/stroke { Spot, Stroke, Tool }
+import ../rules/stroke { Spot, Stroke, Tool, effect_of }
 import ../words/hints
 import ../words/remarks { Remark }
 import ./camera
@@ -34,13 +34,12 @@ pub live sketch = @game.sketch(@gluing)
 pub live is_solved = @game.is_solved()
 pub live is_stroking = @stroke is not none
 
-// Borders are always ink.
-pub live is_sketching = @is_pencil_on and @tool != :border
+live effect = effect_of(@tool, @is_pencil_on)
 
 pub live remark = if @is_solved {
   remarks.solved(@gluing)
 } else {
-  @reply else remarks.guidance(@game, @tool, @is_sketching)
+  @reply else remarks.guidance(@game, @effect)
 }
 
 // Nothing is glued, and the page has nothing to say but how to begin.
@@ -163,13 +162,13 @@ pub fn clear_sketch() {
 
 pub fn begin_stroke(at: Spot) {
   if @is_solved or @is_stroking { return }
-  if @is_sketching and not @gluing.is_world() {
+  if @effect.is_pencil and not @gluing.is_world() {
     @reply = remarks.nowhere_to_sketch()
     return
   }
 
   @reply = none
-  begun = Stroke.begin(edit @game, @tool, @brush, camera.picture, at, is_pencil: @is_sketching)
+  begun = Stroke.begin(edit @game, @effect, @brush, camera.picture, at)
   @brush = begun.brush
   @stroke = begun
   if @is_solved { end_move() }
@@ -190,7 +189,7 @@ pub fn finish_stroke() {
   if lapsed > 0 {
     @reply = remarks.lapsed(lapsed)
   } else if finished.has_run_dry(@game) {
-    @reply = remarks.dry_brush(@game.board, @brush, finished.is_pencil)
+    @reply = remarks.dry_brush(@game.board, @brush, finished.effect.is_pencil)
   }
 }
 

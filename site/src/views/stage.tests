@@ -1,7 +1,10 @@
 import random
 import test_tabs { BoundingBox, BrowserTab, css, open_tab, role }
 import ../picture/paths
-import ../player { card, cells, drag, fence_yellow, finger_down, finger_move, glue_torus, marks, open_level, point_at, remark, tap, try_on }
+import ../player {
+  card, cells, drag, fence_yellow, finger_down, finger_move, glue_torus, marks, open_level,
+  point_at, remark, tap, try_on,
+}
 import ../rules/game { Game }
 import ../rules/gluing { worlds }
 import ../rules/grid { Cell, Door }

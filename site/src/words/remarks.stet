@@ -6,7 +6,7 @@ import ../rules/gluing { Gluing, Seam, Side, worlds }
 import ../rules/grid { Cell }
 import ../rules/reach { reach, too_small_box }
 import ../rules/solution { is_covered, is_whole }
-import ../rules/stroke { Tool }
+import ../rules/stroke { Effect }
 
 // The cells that a remark is about, and those of them that get a dot of the color.
 pub data Spotlight { color: Color, cells: List<Cell>, dots: List<Cell> }
@@ -34,7 +34,7 @@ fn describe_seam(one: Side, other: Side, seam: Seam) -> Text? {
 }
 
 // What to say when nothing has just happened.
-pub fn guidance(game: Game, tool: Tool, is_sketching: Bool) -> Remark {
+pub fn guidance(game: Game, effect: Effect) -> Remark {
   gluing = game.board.grid.gluing
   if game.ruling_against(gluing) is not none { return ruled_out(game) }
 
@@ -47,33 +47,25 @@ pub fn guidance(game: Game, tool: Tool, is_sketching: Bool) -> Remark {
     }
   }
 
-  Remark {
-    text: if is_sketching { pencil_instructions(gluing, tool) } else { instructions(gluing, tool) },
-  }
+  Remark { text: instructions(gluing, effect) }
 }
 
 const pencil_needs_a_world = "A sketch belongs to one world, so the pencil does nothing while a seam is open. Glue both, or try on a world from the atlas."
 
-fn pencil_instructions(gluing: Gluing, tool: Tool) -> Text {
-  if not gluing.is_world() { return pencil_needs_a_world }
-  if tool == :erase {
-    return "Drag over pencil marks to rub them out. The ink stays."
-  }
-
-  "Pencil in what must follow if this is the world, and then name a region that breaks. The marks stay in this world."
-}
-
 pub fn nowhere_to_sketch() -> Remark { Remark { text: "Nothing changed. {pencil_needs_a_world}" } }
 
-fn instructions(gluing: Gluing, tool: Tool) -> Text {
-  match tool {
+fn instructions(gluing: Gluing, effect: Effect) -> Text {
+  match effect {
     :border => "Drag along the lines to draw borders, on the edges too. Fence off a region at just its size, and it colors itself in."
     :erase => "Drag over colors and borders to rub them out."
-    :color if gluing.is_unglued() =>
+    :paint if gluing.is_unglued() =>
       "Press two question marks to glue their edges, or try on a whole world from the atlas."
-    :color if gluing.is_world() =>
+    :paint if gluing.is_world() =>
       "Drag from a number to spread its color. You can carry on over a seam, into the ghost."
-    :color => "The ghosts show what lies beyond that seam. The other two edges must meet each other, so press either one."
+    :paint => "The ghosts show what lies beyond that seam. The other two edges must meet each other, so press either one."
+    :mark | :unmark if not gluing.is_world() => pencil_needs_a_world
+    :mark => "Pencil in what must follow if this is the world, and then name a region that breaks. The marks stay in this world."
+    :unmark => "Drag over pencil marks to rub them out. The ink stays."
   }
 }
 

@@ -119,8 +119,9 @@ fn give_way_to_ink(
   sketches = sketches_under(sketches, board, regions)
 }
 
-// Makes one move of all the ink since `before`, so that ink which hasn't lasted costs no mark.
-pub fn Game.restore_marks(edit self, before: Game) {
+// Works out every sketch afresh from `before`'s, as if all the ink since then had been one move. So
+// a mark comes back if the ink that took it hasn't lasted, and goes if there's now no room for it.
+pub fn Game.rejudge_marks(edit self, before: Game) {
   require before.puzzle == @puzzle
   claim identical(self, Game { ..old self, sketches: @sketches })
   claim every world: Gluing { ink_wins(before, self, world) }
