@@ -56,8 +56,9 @@ const samples_per_cell = 10.0
 type Tap = plain | picking_up | clearing
 
 pub type Stroke {
-  // A stroke is one move, so the marks that it costs are judged from the game that it began with.
-  before: Game,
+  // The game that it began with. A stroke is one move, so the marks that it costs are judged from
+  // this, and Undo comes back to it.
+  pub readonly before: Game,
   pub readonly effect: Effect,
   pub readonly brush: Region?,
   // The pointer may leave this and come back, and does nothing while it's out.

@@ -20,8 +20,6 @@ pub var brush: Region? = none
 // The first of two edges that are being glued.
 pub var picked_edge: Side? = none
 
-// The game as the last whole move left it. It's behind `game` only during a stroke.
-var settled = @game
 var stroke: Stroke? = none
 
 // The answer to the last thing that the player did, if that needed one.
@@ -53,18 +51,27 @@ pub live suspects = worlds.filter(
     and not @game.is_certainly_out(world)
 )
 
-// Makes one step for Undo out of all that has changed since the last.
-fn end_move() {
-  if @game != @settled { @history.record(@settled) }
+// The game as the last whole move left it. It's behind `game` only during a stroke.
+fn settled() -> Game { @stroke?.before else @game }
+
+// Makes one step for Undo out of the change, and of any stroke that's under way.
+fn make_move(change: fn(edit Game)) {
+  before = settled()
+  change(edit @game)
+  if @game != before { @history.record(before) }
   settle()
   saves.save(@game)
+}
+
+// Ends whatever is under way, and changes nothing more.
+fn end_move() {
+  make_move((edit _) => {})
 }
 
 fn settle() {
   @stroke = none
   @picked_edge = none
   @reply = none
-  @settled = @game
 }
 
 pub fn open(puzzle: Puzzle) {
@@ -77,7 +84,7 @@ pub fn follow_other_tab() {
   // board.
   if not saves.kept.has_game(@game.puzzle) { return }
   theirs = saves.kept.resume(@game.puzzle)
-  if theirs != @settled { load(theirs) }
+  if theirs != settled() { load(theirs) }
 }
 
 fn load(loaded: Game) {
@@ -102,14 +109,10 @@ pub fn redo_move() {
 }
 
 pub fn start_over() {
-  @game = Game(@game.puzzle)
-  end_move()
+  make_move((edit it) => { it = Game(it.puzzle) })
 }
 
-pub fn glue(chosen: Gluing) {
-  @game.glue(chosen)
-  end_move()
-}
+pub fn glue(chosen: Gluing) { make_move((edit it) => it.glue(chosen)) }
 
 pub fn pick_edge(side: Side) {
   if not @gluing.is_unglued() {
@@ -128,15 +131,16 @@ pub fn challenge(region: Region) {
   if named.is_empty() { return }
   before = copy @game
   var outcomes = List<(Gluing, Outcome)>()
-  for world in named { outcomes.push((world, @game.challenge(world, region))) }
-  end_move()
+  make_move((edit it) => {
+    for world in named { outcomes.push((world, it.challenge(world, region))) }
+  })
+
   @reply = remarks.challenged(before, @game, region, outcomes)
 }
 
 pub fn take_hint() {
   step = next_hint(@game) else return
-  step.apply(edit @game)
-  end_move()
+  make_move((edit it) => step.apply(edit it))
   @reply = hints.explain(step, @game)
 }
 
@@ -150,14 +154,10 @@ pub fn toggle_pencil() {
   @reply = none
 }
 
-pub fn ink_sketch() {
-  @game.ink_sketch(@gluing)
-  end_move()
-}
+pub fn ink_sketch() { make_move((edit it) => it.ink_sketch(it.board.grid.gluing)) }
 
 pub fn clear_sketch() {
-  @game.clear_sketch(@gluing)
-  end_move()
+  make_move((edit it) => it.clear_sketch(it.board.grid.gluing))
 }
 
 pub fn begin_stroke(at: Spot) {
@@ -184,7 +184,7 @@ pub fn continue_stroke(to: Spot) {
 pub fn finish_stroke() {
   finished = @stroke else return
   finished.finish(edit @game)
-  lapsed = @game.worlds_left().size - @settled.worlds_left().size
+  lapsed = @game.worlds_left().size - finished.before.worlds_left().size
   end_move()
   if lapsed > 0 {
     @reply = remarks.lapsed(lapsed)
@@ -194,6 +194,6 @@ pub fn finish_stroke() {
 }
 
 pub fn cancel_stroke() {
-  @game = @settled
+  @game = settled()
   settle()
 }
