@@ -40,9 +40,11 @@ claim every tool: Tool {
 pub data Spot { x: F64, y: F64 }
 
 // The square of the sheet that's shown, which runs from `low` to `high` both across and down.
-pub data Picture { low: F64, high: F64 }
+pub data Viewport { low: F64, high: F64 }
 
-pub fn Picture.has(self, spot: Spot) -> Bool { @low <= spot.x <= @high and @low <= spot.y <= @high }
+pub fn Viewport.has(self, spot: Spot) -> Bool {
+  @low <= spot.x <= @high and @low <= spot.y <= @high
+}
 
 // A drag takes in a line when it passes this close to the line's middle. That's under half a cell,
 // so a shaky drag along one line leaves alone those that cross it.
@@ -62,7 +64,7 @@ pub type Stroke {
   pub readonly effect: Effect,
   pub readonly brush: Region?,
   // The pointer may leave this and come back, and does nothing while it's out.
-  picture: Picture,
+  viewport: Viewport,
   at: Spot,
   // It's a tap until it leaves its first cell.
   tap: Tap? = :plain,
@@ -74,14 +76,14 @@ pub fn Stroke.begin(
   edit game: Game,
   effect: Effect,
   brush: Region?,
-  picture: Picture,
+  viewport: Viewport,
   at: Spot,
 ) -> Stroke {
   claim result.effect == effect and identical(result.before, old game)
   claim effect.is_pencil or costs_just_its_ink(old game, game)
   claim if effect.is_pencil { only_pencils_in(old game.board.grid.gluing, old game, game) }
 
-  var stroke = Stroke { before: game, effect, brush, picture, at }
+  var stroke = Stroke { before: game, effect, brush, viewport, at }
   if region_to_pick_up(game, effect, at) is some(region) {
     stroke.tap = if brush == region { :clearing } else { :picking_up }
     stroke.brush = region
@@ -118,8 +120,8 @@ pub fn Stroke.move_to(edit self, edit game: Game, to: Spot) {
 
 pub fn Stroke.finish(self, edit game: Game) {
   claim if @effect.is_pencil { only_pencils_in(old game.board.grid.gluing, old game, game) }
-  claim @picture.has(@at) or identical(game, old game)
-  spec is_in_ink = @picture.has(@at) and not @effect.is_pencil
+  claim @viewport.has(@at) or identical(game, old game)
+  spec is_in_ink = @viewport.has(@at) and not @effect.is_pencil
   claim if is_in_ink { costs_just_its_ink(@before, game) }
 
   // The harm that a tap could do is to take a mark without a sign.
@@ -127,7 +129,7 @@ pub fn Stroke.finish(self, edit game: Game) {
     game.sketches == @before.sketches
   }
 
-  if not @picture.has(@at) { return }
+  if not @viewport.has(@at) { return }
   @let_go(edit game)
   if @effect.is_pencil { return }
   game.rejudge_marks(@before)
@@ -141,7 +143,7 @@ fn Stroke.is_unseen_tap_that_costs_a_mark(self, game: Game) -> Bool {
 
 // Whether the stroke ended on a cell that it meant to color, and couldn't.
 pub fn Stroke.has_run_dry(self, game: Game) -> Bool {
-  if not @picture.has(@at) or @tap is some(:picking_up | :clearing) { return false }
+  if not @viewport.has(@at) or @tap is some(:picking_up | :clearing) { return false }
   cell = shown_cell(game.board.grid, @at.cell()) else return false
   match @effect {
     :paint => not game.board.paint.has(cell)
@@ -161,10 +163,10 @@ fn Stroke.touch(edit self, edit game: Game, spot: Spot) {
   }
 
   claim if @effect.is_pencil { only_pencils_in(old game.board.grid.gluing, old game, game) }
-  claim (old @picture).has(spot) or identical(game, old game)
+  claim (old @viewport).has(spot) or identical(game, old game)
 
-  if spot.cell() != @at.cell() or not @picture.has(spot) { @tap = none }
-  if not @picture.has(spot) { return }
+  if spot.cell() != @at.cell() or not @viewport.has(spot) { @tap = none }
+  if not @viewport.has(spot) { return }
   match @effect {
     :paint => @paint_at(edit game, spot)
     :border => @border_at(edit game, spot)

@@ -5,7 +5,7 @@ import ./puzzle { Puzzle }
 import ./samples { cell_at, door_at, fence_off }
 import ./sketch { ink_in }
 
-const whole_ghosts = Picture { low: -4.25, high: 8.25 }
+const whole_ghosts = Viewport { low: -4.25, high: 8.25 }
 
 fn new_game() -> Game {
   var game =

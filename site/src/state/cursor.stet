@@ -20,7 +20,7 @@ pub live cell = if @last_place is some(last_place) {
 // of view, it's the same cell on the board.
 live place = if @cell is not none
     and @last_place is some(last_place)
-    and camera.can_see(last_place) {
+    and camera.shows_middle_of(last_place) {
   @last_place
 } else {
   @cell
@@ -30,7 +30,7 @@ pub fn point_at(pointed: Cell?) { @last_place = pointed }
 
 pub fn step(side: Side) {
   next = @place?.beside(side) else Cell { row: 0, column: 0 }
-  if camera.can_see(next) and shown_cell(play.grid, next) is not none { @last_place = next }
+  if camera.shows_middle_of(next) and shown_cell(play.grid, next) is not none { @last_place = next }
 }
 
 // Draws the border on that side, or else drags the tool to the next cell.

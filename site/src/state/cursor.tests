@@ -100,3 +100,14 @@ test "the keyboard doesn't color from a ghost that has gone" {
 
   expect cells(tab, ".land.yellow") == "11"
 }
+
+test "the keys stop at the last whole row of a ghost, at either zoom" {
+  (is_zoomed_out, key, last_cell) =
+    each((false, "up", "20"), (false, "right", "01"), (true, "left", "00"), (true, "down", "30"))
+  tab = open_tab("/")
+  glue_torus(tab)
+  tab.press_in(css("#sheet"), "down")
+  if is_zoomed_out { tab.press("g") }
+  for _ in 0..10 { tab.press(key) }
+  expect cells(tab, ".cursor") == last_cell
+}

@@ -168,7 +168,7 @@ pub fn begin_stroke(at: Spot) {
   }
 
   @reply = none
-  begun = Stroke.begin(edit @game, @effect, @brush, camera.picture, at)
+  begun = Stroke.begin(edit @game, @effect, @brush, camera.viewport, at)
   @brush = begun.brush
   @stroke = begun
   if @is_solved { end_move() }

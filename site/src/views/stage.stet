@@ -39,7 +39,7 @@ view Sheet() {
 
   fn move(event: PointerEvent) {
     spot = spot_under(event)
-    cursor.point_at(if camera.picture.has(spot) { spot.cell() } else { none })
+    cursor.point_at(if camera.viewport.has(spot) { spot.cell() } else { none })
     if event.id == @pointer_id { play.continue_stroke(spot) }
   }
 

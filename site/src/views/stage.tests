@@ -144,7 +144,7 @@ fn column_of_card(tab: BrowserTab) -> F64 {
   3.0 + (center(second).0 - center(sheet).0) * 11.5 / sheet.width
 }
 
-test "the eraser clears the ghosts that are shown, and none beyond the picture" {
+test "the eraser clears the ghosts that are shown, and none beyond the viewport" {
   tab = erase_among_dragons((2.0, 0.0), (2.0, 1.0))
   drag(tab, [(2.0, 6.0), (2.0, column_of_card(tab))])
   expect cells(tab, ".land.orange") == "20" and cells(tab, ".land.slate") == "14 23 24"
@@ -156,7 +156,7 @@ test "the eraser clears the ghosts that are shown, and none beyond the picture" 
   expect cells(tab, ".land.orange") == "20" and cells(tab, ".land.slate") == "14 23"
 }
 
-test "a drag that leaves the picture carries on from where it comes back in" {
+test "a drag that leaves the viewport carries on from where it comes back in" {
   tab = erase_among_dragons((5.0, 0.0), (5.0, 1.0))
   expect cells(tab, ".land.violet") == "31 40 42 50 51"
   far = column_of_card(tab)
@@ -164,7 +164,7 @@ test "a drag that leaves the picture carries on from where it comes back in" {
   expect cells(tab, ".land.violet") == "31 40 42 50" and cells(tab, ".land.slate") == "14 23 24"
 }
 
-test "beyond the picture there's no cursor, and no cell for a full region to be refused" {
+test "beyond the viewport there's no cursor, and no cell for a full region to be refused" {
   tab = open_tab("/")
   glue_torus(tab)
   point_at(tab, (2.0, 3.0))
@@ -176,7 +176,7 @@ test "beyond the picture there's no cursor, and no cell for a full region to be 
   expect remark(tab).starts_with("Drag from a number")
 }
 
-test "a drag that meets no line in the picture draws no border where it's let go" {
+test "a drag that meets no line in the viewport draws no border where it's let go" {
   tab = open_tab("/")
   glue_torus(tab)
   borders = tab.attribute(css(".borders"), "d")
@@ -197,20 +197,23 @@ test "a zoom ends a drag, which would otherwise jump over cells" {
   expect tab.attribute(zoom, "aria-pressed") == "true" and cells(tab, ".land.yellow") == "11"
 }
 
-// The first puzzle's picture has the middles of rows and columns -2 to 5, and a strip of the next.
-fn is_pictured(cell: Cell) -> Bool { -2 <= cell.row <= 5 and -2 <= cell.column <= 5 }
+// The first puzzle's viewport has the middles of rows and columns -2 to 5, and a strip of the next.
+fn is_in_viewport(cell: Cell) -> Bool { -2 <= cell.row <= 5 and -2 <= cell.column <= 5 }
 
 fn on_torus(cell: Cell) -> Cell { cell_at(cell.row.floor_mod(4), cell.column.floor_mod(4)) }
 
-// The steps from cell to cell that are at least partly in the picture.
-fn steps_in_picture(corners: [Cell]) -> List<Door> {
+// The steps from cell to cell that are at least partly in the viewport.
+fn steps_in_viewport(corners: [Cell]) -> List<Door> {
   var cell = corners[0], steps = List<Door>()
   for corner in corners {
     while cell != corner {
       side = Side.all.first_where(
         it => it.down * (corner.row - cell.row) + it.across * (corner.column - cell.column) > 0
       ) else panic("some step leads toward the corner")
-      if is_pictured(cell) or is_pictured(cell.beside(side)) { steps.push(Door { cell, side }) }
+      if is_in_viewport(cell) or is_in_viewport(cell.beside(side)) {
+        steps.push(Door { cell, side })
+      }
+
       cell = cell.beside(side)
     }
   }
@@ -219,7 +222,7 @@ fn steps_in_picture(corners: [Cell]) -> List<Door> {
 }
 
 // The corners of a path along rows and columns. It begins on a ghost of Yellow's clue, and leaves
-// the picture at once.
+// the viewport at once.
 fn wandering(seed: Int) -> List<Cell> {
   var rng = random.new(seed), corner = cell_at(5, 9)
   var corners: List<Cell> = [cell_at(5, 5), corner]
@@ -232,7 +235,7 @@ fn wandering(seed: Int) -> List<Cell> {
   corners
 }
 
-test "wherever a drag goes, each tool acts on just what it passed over in the picture" {
+test "wherever a drag goes, each tool acts on just what it passed over in the viewport" {
   set_time_limit(120s)
   (tool, is_pencil) = (each("Color", "Border", "Erase"), each(false, true))
   tab = open_tab("/")
@@ -254,7 +257,7 @@ test "wherever a drag goes, each tool acts on just what it passed over in the pi
     corners = wandering(seed)
     drag(tab, corners.map(corner => (F64(corner.row), F64(corner.column))))
     var model = copy start
-    for step in steps_in_picture(corners) {
+    for step in steps_in_viewport(corners) {
       for cell in [on_torus(step.cell), on_torus(step.cell.beside(step.side))] {
         match (tool, is_pencil) {
           ("Color", false) => model.paint(cell, yellow)
