@@ -42,7 +42,8 @@ pub fn Progress.current_puzzle(self) -> Puzzle {
   read_puzzle(@current) else levels[0].puzzle
 }
 
-// The puzzle that was generated last, and then any older ones that other tabs have played since.
+// The puzzle that was last made or opened by a link, and then any older ones that other tabs have
+// played since.
 pub fn Progress.uncharted(self) -> List<Puzzle> {
   claim every puzzle in result { is_fair(puzzle) }
 
@@ -100,8 +101,9 @@ pub fn Progress.at_stake(self) -> List<Text> {
   texts
 }
 
-// A puzzle that has just been generated takes the place of those that were before it. Returns false
-// if one that's at stake hasn't been given up, as when another tab has just played it.
+// A puzzle that has just been made, or opened by a link, takes the place of the uncharted ones before
+// it. Returns false if one that's at stake hasn't been given up, as when another tab has just played
+// it.
 pub fn Progress.add_uncharted(edit self, puzzle: Puzzle, given_up: [Text]) -> Bool {
   claim result == every text in (old self).at_stake() { given_up.has(text) }
   claim result or identical(self, old self)

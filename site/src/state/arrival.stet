@@ -33,18 +33,12 @@ fn open_link(text: Str) {
   began = Clock.monotonic()
   puzzle = clues.to_puzzle(() => Clock.monotonic() - began > time_to_check)
 
-  // Another tab may put more at stake while the question is up, or open this very link.
-  loop {
-    at_stake = saves.kept.at_stake()
-    if not at_stake.is_empty()
-        and not await saves.agrees_to_lose("The link's puzzle", at_stake.size) {
-      return
-    }
+  added = await saves.ask_before_adding("The link's puzzle", given_up => {
+    // Another tab may have opened this very link while the question was up.
+    if saves.kept.has_game(puzzle) or saves.add_uncharted(puzzle, given_up) { puzzle } else { none }
+  })
 
-    if saves.kept.has_game(puzzle) or saves.add_uncharted(puzzle, at_stake) {
-      return play.open(puzzle)
-    }
-  }
+  if added is not none { play.open(puzzle) }
 }
 
 // Unlike `location.href`, this keeps any user name and password, which a new address has to match.

@@ -1,5 +1,7 @@
 import test_tabs { BrowserTab, css, open_tab, wait }
-import ../player { begin_two_minds, cells, copy_link, make_puzzle, open_level, remark, solve_by_hints, tap }
+import ../player {
+  begin_two_minds, cells, copy_link, make_puzzle, open_level, remark, solve_by_hints, tap,
+}
 import ../rules/board { Color }
 
 with test_tabs

@@ -16,7 +16,18 @@ pub fn add_uncharted(puzzle: Puzzle, given_up: [Text]) -> Bool {
   @slot.change(it => it.add_uncharted(puzzle, given_up))
 }
 
-pub fn agrees_to_lose(newcomer: Str, count: Int) -> Bool {
+// Asks the player to give up any unfinished puzzles, and then calls `add` with those. If that gives
+// none, another tab has put more at stake meanwhile, so this asks again. Returns the puzzle that
+// was added, or none if the player keeps theirs.
+pub fn ask_before_adding(newcomer: Str, add: fn([Text]) -> Puzzle?) -> Puzzle? {
+  loop {
+    at_stake = @kept.at_stake()
+    if not at_stake.is_empty() and not await agrees_to_lose(newcomer, at_stake.size) { return none }
+    if await add(at_stake) is some(puzzle) { return puzzle }
+  }
+}
+
+fn agrees_to_lose(newcomer: Str, count: Int) -> Bool {
   (puzzles, them) = if count == 1 { ("puzzle", "it") } else { ("puzzles", "them") }
   which = if count == 1 { "an uncharted one" } else { "{count} uncharted ones" }
   await dialog.confirm(

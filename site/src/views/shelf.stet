@@ -50,25 +50,19 @@ view Uncharted(on.choose: Puzzle) {
     restart on @wanted
 
     difficulty = @wanted else return
+    @is_making = false
+    added =
+      await saves.ask_before_adding("A new puzzle", given_up => make_and_add(difficulty, given_up))
+    if added is some(puzzle) { on.choose(puzzle) } else { @wanted = none }
+  }
 
-    // It goes round again if another tab puts more at stake meanwhile.
-    loop {
-      @is_making = false
-      at_stake = saves.kept.at_stake()
-      if not at_stake.is_empty() and not await saves.agrees_to_lose("A new puzzle", at_stake.size) {
-        @wanted = none
-        return
-      }
-
-      @is_making = true
-      _ = await Window.next_frame()
-      var draft = Draft(difficulty, Random.below(1_000_000_000))
-      while draft.thin() { await sleep(1ms) }
-      if saves.add_uncharted(draft.puzzle, at_stake) {
-        on.choose(draft.puzzle)
-        return
-      }
-    }
+  fn make_and_add(difficulty: Difficulty, given_up: [Text]) -> Puzzle? {
+    @is_making = true
+    _ = await Window.next_frame()
+    var draft = Draft(difficulty, Random.below(1_000_000_000))
+    while draft.thin() { await sleep(1ms) }
+    @is_making = false
+    if saves.add_uncharted(draft.puzzle, given_up) { draft.puzzle } else { none }
   }
 
   <hgroup>

@@ -1,5 +1,8 @@
 import test_tabs { BrowserTab, becomes_true, css, open_tab, wait }
-import ../player { ask_for, begin_two_minds, cells, color_everything, expect_new_puzzle, glue_torus, make_puzzle, marks, open_level, remark, solve_by_hints, tap, try_on }
+import ../player {
+  ask_for, begin_two_minds, cells, color_everything, expect_new_puzzle, glue_torus, make_puzzle,
+  marks, open_level, remark, solve_by_hints, tap, try_on,
+}
 import ../rules/samples { sphere }
 
 with test_tabs
