@@ -109,7 +109,8 @@ pub fn redo_move() {
 }
 
 pub fn start_over() {
-  make_move((edit it) => { it = Game(it.puzzle) })
+  fresh = Game(@game.puzzle)
+  make_move((edit it) => { it = fresh })
 }
 
 pub fn glue(chosen: Gluing) { make_move((edit it) => it.glue(chosen)) }
