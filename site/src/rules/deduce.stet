@@ -159,11 +159,15 @@ fn reach_on_any(boards: [Board], region: Region) -> Set<Cell> {
 // Why the solver gives up. Clues that are `undecided` may have any number of answers.
 pub type Setback = no_seam | no_answer | too_many_worlds | undecided | out_of_time
 
-// The answer, if the puzzle is fair and its clues lead there.
-pub fn solve(puzzle: Puzzle, max_worlds: Int) -> Board? {
-  claim if result is not none { is_fair(puzzle) }
+// Whether the puzzle is fair, and the solver gets from its clues to its answer.
+pub fn can_solve(puzzle: Puzzle, max_worlds: Int) -> Bool {
+  claim if result { is_fair(puzzle) }
 
-  deduce_answer(puzzle.start(), puzzle.regions, max_worlds, () => false) catch _ { none }
+  _ = deduce_answer(puzzle.start(), puzzle.regions, max_worlds, () => false) catch _ {
+    return false
+  }
+
+  true
 }
 
 // Rules out all the worlds that it can before each cell, and fails unless those steps color every

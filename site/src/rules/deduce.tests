@@ -19,5 +19,5 @@ test "a cell that just one region can reach goes to it" {
 
 test "a puzzle whose answer fits two worlds isn't solved" {
   puzzle = Puzzle.parse("top_bottom plain plain RBB/BBB/RBB") else panic("it should parse")
-  expect solve(puzzle, 12) is none
+  expect not can_solve(puzzle, 12)
 }

@@ -2,7 +2,7 @@
 import random { Rng }
 import ./answers { is_fair }
 import ./board { Board, Color }
-import ./deduce { breaks_none, solve, unbroken_worlds }
+import ./deduce { breaks_none, can_solve, unbroken_worlds }
 import ./gluing { Side, worlds }
 import ./grid { Cell, Grid, Width }
 import ./puzzle { Puzzle }
@@ -37,7 +37,7 @@ pub fn Draft.new(difficulty: Difficulty, seed: Int) -> Draft {
   loop {
     answer = random_answer(grid, difficulty, edit rng) else continue
     puzzle = Puzzle(answer, untried) else continue
-    if solve(puzzle, 1) is not none {
+    if can_solve(puzzle, 1) {
       return Draft { puzzle, untried, difficulty, next_seed: rng.below(Int.max_value()) }
     }
   }
@@ -59,7 +59,7 @@ pub fn Draft.thin(edit self) -> Bool {
   }
 
   fewer = Puzzle(@puzzle.answer, @puzzle.clues.keys().filter(clue => clue != cell))
-  if fewer is some(puzzle) and solve(puzzle, most) is not none { @puzzle = puzzle }
+  if fewer is some(puzzle) and can_solve(puzzle, most) { @puzzle = puzzle }
   true
 }
 

@@ -1,4 +1,4 @@
-import ./deduce { solve }
+import ./deduce { can_solve }
 import ./model { count_answers, has_to_cross_an_edge }
 import ./solution { solves }
 
@@ -8,5 +8,5 @@ test "every level has one answer, which can be found without a guess" {
   expect solves(puzzle.answer, puzzle.regions)
   expect count_answers(puzzle) == 1
   expect has_to_cross_an_edge(puzzle)
-  expect solve(puzzle, 4) is not none
+  expect can_solve(puzzle, 4)
 }

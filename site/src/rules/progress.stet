@@ -2,7 +2,7 @@
 import json { Json }
 import ./answers { is_fair }
 import ./board { Color, Painted }
-import ./deduce { solve }
+import ./deduce { can_solve }
 import ./game { Game }
 import ./gluing { Gluing, worlds }
 import ./grid { Door }
@@ -101,9 +101,9 @@ pub fn Progress.at_stake(self) -> List<Text> {
   texts
 }
 
-// A puzzle that has just been made, or opened by a link, takes the place of the uncharted ones before
-// it. Returns false if one that's at stake hasn't been given up, as when another tab has just played
-// it.
+// A puzzle that has just been made, or opened by a link, takes the place of the uncharted ones
+// before it. Returns false if one that's at stake hasn't been given up, as when another tab has
+// just played it.
 pub fn Progress.add_uncharted(edit self, puzzle: Puzzle, given_up: [Text]) -> Bool {
   claim result == every text in (old self).at_stake() { given_up.has(text) }
   claim result or identical(self, old self)
@@ -136,7 +136,7 @@ fn is_playable(puzzle: Puzzle) -> Bool {
   claim if result { is_fair(puzzle) }
 
   // A much larger region than a link allows would keep the search busy for ever.
-  fits_in_a_link(puzzle) and solve(puzzle, worlds.size) is not none
+  fits_in_a_link(puzzle) and can_solve(puzzle, worlds.size)
 }
 
 pub fn Progress.has_game(self, puzzle: Puzzle) -> Bool { @games.has(puzzle.to_text()) }
