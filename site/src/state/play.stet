@@ -6,8 +6,10 @@ import ../rules/gluing { Gluing, Side, worlds }
 import ../rules/hint { next_hint }
 import ../rules/puzzle { Puzzle }
 import ../rules/stroke { Spot, Stroke, Tool, effect_of }
+import ../words/guidance
 import ../words/hints
 import ../words/remarks { Remark }
+import ../words/rulings
 import ./camera
 import ./saves
 
@@ -35,9 +37,9 @@ pub live is_stroking = @stroke is not none
 live effect = effect_of(@tool, @is_pencil_on)
 
 pub live remark = if @is_solved {
-  remarks.solved(@gluing)
+  guidance.solved(@gluing)
 } else {
-  @reply else remarks.guidance(@game, @effect)
+  @reply else guidance.at_rest(@game, @effect)
 }
 
 // Nothing is glued, and the page has nothing to say but how to begin.
@@ -136,7 +138,7 @@ pub fn challenge(region: Region) {
     for world in named { outcomes.push((world, it.challenge(world, region))) }
   })
 
-  @reply = remarks.challenged(before, @game, region, outcomes)
+  @reply = rulings.challenged(before, @game, region, outcomes)
 }
 
 pub fn take_hint() {
@@ -164,7 +166,7 @@ pub fn clear_sketch() {
 pub fn begin_stroke(at: Spot) {
   if @is_solved or @is_stroking { return }
   if @effect.is_pencil and not @gluing.is_world() {
-    @reply = remarks.nowhere_to_sketch()
+    @reply = guidance.nowhere_to_sketch()
     return
   }
 
@@ -188,9 +190,9 @@ pub fn finish_stroke() {
   lapsed = @game.worlds_left().size - finished.before.worlds_left().size
   end_move()
   if lapsed > 0 {
-    @reply = remarks.lapsed(lapsed)
+    @reply = rulings.lapsed(lapsed)
   } else if finished.has_run_dry(@game) {
-    @reply = remarks.dry_brush(@game.board, @brush, finished.effect.is_pencil)
+    @reply = guidance.dry_brush(@game.board, @brush, finished.effect.is_pencil)
   }
 }
 

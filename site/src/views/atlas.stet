@@ -2,7 +2,7 @@ import icons { Icon }
 import ../rules/board { Region }
 import ../rules/gluing { Gluing, worlds }
 import ../state/play
-import ../words/remarks { describe }
+import ../words/gluings { describe }
 import ./seams { SeamMarks }
 
 // The twelve worlds, to try on.

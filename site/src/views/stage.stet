@@ -6,7 +6,7 @@ import ../rules/stroke { Spot }
 import ../state/camera
 import ../state/cursor
 import ../state/play
-import ../words/remarks
+import ../words/screen_reader
 import ./keys { arrow_side, is_chord }
 import ./seams { EdgeControl, SeamMarks }
 import ./square { Square }
@@ -16,7 +16,7 @@ pub view Stage() {
   <div class="stage" style.--clear="{camera.clear_percent}%">
     <Sheet/>
     <p class="sr-only whereabouts" aria-live="polite">
-      if cursor.cell is some(cell) { {remarks.whereabouts(play.game, play.remark, cell)} }
+      if cursor.cell is some(cell) { {screen_reader.whereabouts(play.game, play.remark, cell)} }
     </p>
     if not play.is_solved {
       for side in Side.all { <EdgeControl side={side}/> }

@@ -1,7 +1,8 @@
 import ../rules/deduce { Forced }
 import ../rules/game { Game }
 import ../rules/hint { Hint }
-import ./remarks { Remark, Spotlight, about, ruled_out }
+import ./remarks { Remark, about }
+import ./rulings { ruled_out }
 
 // Says why a hint was right. `game` has already had it applied.
 pub fn explain(hint: Hint, game: Game) -> Remark {
