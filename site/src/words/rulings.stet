@@ -15,28 +15,50 @@ pub fn challenged(
   region: Region,
   outcomes: [(Gluing, Outcome)],
 ) -> Remark {
-  out = worlds.filter(world => game.ruling_against(world) != before.ruling_against(world))
-  if outcomes.last_where(((world, _)) => game.ruling_against(world) is none)
-      is some((world, outcome)) {
-    return unchanged(game, world, region, outcome, out)
+  // A world is newly ruled if it had no ruling, or if a certain one has replaced its old one.
+  newly_ruled = worlds.filter(world => game.ruling_against(world) != before.ruling_against(world))
+  still_left = outcomes.last_where(((world, _)) => game.ruling_against(world) is none)
+  last = outcomes.last() else panic("a region is named against some world")
+  match (newly_ruled, still_left) {
+    ([], _) => nothing_ruled(game, region, still_left else last)
+    (_, some(spared)) => half_of_seam_ruled(game, region, spared, newly_ruled)
+    _ if game.board.grid.gluing.is_world() => ruled_out(game)
+    else => seam_ruled_out(before, game, region, newly_ruled)
+  }
+}
+
+// Each world is as it was, whether it was left or was out by the drawing. This explains one.
+fn nothing_ruled(game: Game, region: Region, named: (Gluing, Outcome)) -> Remark {
+  ending = match game.ruling_against(named.0) {
+    some(ruling) => "The ruling by {ruling.region.color.title} stays."
+    none => "That world stays."
   }
 
-  if out.is_empty() {
-    (world, outcome) = outcomes.last() else panic("a region is named against some world")
-    return unchanged(game, world, region, outcome, out)
-  }
+  why_no_new_ruling(game, region, named, ending)
+}
 
-  if game.board.grid.gluing.is_world() { return ruled_out(game) }
+// One of a seam's worlds has a new ruling, and this explains why the other is still left.
+fn half_of_seam_ruled(
+  game: Game,
+  region: Region,
+  spared: (Gluing, Outcome),
+  newly_ruled: [Gluing],
+) -> Remark {
+  ending = "That world stays, but the other is ruled out.{note_on_basis(game, newly_ruled)}"
+  why_no_new_ruling(game, region, spared, ending)
+}
 
-  // This has no dots, since the region may get a different distance in each of the seam's worlds.
-  which = match out {
+// Both of a seam's worlds are now out. This has no dots, since the region may get a different
+// distance in each.
+fn seam_ruled_out(before: Game, game: Game, region: Region, newly_ruled: [Gluing]) -> Remark {
+  which = match newly_ruled {
     [world] if before.ruling_against(world) is none => "the last world"
     [_] => "one of the worlds"
     else => "both worlds"
   }
 
   text = "Ruled out. {region.color.title} breaks in {which} with this seam."
-  about(game.board, region, text + footing(game, out) + standing(game))
+  about(game.board, region, text + note_on_basis(game, newly_ruled) + note_on_worlds_left(game))
 }
 
 // Explains the ruling against the world that's on the board. A certain one is explained from the
@@ -73,48 +95,41 @@ pub fn ruled_out(game: Game) -> Remark {
     text.add(" It's certain, as the cells with diamonds follow.")
   }
 
-  text.add(footing(game, [ruling.world]) + standing(game))
+  text.add(note_on_basis(game, [ruling.world]) + note_on_worlds_left(game))
   shown = within_reach + grounds.map(ground => ground.cell)
   Remark { ..about(board, region, text, others: shown), ringed, grounds }
 }
 
-// Why naming the region has left this world as it was. `out` has the seam's other world, if the
-// region has just ruled that out.
-fn unchanged(game: Game, world: Gluing, region: Region, outcome: Outcome, out: [Gluing]) -> Remark {
+// Why the region gave no new ruling against this world, and then the ending.
+fn why_no_new_ruling(game: Game, region: Region, named: (Gluing, Outcome), ending: Str) -> Remark {
+  (world, outcome) = named
   name = region.color.title
   place = if world == game.board.grid.gluing { "here" } else { "if you glue {describe(world)}" }
-  kept = match game.ruling_against(world) {
-    some(ruling) => "The ruling by {ruling.region.color.title}"
-    none => "That world"
-  }
-
-  other = if out.is_empty() { "" } else { ", but the other is ruled out" }
-  ending = "{kept} stays{other}.{footing(game, out)}"
   match outcome {
     :fits(fit) =>
       about(game.drawing(), region, "{name} still fits {place}, as shown. {ending}", others: fit)
     :unproved(cells) => Remark {
-      text: "{name} breaks {place}, but the sketch doesn't prove it. {gap(cells.size)} {ending}",
+      text: "{name} breaks {place}, but the sketch doesn't prove it. {what_the_sketch_lacks(cells.size)} {ending}",
       ringed: cells,
     }
     :by_drawing =>
       about(game.board, region, "{name} breaks {place}, but that rests on your drawing. {ending}")
-    :certain => panic("a certain ruling changes a world's ruling")
+    :certain => panic("a certain outcome gives a new ruling")
   }
 }
 
-// What a sketch lacks, given how many of the colored cells don't follow.
-table gap(count: Int) -> Str {
+table what_the_sketch_lacks(cells_that_dont_follow: Int) -> Str {
   0    => "Every color follows, but it takes your borders too."
   1    => "The ringed cell doesn't follow."
   else => "The ringed cells don't follow."
 }
 
-// What the rulings against one or both of a seam's worlds rest on, if it's more than the clues.
-fn footing(game: Game, out: [Gluing]) -> Text {
+// A sentence to add about what these worlds' rulings rest on, or nothing if that's the clues or the
+// diamonds that are shown.
+fn note_on_basis(game: Game, ruled: [Gluing]) -> Text {
   has_unseen_grounds = not game.board.grid.gluing.is_world()
-    and out.any(world => game.ruling_against(world)?.grounds() is some([_, ..]))
-  match (out.count(world => game.is_out_by_drawing(world)), out.size) {
+    and ruled.any(world => game.ruling_against(world)?.grounds() is some([_, ..]))
+  match (ruled.count(world => game.is_out_by_drawing(world)), ruled.size) {
     (0, _) if has_unseen_grounds => " Try a world on to see the cells that its ruling rests on."
     (0, _) => ""
     (1, 1) => " This ruling rests on your drawing."
@@ -123,7 +138,8 @@ fn footing(game: Game, out: [Gluing]) -> Text {
   }
 }
 
-fn standing(game: Game) -> Text {
+// A sentence to add if one world is left, or none. With more, it's empty.
+fn note_on_worlds_left(game: Game) -> Text {
   claim (result == " One world is left!")
     == (game.worlds_left().size == 1
       and every world in worlds { game.is_left(world) or game.is_certainly_out(world) })
@@ -142,6 +158,7 @@ fn standing(game: Game) -> Text {
   }
 }
 
+// What to say when a stroke has taken away the reason against this many worlds.
 pub fn lapsed(count: Int) -> Remark {
   them = if count == 1 { "it" } else { "them" }
   Remark {
