@@ -1,7 +1,7 @@
 // The game that's on the table, and the moves that change it.
 import extra/undo
 import ../rules/board { Region }
-import ../rules/game { Game, Outcome }
+import ../rules/game { Game }
 import ../rules/gluing { Gluing, Side, worlds }
 import ../rules/hint { next_hint }
 import ../rules/puzzle { Puzzle }
@@ -9,7 +9,7 @@ import ../rules/stroke { Spot, Stroke, Tool, effect_of }
 import ../words/guidance
 import ../words/hints
 import ../words/remarks { Remark }
-import ../words/rulings
+import ../words/rulings { Trial }
 import ./camera
 import ./saves
 
@@ -133,12 +133,14 @@ pub fn challenge(region: Region) {
   named = copy @suspects
   if named.is_empty() { return }
   before = copy @game
-  var outcomes = List<(Gluing, Outcome)>()
+  var trials = List<Trial>()
   make_move((edit it) => {
-    for world in named { outcomes.push((world, it.challenge(world, region))) }
+    for world in named {
+      trials.push(Trial { world, outcome: it.challenge(world, region) })
+    }
   })
 
-  @reply = rulings.challenged(before, @game, region, outcomes)
+  @reply = rulings.challenged(before, @game, region, trials)
 }
 
 pub fn take_hint() {

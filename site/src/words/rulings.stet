@@ -8,17 +8,15 @@ import ../rules/reach { reach, too_small_box }
 import ./gluings { describe }
 import ./remarks { Remark, about }
 
+// One world that a region was named against, and what came of it there.
+pub data Trial { world: Gluing, outcome: Outcome }
+
 // What came of naming a region against the world that's on the board, or against a seam's worlds.
-pub fn challenged(
-  before: Game,
-  game: Game,
-  region: Region,
-  outcomes: [(Gluing, Outcome)],
-) -> Remark {
+pub fn challenged(before: Game, game: Game, region: Region, trials: [Trial]) -> Remark {
   // A world is newly ruled if it had no ruling, or if a certain one has replaced its old one.
   newly_ruled = worlds.filter(world => game.ruling_against(world) != before.ruling_against(world))
-  still_left = outcomes.last_where(((world, _)) => game.ruling_against(world) is none)
-  last = outcomes.last() else panic("a region is named against some world")
+  still_left: read Trial? = trials.last_where(it => game.ruling_against(it.world) is none)
+  last = trials.last() else panic("a region is named against some world")
   match (newly_ruled, still_left) {
     ([], _) => nothing_ruled(game, region, still_left else last)
     (_, some(spared)) => half_of_seam_ruled(game, region, spared, newly_ruled)
@@ -28,22 +26,17 @@ pub fn challenged(
 }
 
 // Each world is as it was, whether it was left or was out by the drawing. This explains one.
-fn nothing_ruled(game: Game, region: Region, named: (Gluing, Outcome)) -> Remark {
-  ending = match game.ruling_against(named.0) {
+fn nothing_ruled(game: Game, region: Region, trial: Trial) -> Remark {
+  ending = match game.ruling_against(trial.world) {
     some(ruling) => "The ruling by {ruling.region.color.title} stays."
     none => "That world stays."
   }
 
-  why_no_new_ruling(game, region, named, ending)
+  why_no_new_ruling(game, region, trial, ending)
 }
 
 // One of a seam's worlds has a new ruling, and this explains why the other is still left.
-fn half_of_seam_ruled(
-  game: Game,
-  region: Region,
-  spared: (Gluing, Outcome),
-  newly_ruled: [Gluing],
-) -> Remark {
+fn half_of_seam_ruled(game: Game, region: Region, spared: Trial, newly_ruled: [Gluing]) -> Remark {
   ending = "That world stays, but the other is ruled out.{note_on_basis(game, newly_ruled)}"
   why_no_new_ruling(game, region, spared, ending)
 }
@@ -101,8 +94,8 @@ pub fn ruled_out(game: Game) -> Remark {
 }
 
 // Why the region gave no new ruling against this world, and then the ending.
-fn why_no_new_ruling(game: Game, region: Region, named: (Gluing, Outcome), ending: Str) -> Remark {
-  (world, outcome) = named
+fn why_no_new_ruling(game: Game, region: Region, trial: Trial, ending: Str) -> Remark {
+  Trial { world, outcome } = trial
   name = region.color.title
   place = if world == game.board.grid.gluing { "here" } else { "if you glue {describe(world)}" }
   match outcome {
