@@ -17,11 +17,18 @@ const border_layer = 0.025
 // However few the facets, their sides pass through about this many points along each edge.
 const points_across = 56
 
-pub type Ink = land(Color) | border | first_seam | second_seam
+// What a piece of the surface shows.
+pub type Feature = land(Color) | border | first_seam | second_seam
 
 // These hold indexes into a globe's points. A facet is made of triangles, and a line has none.
 data Triangle { a: Int, b: Int, c: Int }
-data Piece { ink: Ink, corners: List<Int>, triangles: List<Triangle> = [], is_cut: Bool = false }
+
+data Piece {
+  feature: Feature,
+  corners: List<Int>,
+  triangles: List<Triangle> = [],
+  is_cut: Bool = false,
+}
 
 pub type Globe { flat: List<Point>, folded: List<Point>, pieces: List<Piece> }
 
@@ -29,7 +36,7 @@ pub type Globe { flat: List<Point>, folded: List<Point>, pieces: List<Piece> }
 pub data Pose { fold: F64, spin: F64, tilt: F64 }
 
 // `path` stays within 1,000 units of the origin, and `brightness` is a percentage.
-pub data Patch { ink: Ink, path: Text, brightness: Int, depth: F64 }
+pub data Patch { feature: Feature, path: Text, brightness: Int, depth: F64 }
 
 // About `facets_across` facets run along each edge.
 pub fn Globe.new(board: Board, facets_across: Int) -> Globe {
@@ -49,7 +56,7 @@ pub fn Globe.new(board: Board, facets_across: Int) -> Globe {
 // A piece is drawn wholly over or under another, so two that cross would show as saw teeth. This
 // cuts a piece in two where the surface passes through itself.
 fn Globe.add(edit self, piece: Piece, sides: [F64]) {
-  Piece { ink, corners, .. } = piece
+  Piece { feature, corners, .. } = piece
   if corners.all(at => sides[at] >= 0.0) or corners.all(at => sides[at] <= 0.0) {
     @pieces.push(piece)
     return
@@ -61,7 +68,7 @@ fn Globe.add(edit self, piece: Piece, sides: [F64]) {
     if sides[from] <= 0.0 { below.push(from) }
 
     // A facet closes up, and a line doesn't.
-    to = corners.get(index + 1) else if ink is :land(_) { corners[0] } else { from }
+    to = corners.get(index + 1) else if feature is :land(_) { corners[0] } else { from }
     if sides[from] * sides[to] >= 0.0 { continue }
     share = sides[from] / (sides[from] - sides[to])
     above.push(@flat.size)
@@ -71,13 +78,13 @@ fn Globe.add(edit self, piece: Piece, sides: [F64]) {
   }
 
   for half in [above, below] {
-    fan = List.filled_by(if ink is :land(_) { half.size - 2 } else { 0 }, at => Triangle {
+    fan = List.filled_by(if feature is :land(_) { half.size - 2 } else { 0 }, at => Triangle {
       a: half[0],
       b: half[at + 1],
       c: half[at + 2],
     })
 
-    @pieces.push(Piece { ink, corners: half, triangles: fan, is_cut: true })
+    @pieces.push(Piece { feature, corners: half, triangles: fan, is_cut: true })
   }
 }
 
@@ -90,7 +97,7 @@ pub fn Globe.patches(self, pose: Pose) -> List<Patch> {
   var patches = List<Patch>(), borders = Map<Int, Text>()
   for piece in @pieces {
     patch = frame.patch(piece, pose.fold)
-    if patch.ink == :border {
+    if patch.feature == :border {
       layer = (patch.depth / border_layer).round().to_int_clamped()
       borders.get_or_insert(layer, "").add(patch.path)
     } else {
@@ -99,7 +106,12 @@ pub fn Globe.patches(self, pose: Pose) -> List<Patch> {
   }
 
   for layer, path in borders {
-    patches.push(Patch { ink: :border, path, brightness: 100, depth: F64(layer) * border_layer })
+    patches.push(Patch {
+      feature: :border,
+      path,
+      brightness: 100,
+      depth: F64(layer) * border_layer,
+    })
   }
 
   patches.sort_by(it => it.depth)
@@ -110,12 +122,12 @@ pub fn Globe.patches(self, pose: Pose) -> List<Patch> {
 data Frame { points: List<Point>, texts: List<Text> }
 
 fn Frame.patch(self, piece: Piece, fold: F64) -> Patch {
-  Piece { ink, corners, triangles, is_cut } = piece
+  Piece { feature, corners, triangles, is_cut } = piece
   depth = corners.sum(at => @points[at].z) / F64(corners.size)
-  if ink is not :land(_) {
+  if feature is not :land(_) {
     // Where a line passes through the surface, a lift would show its hidden half.
     lift = if is_cut { line_lift * (1.0 - fold) } else { line_lift }
-    return Patch { ink, path: @path(corners), brightness: 100, depth: depth + lift }
+    return Patch { feature, path: @path(corners), brightness: 100, depth: depth + lift }
   }
 
   var normal = Point { x: 0.0, y: 0.0, z: 0.0 }, clockwise = 0
@@ -136,7 +148,7 @@ fn Frame.patch(self, piece: Piece, fold: F64) -> Patch {
 
   // Some of these surfaces have no outside, so both faces are lit alike.
   facing = normal.dot(light).abs() / max(normal.length(), 1e-12)
-  Patch { ink, path, brightness: (62.0 + 38.0 * facing).to_int_clamped(0, 100), depth }
+  Patch { feature, path, brightness: (62.0 + 38.0 * facing).to_int_clamped(0, 100), depth }
 }
 
 // Its z is positive if the triangle runs clockwise on the screen.
@@ -208,7 +220,7 @@ fn Mesh.facets(self, cell: Cell, color: Color, folded: [Point]) -> List<Piece> {
 
     squares = List.filled_by(@steps * @steps, it => corner + it / @steps * row + it % @steps)
     triangles = squares.flat_map(it => halves([it, it + 1, it + row + 1, it + row], folded))
-    Piece { ink: :land(color), corners, triangles }
+    Piece { feature: :land(color), corners, triangles }
   })
 }
 
@@ -222,9 +234,9 @@ fn halves(square: [Int; 4], folded: [Point]) -> List<Triangle> {
   }
 }
 
-fn Mesh.line(self, door: Door, ink: Ink) -> List<Piece> {
+fn Mesh.line(self, door: Door, feature: Feature) -> List<Piece> {
   List.filled_by(@per_cell, at => Piece {
-    ink,
+    feature,
     corners: List.filled_by(@steps + 1, step => @along(door, at * @steps + step)),
   })
 }

@@ -5,13 +5,13 @@ import ../rules/samples { board_of, torus }
 test "before it's folded, the globe is the board" {
   patches =
     Globe(board_of(["RB", "RR"], torus), 36).patches(Pose { fold: 0.0, spin: 0.0, tilt: 0.0 })
-  blue = patches.filter(it => it.ink == :land(:blue))
+  blue = patches.filter(it => it.feature == :land(:blue))
   expect blue.size == 18 * 18 and blue[0].path == "M0 -707 39 -707 39 -668 0 -668z"
 
   // Blue has four sides, and the two that are on seams show at both ends.
-  expect patches.filter(it => it.ink == :border).sum(it => it.path.bytes.count(c => c == 'M'))
+  expect patches.filter(it => it.feature == :border).sum(it => it.path.bytes.count(c => c == 'M'))
     == 6 * 18
-  expect patches.first_where(it => it.ink == :second_seam)?.path == "M-707 -707 -707 -668"
+  expect patches.first_where(it => it.feature == :second_seam)?.path == "M-707 -707 -707 -668"
 }
 
 test "nearer patches are drawn later" {
@@ -24,7 +24,7 @@ test "nearer patches are drawn later" {
 fn skyline(patches: [Patch], way: Int) -> List<Int> {
   column_width = 8
   var farthest = Map<Int, Int>()
-  for patch in patches.filter(it => it.ink is :land(_)) {
+  for patch in patches.filter(it => it.feature is :land(_)) {
     for shape in patch.path.replace("z", "").split('M') {
       numbers = shape.words().list().map(word => word.to_int() else panic("it should be a number"))
       for at in 0..numbers.size by 2 {

@@ -19,7 +19,7 @@ pub fn placement_of(ghost: Ghost, width: Width) -> Placement {
 
 // A point that stands for one side of one cell: halfway from the cell's middle to that side. The
 // board's middle is the origin.
-spec fn mark_of(grid: Grid, door: Door) -> (Int, Int) {
+spec fn point_for(grid: Grid, door: Door) -> (Int, Int) {
   first_middle = unit / 2 - grid.width * unit / 2
   (
     first_middle + door.cell.column * unit + door.side.across * (unit / 4),
@@ -44,7 +44,7 @@ spec fn moves(placement: Placement, from: (Int, Int), to: (Int, Int)) -> Bool {
 // Whether the ghost draws this door of the board at that door of the sheet.
 spec fn draws(grid: Grid, ghost: Ghost, door: Door, seen: Door) -> Bool {
   grid.has(door.cell)
-    and moves(placement_of(ghost, grid.width), mark_of(grid, door), mark_of(grid, seen))
+    and moves(placement_of(ghost, grid.width), point_for(grid, door), point_for(grid, seen))
 }
 
 // Anywhere off the board, the pointer gets just what's drawn there, and nothing where nothing is.

@@ -10,14 +10,15 @@ import ./levels { levels }
 import ./link { Clues, clues_of, fits_in_a_link, has_clues }
 import ./puzzle { Puzzle }
 
-data Charge { world: Gluing, color: Color, grounds: List<Painted> = [] }
+// Whether a ruling is certain isn't saved, but judged again from its grounds.
+data SavedRuling { world: Gluing, color: Color, grounds: List<Painted> = [] }
 data SavedSketch { world: Gluing, marks: List<Painted> }
 
 data SavedGame {
   gluing: Gluing,
   paint: List<Painted>,
   borders: List<Door>,
-  charges: List<Charge>,
+  rulings: List<SavedRuling>,
   has_been_solved: Bool,
   sketches: List<SavedSketch> = [],
 }
@@ -25,9 +26,9 @@ data SavedGame {
 // A puzzle is known by its text, so that a change to the levels can't mix up their games.
 pub type Progress { current: Text, games: Map<Text, SavedGame> }
 
-Charge is Json
+SavedRuling is Json
 SavedSketch is Json
-SavedGame is Json
+SavedGame is Json { rulings as "charges" }  // That's their name in players' saves.
 pub Progress is Json
 
 pub fn Progress.new() -> Progress { Progress { current: "", games: Map() } }
@@ -81,7 +82,7 @@ fn is_unfinished(text: Str, saved: SavedGame) -> Bool {
   puzzle = Puzzle.parse(text) else return false
   has_color =
     saved.paint.any(painted => not puzzle.clues.has(painted.cell)) or saved.sketches.size > 0
-  not saved.has_been_solved and (has_color or saved.borders.size > 0 or saved.charges.size > 0)
+  not saved.has_been_solved and (has_color or saved.borders.size > 0 or saved.rulings.size > 0)
 }
 
 // The texts of the unfinished puzzles that a new one would drop.
@@ -157,7 +158,7 @@ pub fn Progress.save(edit self, game: Game) {
     gluing: game.board.grid.gluing,
     paint: game.board.paint.map((cell, color) => Painted { cell, color }),
     borders: game.board.borders.keys(),
-    charges: game.rulings.map(ruling => Charge {
+    rulings: game.rulings.map(ruling => SavedRuling {
       world: ruling.world,
       color: ruling.region.color,
       grounds: ruling.grounds(),
@@ -190,9 +191,9 @@ pub fn Progress.resume(self, puzzle: Puzzle) -> Game {
     }
   }
 
-  for charge in saved.charges {
-    region = puzzle.region(charge.color) else continue
-    if charge.world.is_world() { game.reinstate(charge.world, region, charge.grounds) }
+  for ruling in saved.rulings {
+    region = puzzle.region(ruling.color) else continue
+    if ruling.world.is_world() { game.reinstate(ruling.world, region, ruling.grounds) }
   }
 
   // This comes last, or two borders that a seam brings together would become one.

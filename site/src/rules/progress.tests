@@ -34,7 +34,10 @@ test "a damaged save can't rule out a world, or mark a cell that isn't there" {
       Painted { cell: cell_at(0, 0), color: :lime },
     ],
     borders: [door_at(-1, 0, :top)],
-    charges: [Charge { world: torus, color: :red }, Charge { world: Gluing {}, color: :red }],
+    rulings: [
+      SavedRuling { world: torus, color: :red },
+      SavedRuling { world: Gluing {}, color: :red },
+    ],
     has_been_solved: false,
     sketches: [
       SavedSketch { world: Gluing {}, marks: [Painted { cell: cell_at(0, 0), color: :blue }] },
@@ -148,8 +151,8 @@ test "a save's grounds only count if they follow" {
     Painted { cell: cell_at(0, 2), color: :red },
     Painted { cell: cell_at(7, 7), color: :red },
   ]
-  progress.games[puzzle.to_text()].charges = [
-    Charge { world: puzzle.world(), color: :blue, grounds },
+  progress.games[puzzle.to_text()].rulings = [
+    SavedRuling { world: puzzle.world(), color: :blue, grounds },
   ]
   expect progress.resume(puzzle) == Game(puzzle)
 }

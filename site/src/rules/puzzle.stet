@@ -114,14 +114,14 @@ pub fn Puzzle.start(self) -> Board {
 // Reads a gluing and the answer's rows, as in "top_left plain twisted Rrb/rBb/rrB". Each letter is
 // a cell's color, and the capitals are the clues.
 pub fn Puzzle.parse(text: Str) -> Puzzle? {
-  [pairing, first, second, picture] = text.split(' ').list() else return none
+  [pairing, first, second, letters] = text.split(' ').list() else return none
   gluing = Gluing {
     pairing: try Pairing.from_name(pairing),
     first: try Seam.from_name(first),
     second: try Seam.from_name(second),
   }
 
-  rows = picture.split('/').list()
+  rows = letters.split('/').list()
   if not gluing.is_world() or rows.any(row => row.size != rows.size) { return none }
 
   var answer = Board { grid: Grid { width: try Width.of(rows.size), gluing } }

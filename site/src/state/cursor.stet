@@ -1,4 +1,4 @@
-// The cell that the pointer or the keyboard is on, which is marked on the board and on every ghost.
+// The cell that the pointer or the keyboard is on, which is shaded on the board and on every ghost.
 import ../rules/ghosts { shown_cell }
 import ../rules/gluing { Side }
 import ../rules/grid { Cell, Door }

@@ -44,10 +44,10 @@ test "however the sheet changes, the keys only draw at the cursor, and can still
     :try_on(index) => try_on(tab, worlds[index])
   }
 
-  var marked = Set.of([cursor_cell(tab)])
+  var visited = Set.of([cursor_cell(tab)])
   tab.press_in(css("#sheet"), "shift+{dragged.name}")
-  marked.add(cursor_cell(tab))
-  for cell in cells(tab, ".land.yellow").split(' ') { expect cell == "11" or marked.has(cell) }
+  visited.add(cursor_cell(tab))
+  for cell in cells(tab, ".land.yellow").split(' ') { expect cell == "11" or visited.has(cell) }
 
   var reached = Set<Text>()
   for arrow in Arrow.all + Arrow.all.reversed() {

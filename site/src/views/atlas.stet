@@ -3,7 +3,7 @@ import ../rules/board { Region }
 import ../rules/gluing { Gluing, worlds }
 import ../state/play
 import ../words/gluings { describe }
-import ./seams { SeamMarks }
+import ./seams { SeamArrows }
 
 // The twelve worlds, to try on.
 pub view Atlas() {
@@ -42,7 +42,7 @@ view WorldCard(world: Gluing, is_last: Bool) {
   >
     <svg viewBox="-105 -105 210 210" aria-hidden="true">
       <rect x="-80" y="-80" width="160" height="160"/>
-      <SeamMarks gluing={world} length={160}/>
+      <SeamArrows gluing={world} length={160}/>
     </svg>
     <span class="shape">{world.shape().title}</span>
     if has_sketch { <span class="sketched"><Icon name={icons.pencil}/></span> }

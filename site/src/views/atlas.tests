@@ -128,9 +128,9 @@ test "a world with two reasons against it only comes back when both are gone" {
   tab.click("It breaks Violet")
 
   // The page takes no second reason, but a save may have one.
-  charge = `{"world":{"pairing":"top_bottom","first":"plain","second":"plain"},"color":"red"}`
+  by_red = `{"world":{"pairing":"top_bottom","first":"plain","second":"plain"},"color":"red"}`
   save = tab.stored(:local, "progress") else ""
-  tab.store(:local, "progress", save.replace(`"charges":[`, `"charges":[` + charge + ","))
+  tab.store(:local, "progress", save.replace(`"charges":[`, `"charges":[` + by_red + ","))
   tab.reload()
   tab.click("Border")
   tap(tab, [cuts_violet])

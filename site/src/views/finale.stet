@@ -1,5 +1,5 @@
 import icons { Icon }
-import ../picture/globe { Globe, Ink, Pose }
+import ../picture/globe { Globe, Feature, Pose }
 import ../rules/gluing { Shape }
 import ../rules/levels { level_of, levels }
 import ../state/play
@@ -100,7 +100,7 @@ view FoldedBoard(shape: Shape) {
   >
     for index, patch in @patches key index {
       <path
-        class={ink_class(patch.ink)}
+        class={feature_class(patch.feature)}
         d={patch.path}
         pathLength="10"
         style.--brightness="{patch.brightness}%"
@@ -125,8 +125,8 @@ view FoldedBoard(shape: Shape) {
   </label>
 }
 
-fn ink_class(ink: Ink) -> Literal {
-  match ink {
+fn feature_class(feature: Feature) -> Literal {
+  match feature {
     :land(color) => color.name
     :border => "frontier"
     :first_seam => "first-seam"

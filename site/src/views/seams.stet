@@ -2,8 +2,9 @@ import icons { Icon }
 import ../rules/gluing { Gluing, Side }
 import ../state/play
 
-// The marks along a square's edges. Two edges are glued so that their matching arrows lie together.
-pub view SeamMarks(gluing: Gluing, length: Int) {
+// The threads and arrows along a square's edges. Two edges are glued so that their matching arrows
+// lie together.
+pub view SeamArrows(gluing: Gluing, length: Int) {
   for side in Side.all {
     is_first = gluing.pairing.is_first(side)
     <g
@@ -61,7 +62,7 @@ view SeamControls(side: Side, other_seam: Side) {
 
   <div class="seam-controls" class.first={play.gluing.pairing.is_first(side)}>
     <svg class="key" viewBox="-72 -72 144 144" aria-hidden="true">
-      <SeamMarks gluing={play.gluing.with_seam(other_seam, :open)} length={100}/>
+      <SeamArrows gluing={play.gluing.with_seam(other_seam, :open)} length={100}/>
     </svg>
     <span class="seam-name">{name}</span>
     <button

@@ -8,7 +8,7 @@ import ../state/cursor
 import ../state/play
 import ../words/screen_reader
 import ./keys { arrow_side, is_chord }
-import ./seams { EdgeControl, SeamMarks }
+import ./seams { EdgeControl, SeamArrows }
 import ./square { Square }
 
 // The board, with its ghosts and the controls for its open edges round it.
@@ -62,7 +62,7 @@ view Sheet() {
       }
       <rect class="shadow" x={-@length / 2} y={-@length / 2} width={@length} height={@length}/>
       <Square/>
-      <SeamMarks gluing={play.gluing} length={@length}/>
+      <SeamArrows gluing={play.gluing} length={@length}/>
     </g>
   </svg>
 }
