@@ -1,5 +1,5 @@
 import test_tabs { css, open_blank_tab, open_tab }
-import ./player { color_everything, glue_torus, open_level }
+import ./player { color_everything, drag, glue_torus, open_level, remark }
 
 with test_tabs
 
@@ -8,6 +8,16 @@ test "the first puzzle shows each clue's size and letter" {
   expect tab.texts(css(".clue .size")) == ["2", "4", "4", "2", "4", "2", "4", "2"]
   expect tab.texts(css(".clue .letter")) == ["V", "Y", "B", "R", "G", "R", "G", "V"]
   expect tab.attribute(css(".land.violet"), "d") == "M200 0h100v100h-100zM200 300h100v100h-100z"
+}
+
+test "the steps in README.md solve the first puzzle" {
+  tab = open_tab("/")
+  for side in ["top", "bottom", "left"] { tab.click("Glue the {side} edge") }
+  drag(tab, [(1.0, 1.0), (0.0, 1.0), (0.0, 0.0), (1.0, 0.0)])
+  drag(tab, [(2.0, 2.0), (2.0, 1.0), (3.0, 1.0)])
+  drag(tab, [(1.0, 2.0), (1.0, 3.0), (-1.0, 3.0)])
+  expect remark(tab) == "Solved! The edges meet top to bottom, left to right."
+  expect tab.texts(css(".finale h2")) == ["This world is a torus"]
 }
 
 // The markup check asks this of what can be clicked, but not of what can be dragged.
